@@ -1,4 +1,4 @@
-// The user's entries, indexed by id and by alias.
+// The user's entries, indexed by id and by alias, and what each of their links is worth.
 
 import unicode
 
@@ -9,10 +9,18 @@ pub data Entry {
   aliases: List<Text>,
   // Any count, such as page views. Only its ratio to a rival's matters.
   popularity: Size = 0,
+  // The ids of other entries, or any other texts, such as topics, that entries may have in common.
+  links: List<Text> = [],
 }
+
+// An amount of support. A shared link is worth 1 divided by the number of entries that have it.
+pub type Evidence = Decimal(6)
 
 // A position in a catalog's records.
 pub type EntryIndex = Size
+
+// Stands for something that's linked to. An entry's is its EntryIndex, and the topics come after.
+pub type Link = Size
 
 // An entry as the catalog keeps it. Its names are the normalized forms of its aliases.
 pub data Record { id: Text, names: List<Text>, popularity: Size }
@@ -21,6 +29,8 @@ pub type Catalog {
   pub readonly records: List<Record>,
   by_id: Map<Text, EntryIndex>,
   by_name: Map<Text, List<EntryIndex>>,
+  links_by_entry: List<List<Link>>,
+  holder_counts: List<Size>,
 }
 
 pub data DuplicateId { id: Text }
@@ -43,7 +53,8 @@ pub fn Catalog.new(entries: [Entry]) -> Catalog fails DuplicateId {
   }
 
   by_name = index_by_name(records)
-  Catalog { records, by_id, by_name }
+  (links_by_entry, holder_counts) = index_links(entries, by_id)
+  Catalog { records, by_id, by_name, links_by_entry, holder_counts }
 }
 
 fn index_by_name(records: [Record]) -> Map<Text, List<EntryIndex>> {
@@ -59,10 +70,48 @@ fn index_by_name(records: [Record]) -> Map<Text, List<EntryIndex>> {
   by_name
 }
 
+// Returns each entry's links, and the number of entries that have each link. Every entry has a link
+// to itself, and a link between two entries goes both ways, so those two share both of its ends.
+fn index_links(entries: [Entry], by_id: Map<Text, EntryIndex>) -> (List<List<Link>>, List<Size>) {
+  var links_by_entry = List.filled_by(entries.size, index => List.filled(1, Link(index)))
+  var topics = Map<Text, Link>()
+  for index, entry in entries {
+    for target in entry.links {
+      if by_id.get(target) is some(other) {
+        links_by_entry[index].push(other)
+        links_by_entry[other].push(index)
+      } else {
+        unused = entries.size + topics.size
+        links_by_entry[index].push(topics.get_or_insert(target, unused))
+      }
+    }
+  }
+
+  var holder_counts = List.filled(entries.size + topics.size, Size(0))
+  for edit links in links_by_entry {
+    links.sort()
+    links.dedup()
+    for link in links { holder_counts[link] += 1 }
+  }
+
+  (links_by_entry, holder_counts)
+}
+
 pub fn Catalog.find(self, id: Str) -> EntryIndex? { @by_id.get(id) }
 
 // Returns the entries that carry a normalized name, the most popular first, and then by id.
 pub fn Catalog.carriers(self, name: Str) -> List<EntryIndex> {
   carriers = @by_name.get(name) else return []
   carriers.sorted_by(index => (-@records[index].popularity, @records[index].id[..]))
+}
+
+pub fn Catalog.links(self, entry: EntryIndex) -> [Link] { @links_by_entry[entry] }
+
+// What two entries gain by sharing a link. The more entries have it, the less it says about them.
+pub fn Catalog.worth(self, link: Link) -> Evidence { Evidence(1).div(@holder_counts[link], :down) }
+
+// Returns the total worth of the links that two entries share, or none if an id isn't an entry's.
+pub fn Catalog.relatedness(self, id: Str, other_id: Str) -> Evidence? {
+  others = Set.of(@links(try @find(other_id)))
+  @links(try @find(id)).filter(link => others.has(link)).sum(link => @worth(link))
 }

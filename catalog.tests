@@ -32,3 +32,33 @@ test "two entries can't have one id" {
 }
 
 expect "{DuplicateId { id: "a" }}" == `more than one entry has the id "a"`
+
+fn linked(id: Str, links: List<Text>) -> Entry { Entry { id, aliases: [], links } }
+
+test "a shared link is worth less the more entries have it" {
+  catalog = Catalog.new([
+    linked("venus", ["thing", "planet"]),
+    linked("mars", ["thing", "planet"]),
+    linked("copper", ["thing"]),
+    linked("tin", ["thing"]),
+    linked("queen", ["music"]),
+  ])
+
+  expect catalog.relatedness("copper", "tin") == 0.25
+  expect catalog.relatedness("venus", "mars") == 0.75
+  expect catalog.relatedness("venus", "queen") == 0
+  expect catalog.relatedness("venus", "planet") is none
+  expect catalog.relatedness("planet", "venus") is none
+}
+
+test "a link between entries relates them both ways, and relates those that one entry links to" {
+  catalog = Catalog.new([linked("sun", ["venus", "mars"]), linked("venus", []), linked("mars", [])])
+  expect catalog.relatedness("venus", "mars") == 0.333333
+  expect catalog.relatedness("sun", "venus") == 0.833333
+  expect catalog.relatedness("venus", "sun") == 0.833333
+}
+
+test "a link counts once, however often it's given" {
+  catalog = Catalog.new([linked("a", ["a", "b", "b", "x", "x"]), linked("b", ["a", "x"])])
+  expect catalog.relatedness("a", "b") == 1.5
+}
