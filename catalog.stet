@@ -99,6 +99,10 @@ fn index_links(entries: [Entry], by_id: Map<Text, EntryIndex>) -> (List<List<Lin
 
 pub fn Catalog.find(self, id: Str) -> EntryIndex? { @by_id.get(id) }
 
+pub fn Catalog.carries(self, entry: EntryIndex, name: Text) -> Bool {
+  @records[entry].names.has(name)
+}
+
 // Returns the entries that carry a normalized name, the most popular first, and then by id.
 pub fn Catalog.carriers(self, name: Str) -> List<EntryIndex> {
   carriers = @by_name.get(name) else return []

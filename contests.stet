@@ -1,0 +1,66 @@
+// Gathers the candidates for a document's mentions.
+
+import ./catalog { Catalog, EntryIndex, normalize }
+
+// A name as it appears in the document. If its meaning is already known, pin is that entry's id.
+pub data Mention { text: Text, pin: Text? = none }
+
+// A pin that can't be kept. The mention is a position in the list of mentions.
+pub data BadPin { mention: Size, id: Text, reason: PinProblem }
+pub type PinProblem = no_such_entry | lacks_alias
+
+BadPin is Shown {
+  fn text(self) -> Text {
+    problem = match @reason {
+      :no_such_entry => "isn't in the catalog"
+      :lacks_alias => "doesn't carry its alias"
+    }
+
+    "mention {@mention} is pinned to \"{@id}\", which {problem}"
+  }
+}
+
+// One choice to be made. Mentions with the same name and the same pin share a contest, so that
+// repeating a name adds no evidence.
+pub data Contest {
+  name: Text,
+  pin: EntryIndex?,
+  first_mention: Size,
+  // The most popular comes first. A pinned contest has just its pin.
+  candidates: List<EntryIndex>,
+}
+
+// A position in a document's contests.
+pub type ContestIndex = Size
+
+pub data Document { contests: List<Contest>, contest_by_mention: List<ContestIndex> }
+
+pub fn gather(catalog: Catalog, mentions: [Mention]) -> Document fails BadPin {
+  var contests = List<Contest>(), contest_by_mention = List<ContestIndex>()
+  var seen = Map<(Text, EntryIndex?), ContestIndex>()
+  for position, mention in mentions {
+    name = normalize(mention.text)
+    pin = find_pin(catalog, mention, name, position)
+    if seen.get((name, pin)) is some(earlier) {
+      contest_by_mention.push(earlier)
+      continue
+    }
+
+    candidates: List<EntryIndex> = if pin is some(entry) { [entry] } else { catalog.carriers(name) }
+    seen[(name, pin)] = contests.size
+    contest_by_mention.push(contests.size)
+    contests.push(Contest { name, pin, first_mention: position, candidates })
+  }
+
+  Document { contests, contest_by_mention }
+}
+
+fn find_pin(catalog: Catalog, mention: Mention, name: Text, position: Size) -> EntryIndex? {
+  id = try mention.pin
+  entry = catalog.find(id) else fail BadPin { mention: position, id, reason: :no_such_entry }
+  if not catalog.carries(entry, name) {
+    fail BadPin { mention: position, id, reason: :lacks_alias }
+  }
+
+  entry
+}
