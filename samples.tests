@@ -1,6 +1,7 @@
 // A small catalog that several modules' tests share.
 
 import ./catalog { Catalog, Entry }
+import ./contests { Mention }
 
 pub fn entry(id: Str, aliases: List<Text>, popularity: Size, links: List<Text>) -> Entry {
   Entry { id, aliases, popularity, links }
@@ -18,4 +19,12 @@ pub fn mercury_catalog() -> Catalog {
     entry("tin", ["Tin"], 20, ["metals"]),
     entry("band", ["Queen"], 80, []),
   ])
+}
+
+// Makes a mention of each text, and reads "Mercury=planet" as one that's pinned.
+pub fn mentions(texts: List<Text>) -> List<Mention> {
+  texts.map(written => {
+    (text, pin) = written.cut('=')
+    Mention { text, pin }
+  })
 }

@@ -1,0 +1,80 @@
+// Works out which of a document's candidates support each other, and how strongly.
+
+import ./catalog { Catalog, EntryIndex, Evidence, Link }
+import ./contests { Contest, ContestIndex }
+
+// An entry, as the possible meaning of one contest.
+pub data Candidate { contest: ContestIndex, entry: EntryIndex }
+
+// A position in a graph's candidates.
+pub type CandidateIndex = Size
+
+pub data Offer { from: CandidateIndex, strength: Evidence }
+
+pub type Graph {
+  pub readonly catalog: read Catalog,
+  pub readonly contests: [Contest],
+  // These are in the order that settles ties, which doesn't depend on the order of the input.
+  pub readonly candidates: List<Candidate>,
+  // With this, candidates that have no link in common are never compared.
+  holders: Map<Link, List<CandidateIndex>>,
+}
+
+pub fn Graph.new(catalog: Catalog, contests: [Contest]) -> Graph {
+  var candidates = List<Candidate>()
+  for index, contest in contests {
+    for entry in contest.candidates { candidates.push(Candidate { contest: index, entry }) }
+  }
+
+  candidates.sort_by(candidate => {
+    record = catalog.records[candidate.entry]
+    (-record.popularity, record.id[..], contests[candidate.contest].name[..])
+  })
+
+  var holders = Map<Link, List<CandidateIndex>>()
+  for index, candidate in candidates {
+    for link in catalog.links(candidate.entry) { holders.get_or_insert(link, []).push(index) }
+  }
+
+  Graph { catalog, contests, candidates, holders }
+}
+
+// Returns the support that each other candidate would give this one. All support comes from here.
+pub fn Graph.offers_to(self, receiver: Candidate) -> List<Offer> {
+  var offers = List<Offer>()
+  for from, strength in @related_to(receiver.entry) {
+    if @may_support(@candidates[from], receiver) { offers.push(Offer { from, strength }) }
+  }
+
+  offers
+}
+
+fn Graph.related_to(self, entry: EntryIndex) -> Map<CandidateIndex, Evidence> {
+  var related = Map<CandidateIndex, Evidence>()
+  for link in @catalog.links(entry) {
+    worth = @catalog.worth(link)
+    if worth == 0 { continue }
+    holders = @holders.get(link) else panic("a candidate's own links are indexed")
+    for holder in holders { related.get_or_insert(holder, 0) += worth }
+  }
+
+  related
+}
+
+fn Graph.may_support(self, giver: Candidate, receiver: Candidate) -> Bool {
+  if giver.contest == receiver.contest { return false }
+  here = @contests[receiver.contest]
+  there = @contests[giver.contest]
+
+  // "Freddie Mercury" says which "Mercury" is meant, but not if both names also fit someone else.
+  if giver.entry == receiver.entry {
+    return here.candidates.all(other => other == receiver.entry or not @is_candidate(other, there))
+  }
+
+  // Rivals are told by their aliases, so that one can't come back by way of another mention.
+  not @catalog.carries(giver.entry, here.name) and not @catalog.carries(receiver.entry, there.name)
+}
+
+fn Graph.is_candidate(self, entry: EntryIndex, contest: Contest) -> Bool {
+  if contest.pin is some(pin) { entry == pin } else { @catalog.carries(entry, contest.name) }
+}
