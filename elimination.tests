@@ -1,0 +1,68 @@
+import ./catalog { Catalog }
+import ./contests { gather }
+import ./samples { entry, mentions, mercury_catalog }
+
+// Describes each contest's outcome, as in "planet over singer".
+fn outcomes(catalog: Catalog, texts: List<Text>) -> List<Text> {
+  document = gather(catalog, mentions(texts))
+  eliminate(Graph.new(catalog, document.contests)).map(outcome => {
+    winner = catalog.records[outcome.winner else return "nobody"].id
+    runner_up = catalog.records[outcome.runner_up else return winner].id
+    "{winner} over {runner_up}"
+  })
+}
+
+test "candidates that fit together beat more popular ones" {
+  catalog = mercury_catalog()
+  expect outcomes(catalog, ["Mercury", "Venus"]) == ["planet over singer", "venus over player"]
+  expect outcomes(catalog, ["Mercury", "Copper"]) == ["element over singer", "copper"]
+}
+
+test "with no support, the most popular wins" {
+  expect outcomes(mercury_catalog(), ["Mercury", "Pluto"]) == ["singer over planet", "nobody"]
+}
+
+test "popularity can make up for less than half of a rival's support, and no more" {
+  (links, expected) = each((2, "famous over obscure"), (3, "obscure over famous"))
+  catalog = Catalog.new([
+    entry("famous", ["A"], 1 << 56, ["x"]),
+    entry("obscure", ["A"], 0, List.filled_by(links, i => "y{i}")),
+    entry("b", ["B"], 0, ["x", "y0", "y1", "y2"]),
+  ])
+
+  expect outcomes(catalog, ["A", "B"]) == [expected, "b"]
+}
+
+test "a candidate that's removed takes its support with it" {
+  // At first a1 leads, but only because of b1, which C rules out.
+  catalog = Catalog.new([
+    entry("a1", ["A"], 1, ["p", "q", "r"]),
+    entry("a2", ["A"], 1, ["s", "t"]),
+    entry("a3", ["A"], 1, ["p"]),
+    entry("b1", ["B"], 0, ["p", "q", "r"]),
+    entry("b2", ["B"], 1, ["u", "v"]),
+    entry("c", ["C"], 1, ["s", "t", "u", "v"]),
+  ])
+
+  expect outcomes(catalog, ["A", "B"]) == ["a1 over a3", "b1 over b2"]
+  expect outcomes(catalog, ["A", "B", "C"]) == ["a2 over a1", "b2 over b1", "c"]
+}
+
+test "a mention with many candidates has no more say than one with few" {
+  catalog = Catalog.new([
+    entry("a1", ["A"], 1, ["crowd"]),
+    entry("a2", ["A"], 1, ["pair"]),
+    entry("b1", ["B"], 1, ["crowd", "x"]),
+    entry("b2", ["B"], 1, ["crowd", "x"]),
+    entry("b3", ["B"], 1, ["crowd", "x"]),
+    entry("c", ["C"], 1, ["pair", "x"]),
+  ])
+
+  expect outcomes(catalog, ["A", "B", "C"])[0] == "a2 over a1"
+}
+
+test "an exact tie goes to the first id" {
+  catalog =
+    Catalog.new([entry("b", ["X"], 0, []), entry("a", ["X"], 0, []), entry("c", ["X"], 0, [])])
+  expect outcomes(catalog, ["X"]) == ["a over b"]
+}
