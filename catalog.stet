@@ -17,16 +17,16 @@ pub data Entry {
 pub type Evidence = Decimal(6)
 
 // A position in a catalog's records.
-pub type EntryIndex = Size
+internal type EntryIndex = Size
 
 // Stands for something that's linked to. An entry's is its EntryIndex, and the topics come after.
-pub type Link = Size
+internal type Link = Size
 
 // An entry as the catalog keeps it. Its names are the normalized forms of its aliases.
-pub data Record { id: Text, names: List<Text>, popularity: Size }
+internal data Record { id: Text, names: List<Text>, popularity: Size }
 
 pub type Catalog {
-  pub readonly records: List<Record>,
+  internal readonly records: List<Record>,
   by_id: Map<Text, EntryIndex>,
   by_name: Map<Text, List<EntryIndex>>,
   links_by_entry: List<List<Link>>,
@@ -41,7 +41,7 @@ DuplicateId is Shown {
 
 // Returns the form in which aliases and mentions are compared. It ignores case, how an accent was
 // typed, and the spacing of words, since a document may break a name across lines.
-pub fn normalize(alias: Str) -> Text { unicode.name_key(alias).words().list().join(" ") }
+internal fn normalize(alias: Str) -> Text { unicode.name_key(alias).words().list().join(" ") }
 
 pub fn Catalog.new(entries: [Entry]) -> Catalog fails DuplicateId {
   var records = List<Record>(), by_id = Map<Text, EntryIndex>()
@@ -97,22 +97,24 @@ fn index_links(entries: [Entry], by_id: Map<Text, EntryIndex>) -> (List<List<Lin
   (links_by_entry, holder_counts)
 }
 
-pub fn Catalog.find(self, id: Str) -> EntryIndex? { @by_id.get(id) }
+internal fn Catalog.find(self, id: Str) -> EntryIndex? { @by_id.get(id) }
 
-pub fn Catalog.carries(self, entry: EntryIndex, name: Text) -> Bool {
+internal fn Catalog.carries(self, entry: EntryIndex, name: Text) -> Bool {
   @records[entry].names.has(name)
 }
 
 // Returns the entries that carry a normalized name, the most popular first, and then by id.
-pub fn Catalog.carriers(self, name: Str) -> List<EntryIndex> {
+internal fn Catalog.carriers(self, name: Str) -> List<EntryIndex> {
   carriers = @by_name.get(name) else return []
   carriers.sorted_by(index => (-@records[index].popularity, @records[index].id[..]))
 }
 
-pub fn Catalog.links(self, entry: EntryIndex) -> [Link] { @links_by_entry[entry] }
+internal fn Catalog.links(self, entry: EntryIndex) -> [Link] { @links_by_entry[entry] }
 
 // What two entries gain by sharing a link. The more entries have it, the less it says about them.
-pub fn Catalog.worth(self, link: Link) -> Evidence { Evidence(1).div(@holder_counts[link], :down) }
+internal fn Catalog.worth(self, link: Link) -> Evidence {
+  Evidence(1).div(@holder_counts[link], :down)
+}
 
 // Returns the total worth of the links that two entries share, or none if an id isn't an entry's.
 pub fn Catalog.relatedness(self, id: Str, other_id: Str) -> Evidence? {

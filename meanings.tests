@@ -1,0 +1,83 @@
+import ./samples { entry, mentions, mercury_catalog }
+
+fn ids(catalog: Catalog, texts: List<Text>, required: Evidence = 0.01) -> List<Text> {
+  resolve(catalog, mentions(texts), required).map(resolution => resolution.id else "?")
+}
+
+test "Mercury means one thing beside Venus and another beside Copper" {
+  expect ids(mercury_catalog(), ["Mercury", "Venus"]) == ["planet", "venus"]
+  expect ids(mercury_catalog(), ["Mercury", "Copper"]) == ["element", "copper"]
+  expect ids(mercury_catalog(), ["Freddie Mercury", "Mercury"]) == ["singer", "singer"]
+}
+
+test "a resolution has its supporters and its runner-up" {
+  resolutions = resolve(mercury_catalog(), mentions(["Tin", "Mercury", "Venus=venus", "Copper"]))
+  expect resolutions[1].value == Resolution {
+    id: "element",
+    evidence: 0.666666,
+    supporters: [
+      Supporter { id: "copper", mention: 3, strength: 0.333333 },
+      Supporter { id: "tin", mention: 0, strength: 0.333333 },
+    ],
+    runner_up: RunnerUp { id: "planet", evidence: 0.5 },
+  }
+}
+
+test "a name that nothing carries is unknown, even if no evidence is required" {
+  expect resolve(mercury_catalog(), mentions(["Pluto"]), 0)[0].value == Resolution {}
+  expect ids(Catalog.new([]), ["Pluto", ""], 0) == ["?", "?"]
+  expect ids(mercury_catalog(), []).is_empty()
+}
+
+test "having no rivals isn't evidence, and nor is being repeated" {
+  resolutions = resolve(mercury_catalog(), mentions(["Copper", "Queen", "Copper"]))
+  expect resolutions[0].value == Resolution { rejected: "copper" }
+  expect resolutions[1].value == Resolution { rejected: "band" }
+  expect resolutions[2].value == Resolution { rejected: "copper" }
+}
+
+test "if no evidence is required, a lone mention gets its most popular meaning" {
+  expect ids(mercury_catalog(), ["Mercury"], 0) == ["singer"]
+}
+
+test "exactly the required evidence is enough" {
+  expect ids(mercury_catalog(), ["Mercury", "Venus"], 0.5) == ["planet", "venus"]
+  expect ids(mercury_catalog(), ["Mercury", "Venus"], 0.500001) == ["?", "?"]
+}
+
+test "by default, a link is enough if at most 100 entries have it" {
+  (size, expected) = each((100, "0"), (101, "?"))
+  catalog = Catalog.new(List.filled_by(size, i => entry("{i}", ["{i}"], 0, ["topic"])))
+  expect (resolve(catalog, mentions(["0", "1"]))[0].id else "?") == expected
+}
+
+test "an unknown supports nobody" {
+  // The ends of this chain have too little evidence, and without them so has the rest.
+  catalog = Catalog.new(List.filled_by(5, i => entry("e{i}", ["{i}"], 0, ["{i}", "{i + 1}"])))
+  expect ids(catalog, ["2", "1", "3", "0", "4"], 1) == ["?", "?", "?", "?", "?"]
+  expect ids(catalog, ["2", "1", "3", "0=e0", "4=e4"], 1) == ["e2", "e1", "e3", "e0", "e4"]
+}
+
+test "an entry that's chosen under several names supports once" {
+  texts: List<Text> = ["Mercury", "Morning Star", "Venus", "Venus=venus"]
+  resolution = resolve(mercury_catalog(), mentions(texts))[0]
+  expect resolution.supporters == [Supporter { id: "venus", mention: 1, strength: 0.5 }]
+}
+
+test "a pin holds against the evidence, and needs none" {
+  texts: List<Text> = ["Mercury=singer", "Copper", "Tin"]
+  expect resolve(mercury_catalog(), mentions(texts), 9)[0].value == Resolution { id: "singer" }
+}
+
+test "a pin steers the other mentions" {
+  expect ids(mercury_catalog(), ["Mercury", "Venus=player"]) == ["?", "player"]
+  expect ids(mercury_catalog(), ["Mercury", "Mercury=element"]) == ["element", "element"]
+}
+
+test "a pin that can't be kept fails the call" {
+  expect resolve(mercury_catalog(), mentions(["Tin", "Mercury=tin"])) fails BadPin {
+    mention: 1,
+    id: "tin",
+    reason: :lacks_alias,
+  }
+}
