@@ -1,0 +1,114 @@
+// A slow, plain version of the rules, which works everything out afresh at each step. It calls
+// none of the package's code, and expects names that are already in lower case.
+
+import meanings { Entry, Evidence, Mention, Resolution, RunnerUp, Supporter }
+
+// An entry as a meaning of the mention at this position.
+data Pick { at: Size, entry: Entry }
+
+type Model { entries: [Entry], mentions: [Mention] }
+
+pub fn expected(entries: [Entry], mentions: [Mention], required: Evidence) -> List<Resolution> {
+  model = Model { entries, mentions }
+  var running = List<Pick>(), removed = List<Pick>()
+  for at, mention in mentions {
+    if mentions.find(mention) == at {
+      running.extend(model.candidates(at).map(entry => Pick { at, entry }))
+    }
+  }
+
+  while model.weakest(running) is some(loser) {
+    running.retain(pick => pick != loser)
+    removed.push(loser)
+  }
+
+  var chosen = copy running
+  loop {
+    strong = chosen.filter(pick => {
+      mentions[pick.at].pin is not none or model.evidence(pick, chosen) >= required
+    })
+
+    if strong.size == chosen.size { break }
+    chosen = strong
+  }
+
+  mentions.map(mention => {
+    winner = running.first_where(pick => mentions[pick.at] == mention) else return Resolution {}
+    Resolution {
+      id: if chosen.has(winner) { winner.entry.id } else { none },
+      rejected: if chosen.has(winner) { none } else { winner.entry.id },
+      evidence: model.evidence(winner, chosen),
+      supporters: model.supporters(winner, chosen),
+      runner_up: removed
+        .last_where(pick => pick.at == winner.at)
+        .map(pick => RunnerUp { id: pick.entry.id, evidence: model.evidence(pick, chosen) }),
+    }
+  })
+}
+
+fn Model.candidates(self, at: Size) -> List<Entry> {
+  mention = @mentions[at]
+  @entries.filter(entry => {
+    entry.aliases.has(mention.text) and (mention.pin is none or mention.pin == entry.id)
+  })
+}
+
+fn Model.has_link(self, entry: Entry, link: Text) -> Bool {
+  entry.id == link
+    or entry.links.has(link)
+    or @entries.any(other => other.id == link and other.links.has(entry.id))
+}
+
+fn Model.relatedness(self, a: Entry, b: Entry) -> Evidence {
+  links = Set.of(@entries.flat_map(entry => entry.links + [entry.id])).keys()
+  links
+    .filter(link => @has_link(a, link) and @has_link(b, link))
+    .sum(link => Evidence.units(1_000_000 / @entries.count(entry => @has_link(entry, link))))
+}
+
+fn Model.strength(self, giver: Pick, receiver: Pick) -> Evidence {
+  is_allowed = if giver.at == receiver.at {
+    false
+  } else if giver.entry == receiver.entry {
+    @candidates(giver.at).count(entry => @candidates(receiver.at).has(entry)) == 1
+  } else {
+    not [giver.at, receiver.at].any(at => {
+      giver.entry.aliases.has(@mentions[at].text) and receiver.entry.aliases.has(@mentions[at].text)
+    })
+  }
+
+  if is_allowed { @relatedness(giver.entry, receiver.entry) } else { 0 }
+}
+
+fn Model.score(self, pick: Pick, running: [Pick]) -> Evidence {
+  var support = Evidence(0)
+  for at in 0..@mentions.size {
+    support += running.filter(other => other.at == at).map(other => @strength(other, pick)).max()
+      else 0
+  }
+
+  most = @candidates(pick.at).map(entry => entry.popularity).max() else panic("it's a candidate")
+  support * if most == 0 { 2000 } else { 1000 + 1000 * pick.entry.popularity / most }
+}
+
+fn Model.weakest(self, running: [Pick]) -> Pick? {
+  running.filter(pick => running.count(other => other.at == pick.at) > 1).max_by(pick => {
+    (-@score(pick, running), -pick.entry.popularity, pick.entry.id, @mentions[pick.at].text)
+  })
+}
+
+fn Model.supporters(self, pick: Pick, chosen: [Pick]) -> List<Supporter> {
+  var supporters = List<Supporter>()
+  for other in chosen {
+    strength = @strength(other, pick)
+    if strength > 0 and not supporters.any(known => known.id == other.entry.id) {
+      supporters.push(Supporter { id: other.entry.id, mention: other.at, strength })
+    }
+  }
+
+  supporters.sorted_by(supporter => (-supporter.strength, supporter.id))
+}
+
+fn Model.evidence(self, pick: Pick, chosen: [Pick]) -> Evidence {
+  @supporters(pick, chosen).sum(supporter => supporter.strength)
+}

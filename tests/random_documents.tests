@@ -1,0 +1,77 @@
+import meanings { Catalog, Entry, Evidence, Mention, Resolution }
+import random
+import ./model
+
+data Case { entries: List<Entry>, mentions: List<Mention>, required: Evidence }
+
+// There are few names, links and popularities, so that rivals, repeats and ties are common.
+fn random_case(edit rng: random.Rng) -> Case {
+  entries = List.filled_by(4 + rng.below(10), index => Entry {
+    id: "e{index}",
+    aliases: List.filled_by(1 + rng.below(2), _ => "name {rng.below(7)}"),
+    popularity: rng.below(4),
+    links: List.filled_by(rng.below(4), _ => "e{rng.below(18)}"),
+  })
+
+  mentions = List.filled_by(rng.below(9), _ => {
+    text = "name {rng.below(7)}"
+    carriers = entries.filter(entry => entry.aliases.has(text))
+    Mention { text, pin: if rng.below(6) == 0 { rng.choice(carriers)?.id } else { none } }
+  })
+
+  Case { entries, mentions, required: Evidence(0.25) * rng.below(7) }
+}
+
+fn Case.resolve(self) -> List<Resolution> {
+  meanings.resolve(Catalog.new(@entries), @mentions, @required).map(resolution => resolution.value)
+}
+
+// Makes several cases of each generated seed, since most of the rules need a rare combination.
+fn cases(seed: u32) -> List<Case> {
+  var rng = random.new(seed)
+  List.filled_by(10, _ => random_case(edit rng))
+}
+
+test "the answers are those of the plain model" (seed: u32) {
+  for case in cases(seed) {
+    expect case.resolve() == model.expected(case.entries, case.mentions, case.required)
+  }
+}
+
+test "a supporter's strength is its relatedness to the winner" (seed: u32) {
+  for case in cases(seed) {
+    catalog = Catalog.new(case.entries)
+    for resolution in case.resolve() {
+      winner = resolution.id else resolution.rejected else continue
+      for supporter in resolution.supporters {
+        expect catalog.relatedness(winner, supporter.id) == supporter.strength
+      }
+    }
+  }
+}
+
+// Leaves out the supporters' positions, which move with the mentions.
+fn answers_by_mention(case: Case) -> Map<Mention, Resolution> {
+  var answers = Map<Mention, Resolution>()
+  for at, resolution in case.resolve() {
+    supporters = resolution.supporters.map(each => meanings.Supporter { ..each, mention: 0 })
+    answers[case.mentions[at]] = Resolution { ..resolution, supporters }
+  }
+
+  answers
+}
+
+test "shuffling the entries and mentions, or repeating mentions, changes no answer" (seed: u32) {
+  var rng = random.new(seed)
+  for case in cases(seed) {
+    var changed = Case { ..case, mentions: case.mentions + case.mentions.first_items(2) }
+    rng.shuffle(edit changed.entries)
+    rng.shuffle(edit changed.mentions)
+    expect answers_by_mention(changed) == answers_by_mention(case)
+  }
+}
+
+test "any entries and mentions get an answer or a refusal" (case: Case) {
+  resolutions = case.resolve() catch _ { return }
+  expect resolutions.size == case.mentions.size
+}
