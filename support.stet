@@ -54,7 +54,7 @@ fn Graph.related_to(self, entry: EntryIndex) -> Map<CandidateIndex, Evidence> {
   for link in @catalog.links(entry) {
     worth = @catalog.worth(link)
     if worth == 0 { continue }
-    holders = @holders.get(link) else panic("a candidate's own links are indexed")
+    holders = @holders.get(link) else continue
     for holder in holders { related.get_or_insert(holder, 0) += worth }
   }
 
