@@ -1,0 +1,59 @@
+// Times the package on large inputs, and fails if any mention gets the wrong answer.
+
+import meanings { Catalog, Entry, Evidence, Mention }
+
+data WrongAnswer { title: Text, mention: Size }
+
+// Each name has one entry in each of `rivals` subjects, and each subject has topics of 20 entries.
+// Subject 0 is the least popular, but it's the only one whose topics hold neighboring names.
+fn subjects(names: Size, rivals: Size, common_links: List<Text>) -> List<Entry> {
+  List.filled_by(names * rivals, index => {
+    name = index / rivals
+    subject = index % rivals
+    topic = if subject == 0 { name / 20 } else { name % names.ceil_div(20) }
+    Entry {
+      id: "{name} in {subject}",
+      aliases: ["Name {name}"],
+      popularity: 100 + subject,
+      links: common_links + ["topic {topic} of {subject}"],
+    }
+  })
+}
+
+// Each entry shares a link with its two neighbors. Their names are far apart in the document, so
+// that the winners don't happen to fall in the order that they're checked.
+fn chain(size: Size) -> List<Entry> {
+  List.filled_by(size, at => Entry {
+    id: "e{at}",
+    aliases: ["Name {at * 7919 % size}"],
+    links: ["{at}", "{at + 1}"],
+  })
+}
+
+// Mentions the first `names` names ten times each, and checks their ids against `expected`.
+fn time(
+  title: Str,
+  entries: [Entry],
+  names: Size,
+  required: Evidence,
+  expected: fn(Size) -> Text?,
+) {
+  mentions = List.filled_by(10 * names, at => Mention { text: "Name {at % names}" })
+  start = Clock.monotonic()
+  catalog = Catalog.new(entries)
+  built = Clock.monotonic()
+  resolutions = meanings.resolve(catalog, mentions, required)
+  resolved = Clock.monotonic()
+  for at, resolution in resolutions {
+    if resolution.id != expected(at % names) { fail WrongAnswer { title, mention: at } }
+  }
+
+  Console.print("{title}: catalog {(built - start).ms()} ms, resolve {(resolved - built).ms()} ms")
+}
+
+fn main() {
+  time("1,000,000 entries, 2,000 names", subjects(100_000, 10, []), 2000, 0.5, n => "{n} in 0")
+  time("1,000 rivals for each of 20 names", subjects(400, 1000, []), 20, 0.5, n => "{n} in 0")
+  time("5,000 candidates, all related", subjects(10_000, 10, ["thing"]), 500, 0.5, n => "{n} in 0")
+  time("10,000 winners that fall in turn", chain(10_000), 10_000, 1, _ => none)
+}
