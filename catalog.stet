@@ -32,6 +32,8 @@ pub type Catalog {
   links_by_entry: List<List<Link>>,
   holder_counts: List<Size>,
 }
+  claim ids_are_indexed(@records, @by_id)
+  claim names_are_carried(@records, @by_name)
 
 pub data DuplicateId { id: Text }
 
@@ -44,8 +46,16 @@ DuplicateId is Shown {
 internal fn normalize(alias: Str) -> Text { unicode.name_key(alias).words().list().join(" ") }
 
 pub fn Catalog.new(entries: [Entry]) -> Catalog fails DuplicateId {
+  claim if succeeds {
+    result.records.size == entries.size
+      and every index, entry in entries { is_record_of(result.records[index], entry) }
+  }
+
   var records = List<Record>(), by_id = Map<Text, EntryIndex>()
   for index, entry in entries {
+    invariant records.size == index and ids_are_indexed(records, by_id)
+    invariant every done in 0..index { is_record_of(records[done], entries[done]) }
+
     if by_id.has(entry.id) { fail DuplicateId { id: entry.id } }
     by_id[entry.id] = index
     names = entry.aliases.map(alias => normalize(alias))
@@ -58,9 +68,15 @@ pub fn Catalog.new(entries: [Entry]) -> Catalog fails DuplicateId {
 }
 
 fn index_by_name(records: [Record]) -> Map<Text, List<EntryIndex>> {
+  claim names_are_carried(records, result)
+
   var by_name = Map<Text, List<EntryIndex>>()
   for index, record in records {
+    invariant names_are_carried(records, by_name)
+
     for name in record.names {
+      invariant names_are_carried(records, by_name)
+
       // Two aliases may have one normalized form, and an entry mustn't become its own rival.
       edit carriers = by_name.get_or_insert(name, [])
       if carriers.last() != index { carriers.push(index) }
@@ -105,6 +121,8 @@ internal fn Catalog.carries(self, entry: EntryIndex, name: Text) -> Bool {
 
 // Returns the entries that carry a normalized name, the most popular first, and then by id.
 internal fn Catalog.carriers(self, name: Str) -> List<EntryIndex> {
+  claim every entry in result { entry < @records.size and @records[entry].names.has(name) }
+
   carriers = @by_name.get(name) else return []
   carriers.sorted_by(index => (-@records[index].popularity, @records[index].id[..]))
 }
@@ -120,4 +138,28 @@ internal fn Catalog.worth(self, link: Link) -> Evidence {
 pub fn Catalog.relatedness(self, id: Str, other_id: Str) -> Evidence? {
   others = Set.of(@links(try @find(other_id)))
   @links(try @find(id)).filter(link => others.has(link)).sum(link => @worth(link))
+}
+
+// The claims are written in terms of these definitions.
+
+// Whether the entry with this id has an alias that matches the text.
+pub spec fn Catalog.has_alias(self, id: Str, text: Str) -> Bool {
+  @by_id.get(id) is some(entry)
+    and entry < @records.size
+    and @records[entry].names.has(normalize(text))
+}
+
+spec fn is_record_of(record: Record, entry: Entry) -> Bool {
+  record.id == entry.id and record.names == entry.aliases.map(alias => normalize(alias))
+}
+
+spec fn ids_are_indexed(records: [Record], by_id: Map<Text, EntryIndex>) -> Bool {
+  (every index, record in records { by_id.get(record.id) == index })
+    and every id, index in by_id { index < records.size and records[index].id == id }
+}
+
+spec fn names_are_carried(records: [Record], by_name: Map<Text, List<EntryIndex>>) -> Bool {
+  every name, carriers in by_name {
+    every index in carriers { index < records.size and records[index].names.has(name) }
+  }
 }
