@@ -36,9 +36,20 @@ pub type ContestIndex = Size
 pub data Document { contests: List<Contest>, contest_by_mention: List<ContestIndex> }
 
 pub fn gather(catalog: Catalog, mentions: [Mention]) -> Document fails BadPin {
+  claim fails == any mention in mentions { has_bad_pin(catalog, mention) }
+  claim if succeeds {
+    is_gathered(catalog, mentions, result.contests, result.contest_by_mention)
+  }
+
   var contests = List<Contest>(), contest_by_mention = List<ContestIndex>()
   var seen = Map<(Text, EntryIndex?), ContestIndex>()
   for position, mention in mentions {
+    invariant every done in 0..position { not has_bad_pin(catalog, mentions[done]) }
+    invariant is_gathered(catalog, mentions[..position], contests, contest_by_mention)
+    invariant every key, index in seen {
+      index < contests.size and contests[index].name == key.0 and contests[index].pin == key.1
+    }
+
     name = normalize(mention.text)
     pin = find_pin(catalog, mention, name, position)
     if seen.get((name, pin)) is some(earlier) {
@@ -63,4 +74,45 @@ fn find_pin(catalog: Catalog, mention: Mention, name: Text, position: Size) -> E
   }
 
   entry
+}
+
+// The claims are written in terms of these definitions.
+
+pub spec fn has_bad_pin(catalog: Catalog, mention: Mention) -> Bool {
+  mention.pin is some(id) and not catalog.has_alias(id, mention.text)
+}
+
+pub spec fn is_gathered(
+  catalog: Catalog,
+  mentions: [Mention],
+  contests: [Contest],
+  contest_by_mention: [ContestIndex],
+) -> Bool {
+  contest_by_mention.size == mentions.size
+    and (every at, index in contest_by_mention {
+      index < contests.size and is_contest_for(catalog, contests[index], mentions[at])
+    })
+    and every index, contest in contests {
+      has_right_candidates(catalog, contest)
+        and contest.first_mention < mentions.size
+        and contest_by_mention[contest.first_mention] == index
+    }
+}
+
+spec fn is_contest_for(catalog: Catalog, contest: Contest, mention: Mention) -> Bool {
+  contest.name == normalize(mention.text)
+    and if contest.pin is some(pin) {
+      pin < catalog.records.size and mention.pin == catalog.records[pin].id
+    } else {
+      mention.pin is none
+    }
+}
+
+spec fn has_right_candidates(catalog: Catalog, contest: Contest) -> Bool {
+  (contest.pin is none or contest.pin == contest.candidates.first())
+    and every entry in contest.candidates {
+      entry < catalog.records.size
+        and catalog.records[entry].names.has(contest.name)
+        and (contest.pin is none or contest.pin == entry)
+    }
 }

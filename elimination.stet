@@ -1,7 +1,7 @@
 // Removes the least supported candidate, again and again, until each contest has just one left.
 
 import ./catalog { EntryIndex, Evidence }
-import ./contests { ContestIndex }
+import ./contests { Contest, ContestIndex }
 import ./support { Candidate, CandidateIndex, Graph, Offer }
 
 // The runner-up is the last rival to be removed. There's a winner unless there was no candidate.
@@ -9,10 +9,14 @@ pub data Outcome { winner: EntryIndex? = none, runner_up: EntryIndex? = none }
 
 // Returns an outcome for each contest.
 pub fn eliminate(graph: Graph) -> List<Outcome> {
-  var outcomes = List.filled(graph.contests.size, Outcome {})
+  claim are_outcomes_of(result, graph.contests)
+
+  var outcomes = graph.contests.map(contest => Outcome { winner: contest.pin })
   var remaining = graph.contests.map(contest => contest.candidates.size)
   var field = Field.new(graph)
   while field.pop_weakest() is some(index) {
+    invariant are_outcomes_of(outcomes, graph.contests)
+
     Candidate { contest, entry } = graph.candidates[index]
     if remaining[contest] == 1 { continue }
     remaining[contest] -= 1
@@ -21,10 +25,23 @@ pub fn eliminate(graph: Graph) -> List<Outcome> {
   }
 
   for index, candidate in graph.candidates {
+    invariant are_outcomes_of(outcomes, graph.contests)
+
     if not field.is_removed[index] { outcomes[candidate.contest].winner = candidate.entry }
   }
 
   outcomes
+}
+
+// Whether each winner was a candidate or a pin, and each pinned contest has one.
+pub spec fn are_outcomes_of(outcomes: [Outcome], contests: [Contest]) -> Bool {
+  outcomes.size == contests.size and every index, contest in contests {
+    if outcomes[index].winner is some(entry) {
+      contest.candidates.has(entry) or contest.pin == entry
+    } else {
+      contest.pin is none
+    }
+  }
 }
 
 // A contest's offers to one receiver, the strongest last. Only the strongest one that's still in

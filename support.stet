@@ -19,11 +19,24 @@ pub type Graph {
   // With this, candidates that have no link in common are never compared.
   holders: Map<Link, List<CandidateIndex>>,
 }
+  claim every candidate in @candidates { is_running(candidate, @contests) }
+
+pub spec fn is_running(candidate: Candidate, contests: [Contest]) -> Bool {
+  candidate.contest < contests.size and contests[candidate.contest].candidates.has(candidate.entry)
+}
 
 pub fn Graph.new(catalog: Catalog, contests: [Contest]) -> Graph {
+  claim identical(result.catalog, catalog) and result.contests == contests
+
   var candidates = List<Candidate>()
   for index, contest in contests {
-    for entry in contest.candidates { candidates.push(Candidate { contest: index, entry }) }
+    invariant every candidate in candidates { is_running(candidate, contests) }
+
+    for entry in contest.candidates {
+      invariant every candidate in candidates { is_running(candidate, contests) }
+
+      candidates.push(Candidate { contest: index, entry })
+    }
   }
 
   candidates.sort_by(candidate => {
@@ -41,8 +54,16 @@ pub fn Graph.new(catalog: Catalog, contests: [Contest]) -> Graph {
 
 // Returns the support that each other candidate would give this one. All support comes from here.
 pub fn Graph.offers_to(self, receiver: Candidate) -> List<Offer> {
+  claim every offer in result {
+    offer.from < @candidates.size and @is_outsider(@candidates[offer.from], receiver)
+  }
+
   var offers = List<Offer>()
   for from, strength in @related_to(receiver.entry) {
+    invariant every offer in offers {
+      offer.from < @candidates.size and @is_outsider(@candidates[offer.from], receiver)
+    }
+
     if @may_support(@candidates[from], receiver) { offers.push(Offer { from, strength }) }
   }
 
@@ -77,4 +98,13 @@ fn Graph.may_support(self, giver: Candidate, receiver: Candidate) -> Bool {
 
 fn Graph.is_candidate(self, entry: EntryIndex, contest: Contest) -> Bool {
   if contest.pin is some(pin) { entry == pin } else { @catalog.carries(entry, contest.name) }
+}
+
+// Whether the giver is from another contest, and isn't a rival meaning of the receiver's name.
+pub spec fn Graph.is_outsider(self, giver: Candidate, receiver: Candidate) -> Bool {
+  giver.contest != receiver.contest
+    and receiver.contest < @contests.size
+    and (giver.entry == receiver.entry
+      or (giver.entry < @catalog.records.size
+        and not @catalog.records[giver.entry].names.has(@contests[receiver.contest].name)))
 }
