@@ -35,6 +35,53 @@ pub fn resolve(
   mentions: [Mention],
   required_evidence: Evidence = default_required_evidence,
 ) -> List<Frozen<Resolution>> fails BadPin {
+  // Only a pin that can't be kept fails the call.
+  claim fails == any mention in mentions {
+    mention.pin is some(id) and not catalog.has_alias(id, mention.text)
+  }
+
+  claim if succeeds { result.size == mentions.size }
+
+  // A mention resolves only to an entry that carries its alias.
+  claim if succeeds {
+    every at, mention in mentions {
+      if result[at].id is some(id) { catalog.has_alias(id, mention.text) }
+    }
+  }
+
+  // A pin never changes, and any other choice has the required evidence.
+  claim if succeeds {
+    every at, mention in mentions {
+      if mention.pin is some(id) {
+        result[at].id == id
+      } else {
+        result[at].id is none or result[at].evidence >= required_evidence
+      }
+    }
+  }
+
+  // The evidence comes from nothing but the choices that were made for other mentions.
+  claim if succeeds {
+    every at, resolution in result {
+      resolution.evidence == resolution.supporters.sum(supporter => supporter.strength)
+        and every supporter in resolution.supporters {
+          supporter.mention != at
+            and supporter.mention < result.size
+            and result[supporter.mention].id == supporter.id
+        }
+    }
+  }
+
+  // No supporter is a rival meaning of the mention's name.
+  claim if succeeds {
+    every at, resolution in result {
+      every supporter in resolution.supporters {
+        supporter.id == (resolution.id else resolution.rejected)
+          or not catalog.has_alias(supporter.id, mentions[at].text)
+      }
+    }
+  }
+
   document = contests.gather(catalog, mentions)
   graph = support.Graph.new(catalog, document.contests)
   outcomes = elimination.eliminate(graph)
