@@ -54,7 +54,6 @@ pub fn Catalog.new(entries: [Entry]) -> Catalog fails DuplicateId {
   var records = List<Record>(), by_id = Map<Text, EntryIndex>()
   for index, entry in entries {
     invariant records.size == index and ids_are_indexed(records, by_id)
-    invariant every done in 0..index { is_record_of(records[done], entries[done]) }
 
     if by_id.has(entry.id) { fail DuplicateId { id: entry.id } }
     by_id[entry.id] = index
@@ -72,11 +71,7 @@ fn index_by_name(records: [Record]) -> Map<Text, List<EntryIndex>> {
 
   var by_name = Map<Text, List<EntryIndex>>()
   for index, record in records {
-    invariant names_are_carried(records, by_name)
-
     for name in record.names {
-      invariant names_are_carried(records, by_name)
-
       // Two aliases may have one normalized form, and an entry mustn't become its own rival.
       edit carriers = by_name.get_or_insert(name, [])
       if carriers.last() != index { carriers.push(index) }

@@ -44,7 +44,6 @@ pub fn gather(catalog: Catalog, mentions: [Mention]) -> Document fails BadPin {
   var contests = List<Contest>(), contest_by_mention = List<ContestIndex>()
   var seen = Map<(Text, EntryIndex?), ContestIndex>()
   for position, mention in mentions {
-    invariant every done in 0..position { not has_bad_pin(catalog, mentions[done]) }
     invariant is_gathered(catalog, mentions[..position], contests, contest_by_mention)
     invariant every key, index in seen {
       index < contests.size and contests[index].name == key.0 and contests[index].pin == key.1

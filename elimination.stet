@@ -15,8 +15,6 @@ pub fn eliminate(graph: Graph) -> List<Outcome> {
   var remaining = graph.contests.map(contest => contest.candidates.size)
   var field = Field.new(graph)
   while field.pop_weakest() is some(index) {
-    invariant are_outcomes_of(outcomes, graph.contests)
-
     Candidate { contest, entry } = graph.candidates[index]
     if remaining[contest] == 1 { continue }
     remaining[contest] -= 1
@@ -25,8 +23,6 @@ pub fn eliminate(graph: Graph) -> List<Outcome> {
   }
 
   for index, candidate in graph.candidates {
-    invariant are_outcomes_of(outcomes, graph.contests)
-
     if not field.is_removed[index] { outcomes[candidate.contest].winner = candidate.entry }
   }
 

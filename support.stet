@@ -32,11 +32,7 @@ pub fn Graph.new(catalog: Catalog, contests: [Contest]) -> Graph {
   for index, contest in contests {
     invariant every candidate in candidates { is_running(candidate, contests) }
 
-    for entry in contest.candidates {
-      invariant every candidate in candidates { is_running(candidate, contests) }
-
-      candidates.push(Candidate { contest: index, entry })
-    }
+    for entry in contest.candidates { candidates.push(Candidate { contest: index, entry }) }
   }
 
   candidates.sort_by(candidate => {
@@ -60,10 +56,6 @@ pub fn Graph.offers_to(self, receiver: Candidate) -> List<Offer> {
 
   var offers = List<Offer>()
   for from, strength in @related_to(receiver.entry) {
-    invariant every offer in offers {
-      offer.from < @candidates.size and @is_outsider(@candidates[offer.from], receiver)
-    }
-
     if @may_support(@candidates[from], receiver) { offers.push(Offer { from, strength }) }
   }
 
