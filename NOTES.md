@@ -12,3 +12,14 @@
 4. A winner with less evidence than I asked for is unknown, however few rivals it had.
 5. The evidence is real: it adds up from the supporters that I'm shown, and each of those is a choice that was made for another mention.
 6. The order of my entries and mentions doesn't change what anything means.
+
+## Other rules
+- Mentions with the same name and the same pin get the same answer. To give one name two meanings in a document, pin them.
+- Two different entries don't support each other across two mentions if both carry the alias of either mention, even a pinned one.
+- An entry that's chosen under several names counts once as evidence, and its supporter has the position of the first mention that gave support. While candidates are being removed, each different name or pin has its own say.
+- A candidate's support is multiplied by 1 plus its popularity divided by that of its mention's most popular candidate, rounded down to thousandths. If they all have none, it's doubled.
+- Of candidates that then tie, the less popular is removed first, then the one with the later id, and then the one with the later name.
+- A removal is never undone. So the runner-up's evidence, which is measured against the final choices, may be more than the winner's, and the runner-up doesn't replace a rejected winner.
+- A link's worth is rounded down to millionths, so one that more than a million entries have is worth nothing.
+- Ids and links are compared exactly. A link that isn't an entry's id is a topic, and not an error.
+- An entry's id isn't one of its aliases unless it's listed as one.

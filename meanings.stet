@@ -2,7 +2,8 @@
 // meanings that are related to each other. A mention with too little evidence stays unknown.
 //
 //     catalog = meanings.Catalog.new(entries)
-//     resolutions = meanings.resolve(catalog, [Mention { text: "Mercury" }, Mention { text: "Tin" }])
+//     mentions = [Mention { text: "Mercury" }, Mention { text: "Copper" }]
+//     resolutions = meanings.resolve(catalog, mentions)
 
 pub module
 
