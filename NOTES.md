@@ -21,5 +21,6 @@
 - Of candidates that then tie, the less popular is removed first, then the one with the later id, and then the one with the later name.
 - A removal is never undone. So the runner-up's evidence, which is measured against the final choices, may be more than the winner's, and the runner-up doesn't replace a rejected winner.
 - A link's worth is rounded down to millionths, so one that more than a million entries have is worth nothing.
+- A zero-width space and a soft hyphen aren't Unicode white space, so a name that has one only matches an alias that has it too.
 - Ids and links are compared exactly. A link that isn't an entry's id is a topic, and not an error.
 - An entry's id isn't one of its aliases unless it's listed as one.

@@ -47,7 +47,7 @@ To fix a meaning yourself, pin it: `Mention { text: "Mercury", pin: "planet" }`.
 Resolutions are `Frozen`, so that the repeats of a name share one. Read the fields directly, or use `.value` for the whole `Resolution`.
 
 ## How it chooses
-1. **Candidates** are the entries with an alias that matches the mention. Case and the amount of space between words don't matter, but accents do.
+1. **Candidates** are the entries with an alias that matches the mention. Case and the amount of space between words don't matter, but accents do. Any Unicode white space counts as space, including a no-break space.
 2. **Relatedness** is the total worth of the links that two entries share. A link is worth 1 divided by the number of entries that have it, so "one of the 8 planets" counts for far more than "a person". A link is another entry's id, or any other text as a topic. Every entry has a link to itself, and a link between entries goes both ways.
 3. **Support** for a candidate adds up, over the other mentions, its relatedness to the best candidate that each has left. Rival meanings of a name never support each other. Popularity raises support by up to double, and settles ties.
 4. **The least supported candidate is removed,** and its support with it, until each mention has one left.

@@ -42,8 +42,9 @@ DuplicateId is Shown {
 }
 
 // Returns the form in which aliases and mentions are compared. It ignores case, how an accent was
-// typed, and the spacing of words, since a document may break a name across lines.
-internal fn normalize(alias: Str) -> Text { unicode.name_key(alias).words().list().join(" ") }
+// typed, and the spacing of words, since a document may break a name across lines. Any Unicode
+// white space separates words, such as a web page's no-break space, which Str.words would keep.
+internal fn normalize(alias: Str) -> Text { unicode.words(unicode.name_key(alias)).join(" ") }
 
 pub fn Catalog.new(entries: [Entry]) -> Catalog fails DuplicateId {
   claim if succeeds {

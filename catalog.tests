@@ -21,6 +21,27 @@ test "case, spacing and the way that an accent was typed don't matter, but the a
   expect ids_for(catalog, each("Sao Paulo", "SãoPaulo")).is_empty()
 }
 
+// Unicode's White_Space characters, written out so that the tests don't share the code's list.
+const white_space = "\t\n\u{b}\u{c}\r \u{85}\u{a0}\u{1680}\u{2000}\u{2001}\u{2002}\u{2003}\u{2004}"
+  + "\u{2005}\u{2006}\u{2007}\u{2008}\u{2009}\u{200a}\u{2028}\u{2029}\u{202f}\u{205f}\u{3000}"
+
+test "any Unicode white space counts as space, in a mention or in an alias" {
+  space = each(white_space.char_list())
+  written = each("Henry{space}VIII", "{space}Henry{space} {space}VIII{space}")
+  (alias, mention) = each((written, "Henry VIII"), ("Henry VIII", written))
+  expect ids_for(Catalog.new([Entry { id: "king", aliases: [alias] }]), mention) == ["king"]
+}
+
+test "no other character counts as space, or is ignored" {
+  var spaces = ""
+  for code in 0..=0x10ffff {
+    character = Char.of(u32(code)) else continue
+    if normalize("1{character}2") is "1 2" | "12" { spaces.push_char(character) }
+  }
+
+  expect spaces == white_space
+}
+
 test "an entry that repeats an alias is found once" {
   catalog = Catalog.new([Entry { id: "planet", aliases: ["Venus", "Hesperus", "VENUS"] }])
   expect ids_for(catalog, "Venus") == ["planet"]

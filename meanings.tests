@@ -10,6 +10,16 @@ test "Mercury means one thing beside Venus and another beside Copper" {
   expect ids(mercury_catalog(), ["Freddie Mercury", "Mercury"]) == ["singer", "singer"]
 }
 
+test "a name with a no-break space is the same name, whether it's pinned or repeated" {
+  catalog = Catalog.new([
+    entry("king", ["Henry VIII"], 0, ["queen"]),
+    entry("queen", ["Anne Boleyn"], 0, []),
+  ])
+
+  expect ids(catalog, ["Henry\u{a0}VIII", "Anne\u{a0}Boleyn=queen"]) == ["king", "queen"]
+  expect ids(catalog, ["Henry\u{a0}VIII", "Henry VIII"]) == ["?", "?"]
+}
+
 test "a resolution has its supporters and its runner-up" {
   resolutions = resolve(mercury_catalog(), mentions(["Tin", "Mercury", "Venus=venus", "Copper"]))
   expect resolutions[1].value == Resolution {
