@@ -34,6 +34,7 @@ pub type Catalog {
 }
   claim ids_are_indexed(@records, @by_id)
   claim names_are_carried(@records, @by_name)
+  claim names_are_indexed(@records, @by_name)
 
 pub data DuplicateId { id: Text }
 
@@ -47,14 +48,28 @@ DuplicateId is Shown {
 internal fn normalize(alias: Str) -> Text { unicode.words(unicode.name_key(alias)).join(" ") }
 
 pub fn Catalog.new(entries: [Entry]) -> Catalog fails DuplicateId {
+  // Only a repeated id fails the call.
+  claim succeeds == entries.all_distinct(entry => entry.id)
   claim if succeeds {
     result.records.size == entries.size
       and every index, entry in entries { is_record_of(result.records[index], entry) }
   }
 
+  // The catalog has the aliases that it was given, and no others.
+  claim if succeeds {
+    every id: Text {
+      every text: Text {
+        result.has_alias(id, text) == any entry in entries {
+          entry.id == id and any alias in entry.aliases { normalize(alias) == normalize(text) }
+        }
+      }
+    }
+  }
+
   var records = List<Record>(), by_id = Map<Text, EntryIndex>()
   for index, entry in entries {
     invariant records.size == index and ids_are_indexed(records, by_id)
+    invariant every done in 0..index { is_record_of(records[done], entries[done]) }
 
     if by_id.has(entry.id) { fail DuplicateId { id: entry.id } }
     by_id[entry.id] = index
@@ -68,11 +83,18 @@ pub fn Catalog.new(entries: [Entry]) -> Catalog fails DuplicateId {
 }
 
 fn index_by_name(records: [Record]) -> Map<Text, List<EntryIndex>> {
-  claim names_are_carried(records, result)
+  claim names_are_carried(records, result) and names_are_indexed(records, result)
 
   var by_name = Map<Text, List<EntryIndex>>()
   for index, record in records {
-    for name in record.names {
+    invariant names_are_carried(records[..index], by_name)
+    invariant names_are_indexed(records[..index], by_name)
+
+    for at, name in record.names {
+      invariant names_are_carried(records[..index + 1], by_name)
+      invariant names_are_indexed(records[..index], by_name)
+      invariant every done in 0..at { is_listed(by_name, record.names[done], index) }
+
       // Two aliases may have one normalized form, and an entry mustn't become its own rival.
       edit carriers = by_name.get_or_insert(name, [])
       if carriers.last() != index { carriers.push(index) }
@@ -118,6 +140,11 @@ internal fn Catalog.carries(self, entry: EntryIndex, name: Text) -> Bool {
 // Returns the entries that carry a normalized name, the most popular first, and then by id.
 internal fn Catalog.carriers(self, name: Str) -> List<EntryIndex> {
   claim every entry in result { entry < @records.size and @records[entry].names.has(name) }
+  claim every entry, record in @records {
+    if record.names.has(name) { result.has(entry) }
+  }
+
+  claim result.all_distinct(entry => entry)
 
   carriers = @by_name.get(name) else return []
   carriers.sorted_by(index => (-@records[index].popularity, @records[index].id[..]))
@@ -146,7 +173,9 @@ pub spec fn Catalog.has_alias(self, id: Str, text: Str) -> Bool {
 }
 
 spec fn is_record_of(record: Record, entry: Entry) -> Bool {
-  record.id == entry.id and record.names == entry.aliases.map(alias => normalize(alias))
+  record.id == entry.id
+    and record.popularity == entry.popularity
+    and record.names == entry.aliases.map(alias => normalize(alias))
 }
 
 spec fn ids_are_indexed(records: [Record], by_id: Map<Text, EntryIndex>) -> Bool {
@@ -156,6 +185,23 @@ spec fn ids_are_indexed(records: [Record], by_id: Map<Text, EntryIndex>) -> Bool
 
 spec fn names_are_carried(records: [Record], by_name: Map<Text, List<EntryIndex>>) -> Bool {
   every name, carriers in by_name {
-    every index in carriers { index < records.size and records[index].names.has(name) }
+    is_rising(carriers)
+      and every index in carriers { index < records.size and records[index].names.has(name) }
+  }
+}
+
+spec fn names_are_indexed(records: [Record], by_name: Map<Text, List<EntryIndex>>) -> Bool {
+  every index, record in records {
+    every name in record.names { is_listed(by_name, name, index) }
+  }
+}
+
+spec fn is_listed(by_name: Map<Text, List<EntryIndex>>, name: Text, index: Int) -> Bool {
+  by_name.get(name) is some(carriers) and any carrier in carriers { carrier == index }
+}
+
+spec fn is_rising(numbers: [Size]) -> Bool {
+  every later in 0..numbers.size {
+    every earlier in 0..later { numbers[earlier] < numbers[later] }
   }
 }

@@ -39,6 +39,7 @@ pub fn gather(catalog: Catalog, mentions: [Mention]) -> Document fails BadPin {
   claim fails == any mention in mentions { has_bad_pin(catalog, mention) }
   claim if succeeds {
     is_gathered(catalog, mentions, result.contests, result.contest_by_mention)
+      and result.contests.all_distinct(contest => (contest.name, contest.pin))
   }
 
   var contests = List<Contest>(), contest_by_mention = List<ContestIndex>()
@@ -48,6 +49,8 @@ pub fn gather(catalog: Catalog, mentions: [Mention]) -> Document fails BadPin {
     invariant every key, index in seen {
       index < contests.size and contests[index].name == key.0 and contests[index].pin == key.1
     }
+
+    invariant every index, contest in contests { seen.get((contest.name, contest.pin)) == index }
 
     name = normalize(mention.text)
     pin = find_pin(catalog, mention, name, position)
@@ -107,11 +110,17 @@ spec fn is_contest_for(catalog: Catalog, contest: Contest, mention: Mention) -> 
     }
 }
 
-spec fn has_right_candidates(catalog: Catalog, contest: Contest) -> Bool {
-  (contest.pin is none or contest.pin == contest.candidates.first())
-    and every entry in contest.candidates {
-      entry < catalog.records.size
-        and catalog.records[entry].names.has(contest.name)
-        and (contest.pin is none or contest.pin == entry)
+// Whether the candidates are just the pin, or else all the entries that carry the name, once each.
+pub spec fn has_right_candidates(catalog: Catalog, contest: Contest) -> Bool {
+  contest.candidates.all_distinct(entry => entry)
+    and (every entry in contest.candidates {
+      entry < catalog.records.size and catalog.records[entry].names.has(contest.name)
+    })
+    and if contest.pin is some(pin) {
+      contest.candidates.size == 1 and contest.candidates[0] == pin
+    } else {
+      every entry, record in catalog.records {
+        if record.names.has(contest.name) { contest.candidates.has(entry) }
+      }
     }
 }
