@@ -35,6 +35,8 @@ pub type Catalog {
   claim ids_are_indexed(@records, @by_id)
   claim names_are_carried(@records, @by_name)
   claim names_are_indexed(@records, @by_name)
+  claim @links_by_entry.size == @records.size
+  claim links_are_counted(@links_by_entry, @holder_counts)
 
 pub data DuplicateId { id: Text }
 
@@ -107,6 +109,9 @@ fn index_by_name(records: [Record]) -> Map<Text, List<EntryIndex>> {
 // Returns each entry's links, and the number of entries that have each link. Every entry has a link
 // to itself, and a link between two entries goes both ways, so those two share both of its ends.
 fn index_links(entries: [Entry], by_id: Map<Text, EntryIndex>) -> (List<List<Link>>, List<Size>) {
+  proved require every _, index in by_id { index < entries.size }
+  claim result.0.size == entries.size and links_are_counted(result.0, result.1)
+
   var links_by_entry = List.filled_by(entries.size, index => List.filled(1, Link(index)))
   var topics = Map<Text, Link>()
   for index, entry in entries {
@@ -121,14 +126,39 @@ fn index_links(entries: [Entry], by_id: Map<Text, EntryIndex>) -> (List<List<Lin
     }
   }
 
-  var holder_counts = List.filled(entries.size + topics.size, Size(0))
-  for edit links in links_by_entry {
+  for index, edit links in links_by_entry {
+    invariant every done in 0..index { is_rising(links_by_entry[done]) }
+
     links.sort()
     links.dedup()
-    for link in links { holder_counts[link] += 1 }
   }
 
+  holder_counts = count_holders(links_by_entry, entries.size + topics.size)
   (links_by_entry, holder_counts)
+}
+
+fn count_holders(links_by_entry: [List<Link>], link_count: Size) -> List<Size> {
+  proved require every links in links_by_entry { is_rising(links) }
+  claim links_are_counted(links_by_entry, result)
+
+  var counts = List.filled(link_count, Size(0))
+  for index, links in links_by_entry {
+    invariant counts.size == link_count
+    invariant links_are_counted(links_by_entry[..index], counts)
+
+    spec before = counts
+    for at, link in links {
+      invariant counts.size == link_count
+      invariant every done in 0..at { links[done] < link_count }
+      invariant every other in 0..link_count {
+        counts[other] == before[other] + Int(links[..at].has(other))
+      }
+
+      counts[link] += 1
+    }
+  }
+
+  counts
 }
 
 internal fn Catalog.find(self, id: Str) -> EntryIndex? { @by_id.get(id) }
@@ -150,17 +180,35 @@ internal fn Catalog.carriers(self, name: Str) -> List<EntryIndex> {
   carriers.sorted_by(index => (-@records[index].popularity, @records[index].id[..]))
 }
 
-internal fn Catalog.links(self, entry: EntryIndex) -> [Link] { @links_by_entry[entry] }
+internal fn Catalog.links(self, entry: EntryIndex) -> [Link] {
+  claim result == @links_of(entry)
+
+  @links_by_entry[entry]
+}
 
 // What two entries gain by sharing a link. The more entries have it, the less it says about them.
 internal fn Catalog.worth(self, link: Link) -> Evidence {
+  claim result.units == @exact_worth(link)
+
   Evidence(1).div(@holder_counts[link], :down)
 }
 
 // Returns the total worth of the links that two entries share, or none if an id isn't an entry's.
 pub fn Catalog.relatedness(self, id: Str, other_id: Str) -> Evidence? {
-  others = Set.of(@links(try @find(other_id)))
-  @links(try @find(id)).filter(link => others.has(link)).sum(link => @worth(link))
+  claim result?.units == @exact_relatedness(id, other_id)
+
+  entry = try @find(id)
+  other = try @find(other_id)
+  others = Set.of(@links(other))
+  links = @links(entry)
+  var total = Evidence(0)
+  for at, link in links {
+    invariant total.units == @worth_to(other, links[..at])
+
+    if others.has(link) { total += @worth(link) }
+  }
+
+  total
 }
 
 // The claims are written in terms of these definitions.
@@ -170,6 +218,47 @@ pub spec fn Catalog.has_alias(self, id: Str, text: Str) -> Bool {
   @by_id.get(id) is some(entry)
     and entry < @records.size
     and @records[entry].names.has(normalize(text))
+}
+
+// The relatedness of the entries with these ids, in millionths.
+pub spec fn Catalog.exact_relatedness(self, id: Str, other_id: Str) -> Int? {
+  @shared_worth(try @by_id.get(id), try @by_id.get(other_id))
+}
+
+// The total worth of the links that two entries share, in millionths.
+internal spec fn Catalog.shared_worth(self, entry: EntryIndex, other: EntryIndex) -> Int {
+  claim result >= 0
+
+  @worth_to(other, @links_of(entry))
+}
+
+// The total worth of those of these links that the entry has.
+internal spec fn Catalog.worth_to(self, entry: EntryIndex, links: [Link]) -> Int {
+  claim result >= 0
+
+  links.sum(link => if @links_of(entry).has(link) { @exact_worth(link) } else { 0 })
+}
+
+internal spec fn Catalog.links_of(self, entry: EntryIndex) -> [Link] {
+  claim is_rising(result)
+
+  if entry < @links_by_entry.size { @links_by_entry[entry] } else { [] }
+}
+
+internal spec fn Catalog.exact_worth(self, link: Link) -> Int {
+  claim result >= 0
+
+  holders = @links_by_entry.count(links => links.has(link))
+  if holders == 0 { 0 } else { 1_000_000 / holders }
+}
+
+spec fn links_are_counted(links_by_entry: [List<Link>], counts: [Size]) -> Bool {
+  (every links in links_by_entry {
+    is_rising(links) and every link in links { link < counts.size }
+  })
+    and every link in 0..counts.size {
+      counts[link] == links_by_entry.count(links => links.has(link))
+    }
 }
 
 spec fn is_record_of(record: Record, entry: Entry) -> Bool {
@@ -200,7 +289,7 @@ spec fn is_listed(by_name: Map<Text, List<EntryIndex>>, name: Text, index: Int) 
   by_name.get(name) is some(carriers) and any carrier in carriers { carrier == index }
 }
 
-spec fn is_rising(numbers: [Size]) -> Bool {
+internal spec fn is_rising(numbers: [Size]) -> Bool {
   every later in 0..numbers.size {
     every earlier in 0..later { numbers[earlier] < numbers[later] }
   }
