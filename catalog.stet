@@ -220,6 +220,10 @@ pub spec fn Catalog.has_alias(self, id: Str, text: Str) -> Bool {
     and @records[entry].names.has(normalize(text))
 }
 
+internal spec fn Catalog.has_name(self, entry: EntryIndex, name: Text) -> Bool {
+  entry < @records.size and @records[entry].names.has(name)
+}
+
 // The relatedness of the entries with these ids, in millionths.
 pub spec fn Catalog.exact_relatedness(self, id: Str, other_id: Str) -> Int? {
   @shared_worth(try @by_id.get(id), try @by_id.get(other_id))

@@ -1,7 +1,7 @@
 // Works out which of a document's candidates support each other, and how strongly.
 
-import ./catalog { Catalog, EntryIndex, Evidence, Link }
-import ./contests { Contest, ContestIndex }
+import ./catalog { Catalog, EntryIndex, Evidence, Link, is_rising }
+import ./contests { Contest, ContestIndex, has_right_candidates }
 
 // An entry, as the possible meaning of one contest.
 pub data Candidate { contest: ContestIndex, entry: EntryIndex }
@@ -19,33 +19,64 @@ pub type Graph {
   // With this, candidates that have no link in common are never compared.
   holders: Map<Link, List<CandidateIndex>>,
 }
+  claim every contest in @contests { has_right_candidates(@catalog, contest) }
   claim every candidate in @candidates { is_running(candidate, @contests) }
-
-pub spec fn is_running(candidate: Candidate, contests: [Contest]) -> Bool {
-  candidate.contest < contests.size and contests[candidate.contest].candidates.has(candidate.entry)
-}
+  claim are_all_listed(@contests, @candidates) and @candidates.all_distinct(each => each)
+  claim holders_have_links(@catalog, @candidates, @holders)
+  claim links_have_holders(@catalog, @candidates, @holders)
 
 pub fn Graph.new(catalog: Catalog, contests: [Contest]) -> Graph {
+  proved require every contest in contests { has_right_candidates(catalog, contest) }
   claim identical(result.catalog, catalog) and result.contests == contests
 
-  var candidates = List<Candidate>()
-  for index, contest in contests {
-    invariant every candidate in candidates { is_running(candidate, contests) }
-
-    for entry in contest.candidates { candidates.push(Candidate { contest: index, entry }) }
-  }
-
+  var candidates = list_candidates(contests)
   candidates.sort_by(candidate => {
     record = catalog.records[candidate.entry]
     (-record.popularity, record.id[..], contests[candidate.contest].name[..])
   })
 
-  var holders = Map<Link, List<CandidateIndex>>()
-  for index, candidate in candidates {
-    for link in catalog.links(candidate.entry) { holders.get_or_insert(link, []).push(index) }
+  holders = index_holders(catalog, candidates)
+  Graph { catalog, contests, candidates, holders }
+}
+
+fn list_candidates(contests: [Contest]) -> List<Candidate> {
+  proved require every contest in contests { contest.candidates.all_distinct(entry => entry) }
+  claim every candidate in result { is_running(candidate, contests) }
+  claim are_all_listed(contests, result) and result.all_distinct(each => each)
+
+  var candidates = List<Candidate>()
+  for index, contest in contests {
+    invariant every candidate in candidates { is_running(candidate, contests[..index]) }
+    invariant are_all_listed(contests[..index], candidates)
+    invariant candidates.all_distinct(each => each)
+
+    candidates.append(contest.candidates.map(entry => Candidate { contest: index, entry }))
   }
 
-  Graph { catalog, contests, candidates, holders }
+  candidates
+}
+
+fn index_holders(catalog: Catalog, candidates: [Candidate]) -> Map<Link, List<CandidateIndex>> {
+  claim holders_have_links(catalog, candidates, result)
+  claim links_have_holders(catalog, candidates, result)
+
+  var holders = Map<Link, List<CandidateIndex>>()
+  for index, candidate in candidates {
+    invariant holders_have_links(catalog, candidates[..index], holders)
+    invariant links_have_holders(catalog, candidates[..index], holders)
+
+    links = catalog.links(candidate.entry)
+    for at, link in links {
+      invariant holders_have_links(catalog, candidates[..index + 1], holders)
+      invariant links_have_holders(catalog, candidates[..index], holders)
+      invariant every done in 0..at { is_holder(holders, links[done], index) }
+      invariant every later in at..links.size { not is_holder(holders, links[later], index) }
+
+      holders.get_or_insert(link, []).push(index)
+    }
+  }
+
+  holders
 }
 
 // Returns the support that each other candidate would give this one. All support comes from here.
@@ -54,8 +85,20 @@ pub fn Graph.offers_to(self, receiver: Candidate) -> List<Offer> {
     offer.from < @candidates.size and @is_outsider(@candidates[offer.from], receiver)
   }
 
+  claim every offer in result { @is_real(offer, receiver) }
+  claim every from, giver in @candidates {
+    @strength(giver, receiver) == 0 or any offer in result { offer.from == from }
+  }
+
   var offers = List<Offer>()
-  for from, strength in @related_to(receiver.entry) {
+  related = @related_to(receiver.entry)
+  for from, strength in related {
+    invariant every done, _ in related {
+      _rest.has(done)
+        or not @is_allowed(@candidates[done], receiver)
+        or any offer in offers { offer.from == done }
+    }
+
     if @may_support(@candidates[from], receiver) { offers.push(Offer { from, strength }) }
   }
 
@@ -63,18 +106,41 @@ pub fn Graph.offers_to(self, receiver: Candidate) -> List<Offer> {
 }
 
 fn Graph.related_to(self, entry: EntryIndex) -> Map<CandidateIndex, Evidence> {
+  claim every from, strength in result { from < @candidates.size and strength > 0 }
+  claim every from, giver in @candidates {
+    (result.get(from) else 0).units == @catalog.shared_worth(entry, giver.entry)
+  }
+
   var related = Map<CandidateIndex, Evidence>()
-  for link in @catalog.links(entry) {
+  links = @catalog.links(entry)
+  for done, link in links {
+    invariant every from, strength in related { from < @candidates.size and strength > 0 }
+    invariant every from, giver in @candidates {
+      (related.get(from) else 0).units == @catalog.worth_to(giver.entry, links[..done])
+    }
+
     worth = @catalog.worth(link)
     if worth == 0 { continue }
     holders = @holders.get(link) else continue
-    for holder in holders { related.get_or_insert(holder, 0) += worth }
+    spec before = related
+    for at, holder in holders {
+      invariant every from, strength in related { from < @candidates.size and strength > 0 }
+      invariant every from in 0..@candidates.size {
+        (related.get(from) else 0).units
+          == (before.get(from) else 0).units + if holders[..at].has(from) { worth.units } else { 0 }
+      }
+
+      related.get_or_insert(holder, 0) += worth
+    }
   }
 
   related
 }
 
 fn Graph.may_support(self, giver: Candidate, receiver: Candidate) -> Bool {
+  proved require is_running(giver, @contests)
+  claim result == @is_allowed(giver, receiver)
+
   if giver.contest == receiver.contest { return false }
   here = @contests[receiver.contest]
   there = @contests[giver.contest]
@@ -92,6 +158,29 @@ fn Graph.is_candidate(self, entry: EntryIndex, contest: Contest) -> Bool {
   if contest.pin is some(pin) { entry == pin } else { @catalog.carries(entry, contest.name) }
 }
 
+// The claims are written in terms of these definitions.
+
+// The support that one candidate has for another, in millionths.
+pub spec fn Graph.strength(self, giver: Candidate, receiver: Candidate) -> Int {
+  claim result >= 0
+
+  if @is_allowed(giver, receiver) { @catalog.shared_worth(receiver.entry, giver.entry) } else { 0 }
+}
+
+// Two different entries may support each other unless they're rivals for either contest's name. An
+// entry may support itself if it's the only candidate that the two contests have in common.
+pub spec fn Graph.is_allowed(self, giver: Candidate, receiver: Candidate) -> Bool {
+  here = @contests.get(receiver.contest) else return false
+  there = @contests.get(giver.contest) else return false
+  giver.contest != receiver.contest
+    and if giver.entry == receiver.entry {
+      every other in here.candidates { other == receiver.entry or not there.candidates.has(other) }
+    } else {
+      not @catalog.has_name(giver.entry, here.name)
+        and not @catalog.has_name(receiver.entry, there.name)
+    }
+}
+
 // Whether the giver is from another contest, and isn't a rival meaning of the receiver's name.
 pub spec fn Graph.is_outsider(self, giver: Candidate, receiver: Candidate) -> Bool {
   giver.contest != receiver.contest
@@ -99,4 +188,49 @@ pub spec fn Graph.is_outsider(self, giver: Candidate, receiver: Candidate) -> Bo
     and (giver.entry == receiver.entry
       or (giver.entry < @catalog.records.size
         and not @catalog.records[giver.entry].names.has(@contests[receiver.contest].name)))
+}
+
+// Whether the offer has just the strength that its giver has for the receiver.
+pub spec fn Graph.is_real(self, offer: Offer, receiver: Candidate) -> Bool {
+  offer.from < @candidates.size
+    and offer.strength > 0
+    and offer.strength.units == @strength(@candidates[offer.from], receiver)
+}
+
+pub spec fn is_running(candidate: Candidate, contests: [Contest]) -> Bool {
+  candidate.contest < contests.size and contests[candidate.contest].candidates.has(candidate.entry)
+}
+
+spec fn are_all_listed(contests: [Contest], candidates: [Candidate]) -> Bool {
+  every index, contest in contests {
+    every entry in contest.candidates {
+      any candidate in candidates { candidate.contest == index and candidate.entry == entry }
+    }
+  }
+}
+
+spec fn holders_have_links(
+  catalog: Catalog,
+  candidates: [Candidate],
+  holders: Map<Link, List<CandidateIndex>>,
+) -> Bool {
+  every link, indexes in holders {
+    is_rising(indexes) and every index in indexes {
+      index < candidates.size and catalog.links_of(candidates[index].entry).has(link)
+    }
+  }
+}
+
+spec fn links_have_holders(
+  catalog: Catalog,
+  candidates: [Candidate],
+  holders: Map<Link, List<CandidateIndex>>,
+) -> Bool {
+  every index, candidate in candidates {
+    every link in catalog.links_of(candidate.entry) { is_holder(holders, link, index) }
+  }
+}
+
+spec fn is_holder(holders: Map<Link, List<CandidateIndex>>, link: Link, index: Int) -> Bool {
+  holders.get(link) is some(indexes) and any each in indexes { each == index }
 }
