@@ -61,6 +61,20 @@ test "a mention with many candidates has no more say than one with few" {
   expect outcomes(catalog, ["A", "B", "C"])[0] == "a2 over a1"
 }
 
+test "a rival's support doesn't sway the removals, even by way of another mention" {
+  // If a3 could support its rival a2 as a meaning of B, then a2 would outlast a1. B goes to b in
+  // the end, so a3 would never be shown as a supporter.
+  catalog = Catalog.new([
+    entry("a1", ["A"], 1, ["p"]),
+    entry("a2", ["A"], 1, ["q", "r"]),
+    entry("a3", ["A", "B"], 1, ["q", "r"]),
+    entry("b", ["B"], 1, List.filled_by(9, i => "t{i}")),
+    entry("c", ["C"], 1, List.filled_by(9, i => "t{i}") + ["p"]),
+  ])
+
+  expect outcomes(catalog, ["A", "B", "C"]) == ["a3 over a1", "b over a3", "c"]
+}
+
 test "an exact tie goes to the first id" {
   catalog =
     Catalog.new([entry("b", ["X"], 0, []), entry("a", ["X"], 0, []), entry("c", ["X"], 0, [])])
