@@ -175,6 +175,7 @@ internal fn Catalog.carriers(self, name: Str) -> List<EntryIndex> {
   }
 
   claim result.all_distinct(entry => entry)
+  claim every entry in result { @records[entry].popularity <= @records[result[0]].popularity }
 
   carriers = @by_name.get(name) else return []
   carriers.sorted_by(index => (-@records[index].popularity, @records[index].id[..]))

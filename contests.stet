@@ -116,6 +116,9 @@ pub spec fn has_right_candidates(catalog: Catalog, contest: Contest) -> Bool {
     and (every entry in contest.candidates {
       entry < catalog.records.size and catalog.records[entry].names.has(contest.name)
     })
+    and (every entry in contest.candidates {
+      catalog.records[entry].popularity <= catalog.records[contest.candidates[0]].popularity
+    })
     and if contest.pin is some(pin) {
       contest.candidates.size == 1 and contest.candidates[0] == pin
     } else {

@@ -1,9 +1,10 @@
 // Removes the least supported candidate, again and again, until each contest has just one left.
 
-import ./catalog { EntryIndex, Evidence }
+import ./catalog { EntryIndex }
 import ./contests { Contest }
-import ./support { Candidate, CandidateIndex, Graph }
-import ./tally { Tally }
+import ./field { Field, is_contested, is_weakest }
+import ./support { CandidateIndex, Graph }
+import ./tally { is_left }
 
 // The runner-up is the last rival to be removed. There's a winner unless there was no candidate.
 pub data Outcome { winner: EntryIndex? = none, runner_up: EntryIndex? = none }
@@ -11,89 +12,149 @@ pub data Outcome { winner: EntryIndex? = none, runner_up: EntryIndex? = none }
 // Returns an outcome for each contest.
 pub fn eliminate(graph: Graph) -> List<Outcome> {
   claim are_outcomes_of(result, graph.contests)
+  claim any removals: List<CandidateIndex> {
+    is_weakest_first(graph, removals) and follow_from(graph, removals, result)
+  }
 
-  var outcomes = graph.contests.map(contest => Outcome { winner: contest.pin })
-  var remaining = graph.contests.map(contest => contest.candidates.size)
-  var field = Field.new(graph)
-  while field.pop_weakest() is some(index) {
-    Candidate { contest, entry } = graph.candidates[index]
-    if remaining[contest] == 1 { continue }
-    remaining[contest] -= 1
-    outcomes[contest].runner_up = entry
-    field.remove(index)
+  removals = remove_all_rivals(graph)
+  outcomes = outcomes_after(graph, removals)
+  proof outcomes_are_candidates(graph, removals, outcomes)
+  outcomes
+}
+
+// Returns the candidates that lose, in the order that they're removed.
+fn remove_all_rivals(graph: Graph) -> List<CandidateIndex> {
+  claim is_weakest_first(graph, result)
+  claim leaves_one_each(graph, marks(graph, result))
+
+  var removals = List<CandidateIndex>(), field = Field.new(graph)
+  while field.find_weakest() is some(loser) {
+    invariant identical(field.tally.graph, graph)
+    invariant field.tally.is_removed == marks(graph, removals)
+    invariant is_weakest_first(graph, removals)
+    invariant leaves_some_each(graph, field.tally.is_removed)
+    decreases field.tally.is_removed.count(is_removed => not is_removed)
+
+    spec before = removals
+    field.remove(loser)
+    removals.push(loser)
+    prove every step in 0..=before.size { removals[..step] == before[..step] }
+  }
+
+  removals
+}
+
+fn outcomes_after(graph: Graph, removals: [CandidateIndex]) -> List<Outcome> {
+  proved require leaves_one_each(graph, marks(graph, removals))
+  claim follow_from(graph, removals, result)
+
+  var outcomes = List.filled(graph.contests.size, Outcome {})
+  var is_removed = List.filled(graph.candidates.size, false)
+  for step, loser in removals {
+    invariant outcomes.size == graph.contests.size and is_removed == marks(graph, removals[..step])
+    invariant every contest, outcome in outcomes {
+      outcome.winner is none and outcome.runner_up == last_removed(graph, removals[..step], contest)
+    }
+
+    is_removed[loser] = true
+    outcomes[graph.candidates[loser].contest].runner_up = graph.candidates[loser].entry
   }
 
   for index, candidate in graph.candidates {
-    if not field.tally.is_removed[index] { outcomes[candidate.contest].winner = candidate.entry }
+    invariant outcomes.size == graph.contests.size
+    invariant every contest, outcome in outcomes {
+      outcome.runner_up == last_removed(graph, removals, contest)
+        and if outcome.winner is some(entry) {
+          any done in 0..index {
+            not is_removed[done]
+              and graph.candidates[done].contest == contest
+              and graph.candidates[done].entry == entry
+          }
+        }
+    }
+
+    invariant every done in 0..index {
+      is_removed[done]
+        or outcomes[graph.candidates[done].contest].winner == graph.candidates[done].entry
+    }
+
+    if not is_removed[index] { outcomes[candidate.contest].winner = candidate.entry }
   }
 
   outcomes
 }
 
-// Whether each winner was a candidate or a pin, and each pinned contest has one.
+// The claims are written in terms of these definitions.
+
+// Whether each contest that had a candidate has a winner, and each that had more has a runner-up,
+// which is another of its candidates.
 pub spec fn are_outcomes_of(outcomes: [Outcome], contests: [Contest]) -> Bool {
-  outcomes.size == contests.size and every index, contest in contests {
-    if outcomes[index].winner is some(entry) {
-      contest.candidates.has(entry) or contest.pin == entry
+  outcomes.size == contests.size
+    and every index, contest in contests { is_outcome_of(outcomes[index], contest.candidates) }
+}
+
+spec fn is_outcome_of(outcome: Outcome, candidates: [EntryIndex]) -> Bool {
+  (if outcome.winner is some(entry) { candidates.has(entry) } else { candidates.is_empty() })
+    and if outcome.runner_up is some(entry) {
+      candidates.has(entry) and outcome.winner != entry
     } else {
-      contest.pin is none
+      candidates.size <= 1
+    }
+}
+
+// Whether each of these was the weakest candidate, once those before it had been removed.
+pub spec fn is_weakest_first(graph: Graph, removals: [CandidateIndex]) -> Bool {
+  every step, loser in removals { is_weakest(graph, marks(graph, removals[..step]), loser) }
+}
+
+// Whether the winners are just the candidates that weren't removed, and the runners-up went last.
+pub spec fn follow_from(graph: Graph, removals: [CandidateIndex], outcomes: [Outcome]) -> Bool {
+  outcomes.size == graph.contests.size
+    and (every index, candidate in graph.candidates {
+      removals.has(index) == (outcomes[candidate.contest].winner != candidate.entry)
+    })
+    and every contest, outcome in outcomes {
+      outcome.runner_up == last_removed(graph, removals, contest)
+        and if outcome.winner is some(entry) { graph.contests[contest].candidates.has(entry) }
+    }
+}
+
+spec fn last_removed(graph: Graph, removals: [CandidateIndex], contest: Int) -> EntryIndex? {
+  claim if result is some(entry) {
+    any loser in removals {
+      graph.candidates.get(loser)?.contest == contest and graph.candidates[loser].entry == entry
+    }
+  } else {
+    every loser in removals { graph.candidates.get(loser)?.contest != contest }
+  }
+
+  loser = try removals.last()
+  if graph.candidates.get(loser) is some(candidate) and candidate.contest == contest {
+    return candidate.entry
+  }
+
+  last_removed(graph, removals[..removals.size - 1], contest)
+}
+
+// Says of each candidate whether it has been removed.
+spec fn marks(graph: Graph, removals: [CandidateIndex]) -> [Bool] {
+  range_list(0, graph.candidates.size).map(index => any loser in removals { loser == index })
+}
+
+spec fn leaves_one_each(graph: Graph, is_removed: [Bool]) -> Bool {
+  leaves_some_each(graph, is_removed)
+    and every index in 0..graph.candidates.size { not is_contested(graph, is_removed, index) }
+}
+
+spec fn leaves_some_each(graph: Graph, is_removed: [Bool]) -> Bool {
+  every index, contest in graph.contests {
+    contest.candidates.is_empty() or any at, candidate in graph.candidates {
+      candidate.contest == index and is_left(is_removed, at)
     }
   }
 }
 
-// A candidate's support, multiplied by its boost.
-type Standing { score: Evidence, candidate: CandidateIndex }
-
-fn is_weaker(a: Standing, b: Standing) -> Bool {
-  a.score < b.score or (a.score == b.score and a.candidate > b.candidate)
-}
-
-// The candidates that are left, with the weakest at hand.
-type Field {
-  tally: Tally,
-  boosts: List<Int>,
-  // Support only falls, so a candidate's latest standing comes out before its stale ones.
-  queue: Heap<Standing>,
-}
-
-fn Field.new(graph: Graph) -> Field {
-  boosts = graph.candidates.map(candidate => boost(graph, candidate))
-  var field = Field { tally: Tally.new(graph), boosts, queue: Heap() }
-  for index, candidate in graph.candidates {
-    if graph.contests[candidate.contest].candidates.size > 1 { field.enqueue(index) }
-  }
-
-  field
-}
-
-const base_boost = 1000
-
-// Popularity can at most double a candidate's support, which it does for a contest's most popular.
-fn boost(graph: Graph, candidate: Candidate) -> Int {
-  favorite = graph.contests[candidate.contest].candidates[0]
-  most = graph.catalog.records[favorite].popularity
-  if most == 0 { return 2 * base_boost }
-  popularity = graph.catalog.records[candidate.entry].popularity
-  base_boost + Int(i128(popularity) * base_boost / most)
-}
-
-fn Field.enqueue(edit self, candidate: CandidateIndex) {
-  @queue.push(
-    Standing { score: @tally.support[candidate] * @boosts[candidate], candidate },
-    is_weaker,
-  )
-}
-
-fn Field.pop_weakest(edit self) -> CandidateIndex? {
-  while @queue.pop(is_weaker) is some(standing) {
-    decreases @queue.size
-
-    if not @tally.is_removed[standing.candidate] { return standing.candidate }
-  }
-
-  none
-}
-
-fn Field.remove(edit self, candidate: CandidateIndex) {
-  for receiver in @tally.remove(candidate) { @enqueue(receiver) }
+proof fn outcomes_are_candidates(graph: Graph, removals: [CandidateIndex], outcomes: [Outcome]) {
+  require follow_from(graph, removals, outcomes), leaves_some_each(graph, marks(graph, removals))
+  claim are_outcomes_of(outcomes, graph.contests)
 }

@@ -22,6 +22,7 @@ pub type Graph {
   claim every contest in @contests { has_right_candidates(@catalog, contest) }
   claim every candidate in @candidates { is_running(candidate, @contests) }
   claim are_all_listed(@contests, @candidates) and @candidates.all_distinct(each => each)
+  claim @candidates.sorted((a, b) => wins_tie(@catalog, @contests, a, b))
   claim holders_have_links(@catalog, @candidates, @holders)
   claim links_have_holders(@catalog, @candidates, @holders)
 
@@ -199,6 +200,17 @@ pub spec fn Graph.is_real(self, offer: Offer, receiver: Candidate) -> Bool {
 
 pub spec fn is_running(candidate: Candidate, contests: [Contest]) -> Bool {
   candidate.contest < contests.size and contests[candidate.contest].candidates.has(candidate.entry)
+}
+
+// A tie goes to the more popular candidate, then to the earlier id, and then to the earlier name.
+spec fn wins_tie(catalog: Catalog, contests: [Contest], a: Candidate, b: Candidate) -> Bool {
+  one = catalog.records.get(a.entry) else return false
+  other = catalog.records.get(b.entry) else return false
+  if one.popularity != other.popularity { return one.popularity > other.popularity }
+  if one.id != other.id { return one.id < other.id }
+  a.contest < contests.size
+    and b.contest < contests.size
+    and contests[a.contest].name < contests[b.contest].name
 }
 
 spec fn are_all_listed(contests: [Contest], candidates: [Candidate]) -> Bool {
