@@ -1,8 +1,12 @@
 // Decides which winners have enough evidence, and explains each decision.
 
 import ./catalog { EntryIndex, Evidence }
-import ./contests { Contest, ContestIndex }
+import ./contests { ContestIndex }
 import ./elimination { Outcome, are_outcomes_of }
+import ./pledges {
+  Pledge, are_pledges, evidence, evidence_for, evidence_only_falls, honored, honored_add_up,
+  is_among, is_part_of, pledges_to, total,
+}
 import ./support { Candidate, Graph }
 
 // What a mention means, and why. All of its evidence comes from the other mentions' final choices.
@@ -23,32 +27,23 @@ pub data Supporter { id: Text, mention: Size, strength: Evidence }
 
 pub data RunnerUp { id: Text, evidence: Evidence }
 
-// Support that counts for as long as its giver is its contest's choice.
-data Pledge { giver: Candidate, strength: Evidence }
-
 // Returns a resolution for each contest.
 pub fn judge(graph: Graph, outcomes: [Outcome], required: Evidence) -> List<Resolution> {
   proved require are_outcomes_of(outcomes, graph.contests)
-  claim result.size == outcomes.size
-  claim every index, resolution in result {
-    names_winner(graph, resolution, outcomes[index].winner)
-      and is_justified(resolution, graph.contests[index].pin is not none, required)
-  }
-
-  claim every index, resolution in result {
-    every supporter in resolution.supporters {
-      any giver in graph.candidates {
-        stands_for(graph, supporter, giver)
-          and result[giver.contest].id == supporter.id
-          and outcomes[index].winner is some(entry)
-          and graph.is_outsider(giver, Candidate { contest: index, entry })
+  claim any choices: List<EntryIndex?> {
+    are_choices(graph, outcomes.map(outcome => outcome.winner), required, choices)
+      and result.size == outcomes.size
+      and every index in 0..graph.contests.size {
+        explains(graph, index, outcomes[index], choices, result[index])
       }
-    }
   }
 
   winners = outcomes.map(outcome => outcome.winner)
-  pledges = List.filled_by(winners.size, index => pledges_to(graph, index, winners[index], winners))
-  choices = reject_weak(graph.contests, winners, pledges, required)
+  pledges = List.filled_by(winners.size, contest => {
+    pledges_to(graph, Candidate { contest, entry: winners[contest] else return [] }, winners)
+  })
+
+  choices = reject_weak(graph, winners, pledges, required)
   List.filled_by(outcomes.size, index => {
     explain(graph, index, outcomes[index], pledges[index], choices)
   })
@@ -61,52 +56,68 @@ fn explain(
   pledges: [Pledge],
   choices: [EntryIndex?],
 ) -> Resolution {
+  proved require if outcome.winner is some(entry) {
+    are_pledges(graph, Candidate { contest, entry }, choices, pledges)
+  } else {
+    outcome.runner_up is none
+  }
+
+  claim explains(graph, contest, outcome, choices, result)
+
   winner = outcome.winner else return Resolution {}
   id = graph.catalog.records[winner].id
   kept = honored(pledges, choices)
+  proof honored_add_up(graph, Candidate { contest, entry: winner }, choices, pledges, kept)
   Resolution {
     id: if choices[contest] is none { none } else { id },
     rejected: if choices[contest] is none { id } else { none },
     evidence: total(kept),
     supporters: kept.map(pledge => supporter(graph, pledge)),
-    runner_up: outcome.runner_up.map(entry => runner_up(graph, contest, entry, choices)),
+    runner_up: outcome.runner_up.map(
+      entry => runner_up(graph, Candidate { contest, entry }, choices)
+    ),
   }
 }
 
 // Returns the winners that are left once those with too little evidence are gone. An unknown
 // supports nobody, so rejecting one winner may bring down others.
 fn reject_weak(
-  contests: [Contest],
+  graph: Graph,
   winners: [EntryIndex?],
   pledges: [List<Pledge>],
   required: Evidence,
 ) -> List<EntryIndex?> {
-  proved require winners.size == contests.size and pledges.size == contests.size
-  claim are_kept_or_rejected(contests, winners, result)
-  claim every index, contest in contests {
-    result[index] is none
-      or contest.pin is not none
-      or total(honored(pledges[index], result)) >= required
+  proved require winners.size == graph.contests.size and pledges.size == graph.contests.size
+  proved require every contest in 0..graph.contests.size {
+    if winners[contest] is some(entry) {
+      are_pledges(graph, Candidate { contest, entry }, winners, pledges[contest])
+    }
   }
+
+  claim are_choices(graph, winners, required, result)
 
   var choices = copy winners
   loop {
-    invariant are_kept_or_rejected(contests, winners, choices)
+    invariant are_rightly_rejected(graph, winners, required, choices)
     decreases choices.count(choice => choice is not none)
 
+    spec at_first = choices.count(choice => choice is not none)
     var is_settled = true
-    for index, contest in contests {
-      invariant are_kept_or_rejected(contests, winners, choices)
+    for index, contest in graph.contests {
+      invariant are_rightly_rejected(graph, winners, required, choices)
+      invariant choices.count(choice => choice is not none) <= at_first - Int(not is_settled)
       invariant if is_settled {
         every done in 0..index {
-          choices[done] is none
-            or contests[done].pin is not none
-            or total(honored(pledges[done], choices)) >= required
+          if choices[done] is some(entry) {
+            can_stand(graph, Candidate { contest: done, entry }, required, choices)
+          }
         }
       }
 
-      if choices[index] is none or contest.pin is not none { continue }
-      if total(honored(pledges[index], choices)) < required {
+      if contest.pin is not none { continue }
+      winner = Candidate { contest: index, entry: choices[index] else continue }
+      if evidence(graph, winner, choices, pledges[index]) < required {
+        proof rejecting_is_right(graph, winners, required, choices, winner)
         choices[index] = none
         is_settled = false
       }
@@ -116,44 +127,6 @@ fn reject_weak(
   }
 }
 
-// Returns what the choices offer to an entry, the strongest first, and then by id and by position.
-fn pledges_to(
-  graph: Graph,
-  contest: ContestIndex,
-  entry: EntryIndex?,
-  choices: [EntryIndex?],
-) -> List<Pledge> {
-  claim every pledge in result {
-    graph.candidates.has(pledge.giver)
-      and entry is some(receiver)
-      and graph.is_outsider(pledge.giver, Candidate { contest, entry: receiver })
-  }
-
-  receiver = Candidate { contest, entry: entry else return [] }
-  graph.offers_to(receiver)
-    .map(offer => Pledge { giver: graph.candidates[offer.from], strength: offer.strength })
-    .filter(pledge => is_chosen(pledge.giver, choices))
-    .sorted_by(pledge => {
-      (-pledge.strength, graph.catalog.records[pledge.giver.entry].id[..], pledge.giver.contest)
-    })
-}
-
-// Returns the pledges whose givers are still chosen. An entry that was chosen under several names
-// counts once, which relies on its pledges being side by side.
-fn honored(pledges: [Pledge], choices: [EntryIndex?]) -> List<Pledge> {
-  claim every pledge in result { pledges.has(pledge) and is_chosen(pledge.giver, choices) }
-
-  var kept = pledges.filter(pledge => is_chosen(pledge.giver, choices))
-  kept.dedup_by(pledge => pledge.giver.entry)
-  kept
-}
-
-fn is_chosen(candidate: Candidate, choices: [EntryIndex?]) -> Bool {
-  choices[candidate.contest] == candidate.entry
-}
-
-fn total(pledges: [Pledge]) -> Evidence { pledges.sum(pledge => pledge.strength) }
-
 fn supporter(graph: Graph, pledge: Pledge) -> Supporter {
   Supporter {
     id: graph.catalog.records[pledge.giver.entry].id,
@@ -162,53 +135,123 @@ fn supporter(graph: Graph, pledge: Pledge) -> Supporter {
   }
 }
 
-fn runner_up(
-  graph: Graph,
-  contest: ContestIndex,
-  entry: EntryIndex,
-  choices: [EntryIndex?],
-) -> RunnerUp {
-  pledges = pledges_to(graph, contest, entry, choices)
-  RunnerUp { id: graph.catalog.records[entry].id, evidence: total(honored(pledges, choices)) }
+fn runner_up(graph: Graph, rival: Candidate, choices: [EntryIndex?]) -> RunnerUp {
+  RunnerUp {
+    id: graph.catalog.records[rival.entry].id,
+    evidence: evidence(graph, rival, choices, pledges_to(graph, rival, choices)),
+  }
 }
 
 // The claims are written in terms of these definitions.
 
-// Whether the resolution has the winner's id, either as its choice or as rejected.
-pub spec fn names_winner(graph: Graph, resolution: Resolution, winner: EntryIndex?) -> Bool {
-  named = resolution.id else resolution.rejected
-  if winner is some(entry) {
-    entry < graph.catalog.records.size and named == graph.catalog.records[entry].id
-  } else {
-    named is none
+// Whether the choices are the winners that can stand, and no others.
+pub spec fn are_choices(
+  graph: Graph,
+  winners: [EntryIndex?],
+  required: Evidence,
+  choices: [EntryIndex?],
+) -> Bool {
+  stand_together(graph, required, choices)
+    and are_rightly_rejected(graph, winners, required, choices)
+}
+
+// Whether each of these choices is pinned, or gets the required evidence from the others.
+pub spec fn stand_together(graph: Graph, required: Evidence, choices: [EntryIndex?]) -> Bool {
+  choices.size == graph.contests.size and every contest in 0..graph.contests.size {
+    if choices[contest] is some(entry) {
+      can_stand(graph, Candidate { contest, entry }, required, choices)
+    }
   }
 }
 
-// Whether the evidence adds up, a pin is kept, and any other choice has the required evidence.
-pub spec fn is_justified(resolution: Resolution, is_pinned: Bool, required: Evidence) -> Bool {
-  resolution.evidence == resolution.supporters.sum(supporter => supporter.strength)
-    and if is_pinned {
-      resolution.id is not none
-    } else {
-      resolution.id is none or resolution.evidence >= required
+pub spec fn can_stand(
+  graph: Graph,
+  winner: Candidate,
+  required: Evidence,
+  choices: [EntryIndex?],
+) -> Bool {
+  graph.contests.get(winner.contest)?.pin is not none
+    or evidence_for(graph, winner, choices) >= required.units
+}
+
+// Whether the choices are the winners, less some that can't stand.
+spec fn are_rightly_rejected(
+  graph: Graph,
+  winners: [EntryIndex?],
+  required: Evidence,
+  choices: [EntryIndex?],
+) -> Bool {
+  choices.size == graph.contests.size
+    and is_part_of(choices, winners)
+    and every contest in 0..graph.contests.size {
+      if choices[contest] is none and winners[contest] is some(entry) {
+        not can_stand(graph, Candidate { contest, entry }, required, choices)
+      }
     }
 }
 
-spec fn are_kept_or_rejected(
-  contests: [Contest],
+proof fn rejecting_is_right(
+  graph: Graph,
   winners: [EntryIndex?],
+  required: Evidence,
   choices: [EntryIndex?],
+  weak: Candidate,
+) {
+  require are_rightly_rejected(graph, winners, required, choices)
+  require weak.contest < choices.size, choices[weak.contest] == weak.entry
+  require not can_stand(graph, weak, required, choices)
+
+  spec fewer = choices.with_item_at(weak.contest, none)
+  claim are_rightly_rejected(graph, winners, required, fewer)
+
+  prove every winner: Candidate {
+    evidence_for(graph, winner, fewer) <= evidence_for(graph, winner, choices)
+  } by {
+    evidence_only_falls(graph, winner, fewer, choices)
+  }
+}
+
+// Whether the resolution reports the contest's outcome, with the evidence from these choices.
+pub spec fn explains(
+  graph: Graph,
+  contest: ContestIndex,
+  outcome: Outcome,
+  choices: [EntryIndex?],
+  resolution: Resolution,
 ) -> Bool {
-  winners.size == contests.size
-    and choices.size == contests.size
-    and every index, contest in contests {
-      choices[index] == winners[index] or (choices[index] is none and contest.pin is none)
+  entry = outcome.winner else return resolution == Resolution {}
+  winner = Candidate { contest, entry }
+  is_chosen = contest < choices.size and choices[contest] is not none
+  has_id(graph, entry, if is_chosen { resolution.id } else { resolution.rejected })
+    and (if is_chosen { resolution.rejected } else { resolution.id }) is none
+    and resolution.evidence.units == evidence_for(graph, winner, choices)
+    and resolution.evidence == resolution.supporters.sum(supporter => supporter.strength)
+    and resolution.supporters.all_distinct(supporter => supporter.id)
+    and resolution.supporters.sorted((a, b) => a.strength > b.strength)
+    and (every supporter in resolution.supporters {
+      any giver in graph.candidates {
+        stands_for(graph, supporter, giver)
+          and is_among(giver, choices)
+          and supporter.strength > 0
+          and supporter.strength.units == graph.strength(giver, winner)
+      }
+    })
+    and if outcome.runner_up is some(rival) {
+      resolution.runner_up is some(shown)
+        and has_id(graph, rival, shown.id)
+        and shown.evidence.units
+          == evidence_for(graph, Candidate { contest, entry: rival }, choices)
+    } else {
+      resolution.runner_up is none
     }
+}
+
+pub spec fn has_id(graph: Graph, entry: EntryIndex, id: Text?) -> Bool {
+  entry < graph.catalog.records.size and id == graph.catalog.records[entry].id
 }
 
 pub spec fn stands_for(graph: Graph, supporter: Supporter, giver: Candidate) -> Bool {
-  giver.entry < graph.catalog.records.size
+  has_id(graph, giver.entry, supporter.id)
     and giver.contest < graph.contests.size
-    and supporter.id == graph.catalog.records[giver.entry].id
     and supporter.mention == graph.contests[giver.contest].first_mention
 }

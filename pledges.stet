@@ -1,0 +1,183 @@
+// Works out the evidence for a candidate, which is its support from the other contests' choices.
+
+import ./catalog { EntryIndex, Evidence }
+import ./sums { sum_of_some }
+import ./support { Candidate, Graph }
+
+// Support that counts for as long as its giver is its contest's choice.
+pub data Pledge { giver: Candidate, strength: Evidence }
+
+// Returns what the choices offer to a candidate, the strongest first, and then by id and by
+// position.
+pub fn pledges_to(graph: Graph, receiver: Candidate, choices: [EntryIndex?]) -> List<Pledge> {
+  claim are_pledges(graph, receiver, choices, result)
+
+  offers = graph.offers_to(receiver)
+  offered =
+    offers.map(offer => Pledge { giver: graph.candidates[offer.from], strength: offer.strength })
+  prove every giver in graph.candidates {
+    graph.strength(giver, receiver) == 0 or any pledge in offered { pledge.giver == giver }
+  }
+
+  offered.filter(pledge => is_chosen(pledge.giver, choices)).sorted_by(pledge => {
+    (-pledge.strength, graph.catalog.records[pledge.giver.entry].id[..], pledge.giver.contest)
+  })
+}
+
+// Returns the pledges whose givers are still chosen. An entry that was chosen under several names
+// counts once, which relies on its pledges being side by side.
+pub fn honored(pledges: [Pledge], choices: [EntryIndex?]) -> List<Pledge> {
+  proved require are_in_order(pledges)
+  claim are_honored(pledges, choices, result)
+
+  var kept = pledges.filter(pledge => is_chosen(pledge.giver, choices))
+  prove are_in_order(kept)
+  proof one_is_kept_for_each_entry(kept)
+  kept.dedup_by(pledge => pledge.giver.entry)
+  kept
+}
+
+fn is_chosen(candidate: Candidate, choices: [EntryIndex?]) -> Bool {
+  choices[candidate.contest] == candidate.entry
+}
+
+pub fn total(pledges: [Pledge]) -> Evidence { pledges.sum(pledge => pledge.strength) }
+
+// Returns a candidate's evidence, given its pledges from at least these choices.
+pub fn evidence(
+  graph: Graph,
+  receiver: Candidate,
+  choices: [EntryIndex?],
+  pledges: [Pledge],
+) -> Evidence {
+  proved require are_pledges(graph, receiver, choices, pledges)
+  claim result.units == evidence_for(graph, receiver, choices)
+
+  kept = honored(pledges, choices)
+  proof honored_add_up(graph, receiver, choices, pledges, kept)
+  total(kept)
+}
+
+// The claims are written in terms of these definitions.
+
+// A candidate's evidence, in millionths. It has a term for each entry, so none counts twice.
+pub spec fn evidence_for(graph: Graph, receiver: Candidate, choices: [EntryIndex?]) -> Int {
+  range_list(0, graph.catalog.records.size).sum(entry => share(graph, entry, receiver, choices))
+}
+
+// An entry's relatedness to the receiver, if it's the choice of a contest that may give support.
+pub spec fn share(graph: Graph, entry: Int, receiver: Candidate, choices: [EntryIndex?]) -> Int {
+  claim result >= 0
+
+  if not 0 <= entry < graph.catalog.records.size { return 0 }
+  is_giving = any giver in graph.candidates {
+    giver.entry == entry and is_among(giver, choices) and graph.is_allowed(giver, receiver)
+  }
+
+  if is_giving { graph.catalog.shared_worth(receiver.entry, entry) } else { 0 }
+}
+
+pub spec fn is_among(candidate: Candidate, choices: [EntryIndex?]) -> Bool {
+  candidate.contest < choices.size and choices[candidate.contest] == candidate.entry
+}
+
+// Whether these pledges are real, are in order, and include all that the choices have to offer.
+pub spec fn are_pledges(
+  graph: Graph,
+  receiver: Candidate,
+  choices: [EntryIndex?],
+  pledges: [Pledge],
+) -> Bool {
+  are_in_order(pledges)
+    and (every pledge in pledges { is_real(graph, pledge, receiver) })
+    and every giver in graph.candidates {
+      if is_among(giver, choices) and graph.strength(giver, receiver) > 0 {
+        any pledge in pledges { pledge.giver == giver }
+      }
+    }
+}
+
+pub spec fn is_real(graph: Graph, pledge: Pledge, receiver: Candidate) -> Bool {
+  graph.candidates.has(pledge.giver)
+    and pledge.strength > 0
+    and pledge.strength.units == graph.strength(pledge.giver, receiver)
+}
+
+// Whether the strongest comes first, and each entry's pledges are side by side.
+spec fn are_in_order(pledges: [Pledge]) -> Bool {
+  pledges.sorted((a, b) => a.strength > b.strength) and every last in 0..pledges.size {
+    every first in 0..last {
+      if pledges[first].giver.entry == pledges[last].giver.entry {
+        every between in first..last { pledges[between].giver.entry == pledges[last].giver.entry }
+      }
+    }
+  }
+}
+
+// Whether `kept` has one pledge for each entry that has any from a choice, the strongest first.
+pub spec fn are_honored(pledges: [Pledge], choices: [EntryIndex?], kept: [Pledge]) -> Bool {
+  kept.all_distinct(pledge => pledge.giver.entry)
+    and kept.sorted((a, b) => a.strength > b.strength)
+    and (every pledge in kept { pledges.has(pledge) and is_among(pledge.giver, choices) })
+    and every pledge in pledges {
+      if is_among(pledge.giver, choices) {
+        any each in kept { each.giver.entry == pledge.giver.entry }
+      }
+    }
+}
+
+proof fn one_is_kept_for_each_entry(pledges: [Pledge]) {
+  require are_in_order(pledges)
+
+  spec kept = pledges.deduped_by(pledge => pledge.giver.entry)
+  claim every pledge in kept { pledges.has(pledge) }
+  claim every pledge in pledges {
+    any each in kept { each.giver.entry == pledge.giver.entry }
+  }
+
+  claim kept.all_distinct(pledge => pledge.giver.entry)
+  claim kept.sorted((a, b) => a.strength > b.strength)
+
+  if pledges.size > 0 { one_is_kept_for_each_entry(pledges[..pledges.size - 1]) }
+}
+
+pub proof fn honored_add_up(
+  graph: Graph,
+  receiver: Candidate,
+  choices: [EntryIndex?],
+  pledges: [Pledge],
+  kept: [Pledge],
+) {
+  require are_pledges(graph, receiver, choices, pledges), are_honored(pledges, choices, kept)
+  claim kept.sum(pledge => pledge.strength.units) == evidence_for(graph, receiver, choices)
+
+  entries = kept.map(pledge => pledge.giver.entry)
+  prove every pledge in kept {
+    pledge.strength.units == share(graph, pledge.giver.entry, receiver, choices)
+  }
+
+  sum_of_some(entries, graph.catalog.records.size, entry => share(graph, entry, receiver, choices))
+}
+
+// With fewer choices there's no more evidence.
+pub proof fn evidence_only_falls(
+  graph: Graph,
+  receiver: Candidate,
+  fewer: [EntryIndex?],
+  more: [EntryIndex?],
+) {
+  require is_part_of(fewer, more)
+  claim evidence_for(graph, receiver, fewer) <= evidence_for(graph, receiver, more)
+
+  sum_le(
+    range_list(0, graph.catalog.records.size),
+    entry => share(graph, entry, receiver, fewer),
+    entry => share(graph, entry, receiver, more),
+  )
+}
+
+// Whether these are the same choices, except that some may be unknown.
+pub spec fn is_part_of(fewer: [EntryIndex?], more: [EntryIndex?]) -> Bool {
+  fewer.size == more.size
+    and every index, choice in fewer { choice is none or choice == more[index] }
+}
