@@ -104,11 +104,15 @@ spec fn is_outcome_of(outcome: Outcome, candidates: [EntryIndex]) -> Bool {
 
 // Whether each of these was the weakest candidate, once those before it had been removed.
 pub spec fn is_weakest_first(graph: Graph, removals: [CandidateIndex]) -> Bool {
+  opaque
+
   every step, loser in removals { is_weakest(graph, marks(graph, removals[..step]), loser) }
 }
 
 // Whether the winners are just the candidates that weren't removed, and the runners-up went last.
 pub spec fn follow_from(graph: Graph, removals: [CandidateIndex], outcomes: [Outcome]) -> Bool {
+  opaque
+
   outcomes.size == graph.contests.size
     and (every index, candidate in graph.candidates {
       removals.has(index) == (outcomes[candidate.contest].winner != candidate.entry)

@@ -7,9 +7,11 @@
 
 pub module
 
+import ./bridge
 import ./catalog as catalogs
 import ./contests
 import ./elimination
+import ./rules { has_other_candidate, is_candidate, is_fair, is_repeat, winner }
 import ./support
 import ./verdicts
 
@@ -61,6 +63,56 @@ pub fn resolve(
     }
   }
 
+  // A mention with a candidate has either an id or a rejected winner, which has too little
+  // evidence.
+  claim if succeeds {
+    every at, mention in mentions {
+      if result[at].rejected is some(id) {
+        result[at].id is none
+          and is_candidate(catalog, id, mention)
+          and result[at].evidence < required_evidence
+      } else {
+        result[at].id is not none
+          or (result[at].value == Resolution {} and not has_other_candidate(catalog, mention, none))
+      }
+    }
+  }
+
+  // The runner-up is another of the mention's candidates, and there's one if the winner had a
+  // rival.
+  claim if succeeds {
+    every at, mention in mentions {
+      if result[at].runner_up is some(rival) {
+        is_candidate(catalog, rival.id, mention) and rival.id != winner(result[at].value)
+      } else {
+        not has_other_candidate(catalog, mention, winner(result[at].value))
+      }
+    }
+  }
+
+  // Repeats get the same answer.
+  claim if succeeds {
+    every at, mention in mentions {
+      every other in 0..at {
+        if is_repeat(mention, mentions[other]) { result[at].value == result[other].value }
+      }
+    }
+  }
+
+  // A supporter's strength is its relatedness to the winner. None is listed twice, and the
+  // strongest comes first.
+  claim if succeeds {
+    every resolution in result {
+      resolution.supporters.all_distinct(supporter => supporter.id)
+        and resolution.supporters.sorted((a, b) => a.strength > b.strength)
+        and every supporter in resolution.supporters {
+          winner(resolution.value) is some(id)
+            and supporter.strength > 0
+            and supporter.strength.units == catalog.exact_relatedness(id, supporter.id)
+        }
+    }
+  }
+
   // The evidence comes from nothing but the choices that were made for other mentions.
   claim if succeeds {
     every at, resolution in result {
@@ -83,9 +135,31 @@ pub fn resolve(
     }
   }
 
+  // Nor is the winner a rival meaning of the supporter's name, and repeating a name adds nothing.
+  claim if succeeds {
+    every at, resolution in result {
+      every supporter in resolution.supporters { is_fair(catalog, mentions, result, at, supporter) }
+    }
+  }
+
   document = contests.gather(catalog, mentions)
   graph = support.Graph.new(catalog, document.contests)
   outcomes = elimination.eliminate(graph)
-  resolutions = verdicts.judge(graph, outcomes, required_evidence).map(each => Frozen.of(each))
-  document.contest_by_mention.map(contest => resolutions[contest])
+  judged = verdicts.judge(graph, outcomes, required_evidence)
+  resolutions = judged.map(each => Frozen.of(each))
+  answers = document.contest_by_mention.map(contest => resolutions[contest])
+
+  spec run = bridge.Run {
+    graph,
+    mentions,
+    required: required_evidence,
+    homes: document.contest_by_mention,
+    outcomes,
+    verdicts: judged,
+    answers,
+  }
+
+  proof bridge.supporters_are_choices(run)
+  proof bridge.supporters_are_not_rivals(run)
+  answers
 }

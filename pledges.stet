@@ -62,6 +62,8 @@ pub fn evidence(
 
 // A candidate's evidence, in millionths. It has a term for each entry, so none counts twice.
 pub spec fn evidence_for(graph: Graph, receiver: Candidate, choices: [EntryIndex?]) -> Int {
+  opaque
+
   range_list(0, graph.catalog.records.size).sum(entry => share(graph, entry, receiver, choices))
 }
 

@@ -30,13 +30,7 @@ pub data RunnerUp { id: Text, evidence: Evidence }
 // Returns a resolution for each contest.
 pub fn judge(graph: Graph, outcomes: [Outcome], required: Evidence) -> List<Resolution> {
   proved require are_outcomes_of(outcomes, graph.contests)
-  claim any choices: List<EntryIndex?> {
-    are_choices(graph, outcomes.map(outcome => outcome.winner), required, choices)
-      and result.size == outcomes.size
-      and every index in 0..graph.contests.size {
-        explains(graph, index, outcomes[index], choices, result[index])
-      }
-  }
+  claim are_verdicts(graph, outcomes, required, result)
 
   winners = outcomes.map(outcome => outcome.winner)
   pledges = List.filled_by(winners.size, contest => {
@@ -44,9 +38,12 @@ pub fn judge(graph: Graph, outcomes: [Outcome], required: Evidence) -> List<Reso
   })
 
   choices = reject_weak(graph, winners, pledges, required)
-  List.filled_by(outcomes.size, index => {
+  verdicts = List.filled_by(outcomes.size, index => {
     explain(graph, index, outcomes[index], pledges[index], choices)
   })
+
+  prove choices_in(outcomes, verdicts) == choices
+  verdicts
 }
 
 fn explain(
@@ -143,6 +140,28 @@ fn runner_up(graph: Graph, rival: Candidate, choices: [EntryIndex?]) -> RunnerUp
 }
 
 // The claims are written in terms of these definitions.
+
+pub spec fn are_verdicts(
+  graph: Graph,
+  outcomes: [Outcome],
+  required: Evidence,
+  verdicts: [Resolution],
+) -> Bool {
+  choices = choices_in(outcomes, verdicts)
+  outcomes.size == graph.contests.size
+    and verdicts.size == graph.contests.size
+    and are_choices(graph, outcomes.map(outcome => outcome.winner), required, choices)
+    and every index in 0..graph.contests.size {
+      explains(graph, index, outcomes[index], choices, verdicts[index])
+    }
+}
+
+// The winners that the verdicts accept.
+pub spec fn choices_in(outcomes: [Outcome], verdicts: [Resolution]) -> [EntryIndex?] {
+  range_list(0, verdicts.size).map(index => {
+    if verdicts.get(index)?.id is none { none } else { outcomes.get(index)?.winner }
+  })
+}
 
 // Whether the choices are the winners that can stand, and no others.
 pub spec fn are_choices(

@@ -1,0 +1,63 @@
+// Defines the terms that resolve's claims use. They speak only of mentions and ids, as a user
+// would.
+
+import ./catalog { Catalog, normalize }
+import ./contests { Mention }
+import ./verdicts { Resolution, Supporter }
+
+// The candidate that outlasted its rivals, whether or not it had enough evidence.
+pub spec fn winner(resolution: Resolution) -> Text? { resolution.id else resolution.rejected }
+
+// Whether the entry has the mention's alias, and no pin rules it out.
+pub spec fn is_candidate(catalog: Catalog, id: Text, mention: Mention) -> Bool {
+  catalog.has_alias(id, mention.text) and (mention.pin is none or mention.pin == id)
+}
+
+// Whether the mention has a candidate other than this one.
+pub spec fn has_other_candidate(catalog: Catalog, mention: Mention, id: Text?) -> Bool {
+  any record in catalog.records {
+    record.id != id and is_candidate(catalog, record.id, mention)
+  }
+}
+
+pub spec fn is_repeat(mention: Mention, other: Mention) -> Bool {
+  normalize(mention.text) == normalize(other.text) and mention.pin == other.pin
+}
+
+// Whether the entry `giver`, as the meaning of `there`, may support `id` as the meaning of `here`.
+pub spec fn may_support(
+  catalog: Catalog,
+  giver: Text,
+  there: Mention,
+  id: Text,
+  here: Mention,
+) -> Bool {
+  opaque
+
+  not is_repeat(here, there)
+    and if giver == id {
+      every record in catalog.records {
+        record.id == id
+          or not (is_candidate(catalog, record.id, here)
+            and is_candidate(catalog, record.id, there))
+      }
+    } else {
+      not catalog.has_alias(giver, here.text) and not catalog.has_alias(id, there.text)
+    }
+}
+
+// Whether the supporter is the choice of a mention that may support the winner at this position.
+pub spec fn is_fair(
+  catalog: Catalog,
+  mentions: [Mention],
+  answers: [Frozen<Resolution>],
+  at: Int,
+  supporter: Supporter,
+) -> Bool {
+  answers.size == mentions.size
+    and 0 <= at < mentions.size
+    and supporter.mention < mentions.size
+    and answers[supporter.mention].id == supporter.id
+    and winner(answers[at].value) is some(id)
+    and may_support(catalog, supporter.id, mentions[supporter.mention], id, mentions[at])
+}
