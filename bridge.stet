@@ -1,12 +1,14 @@
 // Lemmas that carry what's proved of contests over to mentions, in the terms of rules.stet.
 
-import ./catalog { Evidence }
+import ./catalog { EntryIndex, Evidence }
 import ./contests { ContestIndex, Mention, is_gathered }
 import ./elimination { Outcome, are_outcomes_of }
-import ./pledges { is_among }
-import ./rules { is_candidate, is_fair, is_repeat, may_support }
+import ./pledges { evidence_for, is_among, share }
+import ./rules {
+  evidence_from, has_full_evidence, share_from, is_candidate, is_fair, is_repeat, may_support,
+}
 import ./support { Candidate, Graph }
-import ./verdicts { Resolution, Supporter, are_verdicts, choices_in, stands_for }
+import ./verdicts { Resolution, Supporter, are_verdicts, choices_in, has_id, stands_for }
 
 // All that one call of resolve works out. `homes` has each mention's contest.
 pub spec data Run {
@@ -102,5 +104,128 @@ proof fn supporter_is_choice(run: Run, at: Int, supporter: Supporter) {
       support_agrees(run, supporter.mention, giver, at, receiver)
       prove run.verdicts[giver.contest].id == supporter.id
     }
+  }
+}
+
+// Whether these are the same choices, as ids for the mentions and as entries for the contests.
+spec fn Run.are_same(self, ids: [Text?], entries: [EntryIndex?]) -> Bool {
+  ids.size == @homes.size and entries.size == @graph.contests.size and every at, home in @homes {
+    home < entries.size
+      and if entries[home] is some(entry) {
+        @graph.contests[home].candidates.has(entry) and has_id(@graph, entry, ids[at])
+      } else {
+        ids[at] is none
+      }
+  }
+}
+
+proof fn shares_agree(
+  run: Run,
+  ids: [Text?],
+  entries: [EntryIndex?],
+  here: Int,
+  receiver: Candidate,
+  entry: Int,
+) {
+  spec catalog = run.graph.catalog
+
+  require run.has_contests(), run.are_same(ids, entries), 0 <= here < run.mentions.size
+  require receiver.contest == run.homes[here], receiver.entry < catalog.records.size
+  require 0 <= entry < catalog.records.size
+
+  spec id = catalog.records[receiver.entry].id
+  claim share(run.graph, entry, receiver, entries)
+    == share_from(catalog, run.mentions, ids, entry, id, run.mentions[here])
+
+  giver_id = catalog.records[entry].id
+  prove every there, home in run.homes {
+    run.graph.is_allowed(Candidate { contest: home, entry }, receiver)
+      == may_support(catalog, giver_id, run.mentions[there], id, run.mentions[here])
+  } by {
+    support_agrees(run, there, Candidate { contest: home, entry }, here, receiver)
+  }
+
+  prove every there, home in run.homes {
+    (ids[there] == giver_id) == is_among(Candidate { contest: home, entry }, entries)
+  }
+
+  prove every there, home in run.homes {
+    if ids[there] == giver_id { run.graph.candidates.has(Candidate { contest: home, entry }) }
+  }
+
+  prove every giver in run.graph.candidates {
+    run.homes[run.graph.contests[giver.contest].first_mention] == giver.contest
+  }
+
+  prove catalog.exact_relatedness(id, giver_id) == catalog.shared_worth(receiver.entry, entry)
+}
+
+// The two definitions of evidence agree.
+proof fn evidence_agrees(
+  run: Run,
+  ids: [Text?],
+  entries: [EntryIndex?],
+  here: Int,
+  receiver: Candidate,
+) {
+  spec catalog = run.graph.catalog
+
+  require run.has_contests(), run.are_same(ids, entries), 0 <= here < run.mentions.size
+  require receiver.contest == run.homes[here], receiver.entry < catalog.records.size
+
+  spec id = catalog.records[receiver.entry].id
+  claim evidence_for(run.graph, receiver, entries)
+    == evidence_from(catalog, run.mentions, ids, id, run.mentions[here])
+
+  prove every entry in 0..catalog.records.size {
+    share(run.graph, entry, receiver, entries)
+      == share_from(catalog, run.mentions, ids, entry, id, run.mentions[here])
+  } by {
+    shares_agree(run, ids, entries, here, receiver, entry)
+  }
+
+  sum_same(
+    range_list(0, catalog.records.size),
+    entry => share(run.graph, entry, receiver, entries),
+    entry => share_from(catalog, run.mentions, ids, entry, id, run.mentions[here]),
+  )
+}
+
+pub proof fn evidence_is_full(run: Run) {
+  require run.is_valid()
+  claim every at, mention in run.mentions {
+    has_full_evidence(
+      run.graph.catalog,
+      run.mentions,
+      run.answers.map(each => each.id),
+      mention,
+      run.answers[at].value,
+    )
+  } by {
+    evidence_is_full_at(run, at)
+  }
+}
+
+proof fn evidence_is_full_at(run: Run, at: Int) {
+  require run.is_valid(), 0 <= at < run.mentions.size
+
+  spec ids = run.answers.map(each => each.id)
+  claim has_full_evidence(
+    run.graph.catalog,
+    run.mentions,
+    ids,
+    run.mentions[at],
+    run.answers[at].value,
+  )
+
+  entries = choices_in(run.outcomes, run.verdicts)
+  prove run.are_same(ids, entries)
+  contest = run.homes[at]
+  if run.outcomes[contest].winner is some(entry) {
+    evidence_agrees(run, ids, entries, at, Candidate { contest, entry })
+  }
+
+  if run.outcomes[contest].runner_up is some(entry) {
+    evidence_agrees(run, ids, entries, at, Candidate { contest, entry })
   }
 }

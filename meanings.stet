@@ -11,7 +11,7 @@ import ./bridge
 import ./catalog as catalogs
 import ./contests
 import ./elimination
-import ./rules { has_other_candidate, is_candidate, is_fair, is_repeat, winner }
+import ./rules { has_full_evidence, has_other_candidate, is_candidate, is_fair, is_repeat, winner }
 import ./support
 import ./verdicts
 
@@ -142,6 +142,13 @@ pub fn resolve(
     }
   }
 
+  // No evidence is left out, for the winner or for the runner-up.
+  claim if succeeds {
+    every at, mention in mentions {
+      has_full_evidence(catalog, mentions, result.map(each => each.id), mention, result[at].value)
+    }
+  }
+
   document = contests.gather(catalog, mentions)
   graph = support.Graph.new(catalog, document.contests)
   outcomes = elimination.eliminate(graph)
@@ -161,5 +168,6 @@ pub fn resolve(
 
   proof bridge.supporters_are_choices(run)
   proof bridge.supporters_are_not_rivals(run)
+  proof bridge.evidence_is_full(run)
   answers
 }

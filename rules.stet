@@ -61,3 +61,52 @@ pub spec fn is_fair(
     and winner(answers[at].value) is some(id)
     and may_support(catalog, supporter.id, mentions[supporter.mention], id, mentions[at])
 }
+
+// The evidence for `id` as the meaning of `here`, in millionths, if the mentions mean `choices`.
+pub spec fn evidence_from(
+  catalog: Catalog,
+  mentions: [Mention],
+  choices: [Text?],
+  id: Text,
+  here: Mention,
+) -> Int {
+  opaque
+
+  range_list(0, catalog.records.size)
+    .sum(entry => share_from(catalog, mentions, choices, entry, id, here))
+}
+
+// An entry's relatedness to `id`, if it's the choice of any mention that may give support.
+pub spec fn share_from(
+  catalog: Catalog,
+  mentions: [Mention],
+  choices: [Text?],
+  entry: Int,
+  id: Text,
+  here: Mention,
+) -> Int {
+  giver = catalog.records.get(entry)?.id else return 0
+  is_giving = any at, there in mentions {
+    at < choices.size and choices[at] == giver and may_support(catalog, giver, there, id, here)
+  }
+
+  if is_giving { catalog.exact_relatedness(id, giver) else 0 } else { 0 }
+}
+
+// Whether the winner's evidence and the runner-up's are all that these choices give them.
+pub spec fn has_full_evidence(
+  catalog: Catalog,
+  mentions: [Mention],
+  choices: [Text?],
+  here: Mention,
+  resolution: Resolution,
+) -> Bool {
+  opaque
+
+  (if winner(resolution) is some(id) {
+    resolution.evidence.units == evidence_from(catalog, mentions, choices, id, here)
+  })
+    and if resolution.runner_up is some(rival) {
+      rival.evidence.units == evidence_from(catalog, mentions, choices, rival.id, here)
+    }
+}
