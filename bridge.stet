@@ -3,12 +3,15 @@
 import ./catalog { EntryIndex, Evidence }
 import ./contests { ContestIndex, Mention, is_gathered }
 import ./elimination { Outcome, are_outcomes_of }
-import ./pledges { evidence_for, is_among, share }
+import ./pledges { evidence_for, is_among, is_part_of, share }
 import ./rules {
-  evidence_from, has_full_evidence, share_from, is_candidate, is_fair, is_repeat, may_support,
+  could_stand, is_within, evidence_from, has_full_evidence, share_from, is_candidate, is_fair,
+  is_repeat, may_support,
 }
 import ./support { Candidate, Graph }
-import ./verdicts { Resolution, Supporter, are_verdicts, choices_in, has_id, stands_for }
+import ./verdicts {
+  Resolution, Supporter, are_verdicts, can_stand, choices_in, has_id, stand_together, stands_for,
+}
 
 // All that one call of resolve works out. `homes` has each mention's contest.
 pub spec data Run {
@@ -228,4 +231,77 @@ proof fn evidence_is_full_at(run: Run, at: Int) {
   if run.outcomes[contest].runner_up is some(entry) {
     evidence_agrees(run, ids, entries, at, Candidate { contest, entry })
   }
+}
+
+pub proof fn groups_are_kept(run: Run) {
+  require run.is_valid()
+  claim every group: List<Text?> {
+    if could_stand(run.graph.catalog, run.mentions, run.required, run.answers, group) {
+      is_within(group, run.answers.map(each => each.id))
+    }
+  } by {
+    group_is_kept(run, group)
+  }
+}
+
+// A group may have only some of a mention's repeats, so this first adds the others.
+proof fn group_is_kept(run: Run, group: [Text?]) {
+  spec catalog = run.graph.catalog
+
+  require run.is_valid(), could_stand(catalog, run.mentions, run.required, run.answers, group)
+
+  claim is_within(group, run.answers.map(each => each.id))
+
+  entries = run.entries_of(group)
+  ids = run.homes.map(home => if entries.get(home) is some(some(entry)) {
+    catalog.records.get(entry)?.id
+  } else {
+    none
+  })
+
+  prove run.are_same(ids, entries) and is_within(group, ids)
+  prove every at, id in group { id is none or run.can_stand_at(at, entries) } by {
+    if group[at] is not none { member_stands(run, group, ids, entries, at) }
+  }
+
+  prove stand_together(run.graph, run.required, entries)
+  prove is_part_of(entries, run.outcomes.map(outcome => outcome.winner))
+  prove is_part_of(entries, choices_in(run.outcomes, run.verdicts))
+}
+
+proof fn member_stands(run: Run, group: [Text?], ids: [Text?], entries: [EntryIndex?], at: Int) {
+  spec catalog = run.graph.catalog
+
+  require run.has_contests(), could_stand(catalog, run.mentions, run.required, run.answers, group)
+  require run.are_same(ids, entries), is_within(group, ids), 0 <= at < group.size
+  require group[at] is not none
+
+  claim run.can_stand_at(at, entries)
+
+  if group[at] is some(id) and entries[run.homes[at]] is some(entry) {
+    evidence_agrees(run, ids, entries, at, Candidate { contest: run.homes[at], entry })
+    sum_le(
+      range_list(0, catalog.records.size),
+      giver => share_from(catalog, run.mentions, group, giver, id, run.mentions[at]),
+      giver => share_from(catalog, run.mentions, ids, giver, id, run.mentions[at]),
+    )
+  }
+}
+
+spec fn Run.can_stand_at(self, at: Int, entries: [EntryIndex?]) -> Bool {
+  @homes.get(at) is some(contest)
+    and contest < entries.size
+    and entries[contest] is some(entry)
+    and can_stand(@graph, Candidate { contest, entry }, @required, entries)
+}
+
+// The winners of the contests that have a mention in the group.
+spec fn Run.entries_of(self, group: [Text?]) -> [EntryIndex?] {
+  range_list(0, @outcomes.size).map(contest => {
+    is_in_group = any at, home in @homes {
+      home == contest and at < group.size and group[at] is not none
+    }
+
+    if is_in_group { @outcomes.get(contest)?.winner } else { none }
+  })
 }

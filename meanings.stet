@@ -11,7 +11,10 @@ import ./bridge
 import ./catalog as catalogs
 import ./contests
 import ./elimination
-import ./rules { has_full_evidence, has_other_candidate, is_candidate, is_fair, is_repeat, winner }
+import ./rules {
+  could_stand, is_within, has_full_evidence, has_other_candidate, is_candidate, is_fair, is_repeat,
+  winner,
+}
 import ./support
 import ./verdicts
 
@@ -149,6 +152,16 @@ pub fn resolve(
     }
   }
 
+  // Winners that give each other enough evidence all resolve. The other claims would let them all
+  // be unknown, since then none of them would have any evidence.
+  claim if succeeds {
+    every group: List<Text?> {
+      if could_stand(catalog, mentions, required_evidence, result, group) {
+        is_within(group, result.map(each => each.id))
+      }
+    }
+  }
+
   document = contests.gather(catalog, mentions)
   graph = support.Graph.new(catalog, document.contests)
   outcomes = elimination.eliminate(graph)
@@ -169,5 +182,6 @@ pub fn resolve(
   proof bridge.supporters_are_choices(run)
   proof bridge.supporters_are_not_rivals(run)
   proof bridge.evidence_is_full(run)
+  proof bridge.groups_are_kept(run)
   answers
 }

@@ -68,6 +68,17 @@ test "an unknown supports nobody" {
   expect ids(catalog, ["2", "1", "3", "0=e0", "4=e4"], 1) == ["e2", "e1", "e3", "e0", "e4"]
 }
 
+test "winners that hold each other up resolve, even if a weak one among them falls" {
+  catalog = Catalog.new([
+    entry("a", ["A"], 0, ["ab", "ca"]),
+    entry("b", ["B"], 0, ["ab", "bc"]),
+    entry("c", ["C"], 0, ["bc", "ca", "cd"]),
+    entry("d", ["D"], 0, ["cd"]),
+  ])
+
+  expect ids(catalog, ["D", "C", "B", "A"], 1) == ["?", "c", "b", "a"]
+}
+
 test "an entry that's chosen under several names supports once" {
   texts: List<Text> = ["Mercury", "Morning Star", "Venus", "Venus=venus"]
   resolution = resolve(mercury_catalog(), mentions(texts))[0]

@@ -1,7 +1,7 @@
 // Defines the terms that resolve's claims use. They speak only of mentions and ids, as a user
 // would.
 
-import ./catalog { Catalog, normalize }
+import ./catalog { Catalog, Evidence, normalize }
 import ./contests { Mention }
 import ./verdicts { Resolution, Supporter }
 
@@ -109,4 +109,29 @@ pub spec fn has_full_evidence(
     and if resolution.runner_up is some(rival) {
       rival.evidence.units == evidence_from(catalog, mentions, choices, rival.id, here)
     }
+}
+
+// Whether `group` has just some of the winners, each of which is pinned or gets the required
+// evidence from the rest of the group.
+pub spec fn could_stand(
+  catalog: Catalog,
+  mentions: [Mention],
+  required: Evidence,
+  answers: [Frozen<Resolution>],
+  group: [Text?],
+) -> Bool {
+  opaque
+
+  group.size == mentions.size and answers.size == mentions.size and every at, mention in mentions {
+    if group[at] is some(id) {
+      winner(answers[at].value) == id
+        and (mention.pin is not none
+          or evidence_from(catalog, mentions, group, id, mention) >= required.units)
+    }
+  }
+}
+
+// Whether each choice in the group is also one of these.
+pub spec fn is_within(group: [Text?], choices: [Text?]) -> Bool {
+  group.size == choices.size and every at, id in group { id is none or id == choices[at] }
 }

@@ -96,12 +96,14 @@ fn reject_weak(
   var choices = copy winners
   loop {
     invariant are_rightly_rejected(graph, winners, required, choices)
+    invariant keep_every_group(graph, winners, required, choices)
     decreases choices.count(choice => choice is not none)
 
     spec at_first = choices.count(choice => choice is not none)
     var is_settled = true
     for index, contest in graph.contests {
       invariant are_rightly_rejected(graph, winners, required, choices)
+      invariant keep_every_group(graph, winners, required, choices)
       invariant choices.count(choice => choice is not none) <= at_first - Int(not is_settled)
       invariant if is_settled {
         every done in 0..index {
@@ -115,6 +117,7 @@ fn reject_weak(
       winner = Candidate { contest: index, entry: choices[index] else continue }
       if evidence(graph, winner, choices, pledges[index]) < required {
         proof rejecting_is_right(graph, winners, required, choices, winner)
+        proof rejecting_breaks_no_group(graph, winners, required, choices, winner)
         choices[index] = none
         is_settled = false
       }
@@ -172,6 +175,7 @@ pub spec fn are_choices(
 ) -> Bool {
   stand_together(graph, required, choices)
     and are_rightly_rejected(graph, winners, required, choices)
+    and keep_every_group(graph, winners, required, choices)
 }
 
 // Whether each of these choices is pinned, or gets the required evidence from the others.
@@ -207,6 +211,45 @@ spec fn are_rightly_rejected(
         not can_stand(graph, Candidate { contest, entry }, required, choices)
       }
     }
+}
+
+// Whether the choices include every group of winners that could stand together.
+pub spec fn keep_every_group(
+  graph: Graph,
+  winners: [EntryIndex?],
+  required: Evidence,
+  choices: [EntryIndex?],
+) -> Bool {
+  opaque
+
+  every group: List<EntryIndex?> {
+    if is_part_of(group, winners) and stand_together(graph, required, group) {
+      is_part_of(group, choices)
+    }
+  }
+}
+
+proof fn rejecting_breaks_no_group(
+  graph: Graph,
+  winners: [EntryIndex?],
+  required: Evidence,
+  choices: [EntryIndex?],
+  weak: Candidate,
+) {
+  require keep_every_group(graph, winners, required, choices)
+  require weak.contest < choices.size, choices[weak.contest] == weak.entry
+  require not can_stand(graph, weak, required, choices)
+
+  spec fewer = choices.with_item_at(weak.contest, none)
+  claim keep_every_group(graph, winners, required, fewer)
+
+  prove every group: List<EntryIndex?> {
+    if is_part_of(group, winners) and stand_together(graph, required, group) {
+      is_part_of(group, fewer)
+    }
+  } by {
+    evidence_only_falls(graph, weak, group, choices)
+  }
 }
 
 proof fn rejecting_is_right(
