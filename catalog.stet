@@ -50,6 +50,8 @@ DuplicateId is Shown {
 internal fn normalize(alias: Str) -> Text { unicode.words(unicode.name_key(alias)).join(" ") }
 
 pub fn Catalog.new(entries: [Entry]) -> Catalog fails DuplicateId {
+  claim terminates
+
   // Only a repeated id fails the call.
   claim succeeds == entries.all_distinct(entry => entry.id)
   claim if succeeds {
@@ -197,6 +199,7 @@ internal fn Catalog.worth(self, link: Link) -> Evidence {
 // Returns the total worth of the links that two entries share, or none if an id isn't an entry's.
 pub fn Catalog.relatedness(self, id: Str, other_id: Str) -> Evidence? {
   claim result?.units == @exact_relatedness(id, other_id)
+  claim terminates
 
   entry = try @find(id)
   other = try @find(other_id)

@@ -12,8 +12,8 @@ import ./catalog as catalogs
 import ./contests
 import ./elimination
 import ./rules {
-  could_stand, is_within, has_full_evidence, has_other_candidate, is_candidate, is_fair, is_repeat,
-  winner,
+  shows, could_stand, is_within, has_full_evidence, has_other_candidate, is_candidate, is_fair,
+  is_repeat, winner,
 }
 import ./support
 import ./verdicts
@@ -161,6 +161,17 @@ pub fn resolve(
       }
     }
   }
+
+  // The winners and runners-up are the ones that `eliminate` finds, whose claims say how.
+  claim if succeeds {
+    gathered = contests.gather(catalog, mentions)
+    found = elimination.eliminate(support.Graph.new(catalog, gathered.contests))
+    every at, contest in gathered.contest_by_mention {
+      shows(catalog, result[at].value, found[contest])
+    }
+  }
+
+  claim terminates
 
   document = contests.gather(catalog, mentions)
   graph = support.Graph.new(catalog, document.contests)

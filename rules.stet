@@ -1,8 +1,9 @@
 // Defines the terms that resolve's claims use. They speak only of mentions and ids, as a user
 // would.
 
-import ./catalog { Catalog, Evidence, normalize }
+import ./catalog { Catalog, EntryIndex, Evidence, normalize }
 import ./contests { Mention }
+import ./elimination { Outcome }
 import ./verdicts { Resolution, Supporter }
 
 // The candidate that outlasted its rivals, whether or not it had enough evidence.
@@ -135,3 +136,11 @@ pub spec fn could_stand(
 pub spec fn is_within(group: [Text?], choices: [Text?]) -> Bool {
   group.size == choices.size and every at, id in group { id is none or id == choices[at] }
 }
+
+// Whether the resolution has the outcome's winner and runner-up.
+pub spec fn shows(catalog: Catalog, resolution: Resolution, outcome: Outcome) -> Bool {
+  winner(resolution) == id_of(catalog, outcome.winner)
+    and resolution.runner_up?.id == id_of(catalog, outcome.runner_up)
+}
+
+spec fn id_of(catalog: Catalog, entry: EntryIndex?) -> Text? { catalog.records.get(try entry)?.id }
