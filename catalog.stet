@@ -1,6 +1,7 @@
 // The user's entries, indexed by id and by alias, and what each of their links is worth.
 
 import unicode
+import ./links { are_links_of, index_links, links_are_counted }
 
 // One thing that a mention can mean.
 pub data Entry {
@@ -70,6 +71,9 @@ pub fn Catalog.new(entries: [Entry]) -> Catalog fails DuplicateId {
     }
   }
 
+  // It has the links that it was given, and no others.
+  claim if succeeds { result.has_links_of(entries) }
+
   var records = List<Record>(), by_id = Map<Text, EntryIndex>()
   for index, entry in entries {
     invariant records.size == index and ids_are_indexed(records, by_id)
@@ -106,61 +110,6 @@ fn index_by_name(records: [Record]) -> Map<Text, List<EntryIndex>> {
   }
 
   by_name
-}
-
-// Returns each entry's links, and the number of entries that have each link. Every entry has a link
-// to itself, and a link between two entries goes both ways, so those two share both of its ends.
-fn index_links(entries: [Entry], by_id: Map<Text, EntryIndex>) -> (List<List<Link>>, List<Size>) {
-  proved require every _, index in by_id { index < entries.size }
-  claim result.0.size == entries.size and links_are_counted(result.0, result.1)
-
-  var links_by_entry = List.filled_by(entries.size, index => List.filled(1, Link(index)))
-  var topics = Map<Text, Link>()
-  for index, entry in entries {
-    for target in entry.links {
-      if by_id.get(target) is some(other) {
-        links_by_entry[index].push(other)
-        links_by_entry[other].push(index)
-      } else {
-        unused = entries.size + topics.size
-        links_by_entry[index].push(topics.get_or_insert(target, unused))
-      }
-    }
-  }
-
-  for index, edit links in links_by_entry {
-    invariant every done in 0..index { is_rising(links_by_entry[done]) }
-
-    links.sort()
-    links.dedup()
-  }
-
-  holder_counts = count_holders(links_by_entry, entries.size + topics.size)
-  (links_by_entry, holder_counts)
-}
-
-fn count_holders(links_by_entry: [List<Link>], link_count: Size) -> List<Size> {
-  proved require every links in links_by_entry { is_rising(links) }
-  claim links_are_counted(links_by_entry, result)
-
-  var counts = List.filled(link_count, Size(0))
-  for index, links in links_by_entry {
-    invariant counts.size == link_count
-    invariant links_are_counted(links_by_entry[..index], counts)
-
-    spec before = counts
-    for at, link in links {
-      invariant counts.size == link_count
-      invariant every done in 0..at { links[done] < link_count }
-      invariant every other in 0..link_count {
-        counts[other] == before[other] + Int(links[..at].has(other))
-      }
-
-      counts[link] += 1
-    }
-  }
-
-  counts
 }
 
 internal fn Catalog.find(self, id: Str) -> EntryIndex? { @by_id.get(id) }
@@ -260,15 +209,6 @@ internal spec fn Catalog.exact_worth(self, link: Link) -> Int {
   if holders == 0 { 0 } else { 1_000_000 / holders }
 }
 
-spec fn links_are_counted(links_by_entry: [List<Link>], counts: [Size]) -> Bool {
-  (every links in links_by_entry {
-    is_rising(links) and every link in links { link < counts.size }
-  })
-    and every link in 0..counts.size {
-      counts[link] == links_by_entry.count(links => links.has(link))
-    }
-}
-
 spec fn is_record_of(record: Record, entry: Entry) -> Bool {
   record.id == entry.id
     and record.popularity == entry.popularity
@@ -301,4 +241,8 @@ internal spec fn is_rising(numbers: [Size]) -> Bool {
   every later in 0..numbers.size {
     every earlier in 0..later { numbers[earlier] < numbers[later] }
   }
+}
+
+pub spec fn Catalog.has_links_of(self, entries: [Entry]) -> Bool {
+  are_links_of(entries, @links_by_entry)
 }
