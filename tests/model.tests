@@ -88,7 +88,7 @@ fn Model.score(self, pick: Pick, running: [Pick]) -> Evidence {
   }
 
   most = @candidates(pick.at).map(entry => entry.popularity).max() else panic("it's a candidate")
-  support * if most == 0 { 2000 } else { 1000 + 1000 * pick.entry.popularity / most }
+  support * if most == 0 { 2000 } else { 1000 + Int(1000 * i128(pick.entry.popularity) / most) }
 }
 
 fn Model.weakest(self, running: [Pick]) -> Pick? {

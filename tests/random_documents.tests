@@ -71,7 +71,39 @@ test "shuffling the entries and mentions, or repeating mentions, changes no answ
   }
 }
 
+// Writes a name with other capitals and other white space.
+fn respell(edit rng: random.Rng, name: Str) -> Text {
+  spaces: List<Text> = [" ", "  ", "\r\n", "\u{a0}", "\u{2009} ", "\u{3000}"]
+  spaced = "{name} ".replace(" ", spaces[rng.below(spaces.size)])
+  if rng.below(2) == 0 { spaced.upper_ascii() } else { spaced }
+}
+
+test "writing the aliases and mentions another way changes no answer" (seed: u32) {
+  var rng = random.new(seed)
+  for case in cases(seed) {
+    var changed = copy case
+    for edit mention in changed.mentions { mention.text = respell(edit rng, mention.text) }
+    for edit entry in changed.entries {
+      for edit alias in entry.aliases { alias = respell(edit rng, alias) }
+    }
+
+    expect changed.resolve() == case.resolve()
+  }
+}
+
 test "any entries and mentions get an answer or a refusal" (case: Case) {
   resolutions = case.resolve() catch _ { return }
   expect resolutions.size == case.mentions.size
+}
+
+test "the answers are the model's at the limits of popularity and required evidence" (seed: u32) {
+  var rng = random.new(seed)
+  popularities: List<Size> = [0, 1, (1 << 56) - 1, 1 << 56]
+  requirements = [Int.min_value(), -1, 1, Int.max_value()].map(units => Evidence.units(units))
+  for case in cases(seed) {
+    entries =
+      case.entries.map(entry => Entry { ..entry, popularity: popularities[entry.popularity] })
+    extreme = Case { ..case, entries, required: requirements[rng.below(4)] }
+    expect extreme.resolve() == model.expected(entries, extreme.mentions, extreme.required)
+  }
 }
