@@ -103,10 +103,7 @@ proof fn supporter_is_choice(run: Run, at: Int, supporter: Supporter) {
     })
 
     prove found is not none
-    if found is some(giver) {
-      support_agrees(run, supporter.mention, giver, at, receiver)
-      prove run.verdicts[giver.contest].id == supporter.id
-    }
+    if found is some(giver) { support_agrees(run, supporter.mention, giver, at, receiver) }
   }
 }
 
@@ -147,20 +144,6 @@ proof fn shares_agree(
   } by {
     support_agrees(run, there, Candidate { contest: home, entry }, here, receiver)
   }
-
-  prove every there, home in run.homes {
-    (ids[there] == giver_id) == is_among(Candidate { contest: home, entry }, entries)
-  }
-
-  prove every there, home in run.homes {
-    if ids[there] == giver_id { run.graph.candidates.has(Candidate { contest: home, entry }) }
-  }
-
-  prove every giver in run.graph.candidates {
-    run.homes[run.graph.contests[giver.contest].first_mention] == giver.contest
-  }
-
-  prove catalog.exact_relatedness(id, giver_id) == catalog.shared_worth(receiver.entry, entry)
 }
 
 // The two definitions of evidence agree.
@@ -186,12 +169,6 @@ proof fn evidence_agrees(
   } by {
     shares_agree(run, ids, entries, here, receiver, entry)
   }
-
-  sum_same(
-    range_list(0, catalog.records.size),
-    entry => share(run.graph, entry, receiver, entries),
-    entry => share_from(catalog, run.mentions, ids, entry, id, run.mentions[here]),
-  )
 }
 
 pub proof fn evidence_is_full(run: Run) {
@@ -222,7 +199,6 @@ proof fn evidence_is_full_at(run: Run, at: Int) {
   )
 
   entries = choices_in(run.outcomes, run.verdicts)
-  prove run.are_same(ids, entries)
   contest = run.homes[at]
   if run.outcomes[contest].winner is some(entry) {
     evidence_agrees(run, ids, entries, at, Candidate { contest, entry })

@@ -77,7 +77,6 @@ pub fn Catalog.new(entries: [Entry]) -> Catalog fails DuplicateId {
   var records = List<Record>(), by_id = Map<Text, EntryIndex>()
   for index, entry in entries {
     invariant records.size == index and ids_are_indexed(records, by_id)
-    invariant every done in 0..index { is_record_of(records[done], entries[done]) }
 
     if by_id.has(entry.id) { fail DuplicateId { id: entry.id } }
     by_id[entry.id] = index

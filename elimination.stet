@@ -29,16 +29,15 @@ fn remove_all_rivals(graph: Graph) -> List<CandidateIndex> {
 
   var removals = List<CandidateIndex>(), field = Field.new(graph)
   while field.find_weakest() is some(loser) {
-    invariant identical(field.tally.graph, graph)
     invariant field.tally.is_removed == marks(graph, removals)
+
+    // Each removal so far was right, and none took a contest's last candidate.
     invariant is_weakest_first(graph, removals)
     invariant leaves_some_each(graph, field.tally.is_removed)
     decreases field.tally.is_removed.count(is_removed => not is_removed)
 
-    spec before = removals
     field.remove(loser)
     removals.push(loser)
-    prove every step in 0..=before.size { removals[..step] == before[..step] }
   }
 
   removals
@@ -61,7 +60,6 @@ fn outcomes_after(graph: Graph, removals: [CandidateIndex]) -> List<Outcome> {
   }
 
   for index, candidate in graph.candidates {
-    invariant outcomes.size == graph.contests.size
     invariant every contest, outcome in outcomes {
       outcome.runner_up == last_removed(graph, removals, contest)
         and if outcome.winner is some(entry) {
@@ -71,11 +69,6 @@ fn outcomes_after(graph: Graph, removals: [CandidateIndex]) -> List<Outcome> {
               and graph.candidates[done].entry == entry
           }
         }
-    }
-
-    invariant every done in 0..index {
-      is_removed[done]
-        or outcomes[graph.candidates[done].contest].winner == graph.candidates[done].entry
     }
 
     if not is_removed[index] { outcomes[candidate.contest].winner = candidate.entry }

@@ -90,12 +90,7 @@ fn enqueue(
   claim every standing in (old queue).items() { queue.items().has(standing) }
   claim every candidate in candidates { is_queued(queue.items(), candidate, support, boosts) }
 
-  for at, candidate in candidates {
-    invariant is_heap(queue.items(), is_weaker)
-    invariant every standing in queue.items() { is_no_lower(standing, support, boosts) }
-    invariant every standing in (old queue).items() { queue.items().has(standing) }
-    invariant every done in 0..at { is_queued(queue.items(), candidates[done], support, boosts) }
-
+  for candidate in candidates {
     queue.push(Standing { score: support[candidate] * boosts[candidate], candidate }, is_weaker)
   }
 }

@@ -14,7 +14,6 @@ internal fn index_links(
   var (links_by_entry, link_count) = number_links(entries, by_id)
   spec found = links_by_entry
   for index, edit links in links_by_entry {
-    invariant links_by_entry.size == found.size
     invariant every done in 0..index { is_rising(links_by_entry[done]) }
     invariant every at, each in links_by_entry { have_same_links(each, found[at]) }
 
@@ -38,19 +37,12 @@ fn number_links(entries: [Entry], by_id: Map<Text, EntryIndex>) -> (List<List<Li
   var topics = Map<Text, Link>()
   spec var labels = entries.map(entry => entry.id)
   for index, entry in entries {
-    invariant are_labels(entries, by_id, topics, labels)
     invariant has_no_extra_links(entries, labels, links_by_entry)
     invariant every at, links in links_by_entry { links.has(at) }
-    invariant every done in 0..index {
-      every target in entries[done].links {
-        is_linked(entries, labels, links_by_entry, done, target)
-      }
-    }
 
     for at, target in entry.links {
       invariant are_labels(entries, by_id, topics, labels)
       invariant has_no_extra_links(entries, labels, links_by_entry)
-      invariant every each, links in links_by_entry { links.has(each) }
       invariant every done in 0..index {
         every each in entries[done].links { is_linked(entries, labels, links_by_entry, done, each) }
       }
@@ -79,14 +71,9 @@ fn count_holders(links_by_entry: [List<Link>], link_count: Size) -> List<Size> {
   claim links_are_counted(links_by_entry, result)
 
   var counts = List.filled(link_count, Size(0))
-  for index, links in links_by_entry {
-    invariant counts.size == link_count
-    invariant links_are_counted(links_by_entry[..index], counts)
-
+  for links in links_by_entry {
     spec before = counts
     for at, link in links {
-      invariant counts.size == link_count
-      invariant every done in 0..at { links[done] < link_count }
       invariant every other in 0..link_count {
         counts[other] == before[other] + Int(links[..at].has(other))
       }
@@ -193,8 +180,4 @@ proof fn order_is_ignored(entries: [Entry], found: [List<Link>], tidied: [List<L
   require are_links_of(entries, found), tidied.size == found.size
   require every index, links in tidied { have_same_links(links, found[index]) }
   claim are_links_of(entries, tidied)
-
-  prove every labels: Labels {
-    if are_labeled(entries, labels, found) { are_labeled(entries, labels, tidied) }
-  }
 }

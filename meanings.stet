@@ -191,6 +191,8 @@ pub fn resolve(
   }
 
   proof bridge.supporters_are_choices(run)
+
+  // Without this step, the claim about rivals takes a long search.
   proof bridge.supporters_are_not_rivals(run)
   proof bridge.evidence_is_full(run)
   proof bridge.groups_are_kept(run)

@@ -31,7 +31,6 @@ pub fn honored(pledges: [Pledge], choices: [EntryIndex?]) -> List<Pledge> {
   claim are_honored(pledges, choices, result)
 
   var kept = pledges.filter(pledge => is_chosen(pledge.giver, choices))
-  prove are_in_order(kept)
   proof one_is_kept_for_each_entry(kept)
   kept.dedup_by(pledge => pledge.giver.entry)
   kept
@@ -170,12 +169,6 @@ pub proof fn evidence_only_falls(
 ) {
   require is_part_of(fewer, more)
   claim evidence_for(graph, receiver, fewer) <= evidence_for(graph, receiver, more)
-
-  sum_le(
-    range_list(0, graph.catalog.records.size),
-    entry => share(graph, entry, receiver, fewer),
-    entry => share(graph, entry, receiver, more),
-  )
 }
 
 // Whether these are the same choices, except that some may be unknown.

@@ -10,7 +10,6 @@ pub proof fn sum_of_some(numbers: [Size], limit: Int, f: fn(Int) -> Int) {
   claim numbers.sum(number => f(number)) == range_list(0, limit).sum(f)
 
   sum_of_members(numbers, limit, f)
-  sum_same(range_list(0, limit), number => if is_among(number, numbers) { f(number) } else { 0 }, f)
 }
 
 proof fn sum_of_members(numbers: [Size], limit: Int, f: fn(Int) -> Int) {

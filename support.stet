@@ -48,8 +48,6 @@ fn list_candidates(contests: [Contest]) -> List<Candidate> {
   var candidates = List<Candidate>()
   for index, contest in contests {
     invariant every candidate in candidates { is_running(candidate, contests[..index]) }
-    invariant are_all_listed(contests[..index], candidates)
-    invariant candidates.all_distinct(each => each)
 
     candidates.append(contest.candidates.map(entry => Candidate { contest: index, entry }))
   }

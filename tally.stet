@@ -200,11 +200,7 @@ fn fall_back(
 
   var weakened = List<CandidateIndex>()
   for at, edit backing in backings {
-    invariant backings.size == old backings.size
-    invariant every index, each in backings { each.receiver == (old backings)[index].receiver }
     invariant every later in at..backings.size { backings[later] == (old backings)[later] }
-    invariant every done in 0..at { is_backing(graph, is_removed, contest, backings[done]) }
-    invariant support.size == old support.size and every index in weakened { index < support.size }
     invariant every index, left in support {
       left <= (old support)[index] and (left == (old support)[index] or weakened.has(index))
     }
@@ -247,12 +243,6 @@ pub proof fn rivals_add_nothing(graph: Graph, receiver: Candidate, one: [Bool], 
   }
 
   claim support_for(graph, one, receiver) == support_for(graph, other, receiver)
-
-  sum_same(
-    range_list(0, graph.contests.size),
-    contest => best_offer(graph, one, contest, receiver),
-    contest => best_offer(graph, other, contest, receiver),
-  )
 }
 
 // Whether the two are in one contest, or are different entries that both carry either one's name.

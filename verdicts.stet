@@ -266,6 +266,7 @@ proof fn rejecting_is_right(
   spec fewer = choices.with_item_at(weak.contest, none)
   claim are_rightly_rejected(graph, winners, required, fewer)
 
+  // Those that were rejected earlier stay too weak, since evidence only falls.
   prove every winner: Candidate {
     evidence_for(graph, winner, fewer) <= evidence_for(graph, winner, choices)
   } by {
