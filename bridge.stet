@@ -5,8 +5,8 @@ import ./contests { ContestIndex, Mention, is_gathered }
 import ./elimination { Outcome, are_outcomes_of }
 import ./pledges { evidence_for, is_among, is_part_of, share }
 import ./rules {
-  could_stand, is_within, evidence_from, has_full_evidence, share_from, is_candidate, is_fair,
-  is_repeat, may_support,
+  could_stand, evidence_from, has_full_evidence, is_candidate, is_fair, is_repeat, is_within,
+  may_support, share_from,
 }
 import ./support { Candidate, Graph }
 import ./verdicts {

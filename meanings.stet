@@ -12,8 +12,8 @@ import ./catalog as catalogs
 import ./contests
 import ./elimination
 import ./rules {
-  shows, could_stand, is_within, has_full_evidence, has_other_candidate, is_candidate, is_fair,
-  is_repeat, winner,
+  could_stand, has_full_evidence, has_other_candidate, is_candidate, is_fair, is_repeat, is_within,
+  shows, winner,
 }
 import ./support
 import ./verdicts

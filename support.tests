@@ -30,6 +30,16 @@ test "rivals don't support each other, even by way of another mention" {
   expect offers(catalog, ["Hg", "Mercury=planet"], "element").is_empty()
 }
 
+test "two meanings of one name may support each other under names that they don't share" {
+  catalog = Catalog.new([
+    entry("father", ["Bush", "George H. W. Bush"], 1, ["family"]),
+    entry("son", ["Bush", "George W. Bush"], 1, ["family"]),
+  ])
+
+  texts: List<Text> = ["George H. W. Bush", "George W. Bush", "Bush=son"]
+  expect offers(catalog, texts, "father") == ["son 0.500000"]
+}
+
 test "an entry supports itself if it's all that two mentions have in common" {
   catalog = mercury_catalog()
   expect offers(catalog, ["Mercury", "Freddie Mercury"], "singer") == ["singer 1.000000"]
