@@ -58,15 +58,35 @@ NOTES.md has the finer rules.
 Time and memory grow with the number of related pairs among a document's candidates. Indexing a million entries takes under a second, and a document of 2,000 different names with 10 candidates each then takes about 0.1 s. If 5,000 candidates all share a link, it takes about 3 s and 600 MB, and twice as many would take four times that. So leave out links that nearly every entry has, which are worth almost nothing anyway.
 
 ## What's proved
-For every catalog and list of mentions, when `resolve` returns:
+These hold for every catalog and list of mentions, unless the call panics. The claims are on `resolve` in meanings.stet, and rules.stet defines their terms.
+
+**The answers**
 - A mention resolves only to an entry that carries its alias.
 - A pinned mention resolves to its pin. The call fails exactly when some pin can't be kept.
-- Any other mention that resolves has at least the required evidence.
-- The evidence is the sum of the supporters' strengths, and each supporter is the entry that another mention resolved to.
-- No supporter is a rival, which is a different entry that carries the mention's alias.
+- A mention with a candidate has either an `id` or a `rejected`, and never both. One with no candidate gets an empty resolution.
+- An unpinned mention that resolves has at least the required evidence, and a rejected winner has less.
+- No winner is rejected needlessly. If each of a group of winners is pinned, or gets the required evidence from the others in the group, they all resolve.
+- `rejected` and `runner_up` carry the mention's alias. The runner-up differs from the winner, and there is one exactly when the winner had a rival.
+- Mentions with the same name and pin get the same answer.
+
+**The evidence**
+- It's the sum of the supporters' strengths. Each supporter is the entry that another mention resolved to, and its strength is its relatedness to the winner. No entry is listed twice, and the strongest comes first.
+- No supporter is a rival, which is a different entry that shares the name of either mention with the winner. Nor is it a repeat of the mention.
+- No choice that may give support is left out of the winner's evidence or the runner-up's.
+
+**The removals** (elimination.stet, field.stet and tally.stet)
+- Each candidate that's removed had the least support, after popularity, of all that still had a rival. Ties go as NOTES.md says. The winner is the one that's left, and the runner-up is the last rival to go.
+- That support is, at every step, the sum of the best that each other mention has left to offer, with repeats counted once. Rivals add nothing to it, so their support can't sway a removal.
+
+**The catalog** (catalog.stet and links.stet)
+- `Catalog.new` fails exactly when two entries have one id. It keeps just the aliases, popularities and links that it was given, along with each entry's link to itself and the other end of each link between entries.
+- Every entry with an unpinned mention's alias is a candidate, exactly once.
+- `relatedness` is the total worth of the links that two entries share, and a link is worth 1 divided by the number of entries that have it, rounded down to millionths.
+
+Each of the three calls is also proved to end.
 
 ## What's only tested
-- Which spellings count as the same alias, and that every entry with that alias is a candidate.
-- The strengths, which candidate wins, the runner-up, that an entry supports only once, and that a winner with enough evidence isn't rejected. Random documents are compared with a plain model of the rules, in tests/.
-- That the order of entries and mentions, and repeating a mention, change no answer.
-- That calls finish without a panic, including on the large inputs in test/. Indexes and sums are checked at run time.
+- **Which spellings count as the same name.** The proofs above compare names by the same function as the code, so they stop there. Every Unicode character is tested for whether it counts as space. Case and accents have examples.
+- **That the order of entries and mentions changes no answer,** and nor does adding a repeat. Random documents are shuffled, and are compared with a plain model of the rules, in tests/.
+- That a supporter's position is that of the first mention that gave its support, the order of supporters that tie, and the details in a `BadPin` or a `DuplicateId`.
+- That calls don't panic, including on the large inputs in test/. The indexes and sums that aren't proved safe are checked at run time.
