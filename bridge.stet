@@ -1,6 +1,6 @@
 // Lemmas that carry what's proved of contests over to mentions, in the terms of rules.stet.
 
-import ./catalog { EntryIndex, Evidence }
+import ./catalog { Catalog, EntryIndex, Evidence }
 import ./contests { ContestIndex, Mention, is_gathered }
 import ./elimination { Outcome, are_outcomes_of }
 import ./pledges { evidence_for, is_among, is_part_of, share }
@@ -256,12 +256,33 @@ proof fn member_stands(run: Run, group: [Text?], ids: [Text?], entries: [EntryIn
 
   if group[at] is some(id) and entries[run.homes[at]] is some(entry) {
     evidence_agrees(run, ids, entries, at, Candidate { contest: run.homes[at], entry })
-    sum_le(
-      range_list(0, catalog.records.size),
-      giver => share_from(catalog, run.mentions, group, giver, id, run.mentions[at]),
-      giver => share_from(catalog, run.mentions, ids, giver, id, run.mentions[at]),
-    )
+
+    // These steps keep the search short, which matters since importers don't get saved proofs.
+    prove catalog.records[entry].id == id
+    more_choices_give_more(catalog, run.mentions, group, ids, id, run.mentions[at])
+    prove (run.graph.contests[run.homes[at]].pin is none) == (run.mentions[at].pin is none)
+    prove run.mentions[at].pin is not none
+      or evidence_from(catalog, run.mentions, group, id, run.mentions[at]) >= run.required.units
   }
+}
+
+proof fn more_choices_give_more(
+  catalog: Catalog,
+  mentions: [Mention],
+  fewer: [Text?],
+  more: [Text?],
+  id: Text,
+  here: Mention,
+) {
+  require is_within(fewer, more)
+  claim evidence_from(catalog, mentions, fewer, id, here)
+    <= evidence_from(catalog, mentions, more, id, here)
+
+  sum_le(
+    range_list(0, catalog.records.size),
+    giver => share_from(catalog, mentions, fewer, giver, id, here),
+    giver => share_from(catalog, mentions, more, giver, id, here),
+  )
 }
 
 spec fn Run.can_stand_at(self, at: Int, entries: [EntryIndex?]) -> Bool {

@@ -393,5 +393,16 @@ proof fn offers_are_grouped(graph: Graph, offers: [Offer]) {
 
   claim groups.all_distinct(group => source(graph, group[0]))
 
-  if groups.size > 0 { offers_are_grouped(graph, offers[groups[0].size..]) }
+  // These steps keep the search short, which matters since importers don't get saved proofs.
+  if groups.size > 0 {
+    rest = offers[groups[0].size..]
+    offers_are_grouped(graph, rest)
+    later = rest.chunks_by(offer => source(graph, offer))
+    prove groups == [groups[0]] + later
+    prove groups[0][0] == offers[0]
+    prove rest.size == 0 or source(graph, offers[0]) < source(graph, rest[0])
+    prove every offer in rest { source(graph, offers[0]) < source(graph, offer) }
+    prove every group in later { source(graph, offers[0]) < source(graph, group[0]) }
+    prove every at in 1..groups.size { groups[at] == later[at - 1] }
+  }
 }
