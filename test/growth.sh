@@ -1,0 +1,22 @@
+#!/bin/sh
+# Fails if a document that's 8 times as large takes more than 16 times the work. `stet eval` counts
+# the work, so the result doesn't depend on the machine or on how busy it is.
+
+set -eu
+
+# Takes a call of a function in growth/documents.stet.
+check() {
+  stet eval test/growth/documents.stet --cost "size = each(500, 4000); $1" | awk -v call="$1" '
+    / => true/ { is_right = 1 }
+    / => / && !/ => true/ { print; is_wrong = 1 }
+    /cost for/ { sub(/.*: /, ""); work[count++] = $1 }
+    END {
+      if (!is_right || is_wrong || count != 2) { print call ": no right answer"; exit 1 }
+      printf "%s: %.1f times the work\n", call, work[1] / work[0]
+      exit work[1] > 16 * work[0]
+    }' || status=1
+}
+
+status=0
+for document in chain many_rivals shared_rivals many_aliases; do check "$document(size)"; done
+exit $status
