@@ -4,9 +4,9 @@
 
 set -eu
 
-# Takes a call of a function in growth/documents.stet.
+# Takes a file in growth/, and a call of one of its functions.
 check() {
-  stet eval test/growth/documents.stet --cost "size = each(500, 4000); $1" | awk -v call="$1" '
+  stet eval "test/growth/$1" --cost "size = each(500, 4000); $2" | awk -v call="$2" '
     / => true/ { is_right = 1 }
     / => / && !/ => true/ { print; is_wrong = 1 }
     /cost for/ { sub(/.*: /, ""); work[count++] = $1 }
@@ -18,5 +18,9 @@ check() {
 }
 
 status=0
-for document in chain many_rivals shared_rivals many_aliases; do check "$document(size)"; done
+for document in chain many_rivals shared_rivals many_aliases; do
+  check documents.stet "$document(size)"
+done
+
+for seed in $(seq 40); do check drawn.stet "drawn($seed, size)"; done
 exit $status
