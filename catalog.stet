@@ -2,6 +2,7 @@
 
 import unicode
 import ./links { are_links_of, index_links, links_are_counted }
+import ./sums { sum_of_some }
 
 // One thing that a mention can mean.
 pub data Entry {
@@ -163,6 +164,15 @@ pub fn Catalog.relatedness(self, id: Str, other_id: Str) -> Evidence? {
   total
 }
 
+// It doesn't matter which of two entries comes first.
+internal proof fn relatedness_is_mutual(catalog: Catalog, a: EntryIndex, b: EntryIndex) {
+  claim catalog.shared_worth(a, b) == catalog.shared_worth(b, a)
+
+  limit = catalog.holder_counts.size
+  sum_of_some(catalog.links_of(a), limit, link => catalog.worth_to_both(a, b, link))
+  sum_of_some(catalog.links_of(b), limit, link => catalog.worth_to_both(a, b, link))
+}
+
 // The claims are written in terms of these definitions.
 
 // Whether the entry with this id has an alias that matches the text.
@@ -193,6 +203,14 @@ internal spec fn Catalog.worth_to(self, entry: EntryIndex, links: [Link]) -> Int
   claim result >= 0
 
   links.sum(link => if @links_of(entry).has(link) { @exact_worth(link) } else { 0 })
+}
+
+spec fn Catalog.worth_to_both(self, a: EntryIndex, b: EntryIndex, link: Int) -> Int {
+  if 0 <= link < @holder_counts.size and @links_of(a).has(link) and @links_of(b).has(link) {
+    @exact_worth(link)
+  } else {
+    0
+  }
 }
 
 internal spec fn Catalog.links_of(self, entry: EntryIndex) -> [Link] {

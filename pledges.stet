@@ -171,6 +171,27 @@ pub proof fn evidence_only_falls(
   claim evidence_for(graph, receiver, fewer) <= evidence_for(graph, receiver, more)
 }
 
+// Without one of the choices, a candidate loses no more than that choice's support.
+pub proof fn evidence_falls_by_at_most(
+  graph: Graph,
+  receiver: Candidate,
+  giver: Candidate,
+  choices: [EntryIndex?],
+) {
+  require is_among(giver, choices), giver.entry < graph.catalog.records.size
+
+  spec fewer = choices.with_item_at(giver.contest, none)
+  claim evidence_for(graph, receiver, fewer)
+    >= evidence_for(graph, receiver, choices) - graph.strength(giver, receiver)
+
+  sum_differs_at(
+    range_list(0, graph.catalog.records.size),
+    giver.entry,
+    entry => share(graph, entry, receiver, fewer),
+    entry => share(graph, entry, receiver, choices),
+  )
+}
+
 // Whether these are the same choices, except that some may be unknown.
 pub spec fn is_part_of(fewer: [EntryIndex?], more: [EntryIndex?]) -> Bool {
   fewer.size == more.size

@@ -1,6 +1,6 @@
 // Works out which of a document's candidates support each other, and how strongly.
 
-import ./catalog { Catalog, EntryIndex, Evidence, Link, is_rising }
+import ./catalog { Catalog, EntryIndex, Evidence, Link, is_rising, relatedness_is_mutual }
 import ./contests { Contest, ContestIndex, has_right_candidates }
 
 // An entry, as the possible meaning of one contest.
@@ -155,6 +155,13 @@ fn Graph.may_support(self, giver: Candidate, receiver: Candidate) -> Bool {
 
 fn Graph.is_candidate(self, entry: EntryIndex, contest: Contest) -> Bool {
   if contest.pin is some(pin) { entry == pin } else { @catalog.carries(entry, contest.name) }
+}
+
+// Two candidates have the same support for each other.
+pub proof fn support_is_mutual(graph: Graph, a: Candidate, b: Candidate) {
+  claim graph.strength(a, b) == graph.strength(b, a)
+
+  relatedness_is_mutual(graph.catalog, a.entry, b.entry)
 }
 
 // The claims are written in terms of these definitions.

@@ -4,10 +4,10 @@ import ./catalog { EntryIndex, Evidence }
 import ./contests { ContestIndex }
 import ./elimination { Outcome, are_outcomes_of }
 import ./pledges {
-  Pledge, are_pledges, evidence, evidence_for, evidence_only_falls, honored, honored_add_up,
-  is_among, is_part_of, pledges_to, total,
+  Pledge, are_pledges, evidence, evidence_falls_by_at_most, evidence_for, evidence_only_falls,
+  honored, honored_add_up, is_among, is_part_of, pledges_to, total,
 }
-import ./support { Candidate, Graph }
+import ./support { Candidate, Graph, support_is_mutual }
 
 // What a mention means, and why. All of its evidence comes from the other mentions' final choices.
 pub data Resolution {
@@ -87,43 +87,77 @@ fn reject_weak(
   proved require winners.size == graph.contests.size and pledges.size == graph.contests.size
   proved require every contest in 0..graph.contests.size {
     if winners[contest] is some(entry) {
-      are_pledges(graph, Candidate { contest, entry }, winners, pledges[contest])
+      graph.contests[contest].candidates.has(entry)
+        and are_pledges(graph, Candidate { contest, entry }, winners, pledges[contest])
     }
   }
 
   claim are_choices(graph, winners, required, result)
 
   var choices = copy winners
-  loop {
+
+  // The least evidence that each winner can have left. It may have more, since an entry that falls
+  // under one name may stand under another. So a winner is weighed again when this gets too low.
+  var floors = List.filled(winners.size, Evidence(0))
+  var doubted = Deque.of(List.filled_by(winners.size, index => ContestIndex(index)))
+  while doubted.pop_front() is some(index) {
     invariant are_rightly_rejected(graph, winners, required, choices)
     invariant keep_every_group(graph, winners, required, choices)
-    decreases choices.count(choice => choice is not none)
-
-    spec at_first = choices.count(choice => choice is not none)
-    var is_settled = true
-    for index, contest in graph.contests {
-      invariant are_rightly_rejected(graph, winners, required, choices)
-      invariant keep_every_group(graph, winners, required, choices)
-      invariant choices.count(choice => choice is not none) <= at_first - Int(not is_settled)
-      invariant if is_settled {
-        every done in 0..index {
-          if choices[done] is some(entry) {
-            can_stand(graph, Candidate { contest: done, entry }, required, choices)
-          }
-        }
-      }
-
-      if contest.pin is not none { continue }
-      winner = Candidate { contest: index, entry: choices[index] else continue }
-      if evidence(graph, winner, choices, pledges[index]) < required {
-        proof rejecting_is_right(graph, winners, required, choices, winner)
-        proof rejecting_breaks_no_group(graph, winners, required, choices, winner)
-        choices[index] = none
-        is_settled = false
-      }
+    invariant are_floors(graph, choices, floors)
+    invariant every contest, choice in choices {
+      choice is none
+        or graph.contests[contest].pin is not none
+        or floors[contest] >= required
+        or doubted.has(contest)
     }
 
-    if is_settled { return choices }
+    decreases (choices.count(choice => choice is not none), doubted.size)
+
+    if graph.contests[index].pin is not none { continue }
+    winner = Candidate { contest: index, entry: choices[index] else continue }
+    floors[index] = evidence(graph, winner, choices, pledges[index])
+    if floors[index] >= required { continue }
+
+    proof rejecting_is_right(graph, winners, required, choices, winner)
+    proof rejecting_breaks_no_group(graph, winners, required, choices, winner)
+    spec before = choices
+    choices[index] = none
+    spec floors_before = floors
+    withdraw(pledges[index], required, edit floors, edit doubted)
+    proof floors_hold(graph, winner, pledges[index], before, floors_before, floors)
+  }
+
+  choices
+}
+
+// Takes a rejected winner's support out of the floors, and doubts those that it leaves too low.
+// Support is mutual, so the winner's own pledges say what each of the others had from it.
+fn withdraw(
+  pledges: [Pledge],
+  required: Evidence,
+  edit floors: List<Evidence>,
+  edit doubted: Deque<ContestIndex>,
+) {
+  proved require every pledge in pledges { pledge.strength > 0 }
+  claim floors.size == old floors.size
+  claim every contest, floor in floors { floor <= (old floors)[contest] }
+  claim every pledge in pledges {
+    pledge.giver.contest < floors.size
+      and floors[pledge.giver.contest].units
+        <= (old floors)[pledge.giver.contest].units - pledge.strength.units
+  }
+
+  claim every contest, floor in floors {
+    if (old floors)[contest] >= required or (old doubted).has(contest) {
+      floor >= required or doubted.has(contest)
+    }
+  }
+
+  for pledge in pledges {
+    other = pledge.giver.contest
+    was_enough = floors[other] >= required
+    floors[other] -= pledge.strength
+    if was_enough and floors[other] < required { doubted.push_back(other) }
   }
 }
 
@@ -195,6 +229,15 @@ pub spec fn can_stand(
 ) -> Bool {
   graph.contests.get(winner.contest)?.pin is not none
     or evidence_for(graph, winner, choices) >= required.units
+}
+
+// Whether each of these choices has at least that much evidence.
+spec fn are_floors(graph: Graph, choices: [EntryIndex?], floors: [Evidence]) -> Bool {
+  floors.size == choices.size and every contest in 0..graph.contests.size {
+    if choices.get(contest) is some(some(entry)) {
+      floors[contest].units <= evidence_for(graph, Candidate { contest, entry }, choices)
+    }
+  }
 }
 
 // Whether the choices are the winners, less some that can't stand.
@@ -271,6 +314,40 @@ proof fn rejecting_is_right(
     evidence_for(graph, winner, fewer) <= evidence_for(graph, winner, choices)
   } by {
     evidence_only_falls(graph, winner, fewer, choices)
+  }
+}
+
+// The floors still hold without a winner, once each has lost what it pledged to that winner.
+proof fn floors_hold(
+  graph: Graph,
+  weak: Candidate,
+  pledges: [Pledge],
+  choices: [EntryIndex?],
+  floors: [Evidence],
+  lowered: [Evidence],
+) {
+  require is_among(weak, choices), are_pledges(graph, weak, choices, pledges)
+  require choices.size == graph.contests.size, are_floors(graph, choices, floors)
+  require every contest, choice in choices {
+    if choice is some(entry) { graph.contests[contest].candidates.has(entry) }
+  }
+
+  require lowered.size == floors.size, every contest, floor in lowered { floor <= floors[contest] }
+  require every pledge in pledges {
+    pledge.giver.contest < floors.size
+      and lowered[pledge.giver.contest].units
+        <= floors[pledge.giver.contest].units - pledge.strength.units
+  }
+
+  spec fewer = choices.with_item_at(weak.contest, none)
+  claim are_floors(graph, fewer, lowered)
+
+  prove every other in graph.candidates {
+    evidence_for(graph, other, fewer)
+      >= evidence_for(graph, other, choices) - graph.strength(other, weak)
+  } by {
+    evidence_falls_by_at_most(graph, other, weak, choices)
+    support_is_mutual(graph, other, weak)
   }
 }
 
