@@ -12,6 +12,9 @@ pub type Tally {
   // This is only kept up for candidates that are left, and that had a rival to begin with.
   pub readonly support: List<Evidence>,
   backings_by_contest: List<List<Backing>>,
+  // For each candidate, the positions of those of its contest's backings whose best offer it makes.
+  // With this, a removal doesn't visit the backings that it can't change.
+  leads: List<List<Size>>,
 }
   claim @is_removed.size == @graph.candidates.size and @support.size == @graph.candidates.size
   claim every index, candidate in @graph.candidates {
@@ -23,6 +26,7 @@ pub type Tally {
   claim @backings_by_contest.size == @graph.contests.size
   claim every contest, backings in @backings_by_contest {
     are_backings(@graph, @is_removed, contest, backings, @graph.candidates.size)
+      and are_led(@is_removed, backings, @leads)
   }
 
 // A contest's offers to one receiver, the strongest last. Only the strongest one that's still in
@@ -55,7 +59,23 @@ pub fn Tally.new(graph: Graph) -> Tally {
     }
   }
 
-  Tally { graph, is_removed, support, backings_by_contest }
+  leads = index_leads(graph.candidates.size, backings_by_contest)
+  Tally { graph, is_removed, support, backings_by_contest, leads }
+}
+
+fn index_leads(candidate_count: Size, backings_by_contest: [List<Backing>]) -> List<List<Size>> {
+  claim every backings in backings_by_contest {
+    every at, backing in backings { is_led(backing, at, result) }
+  }
+
+  var leads = List.filled(candidate_count, List<Size>())
+  for backings in backings_by_contest {
+    for at, backing in backings {
+      if backing.offers.last() is some(best) { leads[best.from].push(at) }
+    }
+  }
+
+  leads
 }
 
 // Gives the receiver a backing from each contest that offers it anything, and returns their total.
@@ -148,12 +168,15 @@ pub fn Tally.remove(edit self, candidate: CandidateIndex) -> List<CandidateIndex
   contest = graph.candidates[candidate].contest
   spec was_removed = @is_removed
   @is_removed[candidate] = true
+  positions = replace(edit @leads[candidate], [])
   weakened = fall_back(
     graph,
     proof_only(was_removed),
     @is_removed,
     contest,
+    positions,
     edit @backings_by_contest[contest],
+    edit @leads,
     edit @support,
   )
   prove every receiver in graph.candidates {
@@ -172,19 +195,27 @@ pub fn Tally.remove(edit self, candidate: CandidateIndex) -> List<CandidateIndex
   weakened
 }
 
+// Takes the positions of the backings whose best offer has gone.
 fn fall_back(
   graph: Graph,
   was_removed: ProofOnly<List<Bool>>,
   is_removed: [Bool],
   contest: ContestIndex,
+  positions: [Size],
   edit backings: List<Backing>,
+  edit leads: List<List<Size>>,
   edit support: List<Evidence>,
 ) -> List<CandidateIndex> {
   proved require is_removed.size == graph.candidates.size and support.size == graph.candidates.size
   proved require was_removed.size == is_removed.size
   proved require every index, was in was_removed { is_removed[index] or not was }
   proved require are_backings(graph, was_removed, contest, backings, graph.candidates.size)
+  proved require every at, backing in backings {
+    is_up_to_date(is_removed, backing, at, leads) or positions.has(at)
+  }
+
   claim are_backings(graph, is_removed, contest, backings, graph.candidates.size)
+  claim are_led(is_removed, backings, leads) and has_leads_of(leads, old leads)
   claim support.size == old support.size and every index in result { index < support.size }
   claim every index, left in support {
     left <= (old support)[index] and (left == (old support)[index] or result.has(index))
@@ -199,41 +230,103 @@ fn fall_back(
   }
 
   var weakened = List<CandidateIndex>()
-  for at, edit backing in backings {
-    invariant every later in at..backings.size { backings[later] == (old backings)[later] }
+  for done, at in positions {
+    invariant backings.size == old backings.size and has_leads_of(leads, old leads)
+    invariant every position, backing in backings {
+      backing.receiver == (old backings)[position].receiver
+    }
+
+    invariant every position, backing in backings {
+      is_up_to_date(is_removed, backing, position, leads) or positions[done..].has(position)
+    }
+
+    invariant every backing in backings {
+      is_removed[backing.receiver]
+        or are_offers(
+          graph,
+          is_removed,
+          contest,
+          graph.candidates[backing.receiver],
+          backing.offers,
+        )
+    }
+
     invariant every index, left in support {
       left <= (old support)[index] and (left == (old support)[index] or weakened.has(index))
     }
 
-    invariant every index, receiver in graph.candidates {
-      (old support)[index].units - support[index].units
-        == if not is_removed[index]
-            and any done in 0..at { (old backings)[done].receiver == index } {
-              best_offer(graph, was_removed, contest, receiver)
-                - best_offer(graph, is_removed, contest, receiver)
-            } else {
-              0
-            }
+    invariant every position, backing in backings {
+      (old support)[backing.receiver].units - support[backing.receiver].units
+        == (old backings)[position].strength().units - backing.strength().units
     }
 
-    if is_removed[backing.receiver] { continue }
-    spec receiver = graph.candidates[backing.receiver]
-    proof last_offer_is_best(graph, was_removed, contest, receiver, backing.offers)
-    before = backing.strength()
-    while backing.offers.last() is some(best) and is_removed[best.from] {
-      invariant are_offers(graph, is_removed, contest, receiver, backing.offers)
-
-      _ = backing.offers.pop()
+    invariant every index, left in support {
+      left == (old support)[index] or any backing in old backings { backing.receiver == index }
     }
 
-    proof last_offer_is_best(graph, is_removed, contest, receiver, backing.offers)
-    if backing.strength() < before {
-      support[backing.receiver] -= before - backing.strength()
-      weakened.push(backing.receiver)
+    receiver = backings[at].receiver
+    if is_removed[receiver] { continue }
+    lost = backings[at].drop_removed(graph, is_removed, contest)
+    spec earlier = leads
+    if backings[at].offers.last() is some(best) { leads[best.from].push(at) }
+    prove has_leads_of(leads, earlier)
+    prove is_up_to_date(is_removed, backings[at], at, leads)
+    if lost > 0 {
+      support[receiver] -= lost
+      weakened.push(receiver)
+    }
+  }
+
+  prove every at, backing in backings {
+    is_removed[backing.receiver]
+      or (backing.strength().units
+          == best_offer(graph, is_removed, contest, graph.candidates[backing.receiver])
+        and (old backings)[at].strength().units
+          == best_offer(graph, was_removed, contest, graph.candidates[backing.receiver]))
+  } by {
+    if not is_removed[backing.receiver] {
+      last_offer_is_best(
+        graph,
+        was_removed,
+        contest,
+        graph.candidates[backing.receiver],
+        (old backings)[at].offers,
+      )
+      last_offer_is_best(
+        graph,
+        is_removed,
+        contest,
+        graph.candidates[backing.receiver],
+        backing.offers,
+      )
     }
   }
 
   weakened
+}
+
+// Drops the best offers until one's giver is left, and returns the strength that's lost.
+fn Backing.drop_removed(
+  edit self,
+  graph: Graph,
+  is_removed: [Bool],
+  contest: ContestIndex,
+) -> Evidence {
+  proved require @receiver < graph.candidates.size and is_removed.size == graph.candidates.size
+  proved require are_offers(graph, is_removed, contest, graph.candidates[@receiver], @offers)
+  claim @receiver == old @receiver and ends_with_one_left(is_removed, @offers)
+  claim are_offers(graph, is_removed, contest, graph.candidates[@receiver], @offers)
+  claim result >= 0 and result.units == (old self).strength().units - @strength().units
+
+  before = @strength()
+  while @offers.last() is some(best) and is_removed[best.from] {
+    invariant are_offers(graph, is_removed, contest, graph.candidates[@receiver], @offers)
+    invariant @strength() <= before
+
+    _ = @offers.pop()
+  }
+
+  before - @strength()
 }
 
 // A candidate's rivals add nothing to its support, which is the same whichever of them are left.
@@ -345,6 +438,29 @@ spec fn are_offers(
         any offer in offers { offer.from == from }
       }
     }
+}
+
+// Whether each backing that's still needed is among the leads of its best offer's giver.
+spec fn are_led(is_removed: [Bool], backings: [Backing], leads: [List<Size>]) -> Bool {
+  every at, backing in backings { is_up_to_date(is_removed, backing, at, leads) }
+}
+
+spec fn is_up_to_date(is_removed: [Bool], backing: Backing, at: Int, leads: [List<Size>]) -> Bool {
+  if is_left(is_removed, backing.receiver) {
+    ends_with_one_left(is_removed, backing.offers) and is_led(backing, at, leads)
+  }
+}
+
+spec fn is_led(backing: Backing, at: Int, leads: [List<Size>]) -> Bool {
+  if backing.offers.last() is some(best) {
+    best.from < leads.size and any lead in leads[best.from] { lead == at }
+  }
+}
+
+spec fn has_leads_of(leads: [List<Size>], earlier: [List<Size>]) -> Bool {
+  leads.size == earlier.size and every from, positions in earlier {
+    every at in positions { leads[from].has(at) }
+  }
 }
 
 spec fn ends_with_one_left(is_removed: [Bool], offers: [Offer]) -> Bool {
