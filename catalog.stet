@@ -24,7 +24,7 @@ internal type EntryIndex = Size
 // Stands for something that's linked to. An entry's is its EntryIndex, and the topics come after.
 internal type Link = Size
 
-// An entry as the catalog keeps it. Its names are the normalized forms of its aliases.
+// An entry as the catalog keeps it. Its names are the normalized forms of its aliases, sorted.
 internal data Record { id: Text, names: List<Text>, popularity: Size }
 
 pub type Catalog {
@@ -35,6 +35,7 @@ pub type Catalog {
   holder_counts: List<Size>,
 }
   claim ids_are_indexed(@records, @by_id)
+  claim every record in @records { record.names.is_sorted() }
   claim names_are_carried(@records, @by_name)
   claim names_are_indexed(@records, @by_name)
   claim @links_by_entry.size == @records.size
@@ -81,7 +82,7 @@ pub fn Catalog.new(entries: [Entry]) -> Catalog fails DuplicateId {
 
     if by_id.has(entry.id) { fail DuplicateId { id: entry.id } }
     by_id[entry.id] = index
-    names = entry.aliases.map(alias => normalize(alias))
+    names = entry.aliases.map(alias => normalize(alias)).sorted()
     records.push(Record { id: entry.id, names, popularity: entry.popularity })
   }
 
@@ -115,7 +116,11 @@ fn index_by_name(records: [Record]) -> Map<Text, List<EntryIndex>> {
 internal fn Catalog.find(self, id: Str) -> EntryIndex? { @by_id.get(id) }
 
 internal fn Catalog.carries(self, entry: EntryIndex, name: Text) -> Bool {
-  @records[entry].names.has(name)
+  claim result == @has_name(entry, name)
+
+  // This is asked for each related pair, and an entry may have hundreds of aliases.
+  names = @records[entry].names
+  names.get(names.partition_point(each => each < name)) == name
 }
 
 // Returns the entries that carry a normalized name, the most popular first, and then by id.
@@ -229,7 +234,7 @@ internal spec fn Catalog.exact_worth(self, link: Link) -> Int {
 spec fn is_record_of(record: Record, entry: Entry) -> Bool {
   record.id == entry.id
     and record.popularity == entry.popularity
-    and record.names == entry.aliases.map(alias => normalize(alias))
+    and record.names == entry.aliases.map(alias => normalize(alias)).sorted()
 }
 
 spec fn ids_are_indexed(records: [Record], by_id: Map<Text, EntryIndex>) -> Bool {
