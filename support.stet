@@ -11,6 +11,10 @@ pub type CandidateIndex = Size
 
 pub data Offer { from: CandidateIndex, strength: Evidence }
 
+type ContestPair = (ContestIndex, ContestIndex)
+
+fn pair_of(a: ContestIndex, b: ContestIndex) -> ContestPair { (min(a, b), max(a, b)) }
+
 pub type Graph {
   pub readonly catalog: read Catalog,
   pub readonly contests: [Contest],
@@ -18,6 +22,8 @@ pub type Graph {
   pub readonly candidates: List<Candidate>,
   // With this, candidates that have no link in common are never compared.
   holders: Map<Link, List<CandidateIndex>>,
+  // The candidates that each two contests have in common, if they have any.
+  overlaps: Map<ContestPair, List<EntryIndex>>,
 }
   claim every contest in @contests { has_right_candidates(@catalog, contest) }
   claim every candidate in @candidates { is_running(candidate, @contests) }
@@ -25,6 +31,8 @@ pub type Graph {
   claim @candidates.sorted((a, b) => wins_tie(@catalog, @contests, a, b))
   claim holders_have_links(@catalog, @candidates, @holders)
   claim links_have_holders(@catalog, @candidates, @holders)
+  claim overlaps_are_shared(@candidates, @overlaps)
+    and overlaps_are_complete(@candidates, @overlaps)
 
 pub fn Graph.new(catalog: Catalog, contests: [Contest]) -> Graph {
   proved require every contest in contests { has_right_candidates(catalog, contest) }
@@ -37,7 +45,8 @@ pub fn Graph.new(catalog: Catalog, contests: [Contest]) -> Graph {
   })
 
   holders = index_holders(catalog, candidates)
-  Graph { catalog, contests, candidates, holders }
+  overlaps = index_overlaps(candidates)
+  Graph { catalog, contests, candidates, holders, overlaps }
 }
 
 fn list_candidates(contests: [Contest]) -> List<Candidate> {
@@ -76,6 +85,37 @@ fn index_holders(catalog: Catalog, candidates: [Candidate]) -> Map<Link, List<Ca
   }
 
   holders
+}
+
+fn index_overlaps(candidates: [Candidate]) -> Map<ContestPair, List<EntryIndex>> {
+  claim overlaps_are_shared(candidates, result) and overlaps_are_complete(candidates, result)
+
+  var overlaps = Map<ContestPair, List<EntryIndex>>()
+  var contests_by_entry = Map<EntryIndex, List<ContestIndex>>()
+  for index, candidate in candidates {
+    invariant overlaps_are_shared(candidates, overlaps)
+    invariant overlaps_are_complete(candidates[..index], overlaps)
+    invariant every entry, contests in contests_by_entry {
+      every contest in contests { candidates.has(Candidate { contest, entry }) }
+    }
+
+    invariant every done in candidates[..index] {
+      contests_by_entry.get(done.entry) is some(contests) and contests.has(done.contest)
+    }
+
+    edit earlier = contests_by_entry.get_or_insert(candidate.entry, [])
+    for at, contest in earlier {
+      invariant overlaps_are_shared(candidates, overlaps)
+      invariant overlaps_are_complete(candidates[..index], overlaps)
+      invariant every done in 0..at { is_overlap(overlaps, earlier[done], candidate) }
+
+      overlaps.get_or_insert(pair_of(contest, candidate.contest), []).push(candidate.entry)
+    }
+
+    earlier.push(candidate.contest)
+  }
+
+  overlaps
 }
 
 // Returns the support that each other candidate would give this one. All support comes from here.
@@ -146,15 +186,13 @@ fn Graph.may_support(self, giver: Candidate, receiver: Candidate) -> Bool {
 
   // "Freddie Mercury" says which "Mercury" is meant, but not if both names also fit someone else.
   if giver.entry == receiver.entry {
-    return here.candidates.all(other => other == receiver.entry or not @is_candidate(other, there))
+    shared = @overlaps.get(pair_of(giver.contest, receiver.contest))
+      else panic("both contests have this entry")
+    return shared.all(entry => entry == receiver.entry)
   }
 
   // Rivals are told by their aliases, so that one can't come back by way of another mention.
   not @catalog.carries(giver.entry, here.name) and not @catalog.carries(receiver.entry, there.name)
-}
-
-fn Graph.is_candidate(self, entry: EntryIndex, contest: Contest) -> Bool {
-  if contest.pin is some(pin) { entry == pin } else { @catalog.carries(entry, contest.name) }
 }
 
 // Two candidates have the same support for each other.
@@ -250,4 +288,37 @@ spec fn links_have_holders(
 
 spec fn is_holder(holders: Map<Link, List<CandidateIndex>>, link: Link, index: Int) -> Bool {
   holders.get(link) is some(indexes) and any each in indexes { each == index }
+}
+
+spec fn overlaps_are_shared(
+  candidates: [Candidate],
+  overlaps: Map<ContestPair, List<EntryIndex>>,
+) -> Bool {
+  every pair, entries in overlaps {
+    every entry in entries {
+      candidates.has(Candidate { contest: pair.0, entry })
+        and candidates.has(Candidate { contest: pair.1, entry })
+    }
+  }
+}
+
+spec fn overlaps_are_complete(
+  candidates: [Candidate],
+  overlaps: Map<ContestPair, List<EntryIndex>>,
+) -> Bool {
+  every a in candidates {
+    every b in candidates {
+      if a.entry == b.entry and a.contest != b.contest { is_overlap(overlaps, a.contest, b) }
+    }
+  }
+}
+
+// Whether the candidate's entry is listed as one that its contest shares with this other one.
+spec fn is_overlap(
+  overlaps: Map<ContestPair, List<EntryIndex>>,
+  contest: ContestIndex,
+  candidate: Candidate,
+) -> Bool {
+  overlaps.get(pair_of(contest, candidate.contest)) is some(entries)
+    and entries.has(candidate.entry)
 }
