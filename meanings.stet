@@ -177,7 +177,11 @@ pub fn resolve(
   graph = support.Graph.new(catalog, document.contests)
   outcomes = elimination.eliminate(graph)
   judged = verdicts.judge(graph, outcomes, required_evidence)
-  resolutions = judged.map(each => Frozen.of(each))
+  spec reported = judged
+
+  // These are moved, since their supporters may be most of the memory that a call uses.
+  var resolutions = List<Frozen<Resolution>>()
+  for each in take judged { resolutions.push(Frozen.of(each)) }
   answers = document.contest_by_mention.map(contest => resolutions[contest])
 
   spec run = bridge.Run {
@@ -186,7 +190,7 @@ pub fn resolve(
     required: required_evidence,
     homes: document.contest_by_mention,
     outcomes,
-    verdicts: judged,
+    verdicts: reported,
     answers,
   }
 
