@@ -30,6 +30,12 @@ fn chain(size: Size) -> List<Entry> {
   })
 }
 
+// The same chain, but with a link that all of its entries share, and many others too.
+fn crowded_chain(size: Size) -> List<Entry> {
+  chain(size).map(entry => Entry { ..entry, links: entry.links + ["thing"] })
+    + List.filled_by(50 * size, at => Entry { id: "other {at}", aliases: [], links: ["thing"] })
+}
+
 // Mentions the first `names` names ten times each, and checks their ids against `expected`.
 fn time(
   title: Str,
@@ -54,6 +60,8 @@ fn time(
 fn main() {
   time("1,000,000 entries, 2,000 names", subjects(100_000, 10, []), 2000, 0.5, n => "{n} in 0")
   time("1,000 rivals for each of 20 names", subjects(400, 1000, []), 20, 0.5, n => "{n} in 0")
+  time("5,000 rivals for each of 20 names", subjects(40, 5000, []), 20, 0.5, n => "{n} in 0")
   time("5,000 candidates, all related", subjects(10_000, 10, ["thing"]), 500, 0.5, n => "{n} in 0")
   time("10,000 winners that fall in turn", chain(10_000), 10_000, 1, _ => none)
+  time("2,000 related winners that fall in turn", crowded_chain(2000), 2000, 1, _ => none)
 }
