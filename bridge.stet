@@ -84,8 +84,6 @@ pub proof fn supporters_are_not_rivals(run: Run) {
       supporter.id == (answer.id else answer.rejected)
         or not run.graph.catalog.has_alias(supporter.id, run.mentions[at].text)
     }
-  } by {
-    supporter_is_choice(run, at, supporter)
   }
 }
 
@@ -260,7 +258,11 @@ proof fn member_stands(run: Run, group: [Text?], ids: [Text?], entries: [EntryIn
     // These steps keep the search short, which matters since importers don't get saved proofs.
     prove catalog.records[entry].id == id
     more_choices_give_more(catalog, run.mentions, group, ids, id, run.mentions[at])
+
+    // The mention is pinned just when its contest is.
     prove (run.graph.contests[run.homes[at]].pin is none) == (run.mentions[at].pin is none)
+
+    // Otherwise the group gives it enough.
     prove run.mentions[at].pin is not none
       or evidence_from(catalog, run.mentions, group, id, run.mentions[at]) >= run.required.units
   }

@@ -45,6 +45,7 @@ pub fn gather(catalog: Catalog, mentions: [Mention]) -> Document fails BadPin {
   var contests = List<Contest>(), contest_by_mention = List<ContestIndex>()
   var seen = Map<(Text, EntryIndex?), ContestIndex>()
   for position, mention in mentions {
+    // The mentions so far each have their contest.
     invariant is_gathered(catalog, mentions[..position], contests, contest_by_mention)
     invariant every key, index in seen {
       index < contests.size and contests[index].name == key.0 and contests[index].pin == key.1

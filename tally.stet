@@ -169,6 +169,12 @@ pub fn Tally.remove(edit self, candidate: CandidateIndex) -> List<CandidateIndex
   spec was_removed = @is_removed
   @is_removed[candidate] = true
   positions = replace(edit @leads[candidate], [])
+
+  // Only this contest's backings can have been led by the candidate.
+  prove every other, backings in @backings_by_contest {
+    other == contest or are_led(@is_removed, backings, @leads)
+  }
+
   weakened = fall_back(
     graph,
     proof_only(was_removed),
@@ -251,10 +257,6 @@ fn fall_back(
         )
     }
 
-    invariant every index, left in support {
-      left <= (old support)[index] and (left == (old support)[index] or weakened.has(index))
-    }
-
     invariant every position, backing in backings {
       (old support)[backing.receiver].units - support[backing.receiver].units
         == (old backings)[position].strength().units - backing.strength().units
@@ -270,7 +272,6 @@ fn fall_back(
     spec earlier = leads
     if backings[at].offers.last() is some(best) { leads[best.from].push(at) }
     prove has_leads_of(leads, earlier)
-    prove is_up_to_date(is_removed, backings[at], at, leads)
     if lost > 0 {
       support[receiver] -= lost
       weakened.push(receiver)
@@ -319,12 +320,7 @@ fn Backing.drop_removed(
   claim result >= 0 and result.units == (old self).strength().units - @strength().units
 
   before = @strength()
-  while @offers.last() is some(best) and is_removed[best.from] {
-    invariant are_offers(graph, is_removed, contest, graph.candidates[@receiver], @offers)
-    invariant @strength() <= before
-
-    _ = @offers.pop()
-  }
+  while @offers.last() is some(best) and is_removed[best.from] { _ = @offers.pop() }
 
   before - @strength()
 }

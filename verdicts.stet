@@ -313,6 +313,7 @@ proof fn rejecting_is_right(
   prove every winner: Candidate {
     evidence_for(graph, winner, fewer) <= evidence_for(graph, winner, choices)
   } by {
+    // There's one choice fewer to give it.
     evidence_only_falls(graph, winner, fewer, choices)
   }
 }
