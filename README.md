@@ -34,7 +34,7 @@ Build a catalog once, and use it for any number of documents. demo/main.stet als
 | `resolve(catalog, mentions, required_evidence = 0.01)` | Returns a resolution for each mention, in order. It fails with `BadPin` if a pin isn't the id of an entry that carries the mention's alias. |
 | `catalog.relatedness(id, other_id)` | Says how related two entries are, which helps you to choose the required evidence. |
 
-To fix a meaning yourself, pin it: `Mention { text: "Mercury", pin: "planet" }`. A pin needs no evidence, and supports the other mentions like any choice.
+To fix a meaning yourself, pin it: `Mention { text: "Mercury", pin: "planet" }`. A pin needs no evidence, and supports the other mentions like any choice. Pin a name's repeats too if they mean the same, or that meaning has two says in which candidates are removed.
 
 | A resolution's | Is |
 |-|-|
@@ -47,15 +47,15 @@ To fix a meaning yourself, pin it: `Mention { text: "Mercury", pin: "planet" }`.
 Resolutions are `Frozen`, so that the repeats of a name share one. Read the fields directly, or use `.value` for the whole `Resolution`.
 
 ## How it chooses
-1. **Candidates** are the entries with an alias that matches the mention. Case and the amount of space between words don't matter, but accents do. Any Unicode white space counts as space, including a no-break space.
+1. **Candidates** are the entries with an alias that matches the mention. Case and the amount of space between words don't matter, but accents and punctuation do. Any Unicode white space counts as space, including a no-break space.
 2. **Relatedness** is the total worth of the links that two entries share. A link is worth 1 divided by the number of entries that have it, so "one of the 8 planets" counts for far more than "a person". A link is another entry's id, or any other text as a topic. Every entry has a link to itself, and a link between entries goes both ways.
-3. **Support** for a candidate adds up, over the other mentions, its relatedness to the best candidate that each has left. Rival meanings of a name never support each other. Popularity raises support by up to double, and settles ties.
+3. **Support** for a candidate adds up, over the other mentions, its relatedness to the best candidate that each has left. Two entries don't support each other if both carry either mention's name. Popularity raises support by up to double, and settles ties.
 4. **The least supported candidate is removed,** and its support with it, until each mention has one left.
 5. **A winner below the required evidence becomes unknown,** and stops supporting the others, which may then become unknown too. Popularity isn't evidence. With a required evidence of 0, every mention that has a candidate resolves.
 
 NOTES.md has the finer rules.
 
-Time and memory grow with the number of related pairs among a document's candidates. Indexing a million entries takes under a second, and a document of 2,000 different names with 10 candidates each then takes about 0.1 s. If 5,000 candidates all share a link, it takes about 3 s and 600 MB, and twice as many would take four times that. So leave out links that nearly every entry has, which are worth almost nothing anyway.
+Time and memory grow with the number of related pairs among a document's candidates, and with those candidates' links. Indexing a million entries takes under a second, and a document of 2,000 different names with 10 candidates each then takes about 0.1 s. If 5,000 candidates all share a link, it takes about 3 s. It needs 600 MB if they're for 500 names, and 2 GB if they're for 5,000, since each winner lists its supporters. Twice as many would take four times that. So leave out links that nearly every entry has, which are worth almost nothing anyway.
 
 ## What's proved
 These hold for every catalog and list of mentions, unless the call panics. The claims are on `resolve` in meanings.stet, and rules.stet defines their terms.
@@ -76,7 +76,7 @@ These hold for every catalog and list of mentions, unless the call panics. The c
 
 **The removals** (elimination.stet, field.stet and tally.stet)
 - Each candidate that's removed had the least support, after popularity, of all that still had a rival. Ties go as NOTES.md says. The winner is the one that's left, and the runner-up is the last rival to go.
-- That support is, at every step, the sum of the best that each other mention has left to offer, with repeats counted once. Rivals add nothing to it, so their support can't sway a removal.
+- That support is, at every step, the sum of the best that each other mention has left to offer. Mentions with the same name and pin count once, but an entry counts again for each other name or pin. Rivals, in the sense above, add nothing to it.
 
 **The catalog** (catalog.stet and links.stet)
 - `Catalog.new` fails exactly when two entries have one id. It keeps just the aliases, popularities and links that it was given, along with each entry's link to itself and the other end of each link between entries.
@@ -89,4 +89,5 @@ Each of the three calls is also proved to end.
 - **Which spellings count as the same name.** The proofs above compare names by the same function as the code, so they stop there. Every Unicode character is tested for whether it counts as space. Case and accents have examples.
 - **That the order of entries and mentions changes no answer,** and nor does adding a repeat. Random documents are shuffled, and are compared with a plain model of the rules, in tests/.
 - That a supporter's position is that of the first mention that gave its support, the order of supporters that tie, and the details in a `BadPin` or a `DuplicateId`.
+- That work grows in proportion to the related pairs. test/growth.sh counts it, on documents of many shapes at two sizes.
 - That calls don't panic, including on the large inputs in test/. The indexes and sums that aren't proved safe are checked at run time.

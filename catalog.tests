@@ -21,6 +21,17 @@ test "case, spacing and the way that an accent was typed don't matter, but the a
   expect ids_for(catalog, each("Sao Paulo", "SãoPaulo")).is_empty()
 }
 
+test "other punctuation, invisible characters and Turkish capitals make a different name" {
+  (alias, mention) = each(
+    ("O'Brien", "O’Brien"),
+    ("Jean-Paul", "Jean\u{2011}Paul"),
+    ("Mercury", "Mer\u{ad}cury"),
+    ("Diyarbakır", "DİYARBAKIR"),
+  )
+
+  expect ids_for(Catalog.new([Entry { id: "entry", aliases: [alias] }]), mention).is_empty()
+}
+
 // Unicode's White_Space characters, written out so that the tests don't share the code's list.
 const white_space = "\t\n\u{b}\u{c}\r \u{85}\u{a0}\u{1680}\u{2000}\u{2001}\u{2002}\u{2003}\u{2004}"
   + "\u{2005}\u{2006}\u{2007}\u{2008}\u{2009}\u{200a}\u{2028}\u{2029}\u{202f}\u{205f}\u{3000}"

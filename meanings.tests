@@ -85,6 +85,30 @@ test "an entry that's chosen under several names supports once" {
   expect resolution.supporters == [Supporter { id: "venus", mention: 1, strength: 0.5 }]
 }
 
+test "each name or pin of an entry has its own say while candidates are removed" {
+  (venuses, expected) = each(
+    (["Venus", "Venus"], "element"),
+    (["Venus=venus", "Venus=venus"], "element"),
+    (["Venus=venus", "Venus"], "planet"),
+    (["Morning Star", "Venus"], "planet"),
+  )
+
+  expect ids(mercury_catalog(), ["Mercury", "Tin", "Copper", venuses[0], venuses[1]])[0] == expected
+}
+
+test "a runner-up doesn't replace a rejected winner, even if it has enough evidence" {
+  catalog = Catalog.new([
+    entry("famous", ["A"], 100, ["x"]),
+    entry("obscure", ["A"], 1, ["y", "z"]),
+    entry("b", ["B"], 0, ["x", "y", "z"]),
+    entry("other", [], 0, ["z"]),
+  ])
+
+  resolution = resolve(catalog, mentions(["A", "B=b"]), 0.6)[0]
+  expect resolution.rejected == "famous" and resolution.evidence == 0.5
+  expect resolution.runner_up == RunnerUp { id: "obscure", evidence: 0.833333 }
+}
+
 test "a pin holds against the evidence, and needs none" {
   texts: List<Text> = ["Mercury=singer", "Copper", "Tin"]
   expect resolve(mercury_catalog(), mentions(texts), 9)[0].value == Resolution { id: "singer" }
