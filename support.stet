@@ -186,8 +186,7 @@ fn Graph.may_support(self, giver: Candidate, receiver: Candidate) -> Bool {
 
   // "Freddie Mercury" says which "Mercury" is meant, but not if both names also fit someone else.
   if giver.entry == receiver.entry {
-    shared = @overlaps.get(pair_of(giver.contest, receiver.contest))
-      else panic("both contests have this entry")
+    shared = @overlaps.get(pair_of(giver.contest, receiver.contest)) else return true
     return shared.all(entry => entry == receiver.entry)
   }
 

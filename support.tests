@@ -47,6 +47,10 @@ test "an entry supports itself if it's all that two mentions have in common" {
   expect offers(catalog, ["Mercury", "Mercury"], "singer").is_empty()
 }
 
+test "an entry that isn't one of the mention's candidates still gets its offers" {
+  expect offers(mercury_catalog(), ["Mercury", "Copper"], "copper") == ["copper 1.333333"]
+}
+
 test "two names that are ambiguous in the same way say nothing about each other" {
   catalog = Catalog.new([
     entry("country", ["Georgia", "Georgian"], 1, []),
