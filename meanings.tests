@@ -85,15 +85,63 @@ test "an entry that's chosen under several names supports once" {
   expect resolution.supporters == [Supporter { id: "venus", mention: 1, strength: 0.5 }]
 }
 
-test "each name or pin of an entry has its own say while candidates are removed" {
-  (venuses, expected) = each(
-    (["Venus", "Venus"], "element"),
-    (["Venus=venus", "Venus=venus"], "element"),
-    (["Venus=venus", "Venus"], "planet"),
-    (["Morning Star", "Venus"], "planet"),
-  )
+// Mercury is the metal by 0.666666 to 0.5, so a second say for Venus would make it the planet.
+fn close_call() -> List<Entry> {
+  [
+    entry("planet", ["Mercury"], 0, ["planets"]),
+    entry("element", ["Mercury"], 0, ["metals"]),
+    entry("venus", ["Venus", "Morning Star"], 0, ["planets"]),
+    entry("tin", ["Tin"], 0, ["metals"]),
+    entry("copper", ["Copper"], 0, ["metals"]),
+  ]
+}
 
-  expect ids(mercury_catalog(), ["Mercury", "Tin", "Copper", venuses[0], venuses[1]])[0] == expected
+fn after_the_metals(entries: [Entry], texts: List<Text>) -> List<Frozen<Resolution>> {
+  resolve(Catalog.new(entries), mentions(["Mercury", "Tin", "Copper"]) + mentions(texts))
+}
+
+fn the_metal() -> Resolution {
+  Resolution {
+    id: "element",
+    evidence: 0.666666,
+    supporters: [
+      Supporter { id: "copper", mention: 2, strength: 0.333333 },
+      Supporter { id: "tin", mention: 1, strength: 0.333333 },
+    ],
+    runner_up: RunnerUp { id: "planet", evidence: 0.5 },
+  }
+}
+
+test "repeating a name gives its entry no second say" {
+  venus = each("Venus", "Venus=venus")
+  expect after_the_metals(close_call(), [venus, venus])[0].id == "element"
+}
+
+test "an entry has one say, however many names or pins mention it" {
+  resolutions = after_the_metals(close_call(), [each("Venus=venus", "Morning Star"), "Venus"])
+  expect resolutions[0].value == the_metal()
+  expect resolutions[3..].all(venus => venus.id == "venus" and venus.evidence == 1.5)
+}
+
+test "an entry has one say while its names still have rivals" {
+  rivals = [
+    entry("goddess", ["Venus"], 0, ["myths", "Rome"]),
+    entry("lucifer", ["Morning Star"], 0, ["myths", "Rome"]),
+  ]
+
+  resolutions = after_the_metals(close_call() + rivals, ["Venus", "Morning Star"])
+  expect resolutions[0].value == the_metal()
+  expect resolutions[3..].all(venus => venus.id == "venus" and venus.evidence == 1.5)
+  expect resolutions[3].runner_up == RunnerUp { id: "goddess", evidence: 0 }
+  expect resolutions[4].runner_up == RunnerUp { id: "lucifer", evidence: 0 }
+}
+
+test "two different entries have two says" {
+  var entries = close_call() + [entry("messenger", ["Messenger"], 0, ["probes"])]
+  entries[0].links.push("probes")
+  mercury = after_the_metals(entries, ["Venus", "Messenger"])[0]
+  expect mercury.id == "planet" and mercury.evidence == 1
+  expect mercury.runner_up == RunnerUp { id: "element", evidence: 0.666666 }
 }
 
 test "a runner-up doesn't replace a rejected winner, even if it has enough evidence" {
