@@ -334,6 +334,30 @@ pub proof fn rivals_add_nothing(graph: Graph, receiver: Candidate, one: [Bool], 
   claim support_for(graph, one, receiver) == support_for(graph, other, receiver)
 }
 
+// If a contest calls an entry by a name that only it has, then another contest that can only mean
+// that entry adds nothing to any candidate's support, unless that's the first contest's own.
+pub proof fn second_mention_adds_nothing(
+  graph: Graph,
+  is_removed: [Bool],
+  first: CandidateIndex,
+  second: CandidateIndex,
+  receiver: Candidate,
+) {
+  require is_removed.size == graph.candidates.size, first != second
+  require is_left(is_removed, first), is_left(is_removed, second)
+
+  spec named = graph.candidates[first]
+  spec again = graph.candidates[second]
+
+  require again.entry == named.entry, is_alone(graph, again), receiver.contest != named.contest
+  require every entry, record in graph.catalog.records {
+    entry == named.entry or not record.names.has(graph.contests[named.contest].name)
+  }
+
+  claim support_for(graph, is_removed, receiver)
+    == support_for(graph, is_removed.with_item_at(second, true), receiver)
+}
+
 // Whether the two are in one contest, or are different entries that both carry either one's name.
 pub spec fn are_rivals(graph: Graph, a: Candidate, b: Candidate) -> Bool {
   a.contest == b.contest

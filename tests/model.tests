@@ -66,8 +66,8 @@ fn Model.relatedness(self, a: Entry, b: Entry) -> Evidence {
     .sum(link => Evidence.units(1_000_000 / @entries.count(entry => @has_link(entry, link))))
 }
 
-fn Model.strength(self, giver: Pick, receiver: Pick) -> Evidence {
-  is_allowed = if giver.at == receiver.at {
+fn Model.may_support(self, giver: Pick, receiver: Pick) -> Bool {
+  if giver.at == receiver.at {
     false
   } else if giver.entry == receiver.entry {
     @candidates(giver.at).count(entry => @candidates(receiver.at).has(entry)) == 1
@@ -76,17 +76,27 @@ fn Model.strength(self, giver: Pick, receiver: Pick) -> Evidence {
       giver.entry.aliases.has(@mentions[at].text) and receiver.entry.aliases.has(@mentions[at].text)
     })
   }
+}
 
-  if is_allowed { @relatedness(giver.entry, receiver.entry) } else { 0 }
+fn Model.strength(self, giver: Pick, receiver: Pick) -> Evidence {
+  if @may_support(giver, receiver) { @relatedness(giver.entry, receiver.entry) } else { 0 }
+}
+
+// The entry that the mention at this position puts forward for the receiver.
+fn Model.put_forward(self, at: Size, receiver: Pick, running: [Pick]) -> Entry? {
+  running
+    .filter(giver => giver.at == at and @may_support(giver, receiver))
+    .map(giver => giver.entry)
+    .min_by(entry => (-@relatedness(entry, receiver.entry), -entry.popularity, entry.id))
 }
 
 fn Model.score(self, pick: Pick, running: [Pick]) -> Evidence {
-  var support = Evidence(0)
+  var entries = List<Entry>()
   for at in 0..@mentions.size {
-    support += running.filter(other => other.at == at).map(other => @strength(other, pick)).max()
-      else 0
+    if @put_forward(at, pick, running) is some(entry) { entries.push_unique(entry) }
   }
 
+  support = entries.sum(entry => @relatedness(entry, pick.entry))
   most = @candidates(pick.at).map(entry => entry.popularity).max() else panic("it's a candidate")
   support * if most == 0 { 2000 } else { 1000 + Int(1000 * i128(pick.entry.popularity) / most) }
 }

@@ -71,6 +71,44 @@ test "shuffling the entries and mentions, or repeating mentions, changes no answ
   }
 }
 
+fn Case.winners(self) -> List<Text?> {
+  @resolve().map(resolution => resolution.id else resolution.rejected)
+}
+
+test "mentioning an entry that's already named for certain changes no other winner" (seed: u32) {
+  var rng = random.new(seed)
+  for case in cases(seed) {
+    at = rng.below(case.entries.size)
+    var named = copy case
+    named.entries[at].aliases.extend(["own name", "other own name"])
+    named.mentions.push(Mention { text: "own name" })
+
+    entry = named.entries[at]
+    pins = entry.aliases.map(text => Mention { text, pin: entry.id })
+    for again in pins + [Mention { text: "other own name" }] {
+      longer = Case { ..named, mentions: named.mentions + [again] }
+      expect longer.winners() == named.winners() + [entry.id]
+    }
+  }
+}
+
+// In these, each entry has several names, so that mentions often put forward the same one.
+test "the answers are the model's when entries go by many names" (seed: u32) {
+  var rng = random.new(seed)
+  for _ in 0..3 {
+    entries = List.filled_by(6 + rng.below(6), index => Entry {
+      id: "e{index}",
+      aliases: List.filled_by(2 + rng.below(2), _ => "name {rng.below(10)}"),
+      popularity: rng.below(2),
+      links: List.filled_by(1 + rng.below(2), _ => "topic {rng.below(3)}"),
+    })
+
+    mentions = List.filled_by(10, name => Mention { text: "name {name}" })
+    case = Case { entries, mentions, required: 0.25 }
+    expect case.resolve() == model.expected(entries, mentions, case.required)
+  }
+}
+
 // Writes a name with other capitals and other white space.
 fn respell(edit rng: random.Rng, name: Str) -> Text {
   spaces: List<Text> = [" ", "  ", "\r\n", "\u{a0}", "\u{2009} ", "\u{3000}"]
