@@ -1,7 +1,6 @@
 # Notes
 
 ## Open questions about the spec
-- **Should an entry have one say in the removals, however many ways it's mentioned?** Here each different name or pin has its own say, though the entry counts once as evidence. Beside "Tin", "Copper" and two of "Venus", "Mercury" is the metal. If you pin just one "Venus", or write "Morning Star" for it, it's the planet, with less evidence than the metal. Pin both, and it's the metal again. With one say, all four would be the metal, but using several names for a thing would no longer give it more weight.
 - **Should a runner-up with enough evidence replace a winner with too little?** Here a removal is never undone. If 0.6 is required, a popular winner with 0.5 leaves the mention unknown, even if its runner-up has 0.83. Otherwise more mentions would resolve, but to candidates that had been removed.
 - **Is popularity evidence?** Here it isn't. It helps to choose among rivals, but only support from other choices counts toward the required evidence. A lone candidate has all of its name's popularity, so it would otherwise pass just for having no rivals. So a document with one unpinned mention resolves only if the required evidence is 0.
 - **What if a pin names an entry that doesn't carry the mention's alias?** No answer could keep both rules 1 and 2, so the call fails, and says which mention it was.
@@ -17,11 +16,15 @@
 5. The evidence is real: it adds up from the supporters that I'm shown, and each of those is a choice that was made for another mention, counted once, at its relatedness to the winner.
 6. The order of my entries and mentions doesn't change what anything means.
 7. The time that a document takes is about in proportion to its candidates' links and related pairs, whatever its order.
+8. An entry has one say in which candidates are removed, however many names or pins mention it.
+9. If my document already calls an entry by a name that only it has, mentioning it again, by a pin or another such name, changes no other mention's winner.
 
 ## Other rules
 - Mentions with the same name and the same pin get the same answer. To give one name two meanings in a document, pin them.
 - Two different entries don't support each other across two mentions if both carry the alias of either mention, even a pinned one.
 - An entry that's chosen under several names counts once as evidence, and its supporter has the position of the first mention that gave support.
+- Of the candidates that a mention has left and that may support another, it puts forward the most related, then the more popular, and then the one with the earlier id. It doesn't offer its second best when another mention puts forward the same entry.
+- Support is worked out afresh at every step, so a removal can raise another candidate's support.
 - A candidate's support is multiplied by 1 plus its popularity divided by that of its mention's most popular candidate, rounded down to thousandths. If they all have none, it's doubled.
 - Of candidates that then tie, the less popular is removed first, then the one with the later id, and then the one with the later name.
 - The runner-up's evidence is measured against the final choices, and may be more than the winner's.

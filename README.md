@@ -34,7 +34,7 @@ Build a catalog once, and use it for any number of documents. demo/main.stet als
 | `resolve(catalog, mentions, required_evidence = 0.01)` | Returns a resolution for each mention, in order. It fails with `BadPin` if a pin isn't the id of an entry that carries the mention's alias. |
 | `catalog.relatedness(id, other_id)` | Says how related two entries are, which helps you to choose the required evidence. |
 
-To fix a meaning yourself, pin it: `Mention { text: "Mercury", pin: "planet" }`. A pin needs no evidence, and supports the other mentions like any choice. Pin a name's repeats too if they mean the same, or that meaning has two says in which candidates are removed.
+To fix a meaning yourself, pin it: `Mention { text: "Mercury", pin: "planet" }`. A pin needs no evidence, and supports the other mentions like any choice.
 
 | A resolution's | Is |
 |-|-|
@@ -49,7 +49,7 @@ Resolutions are `Frozen`, so that the repeats of a name share one. Read the fiel
 ## How it chooses
 1. **Candidates** are the entries with an alias that matches the mention. Case and the amount of space between words don't matter, but accents and punctuation do. Any Unicode white space counts as space, including a no-break space.
 2. **Relatedness** is the total worth of the links that two entries share. A link is worth 1 divided by the number of entries that have it, so "one of the 8 planets" counts for far more than "a person". A link is another entry's id, or any other text as a topic. Every entry has a link to itself, and a link between entries goes both ways.
-3. **Support** for a candidate adds up, over the other mentions, its relatedness to the best candidate that each has left. Two entries don't support each other if both carry either mention's name. Popularity raises support by up to double, and settles ties.
+3. **Support** for a candidate comes from the other mentions, each of which puts forward the most related candidate that it has left. It's the total of its relatedness to those entries, and an entry counts once, however many names or pins put it forward. Two entries don't support each other if both carry either mention's name. Popularity raises support by up to double, and settles ties.
 4. **The least supported candidate is removed,** and its support with it, until each mention has one left.
 5. **A winner below the required evidence becomes unknown,** and stops supporting the others, which may then become unknown too. Popularity isn't evidence. With a required evidence of 0, every mention that has a candidate resolves.
 

@@ -61,6 +61,50 @@ test "a mention with many candidates has no more say than one with few" {
   expect outcomes(catalog, ["A", "B", "C"])[0] == "a2 over a1"
 }
 
+// B and C both put forward x for a1, which has 0.5 from it, and would have 0.333333 from y. Its
+// rival a2 has 0.666666. Since z is also in both, x only supports itself if one of them is pinned.
+fn shared_favorite() -> Catalog {
+  Catalog.new([
+    entry("a1", ["A"], 0, ["p", "q"]),
+    entry("a2", ["A"], 0, ["r", "s"]),
+    entry("x", ["B", "C"], 0, ["p"]),
+    entry("y", ["B"], 0, ["q", "t", "u"]),
+    entry("z", ["B", "C"], 0, []),
+    entry("d", ["D"], 0, ["r", "s", "t", "u"]),
+    entry("other", [], 0, ["q", "r", "s"]),
+  ])
+}
+
+test "a mention doesn't offer its second best when another puts forward the same entry" {
+  expect outcomes(shared_favorite(), ["A", "B", "C=x", "D"])[0] == "a2 over a1"
+}
+
+test "a removal can raise another candidate's support" {
+  // Once x is removed from B, a1 has y from B and x from C.
+  expect outcomes(shared_favorite(), ["A", "B", "C", "D"])
+    == ["a1 over a2", "y over x", "x over z", "d"]
+}
+
+test "of equally related candidates, a mention puts forward the more popular, then the first id" {
+  // C puts forward x, so a1 only gets a second say if B puts forward x's rival.
+  (rival, popularity, expected) = each(
+    ("y", 2, "a1 over a2"),
+    ("w", 0, "a2 over a1"),
+    ("w", 1, "a1 over a2"),
+    ("y", 1, "a2 over a1"),
+  )
+  catalog = Catalog.new([
+    entry("a1", ["A"], 0, ["p", "q"]),
+    entry("a2", ["A"], 0, ["r", "s"]),
+    entry("x", ["B", "C"], 1, ["p"]),
+    entry(rival, ["B"], popularity, ["q", "t", "u"]),
+    entry("d", ["D"], 0, ["r", "s", "t", "u"]),
+    entry("other", [], 0, ["r", "s"]),
+  ])
+
+  expect outcomes(catalog, ["A", "B", "C", "D"])[0] == expected
+}
+
 test "a rival's support doesn't sway the removals, even by way of another mention" {
   // If a3 could support its rival a2 as a meaning of B, then a2 would outlast a1. B goes to b in
   // the end, so a3 would never be shown as a supporter.

@@ -1,6 +1,7 @@
 // Finds the least supported candidate, among those that still have a rival.
 
 import ./catalog { EntryIndex, Evidence }
+import ./says { Says }
 import ./support { Candidate, CandidateIndex, Graph }
 import ./tally { Tally, is_left, support_for }
 
@@ -17,10 +18,10 @@ pub type Field {
   boosts: List<Size>,
   // How many candidates each contest has left.
   remaining: List<Size>,
-  // Support only falls, so a candidate's latest standing comes out before its stale ones.
+  // A candidate gets a new standing whenever its support changes, and its stale ones stay here.
   queue: Heap<Standing>,
 }
-  claim @boosts.size == @tally.support.size
+  claim @boosts.size == @tally.says.size
   claim every index, candidate in @tally.graph.candidates {
     @boosts[index] == exact_boost(@tally.graph, candidate)
   }
@@ -31,10 +32,9 @@ pub type Field {
   }
 
   claim is_heap(@queue.items(), is_weaker)
-  claim every standing in @queue.items() { is_no_lower(standing, @tally.support, @boosts) }
-  claim every index in 0..@tally.support.size {
+  claim every index in 0..@tally.says.size {
     if is_contested(@tally.graph, @tally.is_removed, index) {
-      is_queued(@queue.items(), index, @tally.support, @boosts)
+      is_queued(@queue.items(), index, @tally.says, @boosts)
     }
   }
 
@@ -57,7 +57,7 @@ pub fn Field.new(graph: Graph) -> Field {
   enqueue(
     edit queue,
     List.filled_by(graph.candidates.size, index => CandidateIndex(index)),
-    tally.support,
+    tally.says,
     boosts,
   )
   Field { tally, boosts, remaining, queue }
@@ -77,21 +77,14 @@ fn boost(graph: Graph, candidate: Candidate) -> Size {
 }
 
 // Adds these candidates' present standings to the queue.
-fn enqueue(
-  edit queue: Heap<Standing>,
-  candidates: [CandidateIndex],
-  support: [Evidence],
-  boosts: [Size],
-) {
+fn enqueue(edit queue: Heap<Standing>, candidates: [CandidateIndex], says: [Says], boosts: [Size]) {
   proved require is_heap(queue.items(), is_weaker)
-  proved require every standing in queue.items() { is_no_lower(standing, support, boosts) }
   claim is_heap(queue.items(), is_weaker)
-  claim every standing in queue.items() { is_no_lower(standing, support, boosts) }
   claim every standing in (old queue).items() { queue.items().has(standing) }
-  claim every candidate in candidates { is_queued(queue.items(), candidate, support, boosts) }
+  claim every candidate in candidates { is_queued(queue.items(), candidate, says, boosts) }
 
   for candidate in candidates {
-    queue.push(Standing { score: support[candidate] * boosts[candidate], candidate }, is_weaker)
+    queue.push(Standing { score: says[candidate].total * boosts[candidate], candidate }, is_weaker)
   }
 }
 
@@ -101,17 +94,14 @@ pub fn Field.find_weakest(edit self) -> CandidateIndex? {
   claim if result is some(loser) {
     is_weakest(@tally.graph, @tally.is_removed, loser)
   } else {
-    every index in 0..@tally.support.size {
-      not is_contested(@tally.graph, @tally.is_removed, index)
-    }
+    every index in 0..@tally.says.size { not is_contested(@tally.graph, @tally.is_removed, index) }
   }
 
   while @queue.peek() is some(standing) {
     invariant is_heap(@queue.items(), is_weaker)
-    invariant every each in @queue.items() { is_no_lower(each, @tally.support, @boosts) }
-    invariant every index in 0..@tally.support.size {
+    invariant every index in 0..@tally.says.size {
       if is_contested(@tally.graph, @tally.is_removed, index) {
-        is_queued(@queue.items(), index, @tally.support, @boosts)
+        is_queued(@queue.items(), index, @tally.says, @boosts)
       }
     }
 
@@ -120,7 +110,9 @@ pub fn Field.find_weakest(edit self) -> CandidateIndex? {
     candidate = standing.candidate
     contest = @tally.graph.candidates[candidate].contest
     proof rivals_are_counted(@tally.graph, @tally.is_removed, candidate)
-    if not @tally.is_removed[candidate] and @remaining[contest] > 1 {
+    if not @tally.is_removed[candidate]
+        and @remaining[contest] > 1
+        and standing.score == @tally.says[candidate].total * @boosts[candidate] {
       prove is_minimum(standing, @queue.items(), is_weaker)
       return candidate
     }
@@ -138,9 +130,8 @@ pub fn Field.remove(edit self, loser: CandidateIndex) {
 
   proof one_fewer_is_left(@tally.graph, @tally.is_removed, loser)
   @remaining[@tally.graph.candidates[loser].contest] -= 1
-  weakened = @tally.remove(loser)
-  prove every standing in @queue.items() { is_no_lower(standing, @tally.support, @boosts) }
-  enqueue(edit @queue, weakened, @tally.support, @boosts)
+  changed = @tally.remove(loser)
+  enqueue(edit @queue, changed, @tally.says, @boosts)
 }
 
 // The claims are written in terms of these definitions.
@@ -187,21 +178,10 @@ spec fn count_left(graph: Graph, is_removed: [Bool], contest: Int, size: Int) ->
     .count(index => is_left(is_removed, index) and graph.candidates.get(index)?.contest == contest)
 }
 
-spec fn is_no_lower(standing: Standing, support: [Evidence], boosts: [Size]) -> Bool {
-  standing.candidate < support.size
-    and standing.candidate < boosts.size
-    and standing.score.units >= support[standing.candidate].units * boosts[standing.candidate]
-}
-
-spec fn is_queued(
-  standings: [Standing],
-  candidate: Int,
-  support: [Evidence],
-  boosts: [Size],
-) -> Bool {
-  0 <= candidate < min(support.size, boosts.size) and any standing in standings {
+spec fn is_queued(standings: [Standing], candidate: Int, says: [Says], boosts: [Size]) -> Bool {
+  0 <= candidate < min(says.size, boosts.size) and any standing in standings {
     standing.candidate == candidate
-      and standing.score.units == support[candidate].units * boosts[candidate]
+      and standing.score.units == says[candidate].total.units * boosts[candidate]
   }
 }
 

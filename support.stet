@@ -194,6 +194,15 @@ fn Graph.may_support(self, giver: Candidate, receiver: Candidate) -> Bool {
   not @catalog.carries(giver.entry, here.name) and not @catalog.carries(receiver.entry, there.name)
 }
 
+// Whether the candidate's entry is also a candidate of another contest.
+pub fn Graph.is_in_other_contests(self, index: CandidateIndex) -> Bool {
+  claim result == @has_twin(index)
+
+  // An entry's candidates are side by side.
+  entry = @candidates[index].entry
+  @candidates.get(index - 1)?.entry == entry or @candidates.get(index + 1)?.entry == entry
+}
+
 // Two candidates have the same support for each other.
 pub proof fn support_is_mutual(graph: Graph, a: Candidate, b: Candidate) {
   claim graph.strength(a, b) == graph.strength(b, a)
@@ -238,6 +247,11 @@ pub spec fn Graph.is_real(self, offer: Offer, receiver: Candidate) -> Bool {
   offer.from < @candidates.size
     and offer.strength > 0
     and offer.strength.units == @strength(@candidates[offer.from], receiver)
+}
+
+// Whether another candidate has the same entry as this one.
+pub spec fn Graph.has_twin(self, index: Int) -> Bool {
+  any at, other in @candidates { at != index and other.entry == @candidates.get(index)?.entry }
 }
 
 pub spec fn is_running(candidate: Candidate, contests: [Contest]) -> Bool {

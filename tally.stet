@@ -1,25 +1,26 @@
 // Keeps each candidate's support up to date while others are removed.
 
-import ./catalog { Evidence }
+import ./catalog { EntryIndex }
 import ./contests { ContestIndex }
-import ./sums { sum_of_some }
+import ./says { Says, total_of }
 import ./support { Candidate, CandidateIndex, Graph, Offer }
 
 // The candidates, and the support that each has from those that haven't been removed.
 pub type Tally {
   pub readonly graph: read Graph,
   pub readonly is_removed: List<Bool>,
-  // This is only kept up for candidates that are left, and that had a rival to begin with.
-  pub readonly support: List<Evidence>,
+  // These are only kept up for candidates that are left, and that had a rival to begin with.
+  pub readonly says: List<Says>,
   backings_by_contest: List<List<Backing>>,
   // For each candidate, the positions of those of its contest's backings whose best offer it makes.
   // With this, a removal doesn't visit the backings that it can't change.
   leads: List<List<Size>>,
 }
-  claim @is_removed.size == @graph.candidates.size and @support.size == @graph.candidates.size
+  claim @is_removed.size == @graph.candidates.size and @says.size == @graph.candidates.size
   claim every index, candidate in @graph.candidates {
     if not @is_removed[index] and not is_alone(@graph, candidate) {
-      @support[index].units == support_for(@graph, @is_removed, candidate)
+      @says[index].total.units == support_for(@graph, @is_removed, candidate)
+        and are_says(@graph, @is_removed, candidate, @says[index])
     }
   }
 
@@ -29,23 +30,21 @@ pub type Tally {
       and are_led(@is_removed, backings, @leads)
   }
 
-// A contest's offers to one receiver, the strongest last. Only the strongest one that's still in
-// the running counts, since the contest will have just one winner.
+// A contest's offers to one receiver, the best last. It puts forward only the best one that's still
+// in the running, since it will have just one winner.
 type Backing { receiver: CandidateIndex, offers: List<Offer> }
-
-fn Backing.strength(self) -> Evidence { @offers.last()?.strength else 0 }
 
 pub fn Tally.new(graph: Graph) -> Tally {
   claim identical(result.graph, graph) and not result.is_removed.has(true)
 
   is_removed = List.filled(graph.candidates.size, false)
-  var support = List<Evidence>()
+  var says = List<Says>()
   var backings_by_contest = List.filled(graph.contests.size, List<Backing>())
   for receiver, candidate in graph.candidates {
-    invariant support.size == receiver and backings_by_contest.size == graph.contests.size
+    invariant says.size == receiver and backings_by_contest.size == graph.contests.size
     invariant every done in 0..receiver {
       is_alone(graph, graph.candidates[done])
-        or support[done].units == support_for(graph, is_removed, graph.candidates[done])
+        or are_says(graph, is_removed, graph.candidates[done], says[done])
     }
 
     invariant every contest, backings in backings_by_contest {
@@ -53,14 +52,14 @@ pub fn Tally.new(graph: Graph) -> Tally {
     }
 
     if graph.contests[candidate.contest].candidates.size == 1 {
-      support.push(0)
+      says.push(Says.new(graph, candidate))
     } else {
-      support.push(add_backings(graph, is_removed, receiver, edit backings_by_contest))
+      says.push(add_backings(graph, is_removed, receiver, edit backings_by_contest))
     }
   }
 
   leads = index_leads(graph.candidates.size, backings_by_contest)
-  Tally { graph, is_removed, support, backings_by_contest, leads }
+  Tally { graph, is_removed, says, backings_by_contest, leads }
 }
 
 fn index_leads(candidate_count: Size, backings_by_contest: [List<Backing>]) -> List<List<Size>> {
@@ -78,13 +77,13 @@ fn index_leads(candidate_count: Size, backings_by_contest: [List<Backing>]) -> L
   leads
 }
 
-// Gives the receiver a backing from each contest that offers it anything, and returns their total.
+// Gives the receiver a backing from each contest that offers it anything, and returns their says.
 fn add_backings(
   graph: Graph,
   is_removed: [Bool],
   receiver: CandidateIndex,
   edit backings_by_contest: List<List<Backing>>,
-) -> Evidence {
+) -> Says {
   proved require receiver < graph.candidates.size
     and not is_alone(graph, graph.candidates[receiver])
   proved require is_removed.size == graph.candidates.size and not is_removed.has(true)
@@ -93,7 +92,7 @@ fn add_backings(
     are_backings(graph, is_removed, contest, backings, receiver)
   }
 
-  claim result.units == support_for(graph, is_removed, graph.candidates[receiver])
+  claim are_says(graph, is_removed, graph.candidates[receiver], result)
   claim backings_by_contest.size == graph.contests.size
   claim every contest, backings in backings_by_contest {
     are_backings(graph, is_removed, contest, backings, receiver + 1)
@@ -105,16 +104,23 @@ fn add_backings(
   proof offers_are_grouped(graph, offers)
   spec sources = groups.map(group => source(graph, group[0]))
   prove sources.all_distinct(each => each)
-  prove every at, group in groups { are_offers(graph, is_removed, sources[at], candidate, group) }
+  prove every at, group in groups { has_offers(graph, is_removed, sources[at], candidate, group) }
   prove every contest in 0..graph.contests.size {
     (any each in sources { each == contest })
-      or best_offer(graph, is_removed, contest, candidate) == 0
+      or nominee(graph, is_removed, contest, candidate) is none
   }
 
-  var total = Evidence(0)
+  var says = Says.new(graph, candidate)
   for at, group in groups {
-    invariant total.units
-      == sources[..at].sum(each => best_offer(graph, is_removed, each, candidate))
+    invariant says.add_up(graph) and says.receiver == candidate
+    invariant every contest, entry in says.nominees {
+      if any done in 0..at { sources[done] == contest } {
+        entry == nominee(graph, is_removed, contest, candidate)
+      } else {
+        entry is none
+      }
+    }
+
     invariant backings_by_contest.size == graph.contests.size
     invariant every contest, backings in backings_by_contest {
       if any done in 0..at { sources[done] == contest } {
@@ -124,21 +130,17 @@ fn add_backings(
       }
     }
 
-    backing = Backing { receiver, offers: copy group }
-    proof last_offer_is_best(graph, is_removed, sources[at], candidate, backing.offers)
-    total += backing.strength()
-    backings_by_contest[source(graph, group[0])].push(backing)
+    // Of offers that tie, the best is from the candidate that comes first.
+    ranked = group.sorted_by(offer => (offer.strength, -offer.from))
+    proof last_offer_is_best(graph, is_removed, sources[at], candidate, ranked)
+    says.add(graph, ranked[ranked.size - 1])
+    backings_by_contest[source(graph, group[0])].push(Backing { receiver, offers: ranked })
   }
 
-  proof sum_of_some(
-    sources,
-    graph.contests.size,
-    each => best_offer(graph, is_removed, each, candidate),
-  )
-  total
+  says
 }
 
-// Returns the offers to a candidate, by contest and then by strength.
+// Returns the offers to a candidate, by contest.
 fn sorted_offers(graph: Graph, receiver: Candidate) -> List<Offer> {
   claim are_in_order(graph, result)
   claim every offer in result { graph.is_real(offer, receiver) }
@@ -147,22 +149,20 @@ fn sorted_offers(graph: Graph, receiver: Candidate) -> List<Offer> {
   }
 
   var offers = graph.offers_to(receiver)
-  offers.sort_by_int(offer => offer.strength.units)
   offers.sort_by_int(offer => source(graph, offer))
   offers
 }
 
 fn source(graph: Graph, offer: Offer) -> ContestIndex { graph.candidates[offer.from].contest }
 
-// Those that the candidate supported fall back on its contest's next best offer. Returns those that
-// have lost support.
+// Those that the candidate supported fall back on its contest's next best offer. Returns those
+// whose support has changed. It may have risen, if another contest still puts the same entry
+// forward.
 pub fn Tally.remove(edit self, candidate: CandidateIndex) -> List<CandidateIndex> {
   claim identical(@graph, old @graph)
   claim @is_removed == (old @is_removed).with_item_at(candidate, true)
-  claim every index in result { index < @support.size }
-  claim every index, support in @support {
-    support <= (old @support)[index] and (support == (old @support)[index] or result.has(index))
-  }
+  claim every index in result { index < @says.size }
+  claim every index, says in @says { says.total == (old @says)[index].total or result.has(index) }
 
   graph = @graph
   contest = graph.candidates[candidate].contest
@@ -175,7 +175,7 @@ pub fn Tally.remove(edit self, candidate: CandidateIndex) -> List<CandidateIndex
     other == contest or are_led(@is_removed, backings, @leads)
   }
 
-  weakened = fall_back(
+  changed = fall_back(
     graph,
     proof_only(was_removed),
     @is_removed,
@@ -183,22 +183,9 @@ pub fn Tally.remove(edit self, candidate: CandidateIndex) -> List<CandidateIndex
     positions,
     edit @backings_by_contest[contest],
     edit @leads,
-    edit @support,
+    edit @says,
   )
-  prove every receiver in graph.candidates {
-    support_for(graph, @is_removed, receiver) - best_offer(graph, @is_removed, contest, receiver)
-      == support_for(graph, was_removed, receiver)
-        - best_offer(graph, was_removed, contest, receiver)
-  } by {
-    sum_differs_at(
-      range_list(0, graph.contests.size),
-      contest,
-      each => best_offer(graph, @is_removed, each, receiver),
-      each => best_offer(graph, was_removed, each, receiver),
-    )
-  }
-
-  weakened
+  changed
 }
 
 // Takes the positions of the backings whose best offer has gone.
@@ -210,32 +197,36 @@ fn fall_back(
   positions: [Size],
   edit backings: List<Backing>,
   edit leads: List<List<Size>>,
-  edit support: List<Evidence>,
+  edit says: List<Says>,
 ) -> List<CandidateIndex> {
-  proved require is_removed.size == graph.candidates.size and support.size == graph.candidates.size
-  proved require was_removed.size == is_removed.size
-  proved require every index, was in was_removed { is_removed[index] or not was }
+  proved require is_removed.size == graph.candidates.size and says.size == graph.candidates.size
+  proved require was_removed.size == is_removed.size and contest < graph.contests.size
+  proved require every index, was in was_removed {
+    is_removed[index] == was or (is_removed[index] and graph.candidates[index].contest == contest)
+  }
+
   proved require are_backings(graph, was_removed, contest, backings, graph.candidates.size)
   proved require every at, backing in backings {
     is_up_to_date(is_removed, backing, at, leads) or positions.has(at)
   }
 
+  proved require every index, receiver in graph.candidates {
+    is_removed[index]
+      or is_alone(graph, receiver)
+      or are_says(graph, was_removed, receiver, says[index])
+  }
+
   claim are_backings(graph, is_removed, contest, backings, graph.candidates.size)
   claim are_led(is_removed, backings, leads) and has_leads_of(leads, old leads)
-  claim support.size == old support.size and every index in result { index < support.size }
-  claim every index, left in support {
-    left <= (old support)[index] and (left == (old support)[index] or result.has(index))
-  }
-
+  claim says.size == old says.size and every index in result { index < says.size }
+  claim every index, now in says { now.total == (old says)[index].total or result.has(index) }
   claim every index, receiver in graph.candidates {
-    if not is_removed[index] and not is_alone(graph, receiver) {
-      (old support)[index].units - support[index].units
-        == best_offer(graph, was_removed, contest, receiver)
-          - best_offer(graph, is_removed, contest, receiver)
-    }
+    is_removed[index]
+      or is_alone(graph, receiver)
+      or are_says(graph, is_removed, receiver, says[index])
   }
 
-  var weakened = List<CandidateIndex>()
+  var changed = List<CandidateIndex>()
   for done, at in positions {
     invariant backings.size == old backings.size and has_leads_of(leads, old leads)
     invariant every position, backing in backings {
@@ -246,83 +237,49 @@ fn fall_back(
       is_up_to_date(is_removed, backing, position, leads) or positions[done..].has(position)
     }
 
+    invariant says.size == old says.size and every index in changed { index < says.size }
+    invariant every index, now in says {
+      now.total == (old says)[index].total or changed.has(index)
+    }
+
     invariant every backing in backings {
       is_removed[backing.receiver]
-        or are_offers(
-          graph,
-          is_removed,
-          contest,
-          graph.candidates[backing.receiver],
-          backing.offers,
-        )
+        or is_counted(graph, is_removed, contest, backing, says[backing.receiver])
     }
 
-    invariant every position, backing in backings {
-      (old support)[backing.receiver].units - support[backing.receiver].units
-        == (old backings)[position].strength().units - backing.strength().units
-    }
-
-    invariant every index, left in support {
-      left == (old support)[index] or any backing in old backings { backing.receiver == index }
+    invariant every index, now in says {
+      identical(now, (old says)[index]) or any backing in old backings { backing.receiver == index }
     }
 
     receiver = backings[at].receiver
     if is_removed[receiver] { continue }
-    lost = backings[at].drop_removed(graph, is_removed, contest)
+    before = says[receiver].total
+    backings[at].drop_removed(graph, is_removed, contest, edit says[receiver])
     spec earlier = leads
     if backings[at].offers.last() is some(best) { leads[best.from].push(at) }
     prove has_leads_of(leads, earlier)
-    if lost > 0 {
-      support[receiver] -= lost
-      weakened.push(receiver)
-    }
+    if says[receiver].total != before { changed.push(receiver) }
   }
 
-  prove every at, backing in backings {
-    is_removed[backing.receiver]
-      or (backing.strength().units
-          == best_offer(graph, is_removed, contest, graph.candidates[backing.receiver])
-        and (old backings)[at].strength().units
-          == best_offer(graph, was_removed, contest, graph.candidates[backing.receiver]))
-  } by {
-    if not is_removed[backing.receiver] {
-      last_offer_is_best(
-        graph,
-        was_removed,
-        contest,
-        graph.candidates[backing.receiver],
-        (old backings)[at].offers,
-      )
-      last_offer_is_best(
-        graph,
-        is_removed,
-        contest,
-        graph.candidates[backing.receiver],
-        backing.offers,
-      )
-    }
-  }
-
-  weakened
+  changed
 }
 
-// Drops the best offers until one's giver is left, and returns the strength that's lost.
+// Drops the best offers until one's giver is left, and puts that one forward instead.
 fn Backing.drop_removed(
   edit self,
   graph: Graph,
   is_removed: [Bool],
   contest: ContestIndex,
-) -> Evidence {
-  proved require @receiver < graph.candidates.size and is_removed.size == graph.candidates.size
-  proved require are_offers(graph, is_removed, contest, graph.candidates[@receiver], @offers)
+  edit says: Says,
+) {
+  proved require is_removed.size == graph.candidates.size
+  proved require is_counted(graph, is_removed, contest, self, says)
   claim @receiver == old @receiver and ends_with_one_left(is_removed, @offers)
-  claim are_offers(graph, is_removed, contest, graph.candidates[@receiver], @offers)
-  claim result >= 0 and result.units == (old self).strength().units - @strength().units
+  claim is_counted(graph, is_removed, contest, self, says)
 
-  before = @strength()
+  if @offers.last() is some(gone) { says.withdraw(graph, gone) }
   while @offers.last() is some(best) and is_removed[best.from] { _ = @offers.pop() }
-
-  before - @strength()
+  if @offers.last() is some(best) { says.add(graph, best) }
 }
 
 // A candidate's rivals add nothing to its support, which is the same whichever of them are left.
@@ -370,36 +327,65 @@ pub spec fn are_rivals(graph: Graph, a: Candidate, b: Candidate) -> Bool {
 
 // The claims are written in terms of these definitions.
 
-// A candidate's support, in millionths, which is the best that each contest has left to offer it.
+// A candidate's support, in millionths, which is its relatedness to the different entries that the
+// contests put forward for it.
 pub spec fn support_for(graph: Graph, is_removed: [Bool], receiver: Candidate) -> Int {
-  range_list(0, graph.contests.size)
-    .sum(contest => best_offer(graph, is_removed, contest, receiver))
+  total_of(graph, receiver, nominees(graph, is_removed, receiver))
 }
 
-pub spec fn best_offer(graph: Graph, is_removed: [Bool], contest: Int, receiver: Candidate) -> Int {
+spec fn nominees(graph: Graph, is_removed: [Bool], receiver: Candidate) -> [EntryIndex?] {
+  range_list(0, graph.contests.size).map(contest => nominee(graph, is_removed, contest, receiver))
+}
+
+// The entry that a contest puts forward for the receiver, unless it has no support left to give.
+spec fn nominee(
+  graph: Graph,
+  is_removed: [Bool],
+  contest: Int,
+  receiver: Candidate,
+) -> EntryIndex? {
+  graph.candidates.get(try best_giver(graph, is_removed, contest, receiver))?.entry
+}
+
+// Of the contest's candidates that are left, the one with the most support for the receiver. Of any
+// that tie, it's the first in the graph, which is the more popular and then has the earlier id.
+spec fn best_giver(graph: Graph, is_removed: [Bool], contest: Int, receiver: Candidate) -> Int? {
   opaque
 
-  claim result >= 0
+  claim if result is some(best) { can_give(graph, is_removed, contest, best, receiver) }
   claim every from, giver in graph.candidates {
-    if giver.contest == contest and is_left(is_removed, from) {
-      graph.strength(giver, receiver) <= result
+    if can_give(graph, is_removed, contest, from, receiver) {
+      result is some(best)
+        and graph.strength(giver, receiver) <= graph.strength(graph.candidates[best], receiver)
+        and (best <= from
+          or graph.strength(giver, receiver) < graph.strength(graph.candidates[best], receiver))
     }
   }
 
-  claim result == 0 or any from, giver in graph.candidates {
-    giver.contest == contest
-      and is_left(is_removed, from)
-      and graph.strength(giver, receiver) == result
-  }
-
-  var best = 0
+  var best: Int? = none
+  var most = 0
   for from, giver in graph.candidates {
-    if giver.contest == contest and is_left(is_removed, from) {
-      best = max(best, graph.strength(giver, receiver))
+    if can_give(graph, is_removed, contest, from, receiver)
+        and graph.strength(giver, receiver) > most {
+      (best, most) = (from, graph.strength(giver, receiver))
     }
   }
 
   best
+}
+
+// Whether this candidate is left in the contest, and has any support for the receiver.
+spec fn can_give(
+  graph: Graph,
+  is_removed: [Bool],
+  contest: Int,
+  from: Int,
+  receiver: Candidate,
+) -> Bool {
+  is_left(is_removed, from)
+    and from < graph.candidates.size
+    and graph.candidates[from].contest == contest
+    and graph.strength(graph.candidates[from], receiver) > 0
 }
 
 pub spec fn is_left(is_removed: [Bool], candidate: Int) -> Bool {
@@ -409,6 +395,40 @@ pub spec fn is_left(is_removed: [Bool], candidate: Int) -> Bool {
 // Whether the candidate never had a rival.
 pub spec fn is_alone(graph: Graph, candidate: Candidate) -> Bool {
   candidate.contest < graph.contests.size and graph.contests[candidate.contest].candidates.size == 1
+}
+
+// Whether these says are those of the entries that are put forward for the receiver.
+spec fn are_says(graph: Graph, is_removed: [Bool], receiver: Candidate, says: Says) -> Bool {
+  says.add_up(graph)
+    and says.receiver == receiver
+    and says.nominees == nominees(graph, is_removed, receiver)
+}
+
+// Whether the says are up to date, except that this contest's is that of the backing's last offer,
+// whose giver may have been removed.
+spec fn is_counted(
+  graph: Graph,
+  is_removed: [Bool],
+  contest: Int,
+  backing: Backing,
+  says: Says,
+) -> Bool {
+  receiver = graph.candidates.get(backing.receiver) else return false
+  are_offers(graph, is_removed, contest, receiver, backing.offers)
+    and says.add_up(graph)
+    and says.receiver == receiver
+    and every each, entry in says.nominees {
+      entry
+        == if each == contest {
+          last_entry(graph, backing.offers)
+        } else {
+          nominee(graph, is_removed, each, receiver)
+        }
+    }
+}
+
+spec fn last_entry(graph: Graph, offers: [Offer]) -> EntryIndex? {
+  graph.candidates.get((try offers.last()).from)?.entry
 }
 
 // Whether these are all of a contest's backings for the first `count` candidates.
@@ -426,7 +446,7 @@ spec fn are_backings(
     and every index, receiver in graph.candidates {
       index >= count
         or is_alone(graph, receiver)
-        or best_offer(graph, is_removed, contest, receiver) == 0
+        or nominee(graph, is_removed, contest, receiver) is none
         or any backing in backings { backing.receiver == index }
     }
 }
@@ -447,10 +467,20 @@ spec fn are_offers(
   receiver: Candidate,
   offers: [Offer],
 ) -> Bool {
-  offers.sorted((a, b) => a.strength < b.strength)
-    and (every offer in offers {
-      graph.is_real(offer, receiver) and graph.candidates[offer.from].contest == contest
-    })
+  offers.sorted((a, b) => a.strength < b.strength or (a.strength == b.strength and a.from > b.from))
+    and has_offers(graph, is_removed, contest, receiver, offers)
+}
+
+spec fn has_offers(
+  graph: Graph,
+  is_removed: [Bool],
+  contest: Int,
+  receiver: Candidate,
+  offers: [Offer],
+) -> Bool {
+  (every offer in offers {
+    graph.is_real(offer, receiver) and graph.candidates[offer.from].contest == contest
+  })
     and every from, giver in graph.candidates {
       if giver.contest == contest
           and is_left(is_removed, from)
@@ -490,9 +520,7 @@ spec fn ends_with_one_left(is_removed: [Bool], offers: [Offer]) -> Bool {
 spec fn are_in_order(graph: Graph, offers: [Offer]) -> Bool {
   (every offer in offers { offer.from < graph.candidates.size }) and every later in 0..offers.size {
     every earlier in 0..later {
-      source(graph, offers[earlier]) < source(graph, offers[later])
-        or (source(graph, offers[earlier]) == source(graph, offers[later])
-          and offers[earlier].strength <= offers[later].strength)
+      source(graph, offers[earlier]) <= source(graph, offers[later])
     }
   }
 }
@@ -506,7 +534,7 @@ proof fn last_offer_is_best(
 ) {
   require are_offers(graph, is_removed, contest, receiver, offers),
     ends_with_one_left(is_removed, offers)
-  claim (offers.last()?.strength else 0).units == best_offer(graph, is_removed, contest, receiver)
+  claim last_entry(graph, offers) == nominee(graph, is_removed, contest, receiver)
 }
 
 proof fn offers_are_grouped(graph: Graph, offers: [Offer]) {
@@ -519,8 +547,7 @@ proof fn offers_are_grouped(graph: Graph, offers: [Offer]) {
   }
 
   claim every group in groups {
-    group.sorted((a, b) => a.strength < b.strength)
-      and every offer in group { source(graph, offer) == source(graph, group[0]) }
+    every offer in group { source(graph, offer) == source(graph, group[0]) }
   }
 
   claim every offer in offers {
