@@ -74,9 +74,10 @@ These hold for every catalog and list of mentions, unless the call panics. The c
 - No supporter is a rival, which is a different entry that shares the name of either mention with the winner. Nor is it a repeat of the mention.
 - No choice that may give support is left out of the winner's evidence or the runner-up's.
 
-**The removals** (elimination.stet, field.stet and tally.stet)
+**The removals** (elimination.stet, field.stet, tally.stet and says.stet)
 - Each candidate that's removed had the least support, after popularity, of all that still had a rival. Ties go as NOTES.md says. The winner is the one that's left, and the runner-up is the last rival to go.
-- That support is, at every step, the sum of the best that each other mention has left to offer. Mentions with the same name and pin count once, but an entry counts again for each other name or pin. Rivals, in the sense above, add nothing to it.
+- That support is, at every step, the total of the candidate's relatedness to the different entries that the other mentions put forward. Each puts forward the most related candidate that it has left and that may give support, with ties as NOTES.md says. An entry counts once, however many names or pins put it forward. Rivals, in the sense above, add nothing.
+- If one mention calls an entry by a name that only it has, another that can only mean that entry adds nothing to the support of any other mention's candidates.
 
 **The catalog** (catalog.stet and links.stet)
 - `Catalog.new` fails exactly when two entries have one id. It keeps just the aliases, popularities and links that it was given, along with each entry's link to itself and the other end of each link between entries.
@@ -88,6 +89,7 @@ Each of the three calls is also proved to end.
 ## What's only tested
 - **Which spellings count as the same name.** The proofs above compare names by the same function as the code, so they stop there. Every Unicode character is tested for whether it counts as space. Case and accents have examples.
 - **That the order of entries and mentions changes no answer,** and nor does adding a repeat. Random documents are shuffled, and are compared with a plain model of the rules, in tests/.
+- **That mentioning an entry again changes no other mention's winner,** if it already has a mention by a name that only it has, and the new one is a pin or another such name. The proof above is about one document's support, and comparing two documents' winners is tested on random ones.
 - That a supporter's position is that of the first mention that gave its support, the order of supporters that tie, and the details in a `BadPin` or a `DuplicateId`.
 - That work grows in proportion to the related pairs. test/growth.sh counts it, on documents of many shapes at two sizes.
 - That calls don't panic, including on the large inputs in test/. The indexes and sums that aren't proved safe are checked at run time.

@@ -37,6 +37,7 @@ pub fn Says.add(edit self, graph: Graph, offer: Offer) {
   claim @add_up(graph) and @receiver == old @receiver
   claim @nominees == (old @nominees).with_item_at(giver.contest, giver.entry)
 
+  proof one_more_say(graph, @receiver, @nominees, giver)
   @nominees = proof_only(@nominees.with_item_at(giver.contest, giver.entry))
   if graph.is_in_other_contests(offer.from) {
     edit count = @counts.get_or_insert(graph.candidates[offer.from].entry, 0)
@@ -57,7 +58,10 @@ pub fn Says.withdraw(edit self, graph: Graph, offer: Offer) {
   claim @add_up(graph) and @receiver == old @receiver
   claim @nominees == (old @nominees).with_item_at(giver.contest, none)
 
+  spec before = @nominees
   @nominees = proof_only(@nominees.with_item_at(giver.contest, none))
+  proof one_more_say(graph, @receiver, @nominees, giver)
+  prove @nominees.with_item_at(giver.contest, giver.entry) == before
   if graph.is_in_other_contests(offer.from) {
     edit count = @counts.get_or_insert(graph.candidates[offer.from].entry, 0)
     count -= 1
@@ -65,6 +69,50 @@ pub fn Says.withdraw(edit self, graph: Graph, offer: Offer) {
   }
 
   @total -= offer.strength
+}
+
+// A contest that puts an entry forward adds its say, unless another contest already has.
+proof fn one_more_say(
+  graph: Graph,
+  receiver: Candidate,
+  nominees: [EntryIndex?],
+  giver: Candidate,
+) {
+  require giver.contest < nominees.size, nominees[giver.contest] is none
+  require giver.entry < graph.catalog.records.size
+
+  spec more = nominees.with_item_at(giver.contest, giver.entry)
+  claim total_of(graph, receiver, more)
+    == total_of(graph, receiver, nominees)
+      + if nominees.has(giver.entry) {
+        0
+      } else {
+        graph.catalog.shared_worth(receiver.entry, giver.entry)
+      }
+
+  sum_differs_at(
+    range_list(0, graph.catalog.records.size),
+    giver.entry,
+    entry => say_of(graph, receiver, more, entry),
+    entry => say_of(graph, receiver, nominees, entry),
+  )
+}
+
+// The total is the same without a contest that puts forward nothing, or the same entry as another.
+pub proof fn repeat_adds_nothing(
+  graph: Graph,
+  receiver: Candidate,
+  nominees: [EntryIndex?],
+  repeat: Int,
+  first: Int,
+) {
+  require 0 <= repeat < nominees.size, 0 <= first < nominees.size, repeat != first
+  require nominees[repeat] is none or nominees[repeat] == nominees[first]
+
+  spec fewer = nominees.with_item_at(repeat, none)
+  claim total_of(graph, receiver, nominees) == total_of(graph, receiver, fewer)
+
+  prove fewer[first] == nominees[first]
 }
 
 // The claims are written in terms of these definitions.

@@ -2,7 +2,7 @@
 
 import ./catalog { EntryIndex }
 import ./contests { ContestIndex }
-import ./says { Says, total_of }
+import ./says { Says, repeat_adds_nothing, total_of }
 import ./support { Candidate, CandidateIndex, Graph, Offer }
 
 // The candidates, and the support that each has from those that haven't been removed.
@@ -226,6 +226,17 @@ fn fall_back(
       or are_says(graph, is_removed, receiver, says[index])
   }
 
+  prove every backing in backings {
+    is_removed[backing.receiver]
+      or is_counted(graph, is_removed, contest, backing, says[backing.receiver])
+  } by {
+    if not is_removed[backing.receiver] {
+      receiver = graph.candidates[backing.receiver]
+      others_stay(graph, was_removed, is_removed, contest, receiver)
+      last_offer_is_best(graph, was_removed, contest, receiver, backing.offers)
+    }
+  }
+
   var changed = List<CandidateIndex>()
   for done, at in positions {
     invariant backings.size == old backings.size and has_leads_of(leads, old leads)
@@ -261,6 +272,29 @@ fn fall_back(
     if says[receiver].total != before { changed.push(receiver) }
   }
 
+  prove every backing in backings {
+    is_removed[backing.receiver]
+      or are_says(graph, is_removed, graph.candidates[backing.receiver], says[backing.receiver])
+  } by {
+    if not is_removed[backing.receiver] {
+      last_offer_is_best(
+        graph,
+        is_removed,
+        contest,
+        graph.candidates[backing.receiver],
+        backing.offers,
+      )
+    }
+  }
+
+  prove every receiver in graph.candidates {
+    if nominee(graph, was_removed, contest, receiver) is none {
+      nominees(graph, is_removed, receiver) == nominees(graph, was_removed, receiver)
+    }
+  } by {
+    others_stay(graph, was_removed, is_removed, contest, receiver)
+  }
+
   changed
 }
 
@@ -289,6 +323,14 @@ pub proof fn rivals_add_nothing(graph: Graph, receiver: Candidate, one: [Bool], 
   }
 
   claim support_for(graph, one, receiver) == support_for(graph, other, receiver)
+
+  prove every contest in 0..graph.contests.size {
+    best_giver(graph, one, contest, receiver) == best_giver(graph, other, contest, receiver)
+  } by {
+    same_givers(graph, one, other, contest, receiver)
+  }
+
+  prove nominees(graph, one, receiver) == nominees(graph, other, receiver)
 }
 
 // If a contest calls an entry by a name that only it has, then another contest that can only mean
@@ -313,6 +355,33 @@ pub proof fn second_mention_adds_nothing(
 
   claim support_for(graph, is_removed, receiver)
     == support_for(graph, is_removed.with_item_at(second, true), receiver)
+
+  without = is_removed.with_item_at(second, true)
+  prove every contest in 0..graph.contests.size {
+    if contest != again.contest {
+      best_giver(graph, is_removed, contest, receiver)
+        == best_giver(graph, without, contest, receiver)
+    }
+  } by {
+    same_givers(graph, is_removed, without, contest, receiver)
+  }
+
+  prove every index, giver in graph.candidates {
+    (giver.contest == named.contest) == (index == first)
+      and (giver.contest == again.contest) == (index == second)
+  }
+
+  prove nominee(graph, without, again.contest, receiver) is none
+  prove if nominee(graph, is_removed, again.contest, receiver) is some(entry) {
+    can_give(graph, without, named.contest, first, receiver)
+      and nominee(graph, without, named.contest, receiver) == entry
+  }
+
+  all = nominees(graph, is_removed, receiver)
+  fewer = nominees(graph, without, receiver)
+  prove fewer == all.with_item_at(again.contest, none)
+  prove all[again.contest] is none or all[again.contest] == all[named.contest]
+  repeat_adds_nothing(graph, receiver, all, again.contest, named.contest)
 }
 
 // Whether the two are in one contest, or are different entries that both carry either one's name.
@@ -365,6 +434,21 @@ spec fn best_giver(graph: Graph, is_removed: [Bool], contest: Int, receiver: Can
   var best: Int? = none
   var most = 0
   for from, giver in graph.candidates {
+    invariant if best is some(at) {
+      at < from
+        and can_give(graph, is_removed, contest, at, receiver)
+        and most == graph.strength(graph.candidates[at], receiver)
+    } else {
+      most == 0
+    }
+
+    invariant every done in 0..from {
+      if can_give(graph, is_removed, contest, done, receiver) {
+        graph.strength(graph.candidates[done], receiver) < most
+          or (graph.strength(graph.candidates[done], receiver) == most and (best else 0) <= done)
+      }
+    }
+
     if can_give(graph, is_removed, contest, from, receiver)
         and graph.strength(giver, receiver) > most {
       (best, most) = (from, graph.strength(giver, receiver))
@@ -453,6 +537,7 @@ spec fn are_backings(
 
 spec fn is_backing(graph: Graph, is_removed: [Bool], contest: Int, backing: Backing) -> Bool {
   backing.receiver < graph.candidates.size
+    and not is_alone(graph, graph.candidates[backing.receiver])
     and if is_left(is_removed, backing.receiver) {
       are_offers(graph, is_removed, contest, graph.candidates[backing.receiver], backing.offers)
         and ends_with_one_left(is_removed, backing.offers)
@@ -522,6 +607,36 @@ spec fn are_in_order(graph: Graph, offers: [Offer]) -> Bool {
     every earlier in 0..later {
       source(graph, offers[earlier]) <= source(graph, offers[later])
     }
+  }
+}
+
+proof fn same_givers(graph: Graph, one: [Bool], other: [Bool], contest: Int, receiver: Candidate) {
+  require every from in 0..graph.candidates.size {
+    can_give(graph, one, contest, from, receiver) == can_give(graph, other, contest, from, receiver)
+  }
+
+  claim best_giver(graph, one, contest, receiver) == best_giver(graph, other, contest, receiver)
+}
+
+// Removals from one contest don't change what the others put forward.
+proof fn others_stay(
+  graph: Graph,
+  was_removed: [Bool],
+  is_removed: [Bool],
+  contest: Int,
+  receiver: Candidate,
+) {
+  require was_removed.size == graph.candidates.size, is_removed.size == graph.candidates.size
+  require every index, giver in graph.candidates {
+    giver.contest == contest or is_removed[index] == was_removed[index]
+  }
+
+  claim every other in 0..graph.contests.size {
+    if other != contest {
+      nominee(graph, is_removed, other, receiver) == nominee(graph, was_removed, other, receiver)
+    }
+  } by {
+    same_givers(graph, was_removed, is_removed, other, receiver)
   }
 }
 
