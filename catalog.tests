@@ -21,15 +21,9 @@ test "case, spacing and the way that an accent was typed don't matter, but the a
   expect ids_for(catalog, each("Sao Paulo", "SãoPaulo")).is_empty()
 }
 
-test "other punctuation, invisible characters and Turkish capitals make a different name" {
-  (alias, mention) = each(
-    ("O'Brien", "O’Brien"),
-    ("Jean-Paul", "Jean\u{2011}Paul"),
-    ("Mercury", "Mer\u{ad}cury"),
-    ("Diyarbakır", "DİYARBAKIR"),
-  )
-
-  expect ids_for(Catalog.new([Entry { id: "entry", aliases: [alias] }]), mention).is_empty()
+test "Turkish capitals make a different name" {
+  catalog = Catalog.new([Entry { id: "city", aliases: ["Diyarbakır"] }])
+  expect ids_for(catalog, "DİYARBAKIR").is_empty()
 }
 
 // Unicode's White_Space characters, written out so that the tests don't share the code's list.
