@@ -37,14 +37,44 @@ test "any Unicode white space counts as space, in a mention or in an alias" {
   expect ids_for(Catalog.new([Entry { id: "king", aliases: [alias] }]), mention) == ["king"]
 }
 
-test "no other character counts as space, or is ignored" {
-  var spaces = ""
-  for code in 0..=0x10ffff {
-    character = Char.of(u32(code)) else continue
-    if normalize("1{character}2") is "1 2" | "12" { spaces.push_char(character) }
+const apostrophes = "'\u{2bc}\u{2018}\u{2019}"
+const hyphens = "-\u{2010}\u{2011}\u{2013}"
+const invisibles = "\u{ad}\u{200b}\u{2060}\u{feff}"
+
+fn every_character() -> List<Char> {
+  List.filled_by(0x110000, code => Char.of(u32(code))).filter_map(character => character)
+}
+
+test "just the listed characters count as space, an apostrophe, a hyphen or nothing" {
+  var found = Map<Text, Text>()
+  for character in every_character() {
+    name = normalize("1{character}2")
+    if name is "1 2" | "1'2" | "1-2" | "12" {
+      found.get_or_insert(name, "").push_char(character)
+    } else if character != '\u{149}' {
+      expect name == unicode.name_key("1{character}2")
+    }
   }
 
-  expect spaces == white_space
+  expect found["1 2"] == white_space and found["12"] == invisibles
+  expect found["1'2"] == apostrophes and found["1-2"] == hyphens
+}
+
+test "every character matches its folded and decomposed forms, even with invisibles inside" {
+  for character in every_character() {
+    written = "{character}"
+    for form in [unicode.fold_full(written), unicode.nfd(written)] {
+      if form == written { continue }
+      expect normalize(form) == normalize(written)
+      expect normalize(form.char_list().map(part => "{part}").join(invisibles))
+        == normalize(written)
+    }
+  }
+}
+
+test "an invisible character changes no name, wherever it's put" (before: Text, after: Text) {
+  invisible = each(invisibles.char_list())
+  expect normalize("{before}{invisible}{after}") == normalize(before + after)
 }
 
 test "an entry that repeats an alias is found once" {

@@ -109,11 +109,27 @@ test "the answers are the model's when entries go by many names" (seed: u32) {
   }
 }
 
-// Writes a name with other capitals and other white space.
+// Each of these lists the ways to write one part of a name.
+const spellings: List<List<Text>> = [
+  [" ", "  ", "\r\n", "\u{a0}", "\u{2009} ", "\u{3000}", " \u{200b} "],
+  ["'", "\u{2018}", "\u{2019}", "\u{2bc}"],
+  ["-", "\u{2010}", "\u{2011}", "\u{2013}"],
+  ["é", "É", "e\u{301}", "E\u{ad}\u{301}"],
+]
+
+const invisibles: List<Text> = ["\u{ad}", "\u{200b}", "\u{2060}", "\u{feff}"]
+
+// Adds the same ending to any name, and writes the whole in one of the ways that match.
 fn respell(edit rng: random.Rng, name: Str) -> Text {
-  spaces: List<Text> = [" ", "  ", "\r\n", "\u{a0}", "\u{2009} ", "\u{3000}"]
-  spaced = "{name} ".replace(" ", spaces[rng.below(spaces.size)])
-  if rng.below(2) == 0 { spaced.upper_ascii() } else { spaced }
+  var written = ""
+  for character in "{name} d'é-x ".chars {
+    if rng.below(8) == 0 { written.add(invisibles[rng.below(invisibles.size)]) }
+    part = "{character}"
+    ways = spellings.first_where(ways => ways[0] == part) else [part]
+    written.add(ways[rng.below(ways.size)])
+  }
+
+  if rng.below(2) == 0 { written.upper_ascii() } else { written }
 }
 
 test "writing the aliases and mentions another way changes no answer" (seed: u32) {
