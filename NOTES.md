@@ -6,7 +6,7 @@
 - **What if a pin names an entry that doesn't carry the mention's alias?** No answer could keep both rules 1 and 2, so the call fails, and says which mention it was.
 - **May an entry support itself from another mention?** Here it may, if it's the only candidate that the two mentions have in common, as with "Freddie Mercury" and "Mercury". That support is the worth of all its links, so no other one choice can give more, and "Copper" and "Cu" resolve with nothing else in the document. Repeating a name adds nothing, unless the two differ in their pins.
 - **May rivals for one mention support each other as the meanings of two others?** Here they may, if they share neither of those two names. So "George H. W. Bush" and "George W. Bush" support each other even if the document also says "Bush". If the spec's "never" covers this too, adding "Bush" to that document would make one of them unknown.
-- **Should more spellings match?** Here a curly apostrophe differs from a straight one, and a non-breaking hyphen from a plain one. A soft hyphen or a zero-width space also stops a match, and "DİYARBAKIR" isn't "Diyarbakır", since case follows Unicode's default rules and not Turkish ones. Unless the entry lists that spelling too, the mention is unknown, and a pin on it fails the call. Matching them would suit text from web pages, but would merge some names that now differ.
+- **Where does an accent go if an invisible character comes between it and a Greek iota subscript?** Here the character is ignored, so "ᾳ", a soft hyphen and a combining acute match "ᾴ" and "άι". They don't match "αι" with the same two after it, though Unicode's case rules alone would match those. Keeping both would make "άι" the same name as "αί", and accents matter.
 
 ## Rules that must always hold
 1. A mention resolves only to an entry that carries its alias.
@@ -18,6 +18,7 @@
 7. The time that a document takes is about in proportion to its candidates' links and related pairs, whatever its order.
 8. An entry has one say in which candidates are removed, however many names or pins mention it.
 9. If my document already calls an entry by a name that only it has, mentioning it again, by a pin or another such name, changes no other mention's winner.
+10. Swapping a spelling for one that matches it, in the catalog or the document, changes no answer.
 
 ## Other rules
 - Mentions with the same name and the same pin get the same answer. To give one name two meanings in a document, pin them.
@@ -29,6 +30,6 @@
 - Of candidates that then tie, the less popular is removed first, then the one with the later id, and then the one with the later name.
 - The runner-up's evidence is measured against the final choices, and may be more than the winner's.
 - A link's worth is rounded down to millionths, so one that more than a million entries have is worth nothing.
-- A blank alias matches a blank mention, and a blank link is a topic like any other.
+- A blank alias matches a blank mention, even if either has ignored characters, and a blank link is a topic like any other.
 - Ids and links are compared exactly. A link that isn't an entry's id is a topic, and not an error.
 - An entry's id isn't one of its aliases unless it's listed as one.

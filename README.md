@@ -47,7 +47,7 @@ To fix a meaning yourself, pin it: `Mention { text: "Mercury", pin: "planet" }`.
 Resolutions are `Frozen`, so that the repeats of a name share one. Read the fields directly, or use `.value` for the whole `Resolution`.
 
 ## How it chooses
-1. **Candidates** are the entries with an alias that matches the mention. Case and the amount of space between words don't matter, but accents and punctuation do. Any Unicode white space counts as space, including a no-break space.
+1. **Candidates** are the entries with an alias that matches the mention. The next section says which spellings match.
 2. **Relatedness** is the total worth of the links that two entries share. A link is worth 1 divided by the number of entries that have it, so "one of the 8 planets" counts for far more than "a person". A link is another entry's id, or any other text as a topic. Every entry has a link to itself, and a link between entries goes both ways.
 3. **Support** for a candidate comes from the other mentions, each of which puts forward the most related candidate that it has left. It's the total of its relatedness to those entries, and an entry counts once, however many names or pins put it forward. Two entries don't support each other if both carry either mention's name. Popularity raises support by up to double, and settles ties.
 4. **The least supported candidate is removed,** and its support with it, until each mention has one left.
@@ -56,6 +56,17 @@ Resolutions are `Frozen`, so that the repeats of a name share one. Read the fiel
 NOTES.md has the finer rules.
 
 Time and memory grow with the number of related pairs among a document's candidates, and with those candidates' links. Indexing a million entries takes under a second, and a document of 2,000 different names with 10 candidates each then takes about 0.1 s. If 5,000 candidates all share a link, it takes about 3 s. It needs 600 MB if they're for 500 names, and 2 GB if they're for 5,000, since each winner lists its supporters. Twice as many would take four times that. So leave out links that nearly every entry has, which are worth almost nothing anyway.
+
+## Which spellings match
+In aliases and mentions alike, these make no difference:
+- **Case,** by Unicode's default rules. Those aren't the Turkish ones, so "DİYARBAKIR" doesn't match "Diyarbakır", and Turkish capitals need an alias of their own.
+- **Space** at either end, and how much there is between words. Any Unicode white space counts, including a no-break space.
+- **How an accent was typed,** whether as part of its letter or after it.
+- **The kind of apostrophe.** The curly ones (U+2018 and U+2019) and U+02BC count as the straight one.
+- **The kind of hyphen.** U+2010, the non-breaking hyphen (U+2011) and the en dash (U+2013) count as the plain one.
+- **Four invisible characters:** the soft hyphen (U+00AD), the zero-width space (U+200B), the word joiner (U+2060) and the byte order mark (U+FEFF). They're ignored, and don't separate words.
+
+Accents and other punctuation matter, so "OBrien" isn't "O'Brien", and an em dash isn't a hyphen. Spellings that match are one name for every rule, including those on repeats, pins and rivals. Ids and links are compared exactly.
 
 ## What's proved
 These hold for every catalog and list of mentions, unless the call panics. The claims are on `resolve` in meanings.stet, and rules.stet defines their terms.
@@ -87,7 +98,7 @@ These hold for every catalog and list of mentions, unless the call panics. The c
 Each of the three calls is also proved to end.
 
 ## What's only tested
-- **Which spellings count as the same name.** The proofs above compare names by the same function as the code, so they stop there. Every Unicode character is tested for whether it counts as space. Case and accents have examples.
+- **Which spellings count as the same name.** The proofs above compare names by the same function as the code, so they stop there. Every Unicode character is tested for whether it counts as space, an apostrophe, a hyphen or nothing, and for matching its folded and decomposed forms. Random documents are respelled, to test that this changes no answer.
 - **That the order of entries and mentions changes no answer,** and nor does adding a repeat. Random documents are shuffled, and are compared with a plain model of the rules, in tests/.
 - **That mentioning an entry again changes no other mention's winner,** if it already has a mention by a name that only it has, and the new one is a pin or another such name. The proof above is about one document's support, and comparing two documents' winners is tested on random ones.
 - That a supporter's position is that of the first mention that gave its support, the order of supporters that tie, and the details in a `BadPin` or a `DuplicateId`.

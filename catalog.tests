@@ -77,6 +77,12 @@ test "an invisible character changes no name, wherever it's put" (before: Text, 
   expect normalize("{before}{invisible}{after}") == normalize(before + after)
 }
 
+test "an invisible character doesn't move an accent from a Greek letter to its iota subscript" {
+  written = normalize("\u{1fb3}\u{ad}\u{301}")
+  expect written == normalize("\u{1fb4}") and written == normalize("άι")
+  expect written != normalize("αι\u{ad}\u{301}")
+}
+
 test "an entry that repeats an alias is found once" {
   catalog = Catalog.new([Entry { id: "planet", aliases: ["Venus", "Hesperus", "VENUS"] }])
   expect ids_for(catalog, "Venus") == ["planet"]
