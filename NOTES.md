@@ -1,17 +1,12 @@
 # Notes
 
 ## Open questions about the spec
-- **Should a runner-up with enough evidence replace a winner with too little?** Here a removal is never undone. If 0.6 is required, a popular winner with 0.5 leaves the mention unknown, even if its runner-up has 0.83. Otherwise more mentions would resolve, but to candidates that had been removed.
-- **Is popularity evidence?** Here it isn't. It helps to choose among rivals, but only support from other choices counts toward the required evidence. A lone candidate has all of its name's popularity, so it would otherwise pass just for having no rivals. So a document with one unpinned mention resolves only if the required evidence is 0.
-- **What if a pin names an entry that doesn't carry the mention's alias?** No answer could keep both rules 1 and 2, so the call fails, and says which mention it was.
-- **May an entry support itself from another mention?** Here it may, if it's the only candidate that the two mentions have in common, as with "Freddie Mercury" and "Mercury". That support is the worth of all its links, so no other one choice can give more, and "Copper" and "Cu" resolve with nothing else in the document. Repeating a name adds nothing, unless the two differ in their pins.
-- **May rivals for one mention support each other as the meanings of two others?** Here they may, if they share neither of those two names. So "George H. W. Bush" and "George W. Bush" support each other even if the document also says "Bush". If the spec's "never" covers this too, adding "Bush" to that document would make one of them unknown.
 - **Where does an accent go if an invisible character comes between it and a Greek iota subscript?** Here the character is ignored, so "ᾳ", a soft hyphen and a combining acute match "ᾴ" and "άι". They don't match "αι" with the same two after it, though Unicode's case rules alone would match those. Keeping both would make "άι" the same name as "αί", and accents matter.
 
 ## Rules that must always hold
 1. A mention resolves only to an entry that carries its alias.
 2. A choice that I pinned never changes.
-3. Rival meanings of a name never support each other, even if the name comes up twice. Whether that reaches mentions of their other names is an open question, above.
+3. Rival meanings of a name never support each other, even if the name comes up twice. They may as the meanings of two other mentions, if they share neither of those names, as "George H. W. Bush" and "George W. Bush" do beside "Bush".
 4. A winner with less evidence than I asked for is unknown, however few rivals it had. Winners that give each other enough evidence all resolve.
 5. The evidence is real: it adds up from the supporters that I'm shown, and each of those is a choice that was made for another mention, counted once, at its relatedness to the winner.
 6. The order of my entries and mentions doesn't change what anything means.
@@ -22,12 +17,16 @@
 
 ## Other rules
 - Mentions with the same name and the same pin get the same answer. To give one name two meanings in a document, pin them.
+- A pin to an entry that doesn't carry the mention's alias fails the call, which says which mention it was.
+- An entry supports itself from another mention only if it's the one candidate that the two have in common. That support is the worth of all its links, so "Copper" and "Cu" resolve with nothing else in the document. Repeating a name adds nothing, unless the two differ in their pins.
 - Two different entries don't support each other across two mentions if both carry the alias of either mention, even a pinned one.
 - An entry that's chosen under several names counts once as evidence, and its supporter has the position of the first mention that gave support.
 - Of the candidates that a mention has left and that may support another, it puts forward the most related, then the more popular, and then the one with the earlier id. It doesn't offer its second best when another mention puts forward the same entry.
 - Support is worked out afresh at every step, so a removal can raise another candidate's support.
 - A candidate's support is multiplied by 1 plus its popularity divided by that of its mention's most popular candidate, rounded down to thousandths. If they all have none, it's doubled.
 - Of candidates that then tie, the less popular is removed first, then the one with the later id, and then the one with the later name.
+- Popularity isn't evidence, so a document with one unpinned mention resolves only if no evidence is required.
+- A removal is never undone, so a runner-up never replaces a winner that has too little evidence.
 - The runner-up's evidence is measured against the final choices, and may be more than the winner's.
 - A link's worth is rounded down to millionths, so one that more than a million entries have is worth nothing.
 - A blank alias matches a blank mention, even if either has ignored characters, and a blank link is a topic like any other.
