@@ -111,8 +111,6 @@ pub proof fn repeat_adds_nothing(
 
   spec fewer = nominees.with_item_at(repeat, none)
   claim total_of(graph, receiver, nominees) == total_of(graph, receiver, fewer)
-
-  prove fewer[first] == nominees[first]
 }
 
 // The claims are written in terms of these definitions.

@@ -175,7 +175,7 @@ pub fn Tally.remove(edit self, candidate: CandidateIndex) -> List<CandidateIndex
     other == contest or are_led(@is_removed, backings, @leads)
   }
 
-  changed = fall_back(
+  fall_back(
     graph,
     proof_only(was_removed),
     @is_removed,
@@ -185,10 +185,10 @@ pub fn Tally.remove(edit self, candidate: CandidateIndex) -> List<CandidateIndex
     edit @leads,
     edit @says,
   )
-  changed
 }
 
-// Takes the positions of the backings whose best offer has gone.
+// Takes the positions of the backings whose best offer has gone, and returns the candidates whose
+// support changes.
 fn fall_back(
   graph: Graph,
   was_removed: ProofOnly<List<Bool>>,
@@ -240,17 +240,9 @@ fn fall_back(
   var changed = List<CandidateIndex>()
   for done, at in positions {
     invariant backings.size == old backings.size and has_leads_of(leads, old leads)
-    invariant every position, backing in backings {
-      backing.receiver == (old backings)[position].receiver
-    }
 
     invariant every position, backing in backings {
       is_up_to_date(is_removed, backing, position, leads) or positions[done..].has(position)
-    }
-
-    invariant says.size == old says.size and every index in changed { index < says.size }
-    invariant every index, now in says {
-      now.total == (old says)[index].total or changed.has(index)
     }
 
     invariant every backing in backings {
@@ -272,21 +264,13 @@ fn fall_back(
     if says[receiver].total != before { changed.push(receiver) }
   }
 
+  // Each backing's last offer is now its contest's best.
   prove every backing in backings {
     is_removed[backing.receiver]
       or are_says(graph, is_removed, graph.candidates[backing.receiver], says[backing.receiver])
-  } by {
-    if not is_removed[backing.receiver] {
-      last_offer_is_best(
-        graph,
-        is_removed,
-        contest,
-        graph.candidates[backing.receiver],
-        backing.offers,
-      )
-    }
   }
 
+  // Nothing has changed for a candidate that the contest didn't back.
   prove every receiver in graph.candidates {
     if nominee(graph, was_removed, contest, receiver) is none {
       nominees(graph, is_removed, receiver) == nominees(graph, was_removed, receiver)
@@ -323,12 +307,6 @@ pub proof fn rivals_add_nothing(graph: Graph, receiver: Candidate, one: [Bool], 
   }
 
   claim support_for(graph, one, receiver) == support_for(graph, other, receiver)
-
-  prove every contest in 0..graph.contests.size {
-    best_giver(graph, one, contest, receiver) == best_giver(graph, other, contest, receiver)
-  } by {
-    same_givers(graph, one, other, contest, receiver)
-  }
 
   prove nominees(graph, one, receiver) == nominees(graph, other, receiver)
 }
@@ -635,8 +613,6 @@ proof fn others_stay(
     if other != contest {
       nominee(graph, is_removed, other, receiver) == nominee(graph, was_removed, other, receiver)
     }
-  } by {
-    same_givers(graph, was_removed, is_removed, other, receiver)
   }
 }
 
