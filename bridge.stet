@@ -34,7 +34,7 @@ pub spec fn Run.is_valid(self) -> Bool {
 
 spec fn Run.has_contests(self) -> Bool {
   is_gathered(@graph.catalog, @mentions, @graph.contests, @homes)
-    and @graph.contests.all_distinct(contest => (contest.name, contest.pin))
+    and @graph.contests.all_distinct(contest => (contest.name, contest.pin, contest.kind))
 }
 
 proof fn candidates_agree(run: Run, at: Int) {

@@ -13,6 +13,8 @@ pub data Entry {
   popularity: Size = 0,
   // The ids of other entries, or any other texts, such as topics, that entries may have in common.
   links: List<Text> = [],
+  // What it is, such as a person or a place. If it lists none, it fits any kind that's expected.
+  kinds: List<Text> = [],
 }
 
 // An amount of support. A shared link is worth 1 divided by the number of entries that have it.
@@ -25,7 +27,7 @@ internal type EntryIndex = Size
 internal type Link = Size
 
 // An entry as the catalog keeps it. Its names are the normalized forms of its aliases, sorted.
-internal data Record { id: Text, names: List<Text>, popularity: Size }
+internal data Record { id: Text, names: List<Text>, popularity: Size, kinds: List<Text> }
 
 pub type Catalog {
   internal readonly records: List<Record>,
@@ -109,7 +111,7 @@ pub fn Catalog.new(entries: [Entry]) -> Catalog fails DuplicateId {
     if by_id.has(entry.id) { fail DuplicateId { id: entry.id } }
     by_id[entry.id] = index
     names = entry.aliases.map(alias => normalize(alias)).sorted()
-    records.push(Record { id: entry.id, names, popularity: entry.popularity })
+    records.push(Record { id: entry.id, names, popularity: entry.popularity, kinds: entry.kinds })
   }
 
   by_name = index_by_name(records)
@@ -159,8 +161,12 @@ internal fn Catalog.carriers(self, name: Str) -> List<EntryIndex> {
   claim result.all_distinct(entry => entry)
   claim every entry in result { @records[entry].popularity <= @records[result[0]].popularity }
 
-  carriers = @by_name.get(name) else return []
-  carriers.sorted_by(index => (-@records[index].popularity, @records[index].id[..]))
+  @ranked(@by_name.get(name) else return [])
+}
+
+// Returns these entries with the most popular first, and then by id.
+internal fn Catalog.ranked(self, entries: [EntryIndex]) -> List<EntryIndex> {
+  entries.sorted_by(index => (-@records[index].popularity, @records[index].id[..]))
 }
 
 internal fn Catalog.links(self, entry: EntryIndex) -> [Link] {
@@ -217,6 +223,18 @@ internal spec fn Catalog.has_name(self, entry: EntryIndex, name: Text) -> Bool {
   entry < @records.size and @records[entry].names.has(name)
 }
 
+// Whether the entry with this id lists the expected kind, or lists none, or none is expected.
+pub spec fn Catalog.fits_kind(self, id: Str, expected: Text?) -> Bool {
+  @by_id.get(id) is some(entry) and @fits(entry, expected)
+}
+
+internal spec fn Catalog.fits(self, entry: EntryIndex, expected: Text?) -> Bool {
+  entry < @records.size
+    and if expected is some(kind) {
+      @records[entry].kinds.is_empty() or @records[entry].kinds.has(kind)
+    }
+}
+
 // The relatedness of the entries with these ids, in millionths.
 pub spec fn Catalog.exact_relatedness(self, id: Str, other_id: Str) -> Int? {
   @shared_worth(try @by_id.get(id), try @by_id.get(other_id))
@@ -260,6 +278,7 @@ internal spec fn Catalog.exact_worth(self, link: Link) -> Int {
 spec fn is_record_of(record: Record, entry: Entry) -> Bool {
   record.id == entry.id
     and record.popularity == entry.popularity
+    and record.kinds == entry.kinds
     and record.names == entry.aliases.map(alias => normalize(alias)).sorted()
 }
 

@@ -1,9 +1,16 @@
 // Gathers the candidates for a document's mentions.
 
 import ./catalog { Catalog, EntryIndex, normalize }
+import ./kinds { KindIndex }
 
-// A name as it appears in the document. If its meaning is already known, pin is that entry's id.
-pub data Mention { text: Text, pin: Text? = none }
+// A name as it appears in the document.
+pub data Mention {
+  text: Text,
+  // The id of the entry that it means, if that's already known.
+  pin: Text? = none,
+  // What it's expected to be, such as a person or a place. This is ignored if it's pinned.
+  kind: Text? = none,
+}
 
 // A pin that can't be kept. The mention is a position in the list of mentions.
 pub data BadPin { mention: Size, id: Text, reason: PinProblem }
@@ -20,11 +27,13 @@ BadPin is Shown {
   }
 }
 
-// One choice to be made. Mentions with the same name and the same pin share a contest, so that
+// One choice to be made. Mentions with the same name, pin and kind share a contest, so that
 // repeating a name adds no evidence.
 pub data Contest {
   name: Text,
   pin: EntryIndex?,
+  // A pinned contest has none.
+  kind: Text? = none,
   first_mention: Size,
   // The most popular comes first. A pinned contest has just its pin.
   candidates: List<EntryIndex>,
@@ -39,31 +48,48 @@ pub fn gather(catalog: Catalog, mentions: [Mention]) -> Document fails BadPin {
   claim fails == any mention in mentions { has_bad_pin(catalog, mention) }
   claim if succeeds {
     is_gathered(catalog, mentions, result.contests, result.contest_by_mention)
-      and result.contests.all_distinct(contest => (contest.name, contest.pin))
+      and result.contests.all_distinct(contest => (contest.name, contest.pin, contest.kind))
   }
 
   var contests = List<Contest>(), contest_by_mention = List<ContestIndex>()
-  var seen = Map<(Text, EntryIndex?), ContestIndex>()
+  var seen = Map<(Text, EntryIndex?, Text?), ContestIndex>()
+  var kinds_by_name = Map<Text, KindIndex>()
   for position, mention in mentions {
     // The mentions so far each have their contest.
     invariant is_gathered(catalog, mentions[..position], contests, contest_by_mention)
     invariant every key, index in seen {
-      index < contests.size and contests[index].name == key.0 and contests[index].pin == key.1
+      index < contests.size
+        and contests[index].name == key.0
+        and contests[index].pin == key.1
+        and contests[index].kind == key.2
     }
 
-    invariant every index, contest in contests { seen.get((contest.name, contest.pin)) == index }
+    invariant every index, contest in contests {
+      seen.get((contest.name, contest.pin, contest.kind)) == index
+    }
+
+    invariant every name, index in kinds_by_name { index.is_for(catalog, name) }
 
     name = normalize(mention.text)
     pin = find_pin(catalog, mention, name, position)
-    if seen.get((name, pin)) is some(earlier) {
+    kind = if pin is none { mention.kind } else { none }
+    if seen.get((name, pin, kind)) is some(earlier) {
       contest_by_mention.push(earlier)
       continue
     }
 
-    candidates: List<EntryIndex> = if pin is some(entry) { [entry] } else { catalog.carriers(name) }
-    seen[(name, pin)] = contests.size
+    candidates: List<EntryIndex> = if pin is some(entry) {
+      [entry]
+    } else if kind is some(expected) {
+      index = kinds_by_name.get_or_insert_by(name, () => KindIndex.new(catalog, name))
+      catalog.ranked(index.fitting(expected))
+    } else {
+      catalog.carriers(name)
+    }
+
+    seen[(name, pin, kind)] = contests.size
     contest_by_mention.push(contests.size)
-    contests.push(Contest { name, pin, first_mention: position, candidates })
+    contests.push(Contest { name, pin, kind, first_mention: position, candidates })
   }
 
   Document { contests, contest_by_mention }
@@ -105,17 +131,20 @@ pub spec fn is_gathered(
 spec fn is_contest_for(catalog: Catalog, contest: Contest, mention: Mention) -> Bool {
   contest.name == normalize(mention.text)
     and if contest.pin is some(pin) {
-      pin < catalog.records.size and mention.pin == catalog.records[pin].id
+      pin < catalog.records.size and mention.pin == catalog.records[pin].id and contest.kind is none
     } else {
-      mention.pin is none
+      mention.pin is none and contest.kind == mention.kind
     }
 }
 
-// Whether the candidates are just the pin, or else all the entries that carry the name, once each.
+// Whether the candidates are just the pin, or else all the entries that carry the name and fit the
+// kind, once each.
 pub spec fn has_right_candidates(catalog: Catalog, contest: Contest) -> Bool {
   contest.candidates.all_distinct(entry => entry)
     and (every entry in contest.candidates {
-      entry < catalog.records.size and catalog.records[entry].names.has(contest.name)
+      entry < catalog.records.size
+        and catalog.records[entry].names.has(contest.name)
+        and catalog.fits(entry, contest.kind)
     })
     and (every entry in contest.candidates {
       catalog.records[entry].popularity <= catalog.records[contest.candidates[0]].popularity
@@ -124,7 +153,9 @@ pub spec fn has_right_candidates(catalog: Catalog, contest: Contest) -> Bool {
       contest.candidates.size == 1 and contest.candidates[0] == pin
     } else {
       every entry, record in catalog.records {
-        if record.names.has(contest.name) { contest.candidates.has(entry) }
+        if record.names.has(contest.name) and catalog.fits(entry, contest.kind) {
+          contest.candidates.has(entry)
+        }
       }
     }
 }

@@ -55,6 +55,13 @@ pub fn resolve(
     }
   }
 
+  // An unpinned mention never resolves to an entry whose kinds leave out the expected one.
+  claim if succeeds {
+    every at, mention in mentions {
+      if mention.pin is none and result[at].id is some(id) { catalog.fits_kind(id, mention.kind) }
+    }
+  }
+
   // A pin never changes, and any other choice has the required evidence.
   claim if succeeds {
     every at, mention in mentions {

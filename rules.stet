@@ -9,9 +9,10 @@ import ./verdicts { Resolution, Supporter }
 // The candidate that outlasted its rivals, whether or not it had enough evidence.
 pub spec fn winner(resolution: Resolution) -> Text? { resolution.id else resolution.rejected }
 
-// Whether the entry has the mention's alias, and no pin rules it out.
+// Whether the entry has the mention's alias, and no pin or kind rules it out.
 pub spec fn is_candidate(catalog: Catalog, id: Text, mention: Mention) -> Bool {
-  catalog.has_alias(id, mention.text) and (mention.pin is none or mention.pin == id)
+  catalog.has_alias(id, mention.text)
+    and if mention.pin is some(pin) { pin == id } else { catalog.fits_kind(id, mention.kind) }
 }
 
 // Whether the mention has a candidate other than this one.
@@ -22,7 +23,9 @@ pub spec fn has_other_candidate(catalog: Catalog, mention: Mention, id: Text?) -
 }
 
 pub spec fn is_repeat(mention: Mention, other: Mention) -> Bool {
-  normalize(mention.text) == normalize(other.text) and mention.pin == other.pin
+  normalize(mention.text) == normalize(other.text)
+    and mention.pin == other.pin
+    and (mention.pin is not none or mention.kind == other.kind)
 }
 
 // Whether the entry `giver`, as the meaning of `there`, may support `id` as the meaning of `here`.
@@ -35,7 +38,7 @@ pub spec fn may_support(
 ) -> Bool {
   opaque
 
-  not is_repeat(here, there)
+  (normalize(here.text) != normalize(there.text) or here.pin != there.pin)
     and if giver == id {
       every record in catalog.records {
         record.id == id

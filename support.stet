@@ -41,7 +41,9 @@ pub fn Graph.new(catalog: Catalog, contests: [Contest]) -> Graph {
   var candidates = list_candidates(contests)
   candidates.sort_by(candidate => {
     record = catalog.records[candidate.entry]
-    (-record.popularity, record.id[..], contests[candidate.contest].name[..])
+    contest = contests[candidate.contest]
+    kind: Str = contest.kind else ""
+    (-record.popularity, record.id[..], contest.name[..], contest.kind is not none, kind)
   })
 
   holders = index_holders(catalog, candidates)
@@ -186,6 +188,8 @@ fn Graph.may_support(self, giver: Candidate, receiver: Candidate) -> Bool {
 
   // "Freddie Mercury" says which "Mercury" is meant, but not if both names also fit someone else.
   if giver.entry == receiver.entry {
+    // Giving a name another kind is no evidence for it.
+    if here.pin is none and there.pin is none and here.name == there.name { return false }
     shared = @overlaps.get(pair_of(giver.contest, receiver.contest)) else return true
     return shared.all(entry => entry == receiver.entry)
   }
@@ -220,11 +224,13 @@ pub spec fn Graph.strength(self, giver: Candidate, receiver: Candidate) -> Int {
 }
 
 // Two different entries may support each other unless they're rivals for either contest's name. An
-// entry may support itself if it's the only candidate that the two contests have in common.
+// entry may support itself if it's the only candidate that the two contests have in common, unless
+// they're unpinned and have one name.
 pub spec fn Graph.is_allowed(self, giver: Candidate, receiver: Candidate) -> Bool {
   here = @contests.get(receiver.contest) else return false
   there = @contests.get(giver.contest) else return false
   giver.contest != receiver.contest
+    and (here.name != there.name or here.pin is not none or there.pin is not none)
     and if giver.entry == receiver.entry {
       every other in here.candidates { other == receiver.entry or not there.candidates.has(other) }
     } else {
@@ -258,15 +264,18 @@ pub spec fn is_running(candidate: Candidate, contests: [Contest]) -> Bool {
   candidate.contest < contests.size and contests[candidate.contest].candidates.has(candidate.entry)
 }
 
-// A tie goes to the more popular candidate, then to the earlier id, and then to the earlier name.
+// A tie goes to the more popular candidate, then to the earlier id, then to the earlier name, and
+// then to no kind or the earlier one.
 spec fn wins_tie(catalog: Catalog, contests: [Contest], a: Candidate, b: Candidate) -> Bool {
   one = catalog.records.get(a.entry) else return false
   other = catalog.records.get(b.entry) else return false
   if one.popularity != other.popularity { return one.popularity > other.popularity }
   if one.id != other.id { return one.id < other.id }
-  a.contest < contests.size
-    and b.contest < contests.size
-    and contests[a.contest].name < contests[b.contest].name
+  here = contests.get(a.contest) else return false
+  there = contests.get(b.contest) else return false
+  if here.name != there.name { return here.name < there.name }
+  later = there.kind else return false
+  if here.kind is some(kind) { kind < later }
 }
 
 spec fn are_all_listed(contests: [Contest], candidates: [Candidate]) -> Bool {

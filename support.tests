@@ -1,5 +1,5 @@
 import ./catalog { Entry }
-import ./contests { gather }
+import ./contests { Mention, gather }
 import ./samples { entry, mentions, mercury_catalog }
 
 // Describes the offers to one candidate of the first mention.
@@ -58,4 +58,12 @@ test "two names that are ambiguous in the same way say nothing about each other"
   ])
 
   expect offers(catalog, ["Georgia", "Georgian"], each("country", "state")).is_empty()
+}
+
+test "of candidates that tie after the name, the later kind is last, and no kind is first" {
+  catalog = mercury_catalog()
+  kinds: List<Text?> = ["metal", "", none, "Metal"]
+  document = gather(catalog, kinds.map(kind => Mention { text: "Tin", kind }))
+  graph = Graph.new(catalog, document.contests)
+  expect graph.candidates.map(candidate => candidate.contest) == [2, 1, 3, 0]
 }

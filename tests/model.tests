@@ -12,7 +12,7 @@ pub fn expected(entries: [Entry], mentions: [Mention], required: Evidence) -> Li
   model = Model { entries, mentions }
   var running = List<Pick>(), removed = List<Pick>()
   for at, mention in mentions {
-    if mentions.find(mention) == at {
+    if mentions.find_where(other => is_repeat(other, mention)) == at {
       running.extend(model.candidates(at).map(entry => Pick { at, entry }))
     }
   }
@@ -33,7 +33,8 @@ pub fn expected(entries: [Entry], mentions: [Mention], required: Evidence) -> Li
   }
 
   mentions.map(mention => {
-    winner = running.first_where(pick => mentions[pick.at] == mention) else return Resolution {}
+    winner = running.first_where(pick => is_repeat(mentions[pick.at], mention))
+      else return Resolution {}
     Resolution {
       id: if chosen.has(winner) { winner.entry.id } else { none },
       rejected: if chosen.has(winner) { none } else { winner.entry.id },
@@ -46,10 +47,17 @@ pub fn expected(entries: [Entry], mentions: [Mention], required: Evidence) -> Li
   })
 }
 
+fn is_repeat(a: Mention, b: Mention) -> Bool {
+  a.text == b.text and a.pin == b.pin and (a.pin is not none or a.kind == b.kind)
+}
+
 fn Model.candidates(self, at: Size) -> List<Entry> {
   mention = @mentions[at]
   @entries.filter(entry => {
-    entry.aliases.has(mention.text) and (mention.pin is none or mention.pin == entry.id)
+    if not entry.aliases.has(mention.text) { return false }
+    if mention.pin is some(id) { return entry.id == id }
+    kind = mention.kind else return true
+    entry.kinds.has(kind) or entry.kinds.is_empty()
   })
 }
 
@@ -67,7 +75,9 @@ fn Model.relatedness(self, a: Entry, b: Entry) -> Evidence {
 }
 
 fn Model.may_support(self, giver: Pick, receiver: Pick) -> Bool {
-  if giver.at == receiver.at {
+  (here, there) = (@mentions[receiver.at], @mentions[giver.at])
+  if giver.at == receiver.at
+      or (here.text == there.text and here.pin is none and there.pin is none) {
     false
   } else if giver.entry == receiver.entry {
     @candidates(giver.at).count(entry => @candidates(receiver.at).has(entry)) == 1
@@ -103,7 +113,9 @@ fn Model.score(self, pick: Pick, running: [Pick]) -> Evidence {
 
 fn Model.weakest(self, running: [Pick]) -> Pick? {
   running.filter(pick => running.count(other => other.at == pick.at) > 1).max_by(pick => {
-    (-@score(pick, running), -pick.entry.popularity, pick.entry.id, @mentions[pick.at].text)
+    mention = @mentions[pick.at]
+    place = (mention.text, mention.kind is not none, mention.kind else "")
+    (-@score(pick, running), -pick.entry.popularity, pick.entry.id, place)
   })
 }
 

@@ -26,10 +26,24 @@ fn Case.resolve(self) -> List<Resolution> {
   meanings.resolve(Catalog.new(@entries), @mentions, @required).map(resolution => resolution.value)
 }
 
+const kinds: List<Text> = ["", "Place", "place"]
+
+// Gives the entries and mentions kinds, and mentions some names again, so that they get several.
+fn with_clues(edit rng: random.Rng, take case: Case) -> Case {
+  case.mentions += case.mentions.first_items(rng.below(4)).list()
+  for edit entry in case.entries {
+    entry.kinds = List.filled_by(rng.below(3), _ => kinds[rng.below(3)])
+  }
+
+  for edit mention in case.mentions { mention.kind = kinds.get(rng.below(5)) }
+  case
+}
+
 // Makes several cases of each generated seed, since most of the rules need a rare combination.
 fn cases(seed: u32) -> List<Case> {
   var rng = random.new(seed)
-  List.filled_by(10, _ => random_case(edit rng))
+  plain = List.filled_by(10, _ => random_case(edit rng))
+  plain + plain.map(case => with_clues(edit rng, case))
 }
 
 test "the answers are those of the plain model" (seed: u32) {
@@ -106,6 +120,8 @@ test "the answers are the model's when entries go by many names" (seed: u32) {
     mentions = List.filled_by(10, name => Mention { text: "name {name}" })
     case = Case { entries, mentions, required: 0.25 }
     expect case.resolve() == model.expected(entries, mentions, case.required)
+    clued = with_clues(edit rng, case)
+    expect clued.resolve() == model.expected(clued.entries, clued.mentions, clued.required)
   }
 }
 
