@@ -1,8 +1,9 @@
-// The user's entries, indexed by id and by alias, and what each of their links is worth.
+// The user's entries, indexed by id and by alias, and what each of their links and cues is worth.
 
 import unicode
 import ./links { are_links_of, index_links, links_are_counted }
 import ./sums { sum_of_some }
+import ./wording { wording }
 
 // One thing that a mention can mean.
 pub data Entry {
@@ -15,9 +16,11 @@ pub data Entry {
   links: List<Text> = [],
   // What it is, such as a person or a place. If it lists none, it fits any kind that's expected.
   kinds: List<Text> = [],
+  // Words or phrases that often appear near it.
+  cues: List<Text> = [],
 }
 
-// An amount of support. A shared link is worth 1 divided by the number of entries that have it.
+// An amount of support. A link or a cue is worth 1 divided by the number of entries that have it.
 pub type Evidence = Decimal(6)
 
 // A position in a catalog's records.
@@ -26,8 +29,15 @@ internal type EntryIndex = Size
 // Stands for something that's linked to. An entry's is its EntryIndex, and the topics come after.
 internal type Link = Size
 
-// An entry as the catalog keeps it. Its names are the normalized forms of its aliases, sorted.
-internal data Record { id: Text, names: List<Text>, popularity: Size, kinds: List<Text> }
+// An entry as the catalog keeps it. Its names are the normalized forms of its aliases, sorted. Its
+// cues are the wordings of those that it was given, once each.
+internal data Record {
+  id: Text,
+  names: List<Text>,
+  popularity: Size,
+  kinds: List<Text>,
+  cues: List<Text>,
+}
 
 pub type Catalog {
   internal readonly records: List<Record>,
@@ -35,6 +45,7 @@ pub type Catalog {
   by_name: Map<Text, List<EntryIndex>>,
   links_by_entry: List<List<Link>>,
   holder_counts: List<Size>,
+  cue_counts: Map<Text, Size>,
 }
   claim ids_are_indexed(@records, @by_id)
   claim every record in @records { record.names.is_sorted() }
@@ -42,6 +53,8 @@ pub type Catalog {
   claim names_are_indexed(@records, @by_name)
   claim @links_by_entry.size == @records.size
   claim links_are_counted(@links_by_entry, @holder_counts)
+  claim every record in @records { record.cues.all_distinct(cue => cue) }
+  claim cues_are_counted(@records, @cue_counts)
 
 pub data DuplicateId { id: Text }
 
@@ -111,12 +124,43 @@ pub fn Catalog.new(entries: [Entry]) -> Catalog fails DuplicateId {
     if by_id.has(entry.id) { fail DuplicateId { id: entry.id } }
     by_id[entry.id] = index
     names = entry.aliases.map(alias => normalize(alias)).sorted()
-    records.push(Record { id: entry.id, names, popularity: entry.popularity, kinds: entry.kinds })
+    cues = read_cues(entry.cues)
+    records.push(Record {
+      id: entry.id,
+      names,
+      popularity: entry.popularity,
+      kinds: entry.kinds,
+      cues,
+    })
   }
 
   by_name = index_by_name(records)
   (links_by_entry, holder_counts) = index_links(entries, by_id)
-  Catalog { records, by_id, by_name, links_by_entry, holder_counts }
+  cue_counts = count_cues(records)
+  Catalog { records, by_id, by_name, links_by_entry, holder_counts, cue_counts }
+}
+
+// Cues with the same words are one cue, and one with no words is ignored.
+fn read_cues(given: [Text]) -> List<Text> {
+  claim result.all_distinct(cue => cue) and are_cues_of(result, given)
+
+  var cues = given.map(cue => wording(cue))
+  cues.retain(cue => not cue.is_empty())
+  cues.sort()
+  cues.dedup()
+  cues
+}
+
+fn count_cues(records: [Record]) -> Map<Text, Size> {
+  proved require every record in records { record.cues.all_distinct(cue => cue) }
+  claim cues_are_counted(records, result)
+
+  var counts = Map<Text, Size>()
+  for record in records {
+    for cue in record.cues { counts.get_or_insert(cue, 0) += 1 }
+  }
+
+  counts
 }
 
 fn index_by_name(records: [Record]) -> Map<Text, List<EntryIndex>> {
@@ -180,6 +224,13 @@ internal fn Catalog.worth(self, link: Link) -> Evidence {
   claim result.units == @exact_worth(link)
 
   Evidence(1).div(@holder_counts[link], :down)
+}
+
+// What an entry gains if this cue of its is found.
+internal fn Catalog.cue_worth(self, cue: Text) -> Evidence {
+  claim result.units == @exact_cue_worth(cue)
+
+  Evidence(1).div(@cue_counts[cue], :down)
 }
 
 // Returns the total worth of the links that two entries share, or none if an id isn't an entry's.
@@ -275,10 +326,37 @@ internal spec fn Catalog.exact_worth(self, link: Link) -> Int {
   if holders == 0 { 0 } else { 1_000_000 / holders }
 }
 
+// The cues of the entry with this id.
+pub spec fn Catalog.cues_of(self, id: Str) -> [Text] {
+  entry = @by_id.get(id) else return []
+  if entry < @records.size { @records[entry].cues } else { [] }
+}
+
+// 1 divided by the number of entries that list the cue, in millionths.
+pub spec fn Catalog.exact_cue_worth(self, cue: Text) -> Int {
+  claim result >= 0
+
+  holders = @records.count(record => record.cues.has(cue))
+  if holders == 0 { 0 } else { 1_000_000 / holders }
+}
+
+spec fn cues_are_counted(records: [Record], counts: Map<Text, Size>) -> Bool {
+  every cue: Text {
+    (counts.get(cue) else 0) == records.count(record => record.cues.has(cue))
+  }
+}
+
+spec fn are_cues_of(cues: [Text], given: [Text]) -> Bool {
+  (every cue in cues {
+    not cue.is_empty() and any each in given { wording(each) == cue }
+  }) and every each in given { wording(each).is_empty() or cues.has(wording(each)) }
+}
+
 spec fn is_record_of(record: Record, entry: Entry) -> Bool {
   record.id == entry.id
     and record.popularity == entry.popularity
     and record.kinds == entry.kinds
+    and are_cues_of(record.cues, entry.cues)
     and record.names == entry.aliases.map(alias => normalize(alias)).sorted()
 }
 

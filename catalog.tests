@@ -124,3 +124,27 @@ test "a link counts once, however often it's given" {
   catalog = Catalog.new([linked("a", ["a", "b", "b", "x", "x"]), linked("b", ["a", "x"])])
   expect catalog.relatedness("a", "b") == 1.5
 }
+
+fn cued(id: Str, cues: List<Text>) -> Entry { Entry { id, aliases: [], cues } }
+
+test "cues with the same words are one cue, and one with no words is ignored" {
+  catalog = Catalog.new([cued("a", ["Solar-System", "orbit", "?!", "Orbit.", "", "solar  system"])])
+  expect catalog.records[0].cues == ["orbit", "solar system"]
+  expect catalog.cue_worth("orbit") == 1
+}
+
+test "a cue is worth less the more entries list it" {
+  catalog = Catalog.new(List.filled_by(6, at => cued("{at}", ["all", "Half {at % 2}", "{at}"])))
+  expect ["all", "half 0", "5"].map(cue => catalog.cue_worth(cue)) == [0.166666, 0.333333, 1]
+}
+
+test "cues and kinds aren't links" {
+  catalog = Catalog.new([
+    Entry { id: "a", aliases: [], links: ["x"], kinds: ["x", "b"], cues: ["x", "b"] },
+    Entry { id: "b", aliases: [], links: ["x"], kinds: ["x", "b"], cues: ["x", "b"] },
+    Entry { id: "c", aliases: [], kinds: ["x"], cues: ["x"] },
+  ])
+
+  expect catalog.relatedness("a", "b") == 0.5 and catalog.relatedness("a", "c") == 0
+  expect catalog.cue_worth("x") == 0.333333
+}
