@@ -10,6 +10,8 @@ pub data Mention {
   pin: Text? = none,
   // What it's expected to be, such as a person or a place. This is ignored if it's pinned.
   kind: Text? = none,
+  // The text around it, in which its candidates' cues are looked for.
+  context: Text? = none,
 }
 
 // A pin that can't be kept. The mention is a position in the list of mentions.
