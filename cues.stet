@@ -52,9 +52,19 @@ pub fn list_found(catalog: Catalog, entry: EntryIndex, sightings: Sightings) -> 
 
 // Returns the total worth of the entry's found cues.
 pub fn found_worth(catalog: Catalog, entry: EntryIndex, sightings: Sightings) -> Evidence {
+  claim result.units == exact_found_worth(catalog, entry, sightings)
+
   catalog.records[entry].cues.sum(cue => if sightings.has(cue) {
     catalog.cue_worth(cue)
   } else {
     0
   })
+}
+
+// The claims are written in terms of these definitions.
+
+// The total worth of the entry's found cues, in millionths.
+pub spec fn exact_found_worth(catalog: Catalog, entry: EntryIndex, sightings: Sightings) -> Int {
+  record = catalog.records.get(entry) else return 0
+  record.cues.sum(cue => if sightings.has(cue) { catalog.exact_cue_worth(cue) } else { 0 })
 }

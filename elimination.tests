@@ -1,11 +1,13 @@
 import ./catalog { Catalog }
 import ./contests { gather }
+import ./cues { find_cues }
 import ./samples { entry, mentions, mercury_catalog }
 
 // Describes each contest's outcome, as in "planet over singer".
 fn outcomes(catalog: Catalog, texts: List<Text>) -> List<Text> {
   document = gather(catalog, mentions(texts))
-  eliminate(Graph.new(catalog, document.contests)).map(outcome => {
+  sightings = find_cues(catalog, mentions(texts), document)
+  eliminate(Graph.new(catalog, document.contests, sightings)).map(outcome => {
     winner = catalog.records[outcome.winner else return "nobody"].id
     runner_up = catalog.records[outcome.runner_up else return winner].id
     "{winner} over {runner_up}"

@@ -1,5 +1,6 @@
 // Resolves a document's ambiguous mentions all at once, against a catalog of your own, preferring
-// meanings that are related to each other. A mention with too little evidence stays unknown.
+// meanings that are related to each other, or whose cues are in a mention's context. A mention with
+// too little evidence stays unknown.
 //
 //     catalog = meanings.Catalog.new(entries)
 //     mentions = [Mention { text: "Mercury" }, Mention { text: "Copper" }]
@@ -10,6 +11,7 @@ pub module
 import ./bridge
 import ./catalog as catalogs
 import ./contests
+import ./cues
 import ./elimination
 import ./rules {
   could_stand, has_full_evidence, has_other_candidate, is_candidate, is_fair, is_repeat, is_within,
@@ -29,6 +31,7 @@ pub type PinProblem = contests.PinProblem
 
 pub type Resolution = verdicts.Resolution
 pub type Supporter = verdicts.Supporter
+pub type FoundCue = cues.FoundCue
 pub type RunnerUp = verdicts.RunnerUp
 
 // One shared link is enough for this, if at most 100 entries have it.
@@ -123,10 +126,13 @@ pub fn resolve(
     }
   }
 
-  // The evidence comes from nothing but the choices that were made for other mentions.
+  // The evidence comes from nothing but the cues, and the choices that were made for other
+  // mentions.
   claim if succeeds {
     every at, resolution in result {
-      resolution.evidence == resolution.supporters.sum(supporter => supporter.strength)
+      resolution.evidence
+          == resolution.supporters.sum(supporter => supporter.strength)
+            + resolution.cues.sum(cue => cue.worth)
         and every supporter in resolution.supporters {
           supporter.mention != at
             and supporter.mention < result.size
@@ -172,7 +178,8 @@ pub fn resolve(
   // The winners and runners-up are the ones that `eliminate` finds, whose claims say how.
   claim if succeeds {
     gathered = contests.gather(catalog, mentions)
-    found = elimination.eliminate(support.Graph.new(catalog, gathered.contests))
+    sighted = cues.find_cues(catalog, mentions, gathered)
+    found = elimination.eliminate(support.Graph.new(catalog, gathered.contests, sighted))
     every at, contest in gathered.contest_by_mention {
       shows(catalog, result[at].value, found[contest])
     }
@@ -181,7 +188,8 @@ pub fn resolve(
   claim terminates
 
   document = contests.gather(catalog, mentions)
-  graph = support.Graph.new(catalog, document.contests)
+  sightings = cues.find_cues(catalog, mentions, document)
+  graph = support.Graph.new(catalog, document.contests, sightings)
   outcomes = elimination.eliminate(graph)
   judged = verdicts.judge(graph, outcomes, required_evidence)
   spec reported = judged

@@ -1,4 +1,5 @@
-// Works out the evidence for a candidate, which is its support from the other contests' choices.
+// Works out the evidence for a candidate, which is the worth of its found cues and its support from
+// the other contests' choices.
 
 import ./catalog { EntryIndex, Evidence }
 import ./sums { sum_of_some }
@@ -42,19 +43,22 @@ fn is_chosen(candidate: Candidate, choices: [EntryIndex?]) -> Bool {
 
 pub fn total(pledges: [Pledge]) -> Evidence { pledges.sum(pledge => pledge.strength) }
 
-// Returns a candidate's evidence, given its pledges from at least these choices.
+// Returns a candidate's evidence, given its cues' worth, and its pledges from at least these
+// choices.
 pub fn evidence(
   graph: Graph,
   receiver: Candidate,
   choices: [EntryIndex?],
+  from_cues: Evidence,
   pledges: [Pledge],
 ) -> Evidence {
   proved require are_pledges(graph, receiver, choices, pledges)
+  proved require from_cues.units == graph.exact_from_cues(receiver)
   claim result.units == evidence_for(graph, receiver, choices)
 
   kept = honored(pledges, choices)
   proof honored_add_up(graph, receiver, choices, pledges, kept)
-  total(kept)
+  from_cues + total(kept)
 }
 
 // The claims are written in terms of these definitions.
@@ -63,7 +67,8 @@ pub fn evidence(
 pub spec fn evidence_for(graph: Graph, receiver: Candidate, choices: [EntryIndex?]) -> Int {
   opaque
 
-  range_list(0, graph.catalog.records.size).sum(entry => share(graph, entry, receiver, choices))
+  graph.exact_from_cues(receiver)
+    + range_list(0, graph.catalog.records.size).sum(entry => share(graph, entry, receiver, choices))
 }
 
 // An entry's relatedness to the receiver, if it's the choice of a contest that may give support.
@@ -150,7 +155,8 @@ pub proof fn honored_add_up(
   kept: [Pledge],
 ) {
   require are_pledges(graph, receiver, choices, pledges), are_honored(pledges, choices, kept)
-  claim kept.sum(pledge => pledge.strength.units) == evidence_for(graph, receiver, choices)
+  claim graph.exact_from_cues(receiver) + kept.sum(pledge => pledge.strength.units)
+    == evidence_for(graph, receiver, choices)
 
   entries = kept.map(pledge => pledge.giver.entry)
   prove every pledge in kept {

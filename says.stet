@@ -4,7 +4,7 @@
 import ./catalog { EntryIndex, Evidence }
 import ./support { Candidate, Graph, Offer }
 
-// What one candidate has from the entries that are put forward for it.
+// What one candidate has from its cues, and from the entries that are put forward for it.
 pub type Says {
   pub readonly total: Evidence,
   // How many contests put forward each entry. To save time and memory, this leaves out the entries
@@ -20,7 +20,7 @@ pub fn Says.new(graph: Graph, receiver: Candidate) -> Says {
   claim every nominee in result.nominees { nominee is none }
 
   Says {
-    total: 0,
+    total: graph.from_cues(receiver),
     counts: Map(),
     receiver: proof_only(receiver),
     nominees: proof_only(graph.contests.map(_ => none)),
@@ -128,10 +128,10 @@ spec fn say_of(graph: Graph, receiver: Candidate, nominees: [EntryIndex?], entry
   if is_put_forward { graph.catalog.shared_worth(receiver.entry, entry) } else { 0 }
 }
 
-// Whether the total and the counts are those of the nominees.
+// Whether the total and the counts are those of the cues and the nominees.
 pub spec fn Says.add_up(self, graph: Graph) -> Bool {
   @nominees.size == graph.contests.size
-    and @total.units == total_of(graph, @receiver, @nominees)
+    and @total.units == graph.exact_from_cues(@receiver) + total_of(graph, @receiver, @nominees)
     and are_counted(graph, @nominees, @counts)
 }
 

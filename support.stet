@@ -2,6 +2,7 @@
 
 import ./catalog { Catalog, EntryIndex, Evidence, Link, is_rising, relatedness_is_mutual }
 import ./contests { Contest, ContestIndex, has_right_candidates }
+import ./cues { Sightings, exact_found_worth, found_worth }
 
 // An entry, as the possible meaning of one contest.
 pub data Candidate { contest: ContestIndex, entry: EntryIndex }
@@ -18,6 +19,8 @@ fn pair_of(a: ContestIndex, b: ContestIndex) -> ContestPair { (min(a, b), max(a,
 pub type Graph {
   pub readonly catalog: read Catalog,
   pub readonly contests: [Contest],
+  // The cues that were found for each contest.
+  pub readonly sightings: [Sightings],
   // These are in the order that settles ties, which doesn't depend on the order of the input.
   pub readonly candidates: List<Candidate>,
   // With this, candidates that have no link in common are never compared.
@@ -34,9 +37,10 @@ pub type Graph {
   claim overlaps_are_shared(@candidates, @overlaps)
     and overlaps_are_complete(@candidates, @overlaps)
 
-pub fn Graph.new(catalog: Catalog, contests: [Contest]) -> Graph {
+pub fn Graph.new(catalog: Catalog, contests: [Contest], sightings: [Sightings]) -> Graph {
   proved require every contest in contests { has_right_candidates(catalog, contest) }
   claim identical(result.catalog, catalog) and result.contests == contests
+  claim identical(result.sightings, sightings)
 
   var candidates = list_candidates(contests)
   candidates.sort_by(candidate => {
@@ -48,7 +52,7 @@ pub fn Graph.new(catalog: Catalog, contests: [Contest]) -> Graph {
 
   holders = index_holders(catalog, candidates)
   overlaps = index_overlaps(candidates)
-  Graph { catalog, contests, candidates, holders, overlaps }
+  Graph { catalog, contests, sightings, candidates, holders, overlaps }
 }
 
 fn list_candidates(contests: [Contest]) -> List<Candidate> {
@@ -120,7 +124,15 @@ fn index_overlaps(candidates: [Candidate]) -> Map<ContestPair, List<EntryIndex>>
   overlaps
 }
 
-// Returns the support that each other candidate would give this one. All support comes from here.
+// Returns the total worth of the candidate's found cues.
+pub fn Graph.from_cues(self, candidate: Candidate) -> Evidence {
+  claim result.units == @exact_from_cues(candidate)
+
+  found_worth(@catalog, candidate.entry, @sightings[candidate.contest])
+}
+
+// Returns the support that each other candidate would give this one. All the support that isn't
+// from cues comes from here.
 pub fn Graph.offers_to(self, receiver: Candidate) -> List<Offer> {
   claim every offer in result {
     offer.from < @candidates.size and @is_outsider(@candidates[offer.from], receiver)
@@ -215,6 +227,14 @@ pub proof fn support_is_mutual(graph: Graph, a: Candidate, b: Candidate) {
 }
 
 // The claims are written in terms of these definitions.
+
+// The total worth of the candidate's found cues, in millionths.
+pub spec fn Graph.exact_from_cues(self, candidate: Candidate) -> Int {
+  opaque
+
+  sightings = @sightings.get(candidate.contest) else return 0
+  exact_found_worth(@catalog, candidate.entry, sightings)
+}
 
 // The support that one candidate has for another, in millionths.
 pub spec fn Graph.strength(self, giver: Candidate, receiver: Candidate) -> Int {

@@ -1,11 +1,13 @@
 import ./catalog { Entry }
 import ./contests { Mention, gather }
+import ./cues { find_cues }
 import ./samples { entry, mentions, mercury_catalog }
 
 // Describes the offers to one candidate of the first mention.
 fn offers(catalog: Catalog, texts: List<Text>, id: Str) -> List<Text> {
   document = gather(catalog, mentions(texts))
-  graph = Graph.new(catalog, document.contests)
+  sightings = find_cues(catalog, mentions(texts), document)
+  graph = Graph.new(catalog, document.contests, sightings)
   receiver = Candidate { contest: 0, entry: catalog.find(id) else panic("the id is an entry's") }
   graph.offers_to(receiver)
     .map(offer => {
@@ -63,7 +65,9 @@ test "two names that are ambiguous in the same way say nothing about each other"
 test "of candidates that tie after the name, the later kind is last, and no kind is first" {
   catalog = mercury_catalog()
   kinds: List<Text?> = ["metal", "", none, "Metal"]
-  document = gather(catalog, kinds.map(kind => Mention { text: "Tin", kind }))
-  graph = Graph.new(catalog, document.contests)
+  tins = kinds.map(kind => Mention { text: "Tin", kind })
+  document = gather(catalog, tins)
+  sightings = find_cues(catalog, tins, document)
+  graph = Graph.new(catalog, document.contests, sightings)
   expect graph.candidates.map(candidate => candidate.contest) == [2, 1, 3, 0]
 }

@@ -374,10 +374,10 @@ pub spec fn are_rivals(graph: Graph, a: Candidate, b: Candidate) -> Bool {
 
 // The claims are written in terms of these definitions.
 
-// A candidate's support, in millionths, which is its relatedness to the different entries that the
-// contests put forward for it.
+// A candidate's support, in millionths, which is the worth of its found cues, plus its relatedness
+// to the different entries that the contests put forward for it.
 pub spec fn support_for(graph: Graph, is_removed: [Bool], receiver: Candidate) -> Int {
-  total_of(graph, receiver, nominees(graph, is_removed, receiver))
+  graph.exact_from_cues(receiver) + total_of(graph, receiver, nominees(graph, is_removed, receiver))
 }
 
 spec fn nominees(graph: Graph, is_removed: [Bool], receiver: Candidate) -> [EntryIndex?] {

@@ -2,6 +2,7 @@
 
 import ./catalog { EntryIndex, Evidence }
 import ./contests { ContestIndex }
+import ./cues { FoundCue, list_found }
 import ./elimination { Outcome, are_outcomes_of }
 import ./pledges {
   Pledge, are_pledges, evidence, evidence_falls_by_at_most, evidence_for, evidence_only_falls,
@@ -9,17 +10,21 @@ import ./pledges {
 }
 import ./support { Candidate, Graph, support_is_mutual }
 
-// What a mention means, and why. All of its evidence comes from the other mentions' final choices.
+// What a mention means, and why. All of its evidence comes from its cues and from the other
+// mentions' final choices.
 pub data Resolution {
   // The entry that the mention means, or none if it's unknown.
   id: Text? = none,
-  // The winner, if it had too little evidence. The evidence and supporters are then this entry's.
+  // The winner, if it had too little evidence. The evidence, supporters and cues are then its own.
   rejected: Text? = none,
+  // The total of the supporters' strengths and the cues' worths.
   evidence: Evidence = 0,
-  // The strongest comes first. Their strengths add up to the evidence.
+  // The strongest comes first.
   supporters: List<Supporter> = [],
   // The last rival to be removed.
   runner_up: RunnerUp? = none,
+  // The winner's found cues, the most valuable first, and then by text.
+  cues: List<FoundCue> = [],
 }
 
 // Another choice, and the position of the first mention that gave its support.
@@ -68,11 +73,12 @@ fn explain(
   Resolution {
     id: if choices[contest] is none { none } else { id },
     rejected: if choices[contest] is none { id } else { none },
-    evidence: total(kept),
+    evidence: graph.from_cues(Candidate { contest, entry: winner }) + total(kept),
     supporters: kept.map(pledge => supporter(graph, pledge)),
     runner_up: outcome.runner_up.map(
       entry => runner_up(graph, Candidate { contest, entry }, choices)
     ),
+    cues: list_found(graph.catalog, winner, graph.sightings[contest]),
   }
 }
 
@@ -95,6 +101,9 @@ fn reject_weak(
   claim are_choices(graph, winners, required, result)
 
   var choices = copy winners
+  from_cues = List.filled_by(winners.size, contest => {
+    graph.from_cues(Candidate { contest, entry: winners[contest] else return 0 })
+  })
 
   // The least evidence that each winner can have left. It may have more, since an entry that falls
   // under one name may stand under another. So a winner is weighed again when this gets too low.
@@ -115,7 +124,7 @@ fn reject_weak(
 
     if graph.contests[index].pin is not none { continue }
     winner = Candidate { contest: index, entry: choices[index] else continue }
-    floors[index] = evidence(graph, winner, choices, pledges[index])
+    floors[index] = evidence(graph, winner, choices, from_cues[index], pledges[index])
     if floors[index] >= required { continue }
 
     proof rejecting_is_right(graph, winners, required, choices, winner)
@@ -170,9 +179,10 @@ fn supporter(graph: Graph, pledge: Pledge) -> Supporter {
 }
 
 fn runner_up(graph: Graph, rival: Candidate, choices: [EntryIndex?]) -> RunnerUp {
+  pledges = pledges_to(graph, rival, choices)
   RunnerUp {
     id: graph.catalog.records[rival.entry].id,
-    evidence: evidence(graph, rival, choices, pledges_to(graph, rival, choices)),
+    evidence: evidence(graph, rival, choices, graph.from_cues(rival), pledges),
   }
 }
 
@@ -212,7 +222,8 @@ pub spec fn are_choices(
     and keep_every_group(graph, winners, required, choices)
 }
 
-// Whether each of these choices is pinned, or gets the required evidence from the others.
+// Whether each of these choices is pinned, or gets the required evidence from its cues and the
+// others.
 pub spec fn stand_together(graph: Graph, required: Evidence, choices: [EntryIndex?]) -> Bool {
   choices.size == graph.contests.size and every contest in 0..graph.contests.size {
     if choices[contest] is some(entry) {
@@ -366,7 +377,9 @@ pub spec fn explains(
   has_id(graph, entry, if is_chosen { resolution.id } else { resolution.rejected })
     and (if is_chosen { resolution.rejected } else { resolution.id }) is none
     and resolution.evidence.units == evidence_for(graph, winner, choices)
-    and resolution.evidence == resolution.supporters.sum(supporter => supporter.strength)
+    and resolution.evidence
+      == resolution.supporters.sum(supporter => supporter.strength)
+        + resolution.cues.sum(cue => cue.worth)
     and resolution.supporters.all_distinct(supporter => supporter.id)
     and resolution.supporters.sorted((a, b) => a.strength > b.strength)
     and (every supporter in resolution.supporters {

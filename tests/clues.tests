@@ -1,13 +1,37 @@
 // Kinds and cues, as a user sees them.
 
-import meanings { Catalog, Entry, Evidence, Mention, Resolution, RunnerUp, Supporter }
+import meanings { Catalog, Entry, Evidence, FoundCue, Mention, Resolution, RunnerUp, Supporter }
 
 fn entries() -> List<Entry> {
   [
-    Entry { id: "planet", aliases: ["Mercury"], links: ["planets"], kinds: ["place"] },
-    Entry { id: "element", aliases: ["Mercury"], links: ["metals"], kinds: ["thing"] },
-    Entry { id: "freddie", aliases: ["Mercury"], links: ["music"], kinds: ["person"] },
-    Entry { id: "venus", aliases: ["Venus"], links: ["planets"], kinds: ["place"] },
+    Entry {
+      id: "planet",
+      aliases: ["Mercury"],
+      links: ["planets"],
+      kinds: ["place"],
+      cues: ["orbit", "crater", "Solar System"],
+    },
+    Entry {
+      id: "element",
+      aliases: ["Mercury"],
+      links: ["metals"],
+      kinds: ["thing"],
+      cues: ["boiling point", "thermometer", "mercury"],
+    },
+    Entry {
+      id: "freddie",
+      aliases: ["Mercury"],
+      links: ["music"],
+      kinds: ["person"],
+      cues: ["singer", "?!"],
+    },
+    Entry {
+      id: "venus",
+      aliases: ["Venus"],
+      links: ["planets"],
+      kinds: ["place"],
+      cues: ["orbit", "Orbit."],
+    },
     Entry { id: "copper", aliases: ["Copper"], links: ["metals"] },
   ]
 }
@@ -70,4 +94,136 @@ test "popularity is measured against the most popular entry that fits the kind" 
 
   expect winners(catalog, [a("place", "A"), a(none, "B")]) == ["city", "b"]
   expect winners(catalog, [a(none, "A"), a(none, "B")]) == ["village", "b"]
+}
+
+fn mercury(context: Str) -> Mention { Mention { text: "Mercury", context } }
+fn cue(text: Str, worth: Evidence, mention: Size) -> FoundCue { FoundCue { text, worth, mention } }
+fn rival(id: Str, evidence: Evidence) -> RunnerUp { RunnerUp { id, evidence } }
+fn half_from(id: Str, mention: Size) -> Supporter { Supporter { id, mention, strength: 0.5 } }
+
+test "cues alone resolve a mention, and each counts once" {
+  expect answers(entries(), [mercury("Its ORBIT is the solar system's smallest orbit.")]) == [
+    Resolution {
+      id: "planet",
+      evidence: 1.5,
+      cues: [cue("solar system", 1, 0), cue("orbit", 0.5, 0)],
+      runner_up: rival("element", 0),
+    },
+  ]
+}
+
+test "only whole words in one context are found, and not the mention's own name" {
+  mentions = [mercury("Mercury: orbital, orbité, craters?! boiling"), mercury("point")]
+  unknown = Resolution { rejected: "element", runner_up: rival("freddie", 0) }
+  expect answers(entries(), mentions) == [unknown, unknown]
+}
+
+test "a cue is found as it's typeset" {
+  expect answers(entries(), [mercury("Mercury\u{2019}s boil\u{ad}ing\u{2011}point")]) == [
+    Resolution {
+      id: "element",
+      evidence: 1,
+      cues: [cue("boiling point", 1, 0)],
+      runner_up: rival("freddie", 0),
+    },
+  ]
+}
+
+fn three_contexts() -> List<Mention> {
+  [mercury("a thermometer"), mercury("a crater"), mercury("crater and orbit")]
+}
+
+test "repeats pool their cues, and get one answer" {
+  planet = Resolution {
+    id: "planet",
+    evidence: 1.5,
+    cues: [cue("crater", 1, 1), cue("orbit", 0.5, 2)],
+    runner_up: rival("element", 1),
+  }
+
+  expect answers(entries(), three_contexts()) == [planet, planet, planet]
+}
+
+test "popularity weighs a candidate's cues, but not its evidence" {
+  var popular = entries()
+  popular[1].popularity = 10
+  element = Resolution {
+    id: "element",
+    evidence: 1,
+    cues: [cue("thermometer", 1, 0)],
+    runner_up: rival("planet", 1.5),
+  }
+
+  expect answers(popular, three_contexts()) == [element, element, element]
+}
+
+fn beside_copper_and_venus(context: Text?) -> List<Mention> {
+  [mercury("in orbit"), Mention { text: "Copper" }, Mention { text: "Venus", context }]
+}
+
+fn planet_in_orbit(venus_at: Size) -> Resolution {
+  Resolution {
+    id: "planet",
+    evidence: 1,
+    supporters: [half_from("venus", venus_at)],
+    cues: [cue("orbit", 0.5, 0)],
+  }
+}
+
+test "cues add to the support from other mentions, but only for their own" {
+  expect answers(entries(), beside_copper_and_venus(none)) == [
+    Resolution { ..planet_in_orbit(2), runner_up: rival("element", 0) },
+    Resolution { rejected: "copper" },
+    Resolution { id: "venus", evidence: 0.5, supporters: [half_from("planet", 0)] },
+  ]
+}
+
+test "a rejected winner lists its cues" {
+  expect answers(entries(), beside_copper_and_venus(none), 1) == [
+    Resolution {
+      rejected: "planet",
+      evidence: 0.5,
+      cues: [cue("orbit", 0.5, 0)],
+      runner_up: rival("element", 0),
+    },
+    Resolution { rejected: "copper" },
+    Resolution { rejected: "venus" },
+  ]
+}
+
+test "winners resolve if their cues and each other's support are enough together" {
+  expect answers(entries(), beside_copper_and_venus("its orbit"), 1) == [
+    Resolution { ..planet_in_orbit(2), runner_up: rival("element", 0) },
+    Resolution { rejected: "copper" },
+    Resolution {
+      id: "venus",
+      evidence: 1,
+      supporters: [half_from("planet", 0)],
+      cues: [cue("orbit", 0.5, 2)],
+    },
+  ]
+}
+
+test "each kind of a name has its own cues, supporters and runner-up" {
+  singer = Mention { ..mercury("the singer"), kind: "person" }
+  mentions = [singer, a("place", "Mercury"), a(none, "Mercury"), a("person", "Copper")]
+  expect answers(entries(), mentions) == [
+    Resolution { id: "freddie", evidence: 1, cues: [cue("singer", 1, 0)] },
+    Resolution { rejected: "planet" },
+    Resolution {
+      id: "element",
+      evidence: 0.5,
+      supporters: [half_from("copper", 3)],
+      runner_up: rival("freddie", 0),
+    },
+    Resolution { id: "copper", evidence: 0.5, supporters: [half_from("element", 2)] },
+  ]
+}
+
+test "a pin has its own cues as evidence, whatever kind it's given" {
+  pinned = Mention { ..mercury("the singer in orbit"), kind: "person", pin: "planet" }
+  expect answers(entries(), [pinned, Mention { text: "Venus" }]) == [
+    planet_in_orbit(1),
+    Resolution { id: "venus", evidence: 0.5, supporters: [half_from("planet", 0)] },
+  ]
 }
