@@ -1,7 +1,8 @@
 // A slow, plain version of the rules, which works everything out afresh at each step. It calls
-// none of the package's code, and expects names that are already in lower case.
+// none of the package's code, and expects text that's in lower case, with single spaces between
+// its words and no punctuation.
 
-import meanings { Entry, Evidence, Mention, Resolution, RunnerUp, Supporter }
+import meanings { Entry, Evidence, FoundCue, Mention, Resolution, RunnerUp, Supporter }
 
 // An entry as a meaning of the mention at this position.
 data Pick { at: Size, entry: Entry }
@@ -40,6 +41,7 @@ pub fn expected(entries: [Entry], mentions: [Mention], required: Evidence) -> Li
       rejected: if chosen.has(winner) { none } else { winner.entry.id },
       evidence: model.evidence(winner, chosen),
       supporters: model.supporters(winner, chosen),
+      cues: model.cues(winner),
       runner_up: removed
         .last_where(pick => pick.at == winner.at)
         .map(pick => RunnerUp { id: pick.entry.id, evidence: model.evidence(pick, chosen) }),
@@ -100,13 +102,32 @@ fn Model.put_forward(self, at: Size, receiver: Pick, running: [Pick]) -> Entry? 
     .min_by(entry => (-@relatedness(entry, receiver.entry), -entry.popularity, entry.id))
 }
 
+fn has_words(text: Str, cue: Str) -> Bool { " {text} ".contains(" {cue} ") }
+
+fn Model.cues(self, pick: Pick) -> List<FoundCue> {
+  here = @mentions[pick.at]
+  var found = List<FoundCue>()
+  for text in Set.of(pick.entry.cues) {
+    if text == "" or has_words(here.text, text) { continue }
+    mention = @mentions.find_where(there => {
+      is_repeat(here, there) and there.context is some(context) and has_words(context, text)
+    }) else continue
+
+    worth = Evidence.units(1_000_000 / @entries.count(entry => entry.cues.has(text)))
+    found.push(FoundCue { text, worth, mention })
+  }
+
+  found.sorted_by(cue => (-cue.worth, cue.text))
+}
+
 fn Model.score(self, pick: Pick, running: [Pick]) -> Evidence {
   var entries = List<Entry>()
   for at in 0..@mentions.size {
     if @put_forward(at, pick, running) is some(entry) { entries.push_unique(entry) }
   }
 
-  support = entries.sum(entry => @relatedness(entry, pick.entry))
+  support =
+    entries.sum(entry => @relatedness(entry, pick.entry)) + @cues(pick).sum(cue => cue.worth)
   most = @candidates(pick.at).map(entry => entry.popularity).max() else panic("it's a candidate")
   support * if most == 0 { 2000 } else { 1000 + Int(1000 * i128(pick.entry.popularity) / most) }
 }
@@ -132,5 +153,5 @@ fn Model.supporters(self, pick: Pick, chosen: [Pick]) -> List<Supporter> {
 }
 
 fn Model.evidence(self, pick: Pick, chosen: [Pick]) -> Evidence {
-  @supporters(pick, chosen).sum(supporter => supporter.strength)
+  @supporters(pick, chosen).sum(supporter => supporter.strength) + @cues(pick).sum(cue => cue.worth)
 }

@@ -28,14 +28,26 @@ fn Case.resolve(self) -> List<Resolution> {
 
 const kinds: List<Text> = ["", "Place", "place"]
 
-// Gives the entries and mentions kinds, and mentions some names again, so that they get several.
+// Some of these are in the names, and some are the start or the end of another.
+const words: List<Text> = ["name", "1", "a", "ab", "b"]
+
+fn random_words(edit rng: random.Rng, most: Int) -> Text {
+  List.filled_by(rng.below(most + 1), _ => words[rng.below(words.size)]).join(" ")
+}
+
+// Adds kinds, cues and contexts, and mentions some names again, so that they get several.
 fn with_clues(edit rng: random.Rng, take case: Case) -> Case {
   case.mentions += case.mentions.first_items(rng.below(4)).list()
   for edit entry in case.entries {
     entry.kinds = List.filled_by(rng.below(3), _ => kinds[rng.below(3)])
+    entry.cues = List.filled_by(rng.below(5), _ => random_words(edit rng, 3))
   }
 
-  for edit mention in case.mentions { mention.kind = kinds.get(rng.below(5)) }
+  for edit mention in case.mentions {
+    mention.kind = kinds.get(rng.below(5))
+    if rng.below(2) == 0 { mention.context = random_words(edit rng, 8) }
+  }
+
   case
 }
 
@@ -64,12 +76,21 @@ test "a supporter's strength is its relatedness to the winner" (seed: u32) {
   }
 }
 
-// Leaves out the supporters' positions, which move with the mentions.
+test "with no expected kinds and no contexts, kinds and cues change no answer" (seed: u32) {
+  for case in cases(seed) {
+    mentions = case.mentions.map(mention => Mention { text: mention.text, pin: mention.pin })
+    entries = case.entries.map(entry => Entry { ..entry, kinds: [], cues: [] })
+    expect Case { ..case, mentions }.resolve() == Case { ..case, entries, mentions }.resolve()
+  }
+}
+
+// Leaves out the positions of supporters and cues, which move with the mentions.
 fn answers_by_mention(case: Case) -> Map<Mention, Resolution> {
   var answers = Map<Mention, Resolution>()
   for at, resolution in case.resolve() {
     supporters = resolution.supporters.map(each => meanings.Supporter { ..each, mention: 0 })
-    answers[case.mentions[at]] = Resolution { ..resolution, supporters }
+    cues = resolution.cues.map(each => meanings.FoundCue { ..each, mention: 0 })
+    answers[case.mentions[at]] = Resolution { ..resolution, supporters, cues }
   }
 
   answers
@@ -95,11 +116,13 @@ test "mentioning an entry that's already named for certain changes no other winn
     at = rng.below(case.entries.size)
     var named = copy case
     named.entries[at].aliases.extend(["own name", "other own name"])
-    named.mentions.push(Mention { text: "own name" })
-
     entry = named.entries[at]
-    pins = entry.aliases.map(text => Mention { text, pin: entry.id })
-    for again in pins + [Mention { text: "other own name" }] {
+    named.mentions.push(Mention { text: "own name", kind: entry.kinds.first() })
+
+    context = random_words(edit rng, 8)
+    pins = entry.aliases.map(text => Mention { text, pin: entry.id, context })
+    others = [Mention { text: "other own name", context }, Mention { text: "own name", context }]
+    for again in pins + others {
       longer = Case { ..named, mentions: named.mentions + [again] }
       expect longer.winners() == named.winners() + [entry.id]
     }
@@ -136,9 +159,11 @@ const spellings: List<List<Text>> = [
 const invisibles: List<Text> = ["\u{ad}", "\u{200b}", "\u{2060}", "\u{feff}"]
 
 // Adds the same ending to any name, and writes the whole in one of the ways that match.
-fn respell(edit rng: random.Rng, name: Str) -> Text {
+fn respell(edit rng: random.Rng, name: Str) -> Text { typeset(edit rng, "{name} d'é-x ") }
+
+fn typeset(edit rng: random.Rng, text: Str) -> Text {
   var written = ""
-  for character in "{name} d'é-x ".chars {
+  for character in text.chars {
     if rng.below(8) == 0 { written.add(invisibles[rng.below(invisibles.size)]) }
     part = "{character}"
     ways = spellings.first_where(ways => ways[0] == part) else [part]
@@ -158,6 +183,30 @@ test "writing the aliases and mentions another way changes no answer" (seed: u32
     }
 
     expect changed.resolve() == case.resolve()
+  }
+}
+
+// Puts an accent in some of the words, and one of these between each two.
+fn decorate(edit rng: random.Rng, text: Str) -> Text {
+  text.replace("b", "é").replace(" ", [" ", "'", "-", ", "][rng.below(4)])
+}
+
+fn Case.rewrite_clues(edit self, rewrite: fn(Str) -> Text) {
+  for edit mention in @mentions { mention.context = mention.context.map(text => rewrite(text)) }
+  for edit entry in @entries { entry.cues = entry.cues.map(cue => rewrite(cue)) }
+}
+
+test "writing the cues and contexts another way changes no answer" (seed: u32) {
+  var rng = random.new(seed)
+  for case in cases(seed) {
+    var plain = copy case, changed = copy case
+    plain.rewrite_clues(text => text.replace("b", "é"))
+    changed.rewrite_clues(text => {
+      decorated = decorate(edit rng, text)
+      typeset(edit rng, decorated)
+    })
+
+    expect changed.resolve() == model.expected(plain.entries, plain.mentions, plain.required)
   }
 }
 
