@@ -22,5 +22,9 @@ for document in chain many_rivals shared_rivals many_aliases; do
   check documents.stet "$document(size)"
 done
 
+for document in many_contexts many_cues many_names long_cue nested_cues many_marks many_kinds; do
+  check clues.stet "$document(size)"
+done
+
 for seed in $(seq 40); do check drawn.stet "drawn($seed, size)"; done
 exit $status

@@ -1,6 +1,6 @@
 // Times the package on large inputs, and fails if any mention gets the wrong answer.
 
-import meanings { Catalog, Entry, Evidence, Mention }
+import meanings { Catalog, Entry, Evidence, FoundCue, Mention }
 
 data WrongAnswer { title: Text, mention: Size }
 
@@ -36,6 +36,31 @@ fn crowded_chain(size: Size) -> List<Entry> {
     + List.filled_by(50 * size, at => Entry { id: "other {at}", aliases: [], links: ["thing"] })
 }
 
+// These aren't related. Each has a kind, four cues of its own, and one that they all have.
+fn cued(names: Size, rivals: Size) -> List<Entry> {
+  List.filled_by(names * rivals, index => {
+    name = index / rivals
+    subject = index % rivals
+    Entry {
+      id: "{name} in {subject}",
+      aliases: ["Name {name}"],
+      kinds: ["kind {subject % 2}"],
+      cues: List.filled_by(4, at => "Cue {at} of {index}") + ["the"],
+    }
+  })
+}
+
+// Each context has 100 words, and a cue of the name's second entry or of its third. Only the second
+// is of the expected kind.
+fn in_context(names: Size, rivals: Size, repeats: Size) -> List<Mention> {
+  filler = "The café’s well-known cue of ".repeat(7)
+  List.filled_by(repeats * names, at => {
+    name = at % names
+    cue = "cue {at / names % 4} of {name * rivals + 1 + at / names % 2}"
+    Mention { text: "Name {name}", kind: "kind 1", context: "{filler}{cue} {filler}" }
+  })
+}
+
 // Mentions the first `names` names ten times each, and checks their ids against `expected`.
 fn time(
   title: Str,
@@ -45,16 +70,37 @@ fn time(
   expected: fn(Size) -> Text?,
 ) {
   mentions = List.filled_by(10 * names, at => Mention { text: "Name {at % names}" })
+  time_mentions(title, entries, mentions, required, at => expected(at % names))
+}
+
+fn time_mentions(
+  title: Str,
+  entries: [Entry],
+  mentions: [Mention],
+  required: Evidence,
+  expected: fn(Size) -> Text?,
+) {
   start = Clock.monotonic()
   catalog = Catalog.new(entries)
   built = Clock.monotonic()
   resolutions = meanings.resolve(catalog, mentions, required)
   resolved = Clock.monotonic()
   for at, resolution in resolutions {
-    if resolution.id != expected(at % names) { fail WrongAnswer { title, mention: at } }
+    if resolution.id != expected(at) { fail WrongAnswer { title, mention: at } }
   }
 
   Console.print("{title}: catalog {(built - start).ms()} ms, resolve {(resolved - built).ms()} ms")
+}
+
+// A cue that more than a million entries list is worth nothing, but it's still found.
+fn check_worthless_cue() {
+  var entries = List.filled_by(1_000_001, at => Entry { id: "{at}", aliases: [], cues: ["the"] })
+  entries[0].aliases = ["Name"]
+  resolution = meanings.resolve(Catalog.new(entries), [Mention { text: "Name", context: "the" }])[0]
+  if resolution.rejected != "0"
+      or resolution.cues != [FoundCue { text: "the", worth: 0, mention: 0 }] {
+    fail WrongAnswer { title: "a worthless cue", mention: 0 }
+  }
 }
 
 fn main() {
@@ -64,4 +110,19 @@ fn main() {
   time("5,000 candidates, all related", subjects(10_000, 10, ["thing"]), 500, 0.5, n => "{n} in 0")
   time("10,000 winners that fall in turn", chain(10_000), 10_000, 1, _ => none)
   time("2,000 related winners that fall in turn", crowded_chain(2000), 2000, 1, _ => none)
+  time_mentions(
+    "200,000 entries with cues, 2,000 names with 10 contexts",
+    cued(20_000, 10),
+    in_context(2000, 10, 10),
+    2,
+    at => "{at % 2000} in 1",
+  )
+  time_mentions(
+    "5,000 rivals with cues, 20,000 contexts",
+    cued(1, 5000),
+    in_context(1, 5000, 20_000),
+    2,
+    _ => "0 in 1",
+  )
+  check_worthless_cue()
 }
