@@ -28,7 +28,7 @@ test "the answers are those of a plain search" (seed: u32) {
     phrases = List.filled_by(rng.below(12), _ => draw(edit rng, 6))
     texts = List.filled_by(rng.below(5), _ => draw(edit rng, 14))
     for at, sighting in search(phrases, texts) {
-      expect sighting == texts.find_where(text => text.contains(phrases[at]))
+      expect sighting == texts.find_where(text => phrases[at] != "" and text.contains(phrases[at]))
     }
   }
 }
