@@ -2,13 +2,15 @@
 
 import ./catalog { Catalog, EntryIndex, Evidence }
 import ./contests { ContestIndex, Mention, is_gathered }
+import ./cues { are_all_sighted, are_listed, is_first_in }
 import ./elimination { Outcome, are_outcomes_of }
 import ./pledges { evidence_for, is_among, is_part_of, share }
 import ./rules {
   could_stand, evidence_from, has_full_evidence, is_candidate, is_fair, is_repeat, is_within,
-  may_support, share_from,
+  may_support, share_from, evidence_from_cues, has_right_cues, is_found_for, points_to_first,
+  winner,
 }
-import ./support { Candidate, Graph }
+import ./support { Candidate, Graph, is_running }
 import ./verdicts {
   Resolution, Supporter, are_verdicts, can_stand, choices_in, has_id, stand_together, stands_for,
 }
@@ -35,6 +37,7 @@ pub spec fn Run.is_valid(self) -> Bool {
 spec fn Run.has_contests(self) -> Bool {
   is_gathered(@graph.catalog, @mentions, @graph.contests, @homes)
     and @graph.contests.all_distinct(contest => (contest.name, contest.pin, contest.kind))
+    and are_all_sighted(@graph.catalog, @mentions, @graph.contests, @homes, @graph.sightings)
 }
 
 proof fn candidates_agree(run: Run, at: Int) {
@@ -144,6 +147,77 @@ proof fn shares_agree(
   }
 }
 
+proof fn repeats_agree(run: Run, here: Int) {
+  require run.has_contests(), 0 <= here < run.mentions.size
+  claim every there, mention in run.mentions {
+    is_repeat(run.mentions[here], mention) == (run.homes[there] == run.homes[here])
+  }
+}
+
+// The two definitions of a candidate's found cues agree.
+proof fn cues_agree(run: Run, here: Int, receiver: Candidate) {
+  spec catalog = run.graph.catalog
+
+  require run.has_contests(), 0 <= here < run.mentions.size
+  require receiver.contest == run.homes[here], is_running(receiver, run.graph.contests)
+
+  spec record = catalog.records[receiver.entry]
+  claim run.graph.exact_from_cues(receiver)
+    == evidence_from_cues(catalog, run.mentions, record.id, run.mentions[here])
+
+  repeats_agree(run, here)
+  prove catalog.cues_of(record.id) == record.cues
+  prove every cue in record.cues {
+    run.graph.sightings[receiver.contest].has(cue)
+      == is_found_for(run.mentions, run.mentions[here], cue)
+  }
+}
+
+pub proof fn cues_are_right(run: Run) {
+  require run.is_valid()
+  claim every at, mention in run.mentions {
+    has_right_cues(run.graph.catalog, run.mentions, mention, run.answers[at].value)
+  } by {
+    cues_are_right_at(run, at)
+  }
+}
+
+proof fn cues_are_right_at(run: Run, at: Int) {
+  require run.is_valid(), 0 <= at < run.mentions.size
+  claim has_right_cues(run.graph.catalog, run.mentions, run.mentions[at], run.answers[at].value)
+
+  contest = run.homes[at]
+  if run.outcomes[contest].winner is some(entry) {
+    prove winner(run.answers[at].value) == run.graph.catalog.records[entry].id
+    listed_cues_are_right(run, at, entry, run.answers[at].value)
+  }
+}
+
+proof fn listed_cues_are_right(run: Run, at: Int, entry: EntryIndex, resolution: Resolution) {
+  spec catalog = run.graph.catalog
+
+  require run.has_contests(), 0 <= at < run.mentions.size
+  require run.graph.contests[run.homes[at]].candidates.has(entry)
+
+  spec record = catalog.records[entry]
+  spec sightings = run.graph.sightings[run.homes[at]]
+
+  require winner(resolution) == record.id, are_listed(catalog, entry, sightings, resolution.cues)
+
+  claim has_right_cues(catalog, run.mentions, run.mentions[at], resolution)
+
+  repeats_agree(run, at)
+  prove catalog.cues_of(record.id) == record.cues
+  prove every cue in record.cues {
+    is_first_in(sightings.get(cue), cue, run.mentions, run.homes, run.homes[at])
+  }
+
+  prove every cue in resolution.cues { points_to_first(run.mentions, run.mentions[at], cue) }
+  prove every cue in record.cues {
+    if is_found_for(run.mentions, run.mentions[at], cue) { sightings.has(cue) }
+  }
+}
+
 // The two definitions of evidence agree.
 proof fn evidence_agrees(
   run: Run,
@@ -155,12 +229,13 @@ proof fn evidence_agrees(
   spec catalog = run.graph.catalog
 
   require run.has_contests(), run.are_same(ids, entries), 0 <= here < run.mentions.size
-  require receiver.contest == run.homes[here], receiver.entry < catalog.records.size
+  require receiver.contest == run.homes[here], is_running(receiver, run.graph.contests)
 
   spec id = catalog.records[receiver.entry].id
   claim evidence_for(run.graph, receiver, entries)
     == evidence_from(catalog, run.mentions, ids, id, run.mentions[here])
 
+  cues_agree(run, here, receiver)
   prove every entry in 0..catalog.records.size {
     share(run.graph, entry, receiver, entries)
       == share_from(catalog, run.mentions, ids, entry, id, run.mentions[here])

@@ -10,10 +10,33 @@ pub fn KindIndex.new(catalog: Catalog, name: Text) -> KindIndex {
   claim result.is_for(catalog, name)
 
   var by_kind = Map<Text, Set<EntryIndex>>(), without_kinds = Set<EntryIndex>()
-  for entry in catalog.carriers(name) {
+  carriers = catalog.carriers(name)
+  for at, entry in carriers {
+    invariant every each: EntryIndex {
+      without_kinds.has(each)
+        == (carriers[..at].has(each) and catalog.records[each].kinds.is_empty())
+    }
+
+    invariant every kind: Text {
+      every each: EntryIndex {
+        is_under(by_kind, kind, each)
+          == (carriers[..at].has(each) and catalog.records[each].kinds.has(kind))
+      }
+    }
+
     kinds = catalog.records[entry].kinds
     if kinds.is_empty() { without_kinds.add(entry) }
-    for kind in kinds { by_kind.get_or_insert(kind, Set()).add(entry) }
+    spec before = by_kind
+    for done, kind in kinds {
+      invariant every other: Text {
+        every each: EntryIndex {
+          is_under(by_kind, other, each)
+            == (is_under(before, other, each) or (each == entry and kinds[..done].has(other)))
+        }
+      }
+
+      by_kind.get_or_insert(kind, Set()).add(entry)
+    }
   }
 
   KindIndex { by_kind, without_kinds }
@@ -31,7 +54,11 @@ pub fn KindIndex.fitting(self, kind: Text) -> List<EntryIndex> {
 // The claims are written in terms of these definitions.
 
 pub spec fn KindIndex.has(self, kind: Text, entry: EntryIndex) -> Bool {
-  @without_kinds.has(entry) or (@by_kind.get(kind) is some(listing) and listing.has(entry))
+  @without_kinds.has(entry) or is_under(@by_kind, kind, entry)
+}
+
+spec fn is_under(by_kind: Map<Text, Set<EntryIndex>>, kind: Text, entry: EntryIndex) -> Bool {
+  by_kind.get(kind) is some(listing) and listing.has(entry)
 }
 
 pub spec fn KindIndex.is_for(self, catalog: Catalog, name: Text) -> Bool {

@@ -14,8 +14,8 @@ import ./contests
 import ./cues
 import ./elimination
 import ./rules {
-  could_stand, has_full_evidence, has_other_candidate, is_candidate, is_fair, is_repeat, is_within,
-  shows, winner,
+  could_stand, has_full_evidence, has_other_candidate, has_right_cues, is_candidate, is_fair,
+  is_repeat, is_within, shows, winner,
 }
 import ./support
 import ./verdicts
@@ -141,6 +141,12 @@ pub fn resolve(
     }
   }
 
+  // Each cue is the winner's, is really in the context that it points to, and counts once. None
+  // that's found is left out.
+  claim if succeeds {
+    every at, mention in mentions { has_right_cues(catalog, mentions, mention, result[at].value) }
+  }
+
   // No supporter is a rival meaning of the mention's name.
   claim if succeeds {
     every at, resolution in result {
@@ -214,6 +220,7 @@ pub fn resolve(
   // Without this step, the claim about rivals takes a long search.
   proof bridge.supporters_are_not_rivals(run)
   proof bridge.evidence_is_full(run)
+  proof bridge.cues_are_right(run)
   proof bridge.groups_are_kept(run)
   answers
 }

@@ -3,6 +3,7 @@
 
 import ./catalog { Catalog, EntryIndex, Evidence, normalize }
 import ./contests { Mention }
+import ./cues { FoundCue, are_in_order, is_found }
 import ./elimination { Outcome }
 import ./verdicts { Resolution, Supporter }
 
@@ -29,6 +30,7 @@ pub spec fn is_repeat(mention: Mention, other: Mention) -> Bool {
 }
 
 // Whether the entry `giver`, as the meaning of `there`, may support `id` as the meaning of `here`.
+// Mentions with the same name and pin never support each other, whatever their kinds.
 pub spec fn may_support(
   catalog: Catalog,
   giver: Text,
@@ -76,8 +78,59 @@ pub spec fn evidence_from(
 ) -> Int {
   opaque
 
-  range_list(0, catalog.records.size)
+  evidence_from_cues(catalog, mentions, id, here) + range_list(0, catalog.records.size)
     .sum(entry => share_from(catalog, mentions, choices, entry, id, here))
+}
+
+// The total worth of the entry's cues that are found for this mention, in millionths.
+pub spec fn evidence_from_cues(
+  catalog: Catalog,
+  mentions: [Mention],
+  id: Text,
+  here: Mention,
+) -> Int {
+  opaque
+
+  catalog.cues_of(id)
+    .sum(cue => if is_found_for(mentions, here, cue) { catalog.exact_cue_worth(cue) } else { 0 })
+}
+
+// Whether the cue is found in the context of this mention, or of one of its repeats.
+pub spec fn is_found_for(mentions: [Mention], here: Mention, cue: Text) -> Bool {
+  any there in mentions { is_repeat(here, there) and is_found(cue, there) }
+}
+
+// Whether the resolution lists just the cues of its winner that are found, once each and in order.
+pub spec fn has_right_cues(
+  catalog: Catalog,
+  mentions: [Mention],
+  here: Mention,
+  resolution: Resolution,
+) -> Bool {
+  opaque
+
+  id = winner(resolution) else return resolution.cues.is_empty()
+  are_in_order(resolution.cues)
+    and (every cue in resolution.cues {
+      catalog.cues_of(id).has(cue.text)
+        and cue.worth.units == catalog.exact_cue_worth(cue.text)
+        and points_to_first(mentions, here, cue)
+    })
+    and every text in catalog.cues_of(id) {
+      if is_found_for(mentions, here, text) {
+        any cue in resolution.cues { cue.text == text }
+      }
+    }
+}
+
+// Whether the cue is in the context that it points to, which is the first among the repeats.
+pub spec fn points_to_first(mentions: [Mention], here: Mention, cue: FoundCue) -> Bool {
+  cue.mention < mentions.size
+    and is_repeat(here, mentions[cue.mention])
+    and is_found(cue.text, mentions[cue.mention])
+    and every earlier in 0..cue.mention {
+      not (is_repeat(here, mentions[earlier]) and is_found(cue.text, mentions[earlier]))
+    }
 }
 
 // An entry's relatedness to `id`, if it's the choice of any mention that may give support.
@@ -116,7 +169,7 @@ pub spec fn has_full_evidence(
 }
 
 // Whether `group` has just some of the winners, each of which is pinned or gets the required
-// evidence from the rest of the group.
+// evidence from its cues and the rest of the group.
 pub spec fn could_stand(
   catalog: Catalog,
   mentions: [Mention],

@@ -250,13 +250,20 @@ pub spec fn Graph.is_allowed(self, giver: Candidate, receiver: Candidate) -> Boo
   here = @contests.get(receiver.contest) else return false
   there = @contests.get(giver.contest) else return false
   giver.contest != receiver.contest
-    and (here.name != there.name or here.pin is not none or there.pin is not none)
+    and not @differ_only_in_kind(giver.contest, receiver.contest)
     and if giver.entry == receiver.entry {
       every other in here.candidates { other == receiver.entry or not there.candidates.has(other) }
     } else {
       not @catalog.has_name(giver.entry, here.name)
         and not @catalog.has_name(receiver.entry, there.name)
     }
+}
+
+// Whether the two contests are for unpinned mentions of one name.
+pub spec fn Graph.differ_only_in_kind(self, a: ContestIndex, b: ContestIndex) -> Bool {
+  one = @contests.get(a) else return false
+  other = @contests.get(b) else return false
+  one.name == other.name and one.pin is none and other.pin is none
 }
 
 // Whether the giver is from another contest, and isn't a rival meaning of the receiver's name.

@@ -312,7 +312,8 @@ pub proof fn rivals_add_nothing(graph: Graph, receiver: Candidate, one: [Bool], 
 }
 
 // If a contest calls an entry by a name that only it has, then another contest that can only mean
-// that entry adds nothing to any candidate's support, unless that's the first contest's own.
+// that entry adds nothing to any candidate's support, unless that candidate is the first contest's
+// own, or both are for unpinned mentions of that name.
 pub proof fn second_mention_adds_nothing(
   graph: Graph,
   is_removed: [Bool],
@@ -327,6 +328,7 @@ pub proof fn second_mention_adds_nothing(
   spec again = graph.candidates[second]
 
   require again.entry == named.entry, is_alone(graph, again), receiver.contest != named.contest
+  require not graph.differ_only_in_kind(named.contest, receiver.contest)
   require every entry, record in graph.catalog.records {
     entry == named.entry or not record.names.has(graph.contests[named.contest].name)
   }

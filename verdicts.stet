@@ -2,7 +2,7 @@
 
 import ./catalog { EntryIndex, Evidence }
 import ./contests { ContestIndex }
-import ./cues { FoundCue, list_found }
+import ./cues { FoundCue, are_listed, list_found }
 import ./elimination { Outcome, are_outcomes_of }
 import ./pledges {
   Pledge, are_pledges, evidence, evidence_falls_by_at_most, evidence_for, evidence_only_falls,
@@ -380,6 +380,8 @@ pub spec fn explains(
     and resolution.evidence
       == resolution.supporters.sum(supporter => supporter.strength)
         + resolution.cues.sum(cue => cue.worth)
+    and contest < graph.sightings.size
+    and are_listed(graph.catalog, entry, graph.sightings[contest], resolution.cues)
     and resolution.supporters.all_distinct(supporter => supporter.id)
     and resolution.supporters.sorted((a, b) => a.strength > b.strength)
     and (every supporter in resolution.supporters {
