@@ -188,7 +188,6 @@ proof fn cues_are_right_at(run: Run, at: Int) {
 
   contest = run.homes[at]
   if run.outcomes[contest].winner is some(entry) {
-    prove winner(run.answers[at].value) == run.graph.catalog.records[entry].id
     listed_cues_are_right(run, at, entry, run.answers[at].value)
   }
 }

@@ -20,7 +20,6 @@ pub fn find_cues(catalog: Catalog, mentions: [Mention], document: Document) -> L
 
   var positions = List.filled(document.contests.size, List<Size>())
   for at, mention in mentions {
-    invariant positions.size == document.contests.size
     invariant every index, each in positions { have_contexts(mentions[..at], homes, index, each) }
 
     if mention.context is not none { positions[document.contest_by_mention[at]].push(at) }

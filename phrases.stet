@@ -11,7 +11,6 @@ pub fn first_sightings(phrases: [List<Str>], texts: [List<Str>]) -> List<Size?> 
   (trie, ends) = build(phrases)
   var sightings: List<Size?> = List.filled(trie.fallbacks.size, none)
   for at, text in texts {
-    invariant trie.are_closed(sightings)
     invariant every node, path in trie.paths { is_first(sightings[node], texts[..at], path) }
 
     trie.scan(text, at, edit sightings)
@@ -57,12 +56,13 @@ fn build(phrases: [List<Str>]) -> (Trie, List<Node>) {
     invariant ends.size == phrases.size and unfinished.all_distinct(index => index)
     invariant every index in unfinished { index < phrases.size }
     invariant every index, phrase in phrases { phrase.size <= depth or unfinished.has(index) }
-    invariant every path in trie.paths { path.size <= depth }
     invariant every index, end in ends { trie.has_start(end, phrases[index], depth) }
+
+    // No path is long enough to end with one that's still to come, so no fallback has to change.
+    invariant every path in trie.paths { path.size <= depth }
 
     unfinished.retain(index => phrases[index].size > depth)
     for at, index in unfinished {
-      invariant ends.size == phrases.size
       invariant every path in trie.paths { path.size <= depth + 1 }
       invariant every each, end in ends {
         trie.has_start(
@@ -94,7 +94,6 @@ fn Trie.extend(edit self, node: Node, word: Str) -> Node {
   fallback = @step(node, word)
   child = @fallbacks.size
   proof path_is_new(self, node, word)
-  proof fallbacks_hold(@paths, @fallbacks, longer, fallback)
   @children[(node, word)] = child
   @fallbacks.push(fallback)
   @paths = proof_only(@paths + [longer])
@@ -109,7 +108,6 @@ fn Trie.step(self, from: Node, word: Str) -> Node {
 
   var node = from
   loop {
-    invariant node < @paths.size
     invariant end_alike(@paths, @paths[node] + [word], @paths[from] + [word])
     decreases node
 
@@ -130,8 +128,8 @@ fn Trie.scan(self, text: [Str], position: Size, edit sightings: List<Size?>) {
 
   var node = root
   for at, word in text {
+    // The node stands in for all the words so far, since it ends with the same paths.
     invariant node < @paths.size and end_alike(@paths, @paths[node], text[..at])
-    invariant @are_closed(sightings)
     invariant every each, path in @paths {
       sightings[each] == noted((old sightings)[each], ends_by(text, at, path), position)
     }
@@ -256,10 +254,6 @@ spec fn are_fallbacks(paths: [List<Str>], fallbacks: [Node]) -> Bool {
   }
 }
 
-proof fn one_more_word(words: [Str], word: Str, ending: [Str], last: Str) {
-  claim ends_with(words + [word], ending + [last]) == (word == last and ends_with(words, ending))
-}
-
 // A path is read when its parent's has been, and then its last word.
 proof fn ends_as_parent(trie: Trie, words: [Str], word: Str) {
   claim every node in 1..trie.paths.size {
@@ -267,18 +261,12 @@ proof fn ends_as_parent(trie: Trie, words: [Str], word: Str) {
       and ends_with(words + [word], trie.paths[node])
         == (trie.children.get((trie.parents[node], word)) == node
           and ends_with(words, trie.paths[trie.parents[node]]))
-  } by {
-    path = trie.paths[node]
-    one_more_word(words, word, trie.paths[trie.parents[node]], path[path.size - 1])
   }
 }
 
 proof fn still_end_alike(trie: Trie, one: [Str], other: [Str], word: Str) {
   require end_alike(trie.paths, one, other)
   claim end_alike(trie.paths, one + [word], other + [word])
-
-  ends_as_parent(trie, one, word)
-  ends_as_parent(trie, other, word)
 }
 
 // No path is missed by leaving a node that has no child for the word.
@@ -291,20 +279,9 @@ proof fn nothing_is_skipped(trie: Trie, node: Node, word: Str) {
   }
 
   ends_as_parent(trie, trie.paths[node], word)
-  if node != root { ends_as_parent(trie, trie.paths[trie.fallbacks[node]], word) }
 }
 
 proof fn path_is_new(trie: Trie, node: Node, word: Str) {
   require node < trie.paths.size, not trie.children.has((node, word))
   claim every path in trie.paths { path != trie.paths[node] + [word] }
-
-  ends_as_parent(trie, trie.paths[node], word)
-}
-
-// No path ends with a new one that's at least as long, so their fallbacks stay as they are.
-proof fn fallbacks_hold(paths: [List<Str>], fallbacks: [Node], longer: [Str], fallback: Node) {
-  require are_fallbacks(paths, fallbacks)
-  require every path in paths { path != longer and path.size <= longer.size }
-  require fallback < paths.size, end_alike(paths, paths[fallback], longer)
-  claim are_fallbacks(paths + [longer], fallbacks + [fallback])
 }

@@ -342,8 +342,6 @@ pub proof fn second_mention_adds_nothing(
       best_giver(graph, is_removed, contest, receiver)
         == best_giver(graph, without, contest, receiver)
     }
-  } by {
-    same_givers(graph, is_removed, without, contest, receiver)
   }
 
   prove every index, giver in graph.candidates {
@@ -351,7 +349,6 @@ pub proof fn second_mention_adds_nothing(
       and (giver.contest == again.contest) == (index == second)
   }
 
-  prove nominee(graph, without, again.contest, receiver) is none
   prove if nominee(graph, is_removed, again.contest, receiver) is some(entry) {
     can_give(graph, without, named.contest, first, receiver)
       and nominee(graph, without, named.contest, receiver) == entry
@@ -360,7 +357,6 @@ pub proof fn second_mention_adds_nothing(
   all = nominees(graph, is_removed, receiver)
   fewer = nominees(graph, without, receiver)
   prove fewer == all.with_item_at(again.contest, none)
-  prove all[again.contest] is none or all[again.contest] == all[named.contest]
   repeat_adds_nothing(graph, receiver, all, again.contest, named.contest)
 }
 
@@ -588,14 +584,6 @@ spec fn are_in_order(graph: Graph, offers: [Offer]) -> Bool {
       source(graph, offers[earlier]) <= source(graph, offers[later])
     }
   }
-}
-
-proof fn same_givers(graph: Graph, one: [Bool], other: [Bool], contest: Int, receiver: Candidate) {
-  require every from in 0..graph.candidates.size {
-    can_give(graph, one, contest, from, receiver) == can_give(graph, other, contest, from, receiver)
-  }
-
-  claim best_giver(graph, one, contest, receiver) == best_giver(graph, other, contest, receiver)
 }
 
 // Removals from one contest don't change what the others put forward.
