@@ -1,5 +1,5 @@
 # meanings
-A Stet package that works out what a document's ambiguous names mean, all at once, against a catalog of your own. Mercury is a planet beside Venus and a metal beside Copper. A name with too little evidence stays unknown.
+A Stet package that works out what a document's ambiguous names mean, all at once, against a catalog of your own. Mercury is a planet beside Venus and a metal beside Copper, and the words around it can count too. A name with too little evidence stays unknown.
 
 Add it to your project with `stet add PATH_TO_THIS_FOLDER local/meanings`, and then:
 
@@ -40,16 +40,39 @@ To fix a meaning yourself, pin it: `Mention { text: "Mercury", pin: "planet" }`.
 |-|-|
 | `id` | The entry that the mention means, or none if it's unknown. |
 | `rejected` | The winner, if it had too little evidence. |
-| `evidence` | The winner's total support from the other choices. |
+| `evidence` | The winner's total from the other choices and from its found cues. |
 | `supporters` | Those choices, the strongest first, each with its `id`, its `strength` and the position of a `mention`. |
+| `cues` | Those cues, the most valuable first, each with its `text`, its `worth` and the position of the first `mention` whose context has it. |
 | `runner_up` | The last rival to be removed, with its `id` and `evidence`, if there was a rival. |
 
 Resolutions are `Frozen`, so that the repeats of a name share one. Read the fields directly, or use `.value` for the whole `Resolution`.
 
+## Kinds and cues
+An entry may list `kinds` and `cues`, and a mention may give an expected `kind` and its `context`. All four are optional.
+
+```stet
+catalog = Catalog.new([
+  Entry { id: "planet", aliases: ["Mercury"], kinds: ["place"], cues: ["orbit", "Solar System"] },
+  Entry { id: "freddie", aliases: ["Mercury"], kinds: ["person"], cues: ["singer"] },
+])
+
+resolutions = meanings.resolve(catalog, [
+  Mention { text: "Mercury", context: "Mercury has the smallest orbit." },  // planet
+  Mention { text: "Mercury", kind: "person", context: "The singer was born in 1946." },  // freddie
+])
+```
+**A kind** rules out the entries that list only other kinds, and isn't evidence. Kinds are compared exactly, and a pinned mention's is ignored. Mentions with the same name, pin and kind are repeats, which get one answer, so a name can have a meaning for each kind.
+
+**A cue** is a word or a phrase that often appears near its entry. It's found if its words come one after another in the context of the mention or of one of its repeats, unless they do in the mention's own name. It then counts once, and is worth 1 divided by the number of entries that list it. Cues alone can resolve a mention.
+
+Cues and contexts are read as words, after the spelling rules below. A word is a run of letters and decimal digits in any script, with their combining marks. Anything else separates words, including apostrophes and hyphens. **Only whole words match:**
+- "crater" isn't found in "craters", so list each plural or other form as a cue of its own.
+- In a script without spaces, such as Chinese, Japanese or Thai, a whole run of letters is one word, so "轨道" isn't found in "水星的轨道". Put spaces between the words of such contexts and cues first.
+
 ## How it chooses
-1. **Candidates** are the entries with an alias that matches the mention. The next section says which spellings match.
+1. **Candidates** are the entries with an alias that matches the mention, less those that its kind rules out. The next section says which spellings match.
 2. **Relatedness** is the total worth of the links that two entries share. A link is worth 1 divided by the number of entries that have it, so "one of the 8 planets" counts for far more than "a person". A link is another entry's id, or any other text as a topic. Every entry has a link to itself, and a link between entries goes both ways.
-3. **Support** for a candidate comes from the other mentions, each of which puts forward the most related candidate that it has left. It's the total of its relatedness to those entries, and an entry counts once, however many names or pins put it forward. Two entries don't support each other if both carry either mention's name. Popularity raises support by up to double, and settles ties.
+3. **Support** for a candidate comes from the other mentions, each of which puts forward the most related candidate that it has left. It's the total of its relatedness to those entries, and an entry counts once, however many names or pins put it forward. Two entries don't support each other if both carry either mention's name, and nor do two unpinned mentions of one name. The worth of the candidate's found cues is added. Popularity then raises support by up to double, and settles ties.
 4. **The least supported candidate is removed,** and its support with it, until each mention has one left.
 5. **A winner below the required evidence becomes unknown,** and stops supporting the others, which may then become unknown too. Popularity isn't evidence. With a required evidence of 0, every mention that has a candidate resolves.
 
@@ -57,8 +80,10 @@ NOTES.md has the finer rules.
 
 Time and memory grow with the number of related pairs among a document's candidates, and with those candidates' links. Indexing a million entries takes under a second, and a document of 2,000 different names with 10 candidates each then takes about 0.1 s. If 5,000 candidates all share a link, it takes about 3 s. It needs 600 MB if they're for 500 names, and 2 GB if they're for 5,000, since each winner lists its supporters. Twice as many would take four times that. So leave out links that nearly every entry has, which are worth almost nothing anyway.
 
+Cues add time in proportion to the contexts' length and the candidates' cues. A name with 5,000 candidates and 20,000 contexts of about 100 words takes about 0.1 s. An entry that fits several of a name's expected kinds is a candidate for each, and every two of those are a related pair. That only shows if a document gives one name thousands of different kinds, and 4,000 take about 1 s.
+
 ## Which spellings match
-In aliases and mentions alike, these make no difference:
+In aliases, mentions, cues and contexts alike, these make no difference:
 - **Case,** by Unicode's default rules. Those aren't the Turkish ones, so "DİYARBAKIR" doesn't match "Diyarbakır", and Turkish capitals need an alias of their own.
 - **Space** at either end, and how much there is between words. Any Unicode white space counts, including a no-break space.
 - **How an accent was typed,** whether as part of its letter or after it.
@@ -66,41 +91,45 @@ In aliases and mentions alike, these make no difference:
 - **The kind of hyphen.** U+2010, the non-breaking hyphen (U+2011) and the en dash (U+2013) count as the plain one.
 - **Four invisible characters:** the soft hyphen (U+00AD), the zero-width space (U+200B), the word joiner (U+2060) and the byte order mark (U+FEFF). They're ignored, and don't separate words.
 
-Accents and other punctuation matter, so "OBrien" isn't "O'Brien", and an em dash isn't a hyphen. Spellings that match are one name for every rule, including those on repeats, pins and rivals. Ids and links are compared exactly.
+Accents matter, and in names so does other punctuation, so "OBrien" isn't "O'Brien", and an em dash isn't a hyphen. Spellings that match are one name for every rule, including those on repeats, pins and rivals. Ids, links and kinds are compared exactly.
 
 ## What's proved
 These hold for every catalog and list of mentions, unless the call panics. The claims are on `resolve` in meanings.stet, and rules.stet defines their terms.
 
 **The answers**
 - A mention resolves only to an entry that carries its alias.
+- An unpinned mention never resolves to an entry whose kinds leave out the expected one.
 - A pinned mention resolves to its pin. The call fails exactly when some pin can't be kept.
 - A mention with a candidate has either an `id` or a `rejected`, and never both. One with no candidate gets an empty resolution.
 - An unpinned mention that resolves has at least the required evidence, and a rejected winner has less.
-- No winner is rejected needlessly. If each of a group of winners is pinned, or gets the required evidence from the others in the group, they all resolve.
-- `rejected` and `runner_up` carry the mention's alias. The runner-up differs from the winner, and there is one exactly when the winner had a rival.
-- Mentions with the same name and pin get the same answer.
+- No winner is rejected needlessly. If each of a group of winners is pinned, or gets the required evidence from its cues and the others in the group, they all resolve.
+- `rejected` and `runner_up` carry the mention's alias and fit its kind. The runner-up differs from the winner, and there is one exactly when the winner had a rival.
+- Repeats get the same answer. They have the same name and pin, and the same kind unless they're pinned.
 
 **The evidence**
-- It's the sum of the supporters' strengths. Each supporter is the entry that another mention resolved to, and its strength is its relatedness to the winner. No entry is listed twice, and the strongest comes first.
-- No supporter is a rival, which is a different entry that shares the name of either mention with the winner. Nor is it a repeat of the mention.
-- No choice that may give support is left out of the winner's evidence or the runner-up's.
+- It's the sum of the supporters' strengths and the cues' worths. Each supporter is the entry that another mention resolved to, and its strength is its relatedness to the winner. No entry is listed twice, and the strongest comes first.
+- No supporter is a rival, which is a different entry that shares the name of either mention with the winner. Nor is it from a mention with the same name and pin, whatever its kind.
+- The cues are just those of the winner's that are found, once each, the most valuable first and then by text. Each has its words one after another in the context that it points to, and not in the name. That context is the first to have it among the mention and its repeats. Reading a text as words is only tested.
+- No found cue, and no choice that may give support, is left out of the winner's evidence or the runner-up's.
 
 **The removals** (elimination.stet, field.stet, tally.stet and says.stet)
 - Each candidate that's removed had the least support, after popularity, of all that still had a rival. Ties go as NOTES.md says. The winner is the one that's left, and the runner-up is the last rival to go.
-- That support is, at every step, the total of the candidate's relatedness to the different entries that the other mentions put forward. Each puts forward the most related candidate that it has left and that may give support, with ties as NOTES.md says. An entry counts once, however many names or pins put it forward. Rivals, in the sense above, add nothing.
-- If one mention calls an entry by a name that only it has, another that can only mean that entry adds nothing to the support of any other mention's candidates.
+- That support is, at every step, the worth of the candidate's found cues, plus the total of its relatedness to the different entries that the other mentions put forward. Each puts forward the most related candidate that it has left and that may give support, with ties as NOTES.md says. An entry counts once, however many names or pins put it forward. Rivals, in the sense above, add nothing.
+- If one mention calls an entry by a name that only it has, another that can only mean that entry adds nothing to the support of any other mention's candidates. That leaves out the first name with another kind, which has no rivals to remove.
 
-**The catalog** (catalog.stet and links.stet)
-- `Catalog.new` fails exactly when two entries have one id. It keeps just the aliases, popularities and links that it was given, along with each entry's link to itself and the other end of each link between entries.
-- Every entry with an unpinned mention's alias is a candidate, exactly once.
-- `relatedness` is the total worth of the links that two entries share, and a link is worth 1 divided by the number of entries that have it, rounded down to millionths.
+**The catalog** (catalog.stet, links.stet and contests.stet)
+- `Catalog.new` fails exactly when two entries have one id. It keeps just the aliases, popularities, kinds, cues and links that it was given, along with each entry's link to itself and the other end of each link between entries. An entry's cues with the same words are one cue, and one with no words is dropped.
+- An unpinned mention's candidates are just the entries that have its alias and fit its kind, once each.
+- `relatedness` is the total worth of the links that two entries share, and a link or a cue is worth 1 divided by the number of entries that have it, rounded down to millionths.
 
 Each of the three calls is also proved to end.
 
 ## What's only tested
 - **Which spellings count as the same name.** The proofs above compare names by the same function as the code, so they stop there. Every Unicode character is tested for whether it counts as space, an apostrophe, a hyphen or nothing, and for matching its folded and decomposed forms. Random documents are respelled, to test that this changes no answer.
-- **That the order of entries and mentions changes no answer,** and nor does adding a repeat. Random documents are shuffled, and are compared with a plain model of the rules, in tests/.
+- **How a cue or a context is read as words.** The proofs use the same functions as the code here too. Every Unicode character that's spelled as itself is tested for whether it separates words, and random cues and contexts are respelled.
+- **That kinds and cues change no answer if no mention has a kind or a context,** which is tested on random documents.
+- **That the order of entries and mentions changes no answer,** and nor does adding a copy of a mention. Random documents are shuffled, and are compared with a plain model of the rules, in tests/.
 - **That mentioning an entry again changes no other mention's winner,** if it already has a mention by a name that only it has, and the new one is a pin or another such name. The proof above is about one document's support, and comparing two documents' winners is tested on random ones.
 - That a supporter's position is that of the first mention that gave its support, the order of supporters that tie, and the details in a `BadPin` or a `DuplicateId`.
-- That work grows in proportion to the related pairs. test/growth.sh counts it, on documents of many shapes at two sizes.
+- That work grows in proportion to the related pairs, the contexts and the cues. test/growth.sh counts it, on documents of many shapes at two sizes.
 - That calls don't panic, including on the large inputs in test/. The indexes and sums that aren't proved safe are checked at run time.
