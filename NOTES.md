@@ -1,21 +1,25 @@
 # Notes
 
 ## Open questions about the spec
-- **Does a mention call an entry by name, for rule 9, if its kind rules that entry out?** Here it doesn't. "Venus" as a person has no candidate and supports nothing, so adding a pin to the planet may change other winners, as a first mention of it would.
+- **Should a close call still support other mentions?** Here it doesn't, since it's unknown and rule 5 allows only choices as supporters. So a required lead can also cost answers that had no rival. In the ticket's case 6 with a lead of 0.75, "Mercury" is a close call, and "Venus" is then unknown for too little evidence.
+- **Is a winner still a close call if its figures change afterward?** Here it is, and it shows its figures against the final choices, as rule 5 requires. So a close call may show less than the required evidence: that "Mercury" shows 0, having lost "Venus". Otherwise both answers would vanish with nothing to pick out. It may also show the required lead, if its runner-up's support became unknown with it or after it. Taking it back can't always work, since it may then take the lead from a winner that it relies on.
 
 ## Rules that must always hold
 1. A mention resolves only to an entry that carries its alias.
 2. A choice that I pinned never changes.
 3. Rival meanings of a name never support each other, even if the name comes up twice, and whatever their kinds. They may as the meanings of two other mentions, if they share neither of those names, as "George H. W. Bush" and "George W. Bush" do beside "Bush".
-4. A winner with less evidence than I asked for is unknown, however few rivals it had. Winners that give each other enough evidence all resolve.
+4. A winner with less evidence than I asked for is unknown, however few rivals it had. Winners that give each other enough evidence all resolve, if none of them is a close call.
 5. The evidence is real: it adds up from the supporters and cues that I'm shown. Each supporter is a choice that was made for another mention, counted once, at its relatedness to the winner. Each cue is the winner's, is really in the context that it points to, and counts once.
 6. The order of my entries and mentions doesn't change what anything means.
 7. The time that a document takes is about in proportion to its candidates' links and related pairs, plus its contexts' length and its candidates' cues, whatever its order. A name may have thousands of contexts. The entries that kinds rule out are read once for each name.
 8. An entry has one say in which candidates are removed, however many names or pins mention it.
-9. If my document already calls an entry by a name that only it has, mentioning it again, by a pin or another such name, changes no other mention's winner.
+9. If my document already calls an entry by a name that only it has, mentioning it again, by a pin or another such name, changes no other mention's winner. A mention doesn't call an entry by name if its kind rules that entry out.
 10. Swapping a spelling for one that matches it, in the catalog or the document, changes no answer.
 11. An unpinned mention never resolves to an entry whose kinds leave out the one that I expected.
 12. With no expected kinds and no contexts, the entries' kinds and cues change no answer.
+13. A mention that resolves, and has a runner-up, leads it by at least what I required.
+14. The required lead never changes which candidate wins, or which is the runner-up.
+15. If I give no required lead, only the required evidence rejects a winner, and none is a close call.
 
 ## Other rules
 - Mentions with the same name, pin and kind are repeats, and get the same answer. Giving no kind differs from giving any, even a blank one. To give one name two meanings in a document, give them different kinds, or pin them.
@@ -30,8 +34,10 @@
 - A candidate's support, with the worth of its found cues, is multiplied by 1 plus its popularity divided by that of its mention's most popular candidate, rounded down to thousandths. If they all have none, it's doubled.
 - Of candidates that then tie, the less popular is removed first, then the one with the later id, then the one with the later name, and then the one whose mention has the later kind. A mention without a kind goes last.
 - Popularity isn't evidence, so a document with one unpinned mention resolves only by its cues, or if no evidence is required.
-- A removal is never undone, so a runner-up never replaces a winner that has too little evidence.
+- A removal is never undone, so a runner-up never replaces a winner that has too little evidence or lead.
 - The runner-up's evidence is measured against the final choices, and may be more than the winner's.
+- Leads are compared only once every winner with too little evidence is unknown, so support from one of those makes no close call.
+- All the winners that then have too little lead become close calls together. Those left with too little evidence become unknown next, and aren't close calls. Then leads are compared again, until none is too small.
 - A link's worth is rounded down to millionths, so one that more than a million entries have is worth nothing. So is a cue's, and such a cue is still listed if it's found.
 - Cues and contexts are read as words, after the spelling rules for names. A word is a run of letters and decimal digits, each with its combining marks. Anything else separates words, including a mark that follows no letter or digit.
 - Cues with the same words are one cue, and one with no words is ignored. It's worth 1 divided by the number of entries in the whole catalog that list it.
