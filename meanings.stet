@@ -1,6 +1,6 @@
 // Resolves a document's ambiguous mentions all at once, against a catalog of your own, preferring
 // meanings that are related to each other, or whose cues are in a mention's context. A mention with
-// too little evidence stays unknown.
+// too little evidence, or too little lead over its runner-up, stays unknown.
 //
 //     catalog = meanings.Catalog.new(entries)
 //     mentions = [Mention { text: "Mercury" }, Mention { text: "Copper" }]
@@ -38,11 +38,13 @@ pub type RunnerUp = verdicts.RunnerUp
 pub const default_required_evidence: Evidence = 0.01
 
 // Returns a resolution for each mention, in the same order. They're frozen so that the repeats of a
-// name can share one.
+// name can share one. If a lead is required, a winner whose evidence is less than that much above
+// its runner-up's is a close call, and stays unknown.
 pub fn resolve(
   catalog: Catalog,
   mentions: [Mention],
   required_evidence: Evidence = default_required_evidence,
+  required_lead: Evidence? = none,
 ) -> List<Frozen<Resolution>> fails BadPin {
   // Only a pin that can't be kept fails the call.
   claim fails == any mention in mentions {
@@ -197,7 +199,7 @@ pub fn resolve(
   sightings = cues.find_cues(catalog, mentions, document)
   graph = support.Graph.new(catalog, document.contests, sightings)
   outcomes = elimination.eliminate(graph)
-  judged = verdicts.judge(graph, outcomes, required_evidence)
+  judged = verdicts.judge(graph, outcomes, required_evidence, required_lead)
   spec reported = judged
 
   // These are moved, since their supporters may be most of the memory that a call uses.

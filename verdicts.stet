@@ -1,6 +1,7 @@
-// Decides which winners have enough evidence, and explains each decision.
+// Decides which winners have enough evidence and lead, and explains each decision.
 
 import ./catalog { EntryIndex, Evidence }
+import ./close_calls { reject_close }
 import ./contests { ContestIndex }
 import ./cues { FoundCue, are_listed, list_found }
 import ./elimination { Outcome, are_outcomes_of }
@@ -15,7 +16,8 @@ import ./support { Candidate, Graph, support_is_mutual }
 pub data Resolution {
   // The entry that the mention means, or none if it's unknown.
   id: Text? = none,
-  // The winner, if it had too little evidence. The evidence, supporters and cues are then its own.
+  // The winner, if it had too little evidence or lead. The evidence, supporters and cues are then
+  // its own.
   rejected: Text? = none,
   // The total of the supporters' strengths and the cues' worths.
   evidence: Evidence = 0,
@@ -25,6 +27,9 @@ pub data Resolution {
   runner_up: RunnerUp? = none,
   // The winner's found cues, the most valuable first, and then by text.
   cues: List<FoundCue> = [],
+  // Whether the winner had the required evidence, but was rejected for too little lead. It and its
+  // runner-up may since have lost the support of other winners that were rejected.
+  is_close_call: Bool = false,
 }
 
 // Another choice, and the position of the first mention that gave its support.
@@ -33,7 +38,12 @@ pub data Supporter { id: Text, mention: Size, strength: Evidence }
 pub data RunnerUp { id: Text, evidence: Evidence }
 
 // Returns a resolution for each contest.
-pub fn judge(graph: Graph, outcomes: [Outcome], required: Evidence) -> List<Resolution> {
+pub fn judge(
+  graph: Graph,
+  outcomes: [Outcome],
+  required: Evidence,
+  lead: Evidence?,
+) -> List<Resolution> {
   proved require are_outcomes_of(outcomes, graph.contests)
   claim are_verdicts(graph, outcomes, required, result)
 
@@ -42,9 +52,15 @@ pub fn judge(graph: Graph, outcomes: [Outcome], required: Evidence) -> List<Reso
     pledges_to(graph, Candidate { contest, entry: winners[contest] else return [] }, winners)
   })
 
-  choices = reject_weak(graph, winners, pledges, required)
+  var choices = reject_weak(graph, winners, pledges, required)
+  are_close = if lead is some(least) {
+    reject_close(graph, outcomes, required, least, edit choices)
+  } else {
+    List.filled(outcomes.size, false)
+  }
+
   verdicts = List.filled_by(outcomes.size, index => {
-    explain(graph, index, outcomes[index], pledges[index], choices)
+    explain(graph, index, outcomes[index], pledges[index], choices, are_close[index])
   })
 
   prove choices_in(outcomes, verdicts) == choices
@@ -57,6 +73,7 @@ fn explain(
   outcome: Outcome,
   pledges: [Pledge],
   choices: [EntryIndex?],
+  is_close_call: Bool,
 ) -> Resolution {
   proved require if outcome.winner is some(entry) {
     are_pledges(graph, Candidate { contest, entry }, choices, pledges)
@@ -79,6 +96,7 @@ fn explain(
       entry => runner_up(graph, Candidate { contest, entry }, choices)
     ),
     cues: list_found(graph.catalog, winner, graph.sightings[contest]),
+    is_close_call,
   }
 }
 

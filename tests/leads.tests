@@ -1,0 +1,191 @@
+// Required leads and close calls, as a user sees them.
+
+import meanings { Catalog, Entry, Evidence, FoundCue, Mention, Resolution, RunnerUp, Supporter }
+
+fn entry(id: Str, alias: Str, links: List<Text>, kinds: List<Text>, cues: List<Text>) -> Entry {
+  Entry { id, aliases: [alias], links, kinds, cues }
+}
+
+fn entries() -> List<Entry> {
+  [
+    entry("planet", "Mercury", ["planets"], ["place"], ["orbit", "crater"]),
+    entry("element", "Mercury", ["metals"], ["thing"], ["thermometer"]),
+    entry("freddie", "Mercury", ["music"], ["person"], ["singer"]),
+    entry("venus", "Venus", ["planets"], ["place"], ["orbit"]),
+    entry("copper", "Copper", ["metals"], [], []),
+  ]
+}
+
+fn answers(entries: [Entry], mentions: [Mention], lead: Evidence?) -> List<Resolution> {
+  meanings.resolve(Catalog.new(entries), mentions, required_lead: lead).map(each => each.value)
+}
+
+fn mercury(context: Str) -> Mention { Mention { text: "Mercury", context } }
+fn cue(text: Str, worth: Evidence, mention: Size) -> FoundCue { FoundCue { text, worth, mention } }
+fn rival(id: Str, evidence: Evidence) -> RunnerUp { RunnerUp { id, evidence } }
+fn half_from(id: Str, mention: Size) -> Supporter { Supporter { id, mention, strength: 0.5 } }
+
+// The same winner and figures, as a close call.
+fn too_close(resolved: Resolution) -> Resolution {
+  Resolution { ..resolved, id: none, rejected: resolved.id, is_close_call: true }
+}
+
+fn by_thermometer(planet_has: Evidence) -> Resolution {
+  Resolution {
+    id: "element",
+    evidence: 1,
+    cues: [cue("thermometer", 1, 0)],
+    runner_up: rival("planet", planet_has),
+  }
+}
+
+test "a tie resolves unless some lead is required" {
+  mentions = [mercury("a crater and a thermometer")]
+  expect answers(entries(), mentions, none) == [by_thermometer(1)]
+  expect answers(entries(), mentions, 0) == [by_thermometer(1)]
+  expect answers(entries(), mentions, 0.000001) == [too_close(by_thermometer(1))]
+}
+
+fn two_contexts() -> List<Mention> { [mercury("a thermometer"), mercury("crater and orbit")] }
+
+test "exactly the required lead is enough" {
+  planet = Resolution {
+    id: "planet",
+    evidence: 1.5,
+    cues: [cue("crater", 1, 1), cue("orbit", 0.5, 1)],
+    runner_up: rival("element", 1),
+  }
+
+  expect answers(entries(), two_contexts(), 0.5) == [planet, planet]
+  expect answers(entries(), two_contexts(), 0.500001) == [too_close(planet), too_close(planet)]
+}
+
+test "popularity is no part of a lead, and a negative one lets the winner trail" {
+  var popular = entries()
+  popular[1].popularity = 10
+  element = by_thermometer(1.5)
+  expect answers(popular, two_contexts(), none) == [element, element]
+  expect answers(popular, two_contexts(), -0.5) == [element, element]
+  expect answers(popular, two_contexts(), each(-0.499999, 0))
+    == [too_close(element), too_close(element)]
+}
+
+test "a winner with too little evidence isn't a close call, and nor is a name with no candidate" {
+  (required, is_close_call) = each((meanings.default_required_evidence, false), (Evidence(0), true))
+  mentions = [Mention { text: "Mercury" }, Mention { text: "Pluto" }]
+  resolutions = meanings.resolve(Catalog.new(entries()), mentions, required, 0.25)
+  expect resolutions.map(each => each.value) == [
+    Resolution { rejected: "element", runner_up: rival("freddie", 0), is_close_call },
+    Resolution {},
+  ]
+}
+
+test "a winner that had no rival needs no lead, and nor does a pin" {
+  mention = mercury("a singer in orbit")
+  expect answers(entries(), [Mention { ..mention, kind: "place" }], 5)
+    == [Resolution { id: "planet", evidence: 0.5, cues: [cue("orbit", 0.5, 0)] }]
+  expect answers(entries(), [Mention { ..mention, pin: "element" }], 5)
+    == [Resolution { id: "element" }]
+}
+
+fn beside_venus() -> List<Mention> { [Mention { text: "Mercury" }, Mention { text: "Venus" }] }
+
+test "a lead may come from another mention" {
+  expect answers(entries(), beside_venus(), 0.5) == [
+    Resolution {
+      id: "planet",
+      evidence: 0.5,
+      supporters: [half_from("venus", 1)],
+      runner_up: rival("element", 0),
+    },
+    Resolution { id: "venus", evidence: 0.5, supporters: [half_from("planet", 0)] },
+  ]
+}
+
+fn by_crater(element_has: Evidence) -> Resolution {
+  Resolution {
+    id: "planet",
+    evidence: 1,
+    cues: [cue("crater", 1, 0)],
+    runner_up: rival("element", element_has),
+  }
+}
+
+test "a pin's support for the runner-up narrows the lead" {
+  mentions = [mercury("a crater"), Mention { text: "Copper", pin: "copper" }]
+  copper = Resolution { id: "copper" }
+  expect answers(entries(), mentions, 0.5) == [by_crater(0.5), copper]
+  expect answers(entries(), mentions, 0.75) == [too_close(by_crater(0.5)), copper]
+}
+
+test "support from a winner with too little evidence doesn't narrow the lead" {
+  expect answers(entries(), [mercury("a crater"), Mention { text: "Copper" }], 0.75)
+    == [by_crater(0), Resolution { rejected: "copper" }]
+}
+
+test "only the runner-up is compared, even if an earlier rival has more evidence" {
+  rivals = [
+    Entry { id: "winner", aliases: ["A"], popularity: 10, cues: ["a1", "a2", "a3"] },
+    Entry { id: "second", aliases: ["A"], popularity: 10, cues: ["b1", "b2"] },
+    Entry { id: "obscure", aliases: ["A"], cues: ["c1", "c2", "c3"] },
+  ]
+
+  context = rivals.flat_map(each => each.cues).join(" ")
+  resolution = answers(rivals, [Mention { text: "A", context }], 1)[0]
+  expect resolution.id == "winner" and resolution.evidence == 3
+  expect resolution.runner_up == rival("second", 2)
+}
+
+test "a close call supports nobody, and stays one when it loses the winners that relied on it" {
+  expect answers(entries(), beside_venus(), 0.500001) == [
+    Resolution { rejected: "planet", runner_up: rival("element", 0), is_close_call: true },
+    Resolution { rejected: "venus" },
+  ]
+}
+
+test "a close call lists the supporters that stand without it" {
+  mentions = [Mention { text: "Mercury" }, Mention { text: "Venus", context: "its orbit" }]
+  expect answers(entries(), mentions, 0.75) == [
+    Resolution {
+      rejected: "planet",
+      evidence: 0.5,
+      supporters: [half_from("venus", 1)],
+      runner_up: rival("element", 0),
+      is_close_call: true,
+    },
+    Resolution { id: "venus", evidence: 0.5, cues: [cue("orbit", 0.5, 1)] },
+  ]
+}
+
+// "Mercury" is element by a tie, and these are the meanings of "Lead".
+fn beside_lead(leads: List<Entry>, context: Str, lead: Evidence?) -> Resolution {
+  mentions = [mercury("a crater and a thermometer"), Mention { text: "Lead", context }]
+  answers(entries().first_items(3).list() + leads, mentions, lead)[1]
+}
+
+test "a winner whose lead came from a close call is one too" {
+  leads = [
+    entry("metal", "Lead", ["metals"], [], ["pipe", "solder"]),
+    entry("leash", "Lead", [], [], ["dog"]),
+  ]
+
+  metal = Resolution {
+    id: "metal",
+    evidence: 2,
+    cues: [cue("pipe", 1, 1), cue("solder", 1, 1)],
+    runner_up: rival("leash", 1),
+  }
+
+  expect beside_lead(leads, "dog pipe solder", none).evidence == 2.5
+  expect beside_lead(leads, "dog pipe solder", 1) == metal
+  expect beside_lead(leads, "dog pipe solder", 1.25) == too_close(metal)
+}
+
+test "a close call stays one when its runner-up loses the support of another" {
+  leads = [entry("metal", "Lead", ["metals"], [], []), entry("leash", "Lead", [], [], ["dog"])]
+  leash = Resolution { id: "leash", evidence: 1, cues: [cue("dog", 1, 1)] }
+  expect beside_lead(leads, "dog", 0) == Resolution { ..leash, runner_up: rival("metal", 0.5) }
+  expect beside_lead(leads, "dog", 0.5) == Resolution { ..leash, runner_up: rival("metal", 0) }
+  expect beside_lead(leads, "dog", 0.75)
+    == too_close(Resolution { ..leash, runner_up: rival("metal", 0) })
+}
