@@ -9,7 +9,12 @@ data Pick { at: Size, entry: Entry }
 
 type Model { entries: [Entry], mentions: [Mention] }
 
-pub fn expected(entries: [Entry], mentions: [Mention], required: Evidence) -> List<Resolution> {
+pub fn expected(
+  entries: [Entry],
+  mentions: [Mention],
+  required: Evidence,
+  lead: Evidence? = none,
+) -> List<Resolution> {
   model = Model { entries, mentions }
   var running = List<Pick>(), removed = List<Pick>()
   for at, mention in mentions {
@@ -23,14 +28,26 @@ pub fn expected(entries: [Entry], mentions: [Mention], required: Evidence) -> Li
     removed.push(loser)
   }
 
-  var chosen = copy running
+  var chosen = copy running, close = List<Pick>()
   loop {
     strong = chosen.filter(pick => {
       mentions[pick.at].pin is not none or model.evidence(pick, chosen) >= required
     })
 
-    if strong.size == chosen.size { break }
-    chosen = strong
+    if strong.size < chosen.size {
+      chosen = strong
+      continue
+    }
+
+    least = lead else break
+    narrow = chosen.filter(pick => {
+      rival = runner_up(pick, removed) else return false
+      model.evidence(pick, chosen) - model.evidence(rival, chosen) < least
+    })
+
+    if narrow.is_empty() { break }
+    chosen.retain(pick => not narrow.has(pick))
+    close.extend(narrow)
   }
 
   mentions.map(mention => {
@@ -42,11 +59,15 @@ pub fn expected(entries: [Entry], mentions: [Mention], required: Evidence) -> Li
       evidence: model.evidence(winner, chosen),
       supporters: model.supporters(winner, chosen),
       cues: model.cues(winner),
-      runner_up: removed
-        .last_where(pick => pick.at == winner.at)
+      runner_up: runner_up(winner, removed)
         .map(pick => RunnerUp { id: pick.entry.id, evidence: model.evidence(pick, chosen) }),
+      is_close_call: close.has(winner),
     }
   })
+}
+
+fn runner_up(winner: Pick, removed: [Pick]) -> Pick? {
+  removed.last_where(pick => pick.at == winner.at)
 }
 
 fn is_repeat(a: Mention, b: Mention) -> Bool {

@@ -2,7 +2,12 @@ import meanings { Catalog, Entry, Evidence, Mention, Resolution }
 import random
 import ./model
 
-data Case { entries: List<Entry>, mentions: List<Mention>, required: Evidence }
+data Case {
+  entries: List<Entry>,
+  mentions: List<Mention>,
+  required: Evidence,
+  lead: Evidence? = none,
+}
 
 // There are few names, links and popularities, so that rivals, repeats and ties are common.
 fn random_case(edit rng: random.Rng) -> Case {
@@ -23,8 +28,10 @@ fn random_case(edit rng: random.Rng) -> Case {
 }
 
 fn Case.resolve(self) -> List<Resolution> {
-  meanings.resolve(Catalog.new(@entries), @mentions, @required).map(resolution => resolution.value)
+  meanings.resolve(Catalog.new(@entries), @mentions, @required, @lead).map(each => each.value)
 }
+
+fn Case.expected(self) -> List<Resolution> { model.expected(@entries, @mentions, @required, @lead) }
 
 const kinds: List<Text> = ["", "Place", "place"]
 
@@ -51,17 +58,25 @@ fn with_clues(edit rng: random.Rng, take case: Case) -> Case {
   case
 }
 
+// Requires little evidence, so that there are winners left for the lead to reject.
+fn with_lead(edit rng: random.Rng, case: Case) -> Case {
+  Case {
+    ..case,
+    required: Evidence(0.25) * rng.below(3),
+    lead: Evidence(0.25) * (rng.below(8) - 2),
+  }
+}
+
 // Makes several cases of each generated seed, since most of the rules need a rare combination.
 fn cases(seed: u32) -> List<Case> {
   var rng = random.new(seed)
   plain = List.filled_by(10, _ => random_case(edit rng))
-  plain + plain.map(case => with_clues(edit rng, case))
+  without_leads = plain + plain.map(case => with_clues(edit rng, case))
+  without_leads + without_leads.map(case => with_lead(edit rng, case))
 }
 
 test "the answers are those of the plain model" (seed: u32) {
-  for case in cases(seed) {
-    expect case.resolve() == model.expected(case.entries, case.mentions, case.required)
-  }
+  for case in cases(seed) { expect case.resolve() == case.expected() }
 }
 
 test "a supporter's strength is its relatedness to the winner" (seed: u32) {
@@ -110,6 +125,35 @@ fn Case.winners(self) -> List<Text?> {
   @resolve().map(resolution => resolution.id else resolution.rejected)
 }
 
+test "a required lead changes no winner or runner-up, and resolves nothing new" (seed: u32) {
+  for case in cases(seed).filter(each => each.lead is not none) {
+    before = Case { ..case, lead: none }.resolve()
+    for at, after in case.resolve() {
+      expect (after.id else after.rejected) == (before[at].id else before[at].rejected)
+      expect after.runner_up?.id == before[at].runner_up?.id
+      expect after.id is none or after.id == before[at].id
+    }
+  }
+}
+
+test "a required lead changes answers just if one lacks it, and that one is a close call" (
+  seed: u32,
+) {
+  for case in cases(seed) {
+    lead = case.lead else continue
+    before = Case { ..case, lead: none }.resolve()
+    after = case.resolve()
+    lacking = before.map(each => {
+      each.id is not none
+        and each.runner_up is some(rival)
+        and each.evidence - rival.evidence < lead
+    })
+
+    expect (after != before) == lacking.has(true)
+    for at, is_lacking in lacking { expect after[at].is_close_call or not is_lacking }
+  }
+}
+
 test "mentioning an entry that's already named for certain changes no other winner" (seed: u32) {
   var rng = random.new(seed)
   for case in cases(seed) {
@@ -142,9 +186,11 @@ test "the answers are the model's when entries go by many names" (seed: u32) {
 
     mentions = List.filled_by(10, name => Mention { text: "name {name}" })
     case = Case { entries, mentions, required: 0.25 }
-    expect case.resolve() == model.expected(entries, mentions, case.required)
+    expect case.resolve() == case.expected()
     clued = with_clues(edit rng, case)
-    expect clued.resolve() == model.expected(clued.entries, clued.mentions, clued.required)
+    expect clued.resolve() == clued.expected()
+    led = with_lead(edit rng, clued)
+    expect led.resolve() == led.expected()
   }
 }
 
@@ -206,7 +252,7 @@ test "writing the cues and contexts another way changes no answer" (seed: u32) {
       typeset(edit rng, decorated)
     })
 
-    expect changed.resolve() == model.expected(plain.entries, plain.mentions, plain.required)
+    expect changed.resolve() == plain.expected()
   }
 }
 
@@ -215,14 +261,15 @@ test "any entries and mentions get an answer or a refusal" (case: Case) {
   expect resolutions.size == case.mentions.size
 }
 
-test "the answers are the model's at the limits of popularity and required evidence" (seed: u32) {
+test "the answers are the model's at the limits of popularity, evidence and lead" (seed: u32) {
   var rng = random.new(seed)
   popularities: List<Size> = [0, 1, (1 << 56) - 1, 1 << 56]
   requirements = [Int.min_value(), -1, 1, Int.max_value()].map(units => Evidence.units(units))
   for case in cases(seed) {
     entries =
       case.entries.map(entry => Entry { ..entry, popularity: popularities[entry.popularity] })
-    extreme = Case { ..case, entries, required: requirements[rng.below(4)] }
-    expect extreme.resolve() == model.expected(entries, extreme.mentions, extreme.required)
+    lead = case.lead.map(_ => requirements[rng.below(4)])
+    extreme = Case { ..case, entries, required: requirements[rng.below(4)], lead }
+    expect extreme.resolve() == extreme.expected()
   }
 }
