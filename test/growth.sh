@@ -18,7 +18,7 @@ check() {
 }
 
 status=0
-for document in chain many_rivals shared_rivals many_aliases; do
+for document in chain many_rivals shared_rivals many_aliases close_calls; do
   check documents.stet "$document(size)"
 done
 
@@ -27,4 +27,5 @@ for document in many_contexts many_cues many_names long_cue nested_cues many_mar
 done
 
 for seed in $(seq 40); do check drawn.stet "drawn($seed, size)"; done
+for seed in $(seq 20); do check drawn.stet "drawn($seed, size, 0.75)"; done
 exit $status

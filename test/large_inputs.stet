@@ -36,6 +36,11 @@ fn crowded_chain(size: Size) -> List<Entry> {
     + List.filled_by(50 * size, at => Entry { id: "other {at}", aliases: [], links: ["thing"] })
 }
 
+// Gives each name one more meaning, which has no links.
+fn with_rivals(entries: [Entry]) -> List<Entry> {
+  entries.flat_map(entry => [entry, Entry { id: "rival of {entry.id}", aliases: entry.aliases }])
+}
+
 // These aren't related. Each has a kind, four cues of its own, and one that they all have.
 fn cued(names: Size, rivals: Size) -> List<Entry> {
   List.filled_by(names * rivals, index => {
@@ -68,9 +73,10 @@ fn time(
   names: Size,
   required: Evidence,
   expected: fn(Size) -> Text?,
+  lead: Evidence? = none,
 ) {
   mentions = List.filled_by(10 * names, at => Mention { text: "Name {at % names}" })
-  time_mentions(title, entries, mentions, required, at => expected(at % names))
+  time_mentions(title, entries, mentions, required, at => expected(at % names), lead)
 }
 
 fn time_mentions(
@@ -79,11 +85,12 @@ fn time_mentions(
   mentions: [Mention],
   required: Evidence,
   expected: fn(Size) -> Text?,
+  lead: Evidence? = none,
 ) {
   start = Clock.monotonic()
   catalog = Catalog.new(entries)
   built = Clock.monotonic()
-  resolutions = meanings.resolve(catalog, mentions, required)
+  resolutions = meanings.resolve(catalog, mentions, required, lead)
   resolved = Clock.monotonic()
   for at, resolution in resolutions {
     if resolution.id != expected(at) { fail WrongAnswer { title, mention: at } }
@@ -124,5 +131,15 @@ fn main() {
     2,
     _ => "0 in 1",
   )
+  time(
+    "5,000 related, with a lead",
+    subjects(10_000, 10, ["thing"]),
+    500,
+    0.5,
+    n => "{n} in 0",
+    0.1,
+  )
+  time("100,000 close calls in turn", with_rivals(chain(100_000)), 100_000, 0, _ => none, 1)
+  time("2,000 related close calls in turn", with_rivals(crowded_chain(2000)), 2000, 0, _ => none, 1)
   check_worthless_cue()
 }

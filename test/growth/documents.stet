@@ -58,3 +58,25 @@ pub fn many_aliases(size: Size) -> Bool {
     List.filled_by(size, at => Entry { id: "e{at}", aliases: ["name {at}"], links: ["{at}"] })
   not ids(others + [hub], mention_names(size + 1), 0.5).has(none)
 }
+
+// Each winner needs both of its neighbors and the hub for its lead, so one becomes a close call in
+// each round. Each time, the hub's winner and runner-up lose the same support, and it keeps its
+// lead.
+pub fn close_calls(size: Size) -> Bool {
+  var entries = List<Entry>()
+  for at in 0..size {
+    links: List<Text> = ["{at}", "{at + 1}", "hub {at}", "rival hub {at}"]
+    entries.push(Entry { id: "e{at}", aliases: ["name {at}"], links })
+    entries.push(Entry { id: "rival {at}", aliases: ["name {at}"] })
+  }
+
+  for id in ["hub", "rival hub"] {
+    links = List.filled_by(size, at => "{id} {at}")
+    entries.push(Entry { id, aliases: ["hub"], links, cues: ["{id} cue", "{id} clue"] })
+  }
+
+  var mentions = mention_names(size) + [Mention { text: "hub", context: "hub cue, hub clue" }]
+  mentions[0].pin = "e0"
+  resolutions = meanings.resolve(Catalog.new(entries), mentions, required_lead: 1.5)
+  resolutions[1..size].all(resolution => resolution.is_close_call) and resolutions[size].id == "hub"
+}

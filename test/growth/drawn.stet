@@ -64,7 +64,7 @@ fn Shape.entry(self, name: Size, row: Size) -> Entry {
 }
 
 // Resolves the seed's document, and says whether every mention got an answer.
-pub fn drawn(seed: u32, size: Size) -> Bool {
+pub fn drawn(seed: u32, size: Size, lead: Evidence? = none) -> Bool {
   var rng = random.new(seed)
   shape = draw_shape(edit rng, size)
   var entries =
@@ -83,6 +83,6 @@ pub fn drawn(seed: u32, size: Size) -> Bool {
     :shuffled => rng.shuffle(edit mentions)
   }
 
-  resolutions = meanings.resolve(Catalog.new(entries), mentions, shape.required)
+  resolutions = meanings.resolve(Catalog.new(entries), mentions, shape.required, lead)
   resolutions.all(resolution => (resolution.id else resolution.rejected) is not none)
 }
