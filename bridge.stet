@@ -1,6 +1,7 @@
 // Lemmas that carry what's proved of contests over to mentions, in the terms of rules.stet.
 
 import ./catalog { Catalog, EntryIndex, Evidence }
+import ./close_calls { contenders, fell_short, is_short_in }
 import ./contests { ContestIndex, Mention, is_gathered }
 import ./cues { are_all_sighted, are_listed, is_first_in }
 import ./elimination { Outcome, are_outcomes_of }
@@ -8,7 +9,7 @@ import ./pledges { evidence_for, is_among, is_part_of, share }
 import ./rules {
   could_stand, evidence_from, has_full_evidence, is_candidate, is_fair, is_repeat, is_within,
   may_support, share_from, evidence_from_cues, has_right_cues, is_found_for, points_to_first,
-  winner,
+  has_no_close_call, lacks_lead_in, was_close, winner,
 }
 import ./support { Candidate, Graph, is_running }
 import ./verdicts {
@@ -20,6 +21,7 @@ pub spec data Run {
   graph: Graph,
   mentions: List<Mention>,
   required: Evidence,
+  lead: Evidence?,
   homes: List<ContestIndex>,
   outcomes: List<Outcome>,
   verdicts: List<Resolution>,
@@ -29,8 +31,8 @@ pub spec data Run {
 pub spec fn Run.is_valid(self) -> Bool {
   @has_contests()
     and are_outcomes_of(@outcomes, @graph.contests)
-    and are_verdicts(@graph, @outcomes, @required, @verdicts)
-    and @answers.size == @mentions.size
+    and are_verdicts(@graph, @outcomes, @required, @lead, @verdicts)
+    and @answers.size == @mentions.size <= Size.max_items()
     and every at, answer in @answers { answer.value == @verdicts[@homes[at]] }
 }
 
@@ -284,7 +286,8 @@ proof fn evidence_is_full_at(run: Run, at: Int) {
 pub proof fn groups_are_kept(run: Run) {
   require run.is_valid()
   claim every group: List<Text?> {
-    if could_stand(run.graph.catalog, run.mentions, run.required, run.answers, group) {
+    if could_stand(run.graph.catalog, run.mentions, run.required, run.answers, group)
+        and has_no_close_call(run.answers, group) {
       is_within(group, run.answers.map(each => each.id))
     }
   } by {
@@ -297,23 +300,22 @@ proof fn group_is_kept(run: Run, group: [Text?]) {
   spec catalog = run.graph.catalog
 
   require run.is_valid(), could_stand(catalog, run.mentions, run.required, run.answers, group)
+  require has_no_close_call(run.answers, group)
 
   claim is_within(group, run.answers.map(each => each.id))
 
   entries = run.entries_of(group)
-  ids = run.homes.map(home => if entries.get(home) is some(some(entry)) {
-    catalog.records.get(entry)?.id
-  } else {
-    none
-  })
-
+  ids = run.ids_of(entries)
   prove run.are_same(ids, entries) and is_within(group, ids)
   prove every at, id in group { id is none or run.can_stand_at(at, entries) } by {
     if group[at] is not none { member_stands(run, group, ids, entries, at) }
   }
 
   prove stand_together(run.graph, run.required, entries)
-  prove is_part_of(entries, run.outcomes.map(outcome => outcome.winner))
+  prove is_part_of(
+    entries,
+    contenders(run.outcomes, run.verdicts.map(verdict => verdict.is_close_call)),
+  )
   prove is_part_of(entries, choices_in(run.outcomes, run.verdicts))
 }
 
@@ -368,6 +370,15 @@ spec fn Run.can_stand_at(self, at: Int, entries: [EntryIndex?]) -> Bool {
     and can_stand(@graph, Candidate { contest, entry }, @required, entries)
 }
 
+// The same choices, as ids for the mentions.
+spec fn Run.ids_of(self, entries: [EntryIndex?]) -> [Text?] {
+  @homes.map(home => if entries.get(home) is some(some(entry)) {
+    @graph.catalog.records.get(entry)?.id
+  } else {
+    none
+  })
+}
+
 // The winners of the contests that have a mention in the group.
 spec fn Run.entries_of(self, group: [Text?]) -> [EntryIndex?] {
   range_list(0, @outcomes.size).map(contest => {
@@ -377,4 +388,92 @@ spec fn Run.entries_of(self, group: [Text?]) -> [EntryIndex?] {
 
     if is_in_group { @outcomes.get(contest)?.winner } else { none }
   })
+}
+
+pub proof fn leads_are_kept(run: Run) {
+  require run.is_valid()
+  claim if run.lead is some(lead) {
+    every answer in run.answers {
+      if answer.id is not none and answer.runner_up is some(rival) {
+        answer.evidence.units - rival.evidence.units >= lead.units
+      }
+    }
+  }
+}
+
+pub proof fn close_calls_were_close(run: Run) {
+  require run.is_valid()
+  claim every at, answer in run.answers {
+    if answer.is_close_call {
+      answer.rejected is not none
+        and answer.runner_up is not none
+        and run.lead is some(lead)
+        and was_close(run.graph.catalog, run.mentions, run.required, lead, run.answers, at)
+    }
+  } by {
+    if answer.is_close_call { close_call_was_close(run, at) }
+  }
+}
+
+proof fn close_call_was_close(run: Run, at: Int) {
+  require run.is_valid(), 0 <= at < run.mentions.size, run.answers[at].is_close_call
+  claim run.answers[at].rejected is not none and run.answers[at].runner_up is not none
+  claim run.lead is some(lead)
+    and was_close(run.graph.catalog, run.mentions, run.required, lead, run.answers, at)
+
+  choices = choices_in(run.outcomes, run.verdicts)
+  prove run.lead is not none
+  if run.lead is some(lead) {
+    prove fell_short(run.graph, run.outcomes, run.required, lead, choices, run.homes[at])
+    prove every group: List<EntryIndex?> {
+      if is_part_of(choices, group)
+          and is_short_in(run.graph, run.outcomes, run.required, lead, group, run.homes[at]) {
+        was_close(run.graph.catalog, run.mentions, run.required, lead, run.answers, at)
+      }
+    } by {
+      group_shows_close_call(run, lead, group, at)
+    }
+  }
+}
+
+proof fn group_shows_close_call(run: Run, lead: Evidence, group: [EntryIndex?], at: Int) {
+  spec catalog = run.graph.catalog
+
+  require run.is_valid(), 0 <= at < run.mentions.size
+  require is_part_of(choices_in(run.outcomes, run.verdicts), group)
+  require is_short_in(run.graph, run.outcomes, run.required, lead, group, run.homes[at])
+
+  claim was_close(catalog, run.mentions, run.required, lead, run.answers, at)
+
+  ids = run.ids_of(group)
+  contest = run.homes[at]
+  prove run.are_same(ids, group)
+  group_could_stand(run, ids, group)
+  prove is_within(run.answers.map(each => each.id), ids)
+  if group[contest] is some(entry) and run.outcomes[contest].runner_up is some(rival) {
+    evidence_agrees(run, ids, group, at, Candidate { contest, entry })
+    evidence_agrees(run, ids, group, at, Candidate { contest, entry: rival })
+  }
+
+  prove lacks_lead_in(catalog, run.mentions, lead, run.answers, ids, at)
+}
+
+proof fn group_could_stand(run: Run, ids: [Text?], group: [EntryIndex?]) {
+  spec catalog = run.graph.catalog
+
+  require run.is_valid(), run.are_same(ids, group), stand_together(run.graph, run.required, group)
+  require is_part_of(group, run.outcomes.map(outcome => outcome.winner))
+
+  claim could_stand(catalog, run.mentions, run.required, run.answers, ids)
+
+  prove every at, mention in run.mentions {
+    if ids[at] is some(id) {
+      mention.pin is not none
+        or evidence_from(catalog, run.mentions, ids, id, mention) >= run.required.units
+    }
+  } by {
+    if group[run.homes[at]] is some(entry) {
+      evidence_agrees(run, ids, group, at, Candidate { contest: run.homes[at], entry })
+    }
+  }
 }

@@ -2,9 +2,14 @@
 
 import ./catalog { EntryIndex, Evidence }
 import ./contests { ContestIndex }
-import ./elimination { Outcome }
-import ./scales { Scales }
+import ./elimination { Outcome, are_outcomes_of }
+import ./pledges { evidence_for, evidence_only_falls, is_part_of }
+import ./scales { Scales, are_doubted }
 import ./support { Candidate, Graph }
+import ./verdicts {
+  are_choices, are_rightly_rejected, can_stand, keep_every_group, rejecting_breaks_no_group,
+  rejecting_is_right, stand_together,
+}
 
 // Takes choices that all have the required evidence, and leaves those that also keep the required
 // lead. Returns whether each contest is a close call.
@@ -15,21 +20,88 @@ pub fn reject_close(
   lead: Evidence,
   edit choices: List<EntryIndex?>,
 ) -> List<Bool> {
+  spec winners = outcomes.map(outcome => outcome.winner)
+  proved require are_outcomes_of(outcomes, graph.contests)
+  proved require are_choices(graph, winners, required, choices)
+
+  claim result.size == outcomes.size
+  claim are_choices(graph, contenders(outcomes, result), required, choices)
+  claim every contest, choice in choices {
+    choice is none or not is_short(graph, contest, outcomes[contest], lead, choices)
+  }
+
+  claim every contest, is_close in result {
+    if is_close {
+      fell_short(graph, outcomes, required, lead, choices, contest)
+    }
+  }
+
   var scales = Scales.new(graph, choices)
   var are_close = List.filled(outcomes.size, false)
+  prove contenders(outcomes, are_close) == winners
 
   // An unknown supports nobody, so one round's close calls may cost other winners their leads.
   var doubted = List.filled_by(outcomes.size, contest => ContestIndex(contest))
-  while not doubted.is_empty() {
-    // These are all found before any is rejected, so that their order makes no difference.
-    close = doubted.filter(contest => lacks_lead(scales, contest, outcomes[contest], lead))
-    doubted.clear()
-    for contest in close {
-      are_close[contest] = true
-      doubted.append(scales.reject(contest))
+  loop {
+    invariant identical(scales.graph, graph) and are_close.size == outcomes.size
+    invariant are_choices(graph, contenders(outcomes, are_close), required, scales.choices)
+    invariant every contest, choice in scales.choices {
+      choice is none
+        or doubted.has(contest)
+        or not is_short(graph, contest, outcomes[contest], lead, scales.choices)
     }
 
-    reject_weakened(required, edit scales, edit doubted)
+    invariant every contest, is_close in are_close {
+      if is_close {
+        fell_short(graph, outcomes, required, lead, scales.choices, contest)
+      }
+    }
+
+    decreases scales.choices.count(choice => choice is not none)
+
+    // These are all found before any is rejected, so that their order makes no difference.
+    close = doubted.filter(contest => lacks_lead(scales, contest, outcomes[contest], lead))
+    if close.is_empty() { break }
+
+    spec before = scales.choices
+    spec were_close = are_close
+    doubted = reject_all(close, edit scales)
+    for at, contest in close {
+      invariant are_close.size == were_close.size
+      invariant every other, is_close in are_close {
+        is_close == (were_close[other] or close[..at].has(other))
+      }
+
+      are_close[contest] = true
+    }
+
+    spec left = contenders(outcomes, are_close)
+    proof leaving_out_is_right(
+      graph,
+      contenders(outcomes, were_close),
+      left,
+      required,
+      before,
+      scales.choices,
+    )
+    reject_weakened(proof_only(before), proof_only(left), required, edit scales, edit doubted)
+    prove every contest, is_close in are_close {
+      if is_close {
+        fell_short(graph, outcomes, required, lead, scales.choices, contest)
+      }
+    } by {
+      if is_close {
+        stays_short(graph, outcomes, required, lead, before, scales.choices, contest)
+      }
+    }
+
+    prove every rival: Candidate {
+      evidence_for(graph, rival, scales.choices) <= evidence_for(graph, rival, before)
+    } by {
+      evidence_only_falls(graph, rival, scales.choices, before)
+    }
+
+    proof fewer_are_chosen(scales.choices, before, close[0])
   }
 
   choices = scales.choices
@@ -42,14 +114,175 @@ fn lacks_lead(scales: Scales, contest: ContestIndex, outcome: Outcome, lead: Evi
   scales.evidence(winner) - scales.evidence(rival) < lead
 }
 
+// Returns the contests whose choices these supported.
+fn reject_all(contests: [ContestIndex], edit scales: Scales) -> List<ContestIndex> {
+  claim identical(scales.graph, old scales.graph)
+  claim every contest, choice in scales.choices {
+    choice == if contests.has(contest) { none } else { (old scales.choices)[contest] }
+  }
+
+  claim are_doubted(scales.graph, old scales.choices, scales.choices, result)
+
+  var doubted = List<ContestIndex>()
+  for at, contest in contests {
+    invariant identical(scales.graph, old scales.graph)
+    invariant every other, choice in scales.choices {
+      choice == if contests[..at].has(other) { none } else { (old scales.choices)[other] }
+    }
+
+    invariant are_doubted(scales.graph, old scales.choices, scales.choices, doubted)
+
+    doubted.append(scales.reject(contest))
+  }
+
+  doubted
+}
+
 // Rejects the doubted choices that have too little evidence left, and doubts those they supported.
-fn reject_weakened(required: Evidence, edit scales: Scales, edit doubted: List<ContestIndex>) {
-  var next = 0
+// They all had enough from the choices `before`.
+fn reject_weakened(
+  before: ProofOnly<List<EntryIndex?>>,
+  winners: ProofOnly<List<EntryIndex?>>,
+  required: Evidence,
+  edit scales: Scales,
+  edit doubted: List<ContestIndex>,
+) {
+  spec graph = old scales.graph
+  proved require stand_together(scales.graph, required, before)
+    and is_part_of(scales.choices, before)
+  proved require are_doubted(scales.graph, before, scales.choices, doubted)
+  proved require are_rightly_rejected(scales.graph, winners, required, scales.choices)
+  proved require keep_every_group(scales.graph, winners, required, scales.choices)
+
+  claim identical(scales.graph, graph) and is_part_of(scales.choices, old scales.choices)
+  claim are_choices(graph, winners, required, scales.choices)
+  claim are_doubted(graph, before, scales.choices, doubted)
+
+  var next: Size = 0
   while next < doubted.size {
+    invariant identical(scales.graph, graph) and is_part_of(scales.choices, old scales.choices)
+    invariant are_rightly_rejected(graph, winners, required, scales.choices)
+    invariant keep_every_group(graph, winners, required, scales.choices)
+    invariant are_doubted(graph, before, scales.choices, doubted) and next <= doubted.size
+    invariant every contest, choice in scales.choices {
+      if choice is some(entry) {
+        can_stand(graph, Candidate { contest, entry }, required, scales.choices)
+          or any later in next..doubted.size { doubted[later] == contest }
+      }
+    }
+
+    decreases (scales.choices.count(choice => choice is not none), doubted.size - next)
+
     contest = doubted[next]
     next += 1
     if scales.graph.contests[contest].pin is not none { continue }
     winner = Candidate { contest, entry: scales.choices[contest] else continue }
-    if scales.evidence(winner) < required { doubted.append(scales.reject(contest)) }
+    if scales.evidence(winner) >= required { continue }
+
+    proof rejecting_is_right(graph, winners, required, scales.choices, winner)
+    proof rejecting_breaks_no_group(graph, winners, required, scales.choices, winner)
+    doubted.append(scales.reject(contest))
   }
+}
+
+// The claims are written in terms of these definitions.
+
+// The winners that aren't close calls.
+pub spec fn contenders(outcomes: [Outcome], are_close: [Bool]) -> [EntryIndex?] {
+  range_list(0, outcomes.size).map(contest => {
+    if are_close.get(contest) == true { none } else { outcomes.get(contest)?.winner }
+  })
+}
+
+// Whether these choices give the winner less than that lead over its runner-up.
+pub spec fn is_short(
+  graph: Graph,
+  contest: ContestIndex,
+  outcome: Outcome,
+  lead: Evidence,
+  choices: [EntryIndex?],
+) -> Bool {
+  winner = outcome.winner else return false
+  rival = outcome.runner_up else return false
+  evidence_for(graph, Candidate { contest, entry: winner }, choices)
+      - evidence_for(graph, Candidate { contest, entry: rival }, choices)
+    < lead.units
+}
+
+// Whether the contest's winner lacks the lead in some group of winners that all have the required
+// evidence, and that has both it and these choices.
+pub spec fn fell_short(
+  graph: Graph,
+  outcomes: [Outcome],
+  required: Evidence,
+  lead: Evidence,
+  choices: [EntryIndex?],
+  contest: ContestIndex,
+) -> Bool {
+  opaque
+
+  any group: List<EntryIndex?> {
+    is_part_of(choices, group) and is_short_in(graph, outcomes, required, lead, group, contest)
+  }
+}
+
+pub spec fn is_short_in(
+  graph: Graph,
+  outcomes: [Outcome],
+  required: Evidence,
+  lead: Evidence,
+  group: [EntryIndex?],
+  contest: ContestIndex,
+) -> Bool {
+  is_part_of(group, outcomes.map(outcome => outcome.winner))
+    and stand_together(graph, required, group)
+    and contest < group.size
+    and group[contest] is not none
+    and is_short(graph, contest, outcomes[contest], lead, group)
+}
+
+// Leaving the same contests out of the winners and the choices rejects nothing else needlessly.
+proof fn leaving_out_is_right(
+  graph: Graph,
+  winners: [EntryIndex?],
+  fewer_winners: [EntryIndex?],
+  required: Evidence,
+  choices: [EntryIndex?],
+  fewer: [EntryIndex?],
+) {
+  require are_choices(graph, winners, required, choices), is_part_of(fewer_winners, winners)
+  require fewer.size == choices.size,
+    every contest, choice in fewer {
+      choice == if fewer_winners[contest] is none { none } else { choices[contest] }
+    }
+
+  claim are_rightly_rejected(graph, fewer_winners, required, fewer)
+  claim keep_every_group(graph, fewer_winners, required, fewer)
+
+  prove every winner: Candidate {
+    evidence_for(graph, winner, fewer) <= evidence_for(graph, winner, choices)
+  } by {
+    evidence_only_falls(graph, winner, fewer, choices)
+  }
+}
+
+proof fn stays_short(
+  graph: Graph,
+  outcomes: [Outcome],
+  required: Evidence,
+  lead: Evidence,
+  choices: [EntryIndex?],
+  fewer: [EntryIndex?],
+  contest: ContestIndex,
+) {
+  require is_part_of(fewer, choices)
+  require fell_short(graph, outcomes, required, lead, choices, contest)
+    or is_short_in(graph, outcomes, required, lead, choices, contest)
+  claim fell_short(graph, outcomes, required, lead, fewer, contest)
+}
+
+proof fn fewer_are_chosen(fewer: [EntryIndex?], choices: [EntryIndex?], gone: ContestIndex) {
+  require is_part_of(fewer, choices), gone < fewer.size
+  require fewer[gone] is none, choices[gone] is not none
+  claim fewer.count(choice => choice is not none) < choices.count(choice => choice is not none)
 }

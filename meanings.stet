@@ -14,8 +14,8 @@ import ./contests
 import ./cues
 import ./elimination
 import ./rules {
-  could_stand, has_full_evidence, has_other_candidate, has_right_cues, is_candidate, is_fair,
-  is_repeat, is_within, shows, winner,
+  could_stand, has_full_evidence, has_no_close_call, has_other_candidate, has_right_cues,
+  is_candidate, is_fair, is_repeat, is_within, shows, was_close, winner,
 }
 import ./support
 import ./verdicts
@@ -79,16 +79,38 @@ pub fn resolve(
   }
 
   // A mention with a candidate has either an id or a rejected winner, which has too little
-  // evidence.
+  // evidence or is a close call.
   claim if succeeds {
     every at, mention in mentions {
       if result[at].rejected is some(id) {
         result[at].id is none
           and is_candidate(catalog, id, mention)
-          and result[at].evidence < required_evidence
+          and (result[at].evidence < required_evidence or result[at].is_close_call)
       } else {
         result[at].id is not none
           or (result[at].value == Resolution {} and not has_other_candidate(catalog, mention, none))
+      }
+    }
+  }
+
+  // A mention that resolves, and has a runner-up, leads it by at least what's required.
+  claim if succeeds and required_lead is some(lead) {
+    every resolution in result {
+      if resolution.id is not none and resolution.runner_up is some(rival) {
+        resolution.evidence.units - rival.evidence.units >= lead.units
+      }
+    }
+  }
+
+  // A close call is unknown, and had a rival. It had the required evidence and lacked a lead that
+  // was required, before any more winners were rejected.
+  claim if succeeds {
+    every at, resolution in result {
+      if resolution.is_close_call {
+        resolution.rejected is not none
+          and resolution.runner_up is not none
+          and required_lead is some(lead)
+          and was_close(catalog, mentions, required_evidence, lead, result, at)
       }
     }
   }
@@ -173,17 +195,19 @@ pub fn resolve(
     }
   }
 
-  // Winners that give each other enough evidence all resolve. The other claims would let them all
-  // be unknown, since then none of them would have any evidence.
+  // Winners that give each other enough evidence all resolve, if none is a close call. The other
+  // claims would let them all be unknown, since then none of them would have any evidence.
   claim if succeeds {
     every group: List<Text?> {
-      if could_stand(catalog, mentions, required_evidence, result, group) {
+      if could_stand(catalog, mentions, required_evidence, result, group)
+          and has_no_close_call(result, group) {
         is_within(group, result.map(each => each.id))
       }
     }
   }
 
-  // The winners and runners-up are the ones that `eliminate` finds, whose claims say how.
+  // The winners and runners-up are the ones that `eliminate` finds, whose claims say how. It isn't
+  // told the required evidence or lead.
   claim if succeeds {
     gathered = contests.gather(catalog, mentions)
     sighted = cues.find_cues(catalog, mentions, gathered)
@@ -211,6 +235,7 @@ pub fn resolve(
     graph,
     mentions,
     required: required_evidence,
+    lead: required_lead,
     homes: document.contest_by_mention,
     outcomes,
     verdicts: reported,
@@ -224,5 +249,7 @@ pub fn resolve(
   proof bridge.evidence_is_full(run)
   proof bridge.cues_are_right(run)
   proof bridge.groups_are_kept(run)
+  proof bridge.leads_are_kept(run)
+  proof bridge.close_calls_were_close(run)
   answers
 }

@@ -188,6 +188,47 @@ pub spec fn could_stand(
   }
 }
 
+// Whether none of the group's mentions is a close call.
+pub spec fn has_no_close_call(answers: [Frozen<Resolution>], group: [Text?]) -> Bool {
+  group.size == answers.size
+    and every at, id in group { id is none or not answers[at].is_close_call }
+}
+
+// Whether the winner at this position lacks the lead in some group that could stand, and that has
+// both it and all the final choices.
+pub spec fn was_close(
+  catalog: Catalog,
+  mentions: [Mention],
+  required: Evidence,
+  lead: Evidence,
+  answers: [Frozen<Resolution>],
+  at: Int,
+) -> Bool {
+  opaque
+
+  any group: List<Text?> {
+    could_stand(catalog, mentions, required, answers, group)
+      and is_within(answers.map(each => each.id), group)
+      and lacks_lead_in(catalog, mentions, lead, answers, group, at)
+  }
+}
+
+pub spec fn lacks_lead_in(
+  catalog: Catalog,
+  mentions: [Mention],
+  lead: Evidence,
+  answers: [Frozen<Resolution>],
+  group: [Text?],
+  at: Int,
+) -> Bool {
+  group.get(at) is some(some(id))
+    and answers.get(at)?.runner_up is some(rival)
+    and mentions.get(at) is some(here)
+    and evidence_from(catalog, mentions, group, id, here)
+        - evidence_from(catalog, mentions, group, rival.id, here)
+      < lead.units
+}
+
 // Whether each choice in the group is also one of these.
 pub spec fn is_within(group: [Text?], choices: [Text?]) -> Bool {
   group.size == choices.size and every at, id in group { id is none or id == choices[at] }

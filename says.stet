@@ -123,7 +123,7 @@ pub spec fn total_of(graph: Graph, receiver: Candidate, nominees: [EntryIndex?])
   range_list(0, graph.catalog.records.size).sum(entry => say_of(graph, receiver, nominees, entry))
 }
 
-spec fn say_of(graph: Graph, receiver: Candidate, nominees: [EntryIndex?], entry: Int) -> Int {
+pub spec fn say_of(graph: Graph, receiver: Candidate, nominees: [EntryIndex?], entry: Int) -> Int {
   is_put_forward = 0 <= entry < graph.catalog.records.size and nominees.has(entry)
   if is_put_forward { graph.catalog.shared_worth(receiver.entry, entry) } else { 0 }
 }

@@ -2,8 +2,9 @@
 
 import ./catalog { EntryIndex, Evidence }
 import ./contests { ContestIndex }
-import ./says { Says }
-import ./support { Candidate, CandidateIndex, Graph, Offer }
+import ./pledges { evidence_falls_by_at_most, evidence_for, is_among, share }
+import ./says { Says, say_of, total_of }
+import ./support { Candidate, CandidateIndex, Graph, Offer, support_is_mutual }
 
 // The choices that stand, and the evidence that each candidate has from them and from its cues.
 pub type Scales {
@@ -12,43 +13,235 @@ pub type Scales {
   says: List<Says>,
   indexes: Map<Candidate, CandidateIndex>,
 }
+  claim @choices.size == @graph.contests.size and are_says_of(@graph, @says)
+  claim every each in @says { each.nominees == backers(@graph, @choices, each.receiver) }
+  claim are_candidates(@graph, @choices)
+  claim every candidate, index in @indexes { @graph.candidates.get(index) == candidate }
 
 pub fn Scales.new(graph: Graph, choices: [EntryIndex?]) -> Scales {
-  var says = graph.candidates.map(candidate => Says.new(graph, candidate))
+  proved require choices.size == graph.contests.size and are_candidates(graph, choices)
+  claim identical(result.graph, graph) and result.choices == choices
+
   var indexes = Map<Candidate, CandidateIndex>()
-  for index, candidate in graph.candidates {
-    indexes[candidate] = index
-    if choices[candidate.contest] == candidate.entry { give(graph, index, edit says) }
+  for index, candidate in graph.candidates { indexes[candidate] = index }
+
+  var says = graph.candidates.map(candidate => Says.new(graph, candidate))
+  for contest, choice in choices {
+    invariant are_says_of(graph, says)
+    invariant every each in says {
+      every other, nominee in each.nominees {
+        nominee == if other < contest { backer(graph, choices, other, each.receiver) } else { none }
+      }
+    }
+
+    giver = Candidate { contest, entry: choice else continue }
+    index = indexes[giver]
+    prove graph.candidates[index] == giver
+    give(graph, index, edit says)
   }
 
   Scales { graph, choices, says, indexes }
 }
 
-pub fn Scales.evidence(self, candidate: Candidate) -> Evidence { @says[@indexes[candidate]].total }
+pub fn Scales.evidence(self, candidate: Candidate) -> Evidence {
+  claim result.units == evidence_for(@graph, candidate, @choices)
+
+  index = @indexes[candidate]
+  proof backers_give_evidence(@graph, @choices, @says[index])
+  @says[index].total
+}
 
 // Makes the contest unknown, if it isn't already. Returns the contests whose choices it supported.
 pub fn Scales.reject(edit self, contest: ContestIndex) -> List<ContestIndex> {
+  claim identical(@graph, old @graph) and contest < @choices.size
+  claim @choices == (old @choices).with_item_at(contest, none)
+  claim are_doubted(@graph, old @choices, @choices, result)
+
   entry = @choices[contest] else return []
+  giver = Candidate { contest, entry }
+  index = @indexes[giver]
+  spec before = @choices
   @choices[contest] = none
-  take_back(@graph, @indexes[Candidate { contest, entry }], edit @says)
-    .map(offer => @graph.candidates[offer.from])
-    .filter(receiver => @choices[receiver.contest] == receiver.entry)
-    .map(receiver => receiver.contest)
+  prove every other in @graph.candidates {
+    evidence_for(@graph, other, @choices)
+      >= evidence_for(@graph, other, before) - @graph.strength(giver, other)
+  } by {
+    evidence_falls_by_at_most(@graph, other, giver, before)
+  }
+
+  offers = take_back(@graph, index, edit @says)
+  chosen_among(@graph, @choices, offers)
+}
+
+// Returns the contests whose choices make these offers.
+fn chosen_among(graph: Graph, choices: [EntryIndex?], offers: [Offer]) -> List<ContestIndex> {
+  claim every offer in offers {
+    candidate = graph.candidates[offer.from]
+    if is_among(candidate, choices) { result.has(candidate.contest) }
+  }
+
+  var contests = List<ContestIndex>()
+  for offer in offers {
+    candidate = graph.candidates[offer.from]
+    if choices[candidate.contest] == candidate.entry { contests.push(candidate.contest) }
+  }
+
+  contests
 }
 
 // Support is mutual, so the offers to a giver say what each of the others gets from it.
 fn give(graph: Graph, giver: CandidateIndex, edit says: List<Says>) {
-  for offer in graph.offers_to(graph.candidates[giver]) {
+  proved require are_says_of(graph, says) and giver < graph.candidates.size
+
+  spec chosen = graph.candidates[giver]
+  proved require every each in says { each.nominees[chosen.contest] is none }
+
+  claim are_says_of(graph, says)
+  claim every index, each in says {
+    before = (old says)[index].nominees
+    each.nominees
+      == if graph.strength(chosen, each.receiver) > 0 {
+        before.with_item_at(chosen.contest, chosen.entry)
+      } else {
+        before
+      }
+  }
+
+  offers = offers_from(graph, giver)
+  for at, offer in offers {
+    invariant are_says_of(graph, says)
+    invariant every index, each in says {
+      before = (old says)[index].nominees
+      each.nominees
+        == if any done in 0..at { offers[done].from == index } {
+          before.with_item_at(chosen.contest, chosen.entry)
+        } else {
+          before
+        }
+    }
+
     says[offer.from].add(graph, Offer { from: giver, strength: offer.strength })
   }
 }
 
 // Undoes `give`, and returns the offers to the giver.
 fn take_back(graph: Graph, giver: CandidateIndex, edit says: List<Says>) -> List<Offer> {
-  offers = graph.offers_to(graph.candidates[giver])
-  for offer in offers {
+  proved require are_says_of(graph, says) and giver < graph.candidates.size
+
+  spec chosen = graph.candidates[giver]
+  proved require every each in says {
+    each.nominees[chosen.contest]
+      == if graph.strength(chosen, each.receiver) > 0 { chosen.entry } else { none }
+  }
+
+  claim are_says_of(graph, says) and are_returned(graph, chosen, result)
+  claim every index, each in says {
+    each.nominees == (old says)[index].nominees.with_item_at(chosen.contest, none)
+  }
+
+  offers = offers_from(graph, giver)
+  for at, offer in offers {
+    invariant are_says_of(graph, says)
+    invariant every index, each in says {
+      before = (old says)[index].nominees
+      each.nominees
+        == if any done in 0..at { offers[done].from == index } {
+          before.with_item_at(chosen.contest, none)
+        } else {
+          before
+        }
+    }
+
     says[offer.from].withdraw(graph, Offer { from: giver, strength: offer.strength })
   }
 
   offers
+}
+
+fn offers_from(graph: Graph, giver: CandidateIndex) -> List<Offer> {
+  claim giver < graph.candidates.size and are_returned(graph, graph.candidates[giver], result)
+
+  chosen = graph.candidates[giver]
+  prove every other in graph.candidates {
+    graph.strength(other, chosen) == graph.strength(chosen, other)
+  } by {
+    support_is_mutual(graph, other, chosen)
+  }
+
+  graph.offers_to(chosen)
+}
+
+// The claims are written in terms of these definitions.
+
+spec fn are_candidates(graph: Graph, choices: [EntryIndex?]) -> Bool {
+  every contest, choice in choices {
+    if choice is some(entry) { graph.candidates.has(Candidate { contest, entry }) }
+  }
+}
+
+// Whether each choice that has less evidence than it had before is among the doubted.
+pub spec fn are_doubted(
+  graph: Graph,
+  before: [EntryIndex?],
+  choices: [EntryIndex?],
+  doubted: [ContestIndex],
+) -> Bool {
+  every contest, choice in choices {
+    if choice is some(entry) and not doubted.has(contest) {
+      winner = Candidate { contest, entry }
+      evidence_for(graph, winner, choices) >= evidence_for(graph, winner, before)
+    }
+  }
+}
+
+// Whether there's one offer from each candidate that the giver supports, and it's of that strength.
+spec fn are_returned(graph: Graph, giver: Candidate, offers: [Offer]) -> Bool {
+  offers.all_distinct(offer => offer.from)
+    and (every offer in offers {
+      offer.from < graph.candidates.size
+        and offer.strength > 0
+        and offer.strength.units == graph.strength(giver, graph.candidates[offer.from])
+    })
+    and every index, receiver in graph.candidates {
+      graph.strength(giver, receiver) == 0 or any offer in offers { offer.from == index }
+    }
+}
+
+spec fn are_says_of(graph: Graph, says: [Says]) -> Bool {
+  says.size == graph.candidates.size and every index, each in says {
+    each.receiver == graph.candidates[index] and each.add_up(graph)
+  }
+}
+
+// The contest's choice, if that supports the receiver.
+spec fn backer(
+  graph: Graph,
+  choices: [EntryIndex?],
+  contest: Int,
+  receiver: Candidate,
+) -> EntryIndex? {
+  entry = try try choices.get(contest)
+  if graph.strength(Candidate { contest, entry }, receiver) > 0 { entry } else { none }
+}
+
+spec fn backers(graph: Graph, choices: [EntryIndex?], receiver: Candidate) -> [EntryIndex?] {
+  range_list(0, choices.size).map(contest => backer(graph, choices, contest, receiver))
+}
+
+// The two ways to add up a candidate's support agree.
+proof fn backers_give_evidence(graph: Graph, choices: [EntryIndex?], says: Says) {
+  require choices.size == graph.contests.size, are_candidates(graph, choices)
+  require says.add_up(graph), says.nominees == backers(graph, choices, says.receiver)
+  claim says.total.units == evidence_for(graph, says.receiver, choices)
+
+  prove every giver in graph.candidates {
+    if is_among(giver, choices) and graph.strength(giver, says.receiver) > 0 {
+      says.nominees[giver.contest] == giver.entry
+    }
+  }
+
+  prove every entry in 0..graph.catalog.records.size {
+    say_of(graph, says.receiver, says.nominees, entry)
+      == share(graph, entry, says.receiver, choices)
+  }
 }

@@ -139,6 +139,7 @@ pub fn Graph.offers_to(self, receiver: Candidate) -> List<Offer> {
   }
 
   claim every offer in result { @is_real(offer, receiver) }
+  claim result.all_distinct(offer => offer.from)
   claim every from, giver in @candidates {
     @strength(giver, receiver) == 0 or any offer in result { offer.from == from }
   }
@@ -146,6 +147,8 @@ pub fn Graph.offers_to(self, receiver: Candidate) -> List<Offer> {
   var offers = List<Offer>()
   related = @related_to(receiver.entry)
   for from, strength in related {
+    invariant offers.all_distinct(offer => offer.from)
+    invariant every offer in offers { not _rest.has(offer.from) }
     invariant every done, _ in related {
       _rest.has(done)
         or not @is_allowed(@candidates[done], receiver)

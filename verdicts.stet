@@ -1,7 +1,7 @@
 // Decides which winners have enough evidence and lead, and explains each decision.
 
 import ./catalog { EntryIndex, Evidence }
-import ./close_calls { reject_close }
+import ./close_calls { contenders, fell_short, is_short, reject_close }
 import ./contests { ContestIndex }
 import ./cues { FoundCue, are_listed, list_found }
 import ./elimination { Outcome, are_outcomes_of }
@@ -45,7 +45,7 @@ pub fn judge(
   lead: Evidence?,
 ) -> List<Resolution> {
   proved require are_outcomes_of(outcomes, graph.contests)
-  claim are_verdicts(graph, outcomes, required, result)
+  claim are_verdicts(graph, outcomes, required, lead, result)
 
   winners = outcomes.map(outcome => outcome.winner)
   pledges = List.filled_by(winners.size, contest => {
@@ -64,6 +64,8 @@ pub fn judge(
   })
 
   prove choices_in(outcomes, verdicts) == choices
+  prove verdicts.map(verdict => verdict.is_close_call) == are_close
+  prove lead is not none or contenders(outcomes, are_close) == winners
   verdicts
 }
 
@@ -82,6 +84,7 @@ fn explain(
   }
 
   claim explains(graph, contest, outcome, choices, result)
+  claim result.is_close_call == (is_close_call and outcome.winner is not none)
 
   winner = outcome.winner else return Resolution {}
   id = graph.catalog.records[winner].id
@@ -210,14 +213,39 @@ pub spec fn are_verdicts(
   graph: Graph,
   outcomes: [Outcome],
   required: Evidence,
+  lead: Evidence?,
   verdicts: [Resolution],
 ) -> Bool {
   choices = choices_in(outcomes, verdicts)
+  are_close = verdicts.map(verdict => verdict.is_close_call)
   outcomes.size == graph.contests.size
     and verdicts.size == graph.contests.size
-    and are_choices(graph, outcomes.map(outcome => outcome.winner), required, choices)
+    and are_choices(graph, contenders(outcomes, are_close), required, choices)
+    and heed_lead(graph, outcomes, required, lead, choices, are_close)
     and every index in 0..graph.contests.size {
       explains(graph, index, outcomes[index], choices, verdicts[index])
+    }
+}
+
+// Whether each choice has the required lead, if there is one, and each close call fell short of it.
+pub spec fn heed_lead(
+  graph: Graph,
+  outcomes: [Outcome],
+  required: Evidence,
+  lead: Evidence?,
+  choices: [EntryIndex?],
+  are_close: [Bool],
+) -> Bool {
+  opaque
+
+  least = lead else return not are_close.has(true)
+  choices.size == outcomes.size
+    and are_close.size == outcomes.size
+    and every contest, outcome in outcomes {
+      (choices[contest] is none or not is_short(graph, contest, outcome, least, choices))
+        and if are_close[contest] {
+          fell_short(graph, outcomes, required, least, choices, contest)
+        }
     }
 }
 
@@ -270,7 +298,7 @@ spec fn are_floors(graph: Graph, choices: [EntryIndex?], floors: [Evidence]) -> 
 }
 
 // Whether the choices are the winners, less some that can't stand.
-spec fn are_rightly_rejected(
+pub spec fn are_rightly_rejected(
   graph: Graph,
   winners: [EntryIndex?],
   required: Evidence,
@@ -301,7 +329,7 @@ pub spec fn keep_every_group(
   }
 }
 
-proof fn rejecting_breaks_no_group(
+pub proof fn rejecting_breaks_no_group(
   graph: Graph,
   winners: [EntryIndex?],
   required: Evidence,
@@ -324,7 +352,7 @@ proof fn rejecting_breaks_no_group(
   }
 }
 
-proof fn rejecting_is_right(
+pub proof fn rejecting_is_right(
   graph: Graph,
   winners: [EntryIndex?],
   required: Evidence,
