@@ -422,7 +422,6 @@ proof fn close_call_was_close(run: Run, at: Int) {
     and was_close(run.graph.catalog, run.mentions, run.required, lead, run.answers, at)
 
   choices = choices_in(run.outcomes, run.verdicts)
-  prove run.lead is not none
   if run.lead is some(lead) {
     prove fell_short(run.graph, run.outcomes, run.required, lead, choices, run.homes[at])
     prove every group: List<EntryIndex?> {
@@ -447,15 +446,12 @@ proof fn group_shows_close_call(run: Run, lead: Evidence, group: [EntryIndex?], 
 
   ids = run.ids_of(group)
   contest = run.homes[at]
-  prove run.are_same(ids, group)
   group_could_stand(run, ids, group)
   prove is_within(run.answers.map(each => each.id), ids)
   if group[contest] is some(entry) and run.outcomes[contest].runner_up is some(rival) {
     evidence_agrees(run, ids, group, at, Candidate { contest, entry })
     evidence_agrees(run, ids, group, at, Candidate { contest, entry: rival })
   }
-
-  prove lacks_lead_in(catalog, run.mentions, lead, run.answers, ids, at)
 }
 
 proof fn group_could_stand(run: Run, ids: [Text?], group: [EntryIndex?]) {

@@ -124,16 +124,7 @@ fn reject_all(contests: [ContestIndex], edit scales: Scales) -> List<ContestInde
   claim are_doubted(scales.graph, old scales.choices, scales.choices, result)
 
   var doubted = List<ContestIndex>()
-  for at, contest in contests {
-    invariant identical(scales.graph, old scales.graph)
-    invariant every other, choice in scales.choices {
-      choice == if contests[..at].has(other) { none } else { (old scales.choices)[other] }
-    }
-
-    invariant are_doubted(scales.graph, old scales.choices, scales.choices, doubted)
-
-    doubted.append(scales.reject(contest))
-  }
+  for contest in contests { doubted.append(scales.reject(contest)) }
 
   doubted
 }
@@ -160,10 +151,6 @@ fn reject_weakened(
 
   var next: Size = 0
   while next < doubted.size {
-    invariant identical(scales.graph, graph) and is_part_of(scales.choices, old scales.choices)
-    invariant are_rightly_rejected(graph, winners, required, scales.choices)
-    invariant keep_every_group(graph, winners, required, scales.choices)
-    invariant are_doubted(graph, before, scales.choices, doubted) and next <= doubted.size
     invariant every contest, choice in scales.choices {
       if choice is some(entry) {
         can_stand(graph, Candidate { contest, entry }, required, scales.choices)

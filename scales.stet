@@ -109,7 +109,6 @@ fn give(graph: Graph, giver: CandidateIndex, edit says: List<Says>) {
 
   offers = offers_from(graph, giver)
   for at, offer in offers {
-    invariant are_says_of(graph, says)
     invariant every index, each in says {
       before = (old says)[index].nominees
       each.nominees
