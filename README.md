@@ -1,5 +1,5 @@
 # meanings
-A Stet package that works out what a document's ambiguous names mean, all at once, against a catalog of your own. Mercury is a planet beside Venus and a metal beside Copper, and the words around it can count too. A name with too little evidence stays unknown.
+A Stet package that works out what a document's ambiguous names mean, all at once, against a catalog of your own. Mercury is a planet beside Venus and a metal beside Copper, and the words around it can count too. A name with too little evidence stays unknown, and so can a close call between two meanings.
 
 Add it to your project with `stet add PATH_TO_THIS_FOLDER local/meanings`, and then:
 
@@ -31,7 +31,7 @@ Build a catalog once, and use it for any number of documents. demo/main.stet als
 | Call | What it does |
 |-|-|
 | `Catalog.new(entries)` | Indexes the entries. It fails with `DuplicateId` if two have one id. |
-| `resolve(catalog, mentions, required_evidence = 0.01)` | Returns a resolution for each mention, in order. It fails with `BadPin` if a pin isn't the id of an entry that carries the mention's alias. |
+| `resolve(catalog, mentions, required_evidence = 0.01, required_lead = none)` | Returns a resolution for each mention, in order. It fails with `BadPin` if a pin isn't the id of an entry that carries the mention's alias. |
 | `catalog.relatedness(id, other_id)` | Says how related two entries are, which helps you to choose the required evidence. |
 
 To fix a meaning yourself, pin it: `Mention { text: "Mercury", pin: "planet" }`. A pin needs no evidence, and supports the other mentions like any choice.
@@ -39,11 +39,12 @@ To fix a meaning yourself, pin it: `Mention { text: "Mercury", pin: "planet" }`.
 | A resolution's | Is |
 |-|-|
 | `id` | The entry that the mention means, or none if it's unknown. |
-| `rejected` | The winner, if it had too little evidence. |
+| `rejected` | The winner, if it had too little evidence or lead. |
 | `evidence` | The winner's total from the other choices and from its found cues. |
 | `supporters` | Those choices, the strongest first, each with its `id`, its `strength` and the position of a `mention`. |
 | `cues` | Those cues, the most valuable first, each with its `text`, its `worth` and the position of the first `mention` whose context has it. |
 | `runner_up` | The last rival to be removed, with its `id` and `evidence`, if there was a rival. |
+| `is_close_call` | Whether the winner had the required evidence, but was rejected for too little lead. |
 
 Resolutions are `Frozen`, so that the repeats of a name share one. Read the fields directly, or use `.value` for the whole `Resolution`.
 
@@ -69,18 +70,35 @@ Cues and contexts are read as words, after the spelling rules below. A word is a
 - "crater" isn't found in "craters", so list each plural or other form as a cue of its own.
 - In a script without spaces, such as Chinese, Japanese or Thai, a whole run of letters is one word, so "轨道" isn't found in "水星的轨道". Put spaces between the words of such contexts and cues first.
 
+## Close calls
+A winner's **lead** is its evidence less its runner-up's, and popularity plays no part. Unless you require one, even a tie resolves.
+
+```stet
+for at, resolution in meanings.resolve(catalog, mentions, required_lead: 0.25) {
+  if resolution.is_close_call { Console.print("Look at {mentions[at].text} by hand") }
+}
+```
+A winner with the required evidence, but less than the required lead, is a close call. Its mention is unknown, with the winner as `rejected`, and it still has its evidence, supporters, cues and runner-up. Exactly the required lead is enough, so 0 allows a tie but not a winner that trails, and a negative amount lets it trail by that much. A pin needs no lead, and nor does a winner that had no rival.
+
+- **Only the runner-up is compared.** It's the last rival to be removed, which isn't always the one with the most evidence. A rival that went earlier may end up level with the winner, or ahead of it, and that makes no close call.
+- **A close call supports nobody,** like any unknown. So other winners may be left with too little evidence, or become close calls too. Once you've settled one, pin it and resolve the document again.
+- **Its figures are against the final choices,** and so may not be those that made it a close call. It can show less than the required evidence, if its supporters became unknown too, or a large enough lead, if its runner-up's did. Go by `is_close_call`.
+
 ## How it chooses
 1. **Candidates** are the entries with an alias that matches the mention, less those that its kind rules out. The next section says which spellings match.
 2. **Relatedness** is the total worth of the links that two entries share. A link is worth 1 divided by the number of entries that have it, so "one of the 8 planets" counts for far more than "a person". A link is another entry's id, or any other text as a topic. Every entry has a link to itself, and a link between entries goes both ways.
 3. **Support** for a candidate comes from the other mentions, each of which puts forward the most related candidate that it has left. It's the total of its relatedness to those entries, and an entry counts once, however many names or pins put it forward. Two entries don't support each other if both carry either mention's name, and nor do two unpinned mentions of one name. The worth of the candidate's found cues is added. Popularity then raises support by up to double, and settles ties.
 4. **The least supported candidate is removed,** and its support with it, until each mention has one left.
-5. **A winner below the required evidence becomes unknown,** and stops supporting the others, which may then become unknown too. Popularity isn't evidence. With a required evidence of 0, every mention that has a candidate resolves.
+5. **A winner below the required evidence becomes unknown,** and stops supporting the others, which may then become unknown too. Popularity isn't evidence. With a required evidence of 0 and no required lead, every mention that has a candidate resolves.
+6. **The winners left that lack the required lead become close calls,** all at once, and stop supporting the others. Steps 5 and 6 repeat until neither rejects a winner.
 
 NOTES.md has the finer rules.
 
 Time and memory grow with the number of related pairs among a document's candidates, and with those candidates' links. Indexing a million entries takes under a second, and a document of 2,000 different names with 10 candidates each then takes about 0.1 s. If 5,000 candidates all share a link, it takes about 3 s. It needs 600 MB if they're for 500 names, and 2 GB if they're for 5,000, since each winner lists its supporters. Twice as many would take four times that. So leave out links that nearly every entry has, which are worth almost nothing anyway.
 
 Cues add time in proportion to the contexts' length and the candidates' cues. A name with 5,000 candidates and 20,000 contexts of about 100 words takes about 0.1 s. An entry that fits several of a name's expected kinds is a candidate for each, and every two of those are a related pair. That only shows if a document gives one name thousands of different kinds, and 4,000 take about 1 s.
+
+A required lead also takes time in proportion to the related pairs, however many rounds of close calls there are. A million names that become close calls one after another take about 4 s, where they'd take 2.5 s to resolve without it.
 
 ## Which spellings match
 In aliases, mentions, cues and contexts alike, these make no difference:
@@ -101,8 +119,11 @@ These hold for every catalog and list of mentions, unless the call panics. The c
 - An unpinned mention never resolves to an entry whose kinds leave out the expected one.
 - A pinned mention resolves to its pin. The call fails exactly when some pin can't be kept.
 - A mention with a candidate has either an `id` or a `rejected`, and never both. One with no candidate gets an empty resolution.
-- An unpinned mention that resolves has at least the required evidence, and a rejected winner has less.
-- No winner is rejected needlessly. If each of a group of winners is pinned, or gets the required evidence from its cues and the others in the group, they all resolve.
+- An unpinned mention that resolves has at least the required evidence, and a rejected winner has less, unless it's a close call.
+- No winner is rejected needlessly for its evidence. If each of a group of winners is pinned, or gets the required evidence from its cues and the others in the group, and none is a close call, they all resolve.
+- A mention that resolves, and has a runner-up, leads it by at least the required lead.
+- A close call is unknown and has a runner-up, and there are none unless a lead is required. Its winner lacks that lead in some such group, which has both it and all the final choices. Which group that is, by steps 5 and 6, is only tested.
+- The required lead never changes which candidate wins, or which is the runner-up.
 - `rejected` and `runner_up` carry the mention's alias and fit its kind. The runner-up differs from the winner, and there is one exactly when the winner had a rival.
 - Repeats get the same answer. They have the same name and pin, and the same kind unless they're pinned.
 
@@ -128,8 +149,9 @@ Each of the three calls is also proved to end.
 - **Which spellings count as the same name.** The proofs above compare names by the same function as the code, so they stop there. Every Unicode character is tested for whether it counts as space, an apostrophe, a hyphen or nothing, and for matching its folded and decomposed forms. Random documents are respelled, to test that this changes no answer.
 - **How a cue or a context is read as words.** The proofs use the same functions as the code here too. Every Unicode character that's spelled as itself is tested for whether it separates words, and random cues and contexts are respelled.
 - **That kinds and cues change no answer if no mention has a kind or a context,** which is tested on random documents.
+- **That close calls are found in the order of steps 5 and 6.** So a required lead changes nothing if every answer already has it, and each answer that doesn't becomes a close call. Both are tested on random documents.
 - **That the order of entries and mentions changes no answer,** and nor does adding a copy of a mention. Random documents are shuffled, and are compared with a plain model of the rules, in tests/.
 - **That mentioning an entry again changes no other mention's winner,** if it already has a mention by a name that only it has, and the new one is a pin or another such name. The proof above is about one document's support, and comparing two documents' winners is tested on random ones.
 - That a supporter's position is that of the first mention that gave its support, the order of supporters that tie, and the details in a `BadPin` or a `DuplicateId`.
-- That work grows in proportion to the related pairs, the contexts and the cues. test/growth.sh counts it, on documents of many shapes at two sizes.
+- That work grows in proportion to the related pairs, the contexts and the cues, with or without a required lead. test/growth.sh counts it, on documents of many shapes at two sizes.
 - That calls don't panic, including on the large inputs in test/. The indexes and sums that aren't proved safe are checked at run time.
