@@ -219,6 +219,7 @@ spec fn backer(
   contest: Int,
   receiver: Candidate,
 ) -> EntryIndex? {
+  if not 0 <= contest < graph.contests.size { return none }
   entry = try try choices.get(contest)
   if graph.strength(Candidate { contest, entry }, receiver) > 0 { entry } else { none }
 }
