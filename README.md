@@ -154,4 +154,5 @@ Each of the three calls is also proved to end.
 - **That mentioning an entry again changes no other mention's winner,** if it already has a mention by a name that only it has, and the new one is a pin or another such name. The proof above is about one document's support, and comparing two documents' winners is tested on random ones.
 - That a supporter's position is that of the first mention that gave its support, the order of supporters that tie, and the details in a `BadPin` or a `DuplicateId`.
 - That work grows in proportion to the related pairs, the contexts and the cues, with or without a required lead. test/growth.sh counts it, on documents of many shapes at two sizes.
+- That a program which imports the package can prove its claims again, which slow/importer.sh tries.
 - That calls don't panic, including on the large inputs in test/. The indexes and sums that aren't proved safe are checked at run time.

@@ -65,6 +65,14 @@ pub fn reject_close(
 
     spec before = scales.choices
     spec were_close = are_close
+
+    // This keeps the search short, which matters since importers don't get saved proofs.
+    prove every contest, choice in before {
+      choice is none
+        or close.has(contest)
+        or not is_short(graph, contest, outcomes[contest], lead, before)
+    }
+
     doubted = reject_all(close, edit scales)
     for at, contest in close {
       invariant are_close.size == were_close.size
@@ -95,12 +103,7 @@ pub fn reject_close(
       }
     }
 
-    prove every rival: Candidate {
-      evidence_for(graph, rival, scales.choices) <= evidence_for(graph, rival, before)
-    } by {
-      evidence_only_falls(graph, rival, scales.choices, before)
-    }
-
+    proof leads_hold(graph, outcomes, lead, before, scales.choices, doubted)
     proof fewer_are_chosen(scales.choices, before, close[0])
   }
 
@@ -250,6 +253,36 @@ proof fn leaving_out_is_right(
     evidence_for(graph, winner, fewer) <= evidence_for(graph, winner, choices)
   } by {
     evidence_only_falls(graph, winner, fewer, choices)
+  }
+}
+
+// A winner that has lost no evidence keeps its lead, since its runner-up can't have gained any.
+proof fn leads_hold(
+  graph: Graph,
+  outcomes: [Outcome],
+  lead: Evidence,
+  choices: [EntryIndex?],
+  fewer: [EntryIndex?],
+  doubted: [ContestIndex],
+) {
+  require is_part_of(fewer, choices), are_doubted(graph, choices, fewer, doubted)
+  require outcomes.size == fewer.size,
+    every contest, choice in fewer {
+      choice is none
+        or (choice == outcomes[contest].winner
+          and not is_short(graph, contest, outcomes[contest], lead, choices))
+    }
+
+  claim every contest, choice in fewer {
+    choice is none
+      or doubted.has(contest)
+      or not is_short(graph, contest, outcomes[contest], lead, fewer)
+  }
+
+  prove every rival: Candidate {
+    evidence_for(graph, rival, fewer) <= evidence_for(graph, rival, choices)
+  } by {
+    evidence_only_falls(graph, rival, fewer, choices)
   }
 }
 

@@ -219,11 +219,10 @@ pub fn resolve(
 
   claim terminates
 
-  document = contests.gather(catalog, mentions)
-  sightings = cues.find_cues(catalog, mentions, document)
-  graph = support.Graph.new(catalog, document.contests, sightings)
-  outcomes = elimination.eliminate(graph)
-  judged = verdicts.judge(graph, outcomes, required_evidence, required_lead)
+  (document, judged) = decide(catalog, mentions, required_evidence, required_lead)
+  spec sightings = cues.find_cues(catalog, mentions, document)
+  spec graph = support.Graph.new(catalog, document.contests, sightings)
+  spec outcomes = elimination.eliminate(graph)
   spec reported = judged
 
   // These are moved, since their supporters may be most of the memory that a call uses.
@@ -252,4 +251,20 @@ pub fn resolve(
   proof bridge.leads_are_kept(run)
   proof bridge.close_calls_were_close(run)
   answers
+}
+
+// Returns the document's contests, and a resolution for each. An importer's `stet prove` checks
+// these calls' requirements again, and can't finish that in a function with resolve's claims.
+fn decide(
+  catalog: Catalog,
+  mentions: [Mention],
+  required: Evidence,
+  lead: Evidence?,
+) -> (contests.Document, List<Resolution>) {
+  document = contests.gather(catalog, mentions)
+  sightings = cues.find_cues(catalog, mentions, document)
+  graph = support.Graph.new(catalog, document.contests, sightings)
+  outcomes = elimination.eliminate(graph)
+  judged = verdicts.judge(graph, outcomes, required, lead)
+  (document, judged)
 }
