@@ -112,7 +112,7 @@ In aliases, mentions, cues and contexts alike, these make no difference:
 Accents matter, and in names so does other punctuation, so "OBrien" isn't "O'Brien", and an em dash isn't a hyphen. Spellings that match are one name for every rule, including those on repeats, pins and rivals. Ids, links and kinds are compared exactly.
 
 ## What's proved
-These hold for every catalog and list of mentions, unless the call panics. The claims are on `resolve` in meanings.stet, and rules.stet defines their terms.
+These hold for every catalog and list of mentions, unless the call panics. They take on trust which spellings match and how a text is read as words, since those are only tested. The claims are on `resolve` in meanings.stet, and rules.stet defines their terms.
 
 **The answers**
 - A mention resolves only to an entry that carries its alias.
@@ -121,22 +121,27 @@ These hold for every catalog and list of mentions, unless the call panics. The c
 - A mention with a candidate has either an `id` or a `rejected`, and never both. One with no candidate gets an empty resolution.
 - An unpinned mention that resolves has at least the required evidence, and a rejected winner has less, unless it's a close call.
 - No winner is rejected needlessly for its evidence. If each of a group of winners is pinned, or gets the required evidence from its cues and the others in the group, and none is a close call, they all resolve.
-- A mention that resolves, and has a runner-up, leads it by at least the required lead.
-- A close call is unknown and has a runner-up, and there are none unless a lead is required. Its winner lacks that lead in some such group, which has both it and all the final choices. Which group that is, by steps 5 and 6, is only tested.
-- The required lead never changes which candidate wins, or which is the runner-up.
 - `rejected` and `runner_up` carry the mention's alias and fit its kind. The runner-up differs from the winner, and there is one exactly when the winner had a rival.
 - Repeats get the same answer. They have the same name and pin, and the same kind unless they're pinned.
 
+**The required lead**
+- A mention that resolves, and has a runner-up, leads it by at least the required lead. That doesn't rule out a tie between two readings of the document, since a runner-up gets no evidence from candidates that lost. If "Mercury" and "Venus" fit equally well as planets and as gods, one pair wins the tie, and can lead by all its evidence.
+- The required lead never changes which candidate wins, or which is the runner-up.
+- A close call is unknown and has a runner-up, and there are none unless a lead is required.
+- A close call's winner had the required evidence and lacked the lead, counting the final choices and perhaps some rejected winners. That the right ones are counted, so that no winner is made a close call needlessly, is only tested.
+
 **The evidence**
 - It's the sum of the supporters' strengths and the cues' worths. Each supporter is the entry that another mention resolved to, and its strength is its relatedness to the winner. No entry is listed twice, and the strongest comes first.
-- No supporter is a rival, which is a different entry that shares the name of either mention with the winner. Nor is it from a mention with the same name and pin, whatever its kind.
-- The cues are just those of the winner's that are found, once each, the most valuable first and then by text. Each has its words one after another in the context that it points to, and not in the name. That context is the first to have it among the mention and its repeats. Reading a text as words is only tested.
-- No found cue, and no choice that may give support, is left out of the winner's evidence or the runner-up's.
+- Two different entries never support each other if both carry either mention's name. Nor do two mentions of one name that are both unpinned, or have the same pin, whatever their kinds.
+- A winner can be its own supporter, as when "Copper" and "Cu" are both mentioned, but only if it's the one candidate that the two mentions have in common.
+- The cues are just those of the winner's that are found, once each, the most valuable first and then by text. Each has its words one after another in the context that it points to, and not in the name. That context is the first to have it among the mention and its repeats.
+- No found cue, and no supporter that these rules allow, is left out of the winner's evidence or the runner-up's.
 
 **The removals** (elimination.stet, field.stet, tally.stet and says.stet)
 - Each candidate that's removed had the least support, after popularity, of all that still had a rival. Ties go as NOTES.md says. The winner is the one that's left, and the runner-up is the last rival to go.
-- That support is, at every step, the worth of the candidate's found cues, plus the total of its relatedness to the different entries that the other mentions put forward. Each puts forward the most related candidate that it has left and that may give support, with ties as NOTES.md says. An entry counts once, however many names or pins put it forward. Rivals, in the sense above, add nothing.
-- If one mention calls an entry by a name that only it has, another that can only mean that entry adds nothing to the support of any other mention's candidates. That leaves out the first name with another kind, which has no rivals to remove.
+- That support is, at every step, the worth of the candidate's found cues, plus the total of its relatedness to the different entries that the other mentions put forward. An entry counts once, however many names or pins put it forward.
+- Each mention puts forward the most related candidate that it has left, of those that the rules on evidence allow as supporters. Ties go as NOTES.md says.
+- Once a mention calls an entry by a name that only it has, a second mention that can only mean that entry adds no support to the candidates of any other name.
 
 **The catalog** (catalog.stet, links.stet and contests.stet)
 - `Catalog.new` fails exactly when two entries have one id. It keeps just the aliases, popularities, kinds, cues and links that it was given, along with each entry's link to itself and the other end of each link between entries. An entry's cues with the same words are one cue, and one with no words is dropped.
