@@ -37,3 +37,43 @@ These all follow the rules as they're written. Each was seen, and could hurt a u
 7. **Should punctuation count in cues?** The cue "C++" is found in "Rust forms faster at 30 °C", and resolves "Rust" to the language with 1.0. "solar system" is found across a full stop.
 8. **Should direction marks be ignored?** "Mercury" followed by an unseen U+200E, as text copied from a web page may have, gets no candidate, and pinning it fails the call.
 9. **Is the cost of one common link acceptable?** README.md warns of it. 1,000 names with 10 candidates each, all linked to "person", took 6.7 s and 2.2 GB. A lone "John" with 40,000 such candidates took 20 s, though rivals can't support each other.
+
+## 2027-01-09, second review, at 8cef3db
+No answer that breaks a rule was found, and no panic. There's one small bug, in time, and more gaps for the owner. Questions 10 and 11 matter most. The code hasn't changed since the review above, so its bug is still open.
+
+### What was tried
+All of it went through built programs that import the package.
+- 20,000 random documents, each changed in one way and compared with itself. No answer changed when a document was shuffled into an unrelated one, was given twice, or had its popularities scaled up to 2^56. Rule 9 held, and another found cue never cost a winner its place. Other changes led to questions 10 and 12.
+- 24,000 random documents in JavaScript, in Wasm, in a development build, and on several cores sharing one catalog. Every field matched the ordinary build's.
+- Every assigned character of Unicode 14, and 200,000 odd strings, as aliases, cues and contexts, against Python's Unicode tables. All matched.
+- Long contexts in six scripts, names of a million awkward characters, and small documents against a million entries. Each took under a second.
+- A catalog whose links are skewed as an encyclopedia's are, which is in questions 14 and 15.
+
+### Bug: a few kinds for one name can take minutes, where README.md says it takes thousands
+**Input:** 5,000 entries have the alias "John" and list no kinds. The document mentions only "John", once with each of k kinds. A tagger with 18 labels could do that over a long book, but it takes both a very common name and a catalog without kinds.
+
+**Right answer:** README.md says that an entry's being a candidate for several kinds "only shows if a document gives one name thousands of different kinds, and 4,000 take about 1 s". Nothing here can support anything, since all the mentions are of one name. So each of these should take a few seconds at most.
+
+**What it did:**
+
+| The entries | k | `resolve` |
+|-|-|-|
+| All link to "person" | 1 | 0.24 s |
+| | 4 | 5.6 s |
+| | 18 | 168 s |
+| Have no links | 1 | 0.001 s |
+| | 100 | 1.3 s and 400 MB |
+| | 400 | 24 s and 5.4 GB |
+
+README.md's warning about a common link bears on the first three rows, but not on the others.
+
+### For the owner to decide
+These all follow the rules as they're written. Each was seen, and could hurt a user.
+
+10. **Should "Mercury" between "Venus" and "Copper" be a close call?** It isn't. In the ticket's catalog, with those three mentions and a required lead of 0.5, it resolves to element, with 0.5 against planet's 0, and "Venus" is unknown. The two meanings fit exactly as well, and the ids chose. "Venus" is rejected because the planet lost, and so no longer counts for it. Unlike question 1, this needs only one ambiguous name. With a required evidence of 0 it's a close call, at 0.5 each, so asking for more evidence can turn a close call into an answer. Raising it by 0.3 resolved something new in 580 of 12,040 random documents that had a lead.
+11. **Should a longer name outweigh a mention's own context?** An entry supports itself by the worth of all its links, so the entry with the most links tends to win, by a wide lead. A city has the alias "Manchester" and the cues "mayor" and "rain". A club has the aliases "Manchester" and "Manchester United", and three topics of its own. "Manchester", with both cues in its context, is the city. If "Manchester United" is mentioned too, it's the club, with 4.0 against 2.0, though the city is twice as popular. Likewise, beside "Bill Clinton" and "Hillary Clinton", "Clinton" is Bill if he has three topics and she has none, even with her cue in its context. This is question 6 without any pin.
+12. **Should giving the right kind ever make an answer wrong?** It can, though README.md says that a kind isn't evidence. A city is a place, with the alias "Lincoln" and the cue "Nebraska". A president, who's a person, and a ship, with no kinds and two topics, both have the aliases "Lincoln" and "Abraham Lincoln". The mentions are "Lincoln", with the context "Lincoln, Nebraska", and "Abraham Lincoln". They're the city and unknown. Give the first the kind "place", and both resolve to the ship, with 3.0, even with a required lead of 0.5. The kind left the ship as their one common candidate.
+13. **Should a mention with no kind learn from one that has a kind?** A tagger may label only some of a name's mentions. In the ticket's catalog, take "Mercury" with the context "a crater", a bare "Mercury", and "Copper". Both are planet. Give the first the kind "place", and the second resolves to element, even with a required lead of 0.5.
+14. **Is the default required evidence enough for a densely linked catalog?** Take 300,000 entries, 10 for each name, each with 20 random links to other entries, where entry i is picked in proportion to 1 / (i + 10). In 20 documents of 50 names drawn at random, 888 of the 1,000 mentions resolved, on links shared by chance. With a required evidence of 0.1 it was 177, and with a required lead of 0.1 it was 88.
+15. **Is the time on such a catalog acceptable?** On that one, documents of 500, 1,000 and 2,000 different names took 2.7 s, 14 s and 72 s, and the last used about 5 GB. README.md gives 0.1 s for 2,000 names with as many candidates. Its advice is to leave out links that nearly every entry has, but the most common here belongs to 18% of them. The cost is from 62 million related pairs, so it's roughly as rule 7 allows. Dropping the links to the 186 entries that over 1% have brought it to 7 s.
+16. **Should these characters be read as they are in cues?** A subscript digit isn't part of a word, so the cue "CO₂" is found in "Carbon & Co.", and "H2O" isn't found in "H₂O". Persian's zero-width non-joiner splits a word, so "می" (wine) is found in "می‌خواهم" (I want). Thai text that marks its words with zero-width spaces is read as one word, so its cues aren't found.
