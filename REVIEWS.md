@@ -43,9 +43,9 @@ No answer that breaks a rule was found, and no panic. There's one small bug, in 
 
 ### What was tried
 All of it went through built programs that import the package.
-- 20,000 random documents, each changed in one way and compared with itself. No answer changed when a document was shuffled into an unrelated one, was given twice, or had its popularities scaled up to 2^56. Rule 9 held, and another found cue never cost a winner its place. Other changes led to questions 10 and 12.
+- 20,000 random documents, each changed in one way and compared with itself. No answer changed when a document was shuffled into an unrelated one, was given twice, or had its popularities scaled up to 2^56. Rule 9 held, and another found cue never cost a winner its place. Other changes led to questions 10, 12 and 17.
 - 24,000 random documents in JavaScript, in Wasm, in a development build, and on several cores sharing one catalog. Every field matched the ordinary build's.
-- Every assigned character of Unicode 14, and 200,000 odd strings, as aliases, cues and contexts, against Python's Unicode tables. All matched.
+- Every character of Unicode 14 but the private ones, and 200,000 odd strings, as aliases, cues and contexts, against Python's Unicode tables. All matched.
 - Long contexts in six scripts, names of a million awkward characters, and small documents against a million entries. Each took under a second.
 - A catalog whose links are skewed as an encyclopedia's are, which is in questions 14 and 15.
 
@@ -77,3 +77,4 @@ These all follow the rules as they're written. Each was seen, and could hurt a u
 14. **Is the default required evidence enough for a densely linked catalog?** Take 300,000 entries, 10 for each name, each with 20 random links to other entries, where entry i is picked in proportion to 1 / (i + 10). In 20 documents of 50 names drawn at random, 888 of the 1,000 mentions resolved, on links shared by chance. With a required evidence of 0.1 it was 177, and with a required lead of 0.1 it was 88.
 15. **Is the time on such a catalog acceptable?** On that one, documents of 500, 1,000 and 2,000 different names took 2.7 s, 14 s and 72 s, and the last used about 5 GB. README.md gives 0.1 s for 2,000 names with as many candidates. Its advice is to leave out links that nearly every entry has, but the most common here belongs to 18% of them. The cost is from 62 million related pairs, so it's roughly as rule 7 allows. Dropping the links to the 186 entries that over 1% have brought it to 7 s.
 16. **Should these characters be read as they are in cues?** A subscript digit isn't part of a word, so the cue "CO₂" is found in "Carbon & Co.", and "H2O" isn't found in "H₂O". Persian's zero-width non-joiner splits a word, so "می" (wine) is found in "می‌خواهم" (I want). Thai text that marks its words with zero-width spaces is read as one word, so its cues aren't found.
+17. **Should confirming an answer change the others?** Pinning a mention to the entry that it had already resolved to moved another mention from one entry to a different one in 615 of 17,820 random documents. A user who pins answers as they check them may not look again at the rest.
