@@ -189,3 +189,60 @@ test "a close call stays one when its runner-up loses the support of another" {
   expect beside_lead(leads, "dog", 0.75)
     == too_close(Resolution { ..leash, runner_up: rival("metal", 0) })
 }
+
+fn between_venus_and_copper(context: Text?) -> List<Mention> {
+  [Mention { text: "Venus" }, Mention { text: "Mercury", context }, Mention { text: "Copper" }]
+}
+
+test "an exact tie is a close call, even if the runner-up's supporter falls with it" {
+  mentions = between_venus_and_copper(none)
+  expect answers(entries(), mentions, each(0.5, 0.000001)) == [
+    Resolution { rejected: "venus" },
+    Resolution { rejected: "element", runner_up: rival("planet", 0), is_close_call: true },
+    Resolution { rejected: "copper" },
+  ]
+
+  expect answers(entries(), mentions, each(none, 0)).map(each => each.id else "?")
+    == ["?", "element", "copper"]
+}
+
+test "found cues count in the lead when the runner-up is removed, and just enough will do" {
+  mentions = between_venus_and_copper("in orbit")
+  planet = Resolution { cues: [cue("orbit", 0.5, 1)], runner_up: rival("element", 0) }
+  expect answers(entries(), mentions, 0.5) == [
+    Resolution { id: "venus", evidence: 0.5, supporters: [half_from("planet", 1)] },
+    Resolution { ..planet, id: "planet", evidence: 1, supporters: [half_from("venus", 0)] },
+    Resolution { rejected: "copper" },
+  ]
+
+  expect answers(entries(), mentions, 0.500001) == [
+    Resolution { rejected: "venus" },
+    Resolution { ..planet, rejected: "planet", evidence: 0.5, is_close_call: true },
+    Resolution { rejected: "copper" },
+  ]
+}
+
+test "popularity is no part of the lead when the runner-up is removed" {
+  var popular = entries()
+  popular[0].popularity = 10
+  expect answers(popular, between_venus_and_copper(none), 0.000001)[1]
+    == Resolution { rejected: "planet", runner_up: rival("element", 0), is_close_call: true }
+}
+
+test "of two readings that tie, the mention that's decided first is a close call" {
+  readings = [
+    entry("planet", "Mercury", ["planets"], [], []),
+    entry("venus", "Venus", ["planets"], [], []),
+    entry("god", "Mercury", ["gods"], [], []),
+    entry("goddess", "Venus", ["gods"], [], []),
+  ]
+
+  expect answers(readings, beside_venus(), 0.5) == [
+    Resolution { rejected: "god", runner_up: rival("planet", 0) },
+    Resolution { rejected: "goddess", runner_up: rival("venus", 0), is_close_call: true },
+  ]
+
+  pinned = [Mention { text: "Mercury" }, Mention { text: "Venus", pin: "venus" }]
+  planet = answers(readings, pinned, 0.5)[0]
+  expect planet.id == "planet" and planet.evidence == 0.5
+}
