@@ -7,6 +7,9 @@ import meanings { Entry, Evidence, FoundCue, Mention, Resolution, RunnerUp, Supp
 // An entry as a meaning of the mention at this position.
 data Pick { at: Size, entry: Entry }
 
+// A pick that lost, and the picks that were running just before.
+data Removal { loser: Pick, running: List<Pick> }
+
 type Model { entries: [Entry], mentions: [Mention] }
 
 pub fn expected(
@@ -16,18 +19,7 @@ pub fn expected(
   lead: Evidence? = none,
 ) -> List<Resolution> {
   model = Model { entries, mentions }
-  var running = List<Pick>(), removed = List<Pick>()
-  for at, mention in mentions {
-    if mentions.find_where(other => is_repeat(other, mention)) == at {
-      running.extend(model.candidates(at).map(entry => Pick { at, entry }))
-    }
-  }
-
-  while model.weakest(running) is some(loser) {
-    running.retain(pick => pick != loser)
-    removed.push(loser)
-  }
-
+  (running, removed) = model.eliminate()
   var chosen = copy running, close = List<Pick>()
   loop {
     strong = chosen.filter(pick => {
@@ -43,6 +35,7 @@ pub fn expected(
     narrow = chosen.filter(pick => {
       rival = runner_up(pick, removed) else return false
       model.evidence(pick, chosen) - model.evidence(rival, chosen) < least
+        or (model.lead_at_removal(pick, removed) is some(had) and had < least)
     })
 
     if narrow.is_empty() { break }
@@ -66,8 +59,40 @@ pub fn expected(
   })
 }
 
-fn runner_up(winner: Pick, removed: [Pick]) -> Pick? {
-  removed.last_where(pick => pick.at == winner.at)
+// For each mention, the lead that its winner had when its runner-up was removed.
+pub fn leads_at_removal(entries: [Entry], mentions: [Mention]) -> List<Evidence?> {
+  model = Model { entries, mentions }
+  (running, removed) = model.eliminate()
+  mentions.map(mention => {
+    winner = try running.first_where(pick => is_repeat(mentions[pick.at], mention))
+    model.lead_at_removal(winner, removed)
+  })
+}
+
+// Returns the winners, and the removals in order.
+fn Model.eliminate(self) -> (List<Pick>, List<Removal>) {
+  var running = List<Pick>(), removed = List<Removal>()
+  for at, mention in @mentions {
+    if @mentions.find_where(other => is_repeat(other, mention)) == at {
+      running.extend(@candidates(at).map(entry => Pick { at, entry }))
+    }
+  }
+
+  while @weakest(running) is some(loser) {
+    removed.push(Removal { loser, running })
+    running.retain(pick => pick != loser)
+  }
+
+  (running, removed)
+}
+
+fn runner_up(winner: Pick, removed: [Removal]) -> Pick? {
+  removed.last_where(removal => removal.loser.at == winner.at)?.loser
+}
+
+fn Model.lead_at_removal(self, winner: Pick, removed: [Removal]) -> Evidence? {
+  last = try removed.last_where(removal => removal.loser.at == winner.at)
+  @support(winner, last.running) - @support(last.loser, last.running)
 }
 
 fn is_repeat(a: Mention, b: Mention) -> Bool {
@@ -141,14 +166,17 @@ fn Model.cues(self, pick: Pick) -> List<FoundCue> {
   found.sorted_by(cue => (-cue.worth, cue.text))
 }
 
-fn Model.score(self, pick: Pick, running: [Pick]) -> Evidence {
+fn Model.support(self, pick: Pick, running: [Pick]) -> Evidence {
   var entries = List<Entry>()
   for at in 0..@mentions.size {
     if @put_forward(at, pick, running) is some(entry) { entries.push_unique(entry) }
   }
 
-  support =
-    entries.sum(entry => @relatedness(entry, pick.entry)) + @cues(pick).sum(cue => cue.worth)
+  entries.sum(entry => @relatedness(entry, pick.entry)) + @cues(pick).sum(cue => cue.worth)
+}
+
+fn Model.score(self, pick: Pick, running: [Pick]) -> Evidence {
+  support = @support(pick, running)
   most = @candidates(pick.at).map(entry => entry.popularity).max() else panic("it's a candidate")
   support * if most == 0 { 2000 } else { 1000 + Int(1000 * i128(pick.entry.popularity) / most) }
 }

@@ -143,14 +143,44 @@ test "a required lead changes answers just if one lacks it, and that one is a cl
     lead = case.lead else continue
     before = Case { ..case, lead: none }.resolve()
     after = case.resolve()
-    lacking = before.map(each => {
-      each.id is not none
-        and each.runner_up is some(rival)
-        and each.evidence - rival.evidence < lead
+    earlier_leads = model.leads_at_removal(case.entries, case.mentions)
+    lacking = List.filled_by(before.size, at => {
+      before[at].id is not none
+        and before[at].runner_up is some(rival)
+        and earlier_leads[at] is some(earlier)
+        and min(earlier, before[at].evidence - rival.evidence) < lead
     })
 
     expect (after != before) == lacking.has(true)
     for at, is_lacking in lacking { expect after[at].is_close_call or not is_lacking }
+  }
+}
+
+// One name has two meanings, and the others have one each.
+fn two_meanings(edit rng: random.Rng) -> Case {
+  entries = List.filled_by(3 + rng.below(5), index => Entry {
+    id: "e{index}",
+    aliases: ["name {max(index, 1)}"],
+    popularity: rng.below(2),
+    links: List.filled_by(rng.below(3), _ => "topic {rng.below(4)}"),
+    cues: [random_words(edit rng, 1)],
+  })
+
+  mentions = entries[1..].map(entry => Mention {
+    text: entry.aliases[0],
+    context: random_words(edit rng, 1),
+  })
+
+  Case { entries, mentions, required: Evidence(0.25) * rng.below(3), lead: 0.000001 }
+}
+
+test "with any lead required, ids never decide which of two meanings I get" (seed: u32) {
+  var rng = random.new(seed)
+  for _ in 0..20 {
+    case = two_meanings(edit rng)
+    var renamed = copy case
+    renamed.entries[0].id = "last"
+    expect renamed.resolve()[0].id == case.resolve()[0].id.map(id => id.replace("e0", "last"))
   }
 }
 
