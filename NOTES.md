@@ -1,8 +1,7 @@
 # Notes
 
 ## Open questions about the spec
-- **Should a close call still support other mentions?** Here it doesn't, since it's unknown and rule 5 allows only choices as supporters. So a required lead can also cost answers that had no rival. In the ticket's case 6 with a lead of 0.75, "Mercury" is a close call, and "Venus" is then unknown for too little evidence.
-- **Is a winner still a close call if its figures change afterward?** Here it is, and it shows its figures against the final choices, as rule 5 requires. So a close call may show less than the required evidence: that "Mercury" shows 0, having lost "Venus". Otherwise both answers would vanish with nothing to pick out. It may also show the required lead, if its runner-up's support became unknown with it or after it. Taking it back can't always work, since it may then take the lead from a winner that it relies on.
+None.
 
 ## Rules that must always hold
 1. A mention resolves only to an entry that carries its alias.
@@ -17,7 +16,7 @@
 10. Swapping a spelling for one that matches it, in the catalog or the document, changes no answer.
 11. An unpinned mention never resolves to an entry whose kinds leave out the one that I expected.
 12. With no expected kinds and no contexts, the entries' kinds and cues change no answer.
-13. A mention that resolves, and has a runner-up, leads it by at least what I required.
+13. A mention that resolves had the required lead over any runner-up, both when that was removed and at the end.
 14. The required lead never changes which candidate wins, or which is the runner-up.
 15. If I give no required lead, only the required evidence rejects a winner, and none is a close call.
 
@@ -36,8 +35,11 @@
 - Popularity isn't evidence, so a document with one unpinned mention resolves only by its cues, or if no evidence is required.
 - A removal is never undone, so a runner-up never replaces a winner that has too little evidence or lead.
 - The runner-up's evidence is measured against the final choices, and may be more than the winner's.
-- Leads are compared only once every winner with too little evidence is unknown, so support from one of those makes no close call.
-- All the winners that then have too little lead become close calls together. Those left with too little evidence become unknown next, and aren't close calls. Then leads are compared again, until none is too small.
+- The lead when a runner-up is removed counts all the support at that step, even from candidates that go on to lose or to be rejected.
+- Leads are compared only once every winner with too little evidence is unknown, so none of those is a close call, or counts in a lead at the end.
+- All the winners that then have too little lead, or had too little when their runners-up were removed, become close calls together. Those left with too little evidence become unknown next, and aren't close calls. Then leads are compared again, until none is too small.
+- A close call supports nobody, so a required lead can also cost answers that had no rival.
+- A close call stays one if its figures change, and shows those against the final choices.
 - A link's worth is rounded down to millionths, so one that more than a million entries have is worth nothing. So is a cue's, and such a cue is still listed if it's found.
 - Cues and contexts are read as words, after the spelling rules for names. A word is a run of letters and decimal digits, each with its combining marks. Anything else separates words, including a mark that follows no letter or digit.
 - Cues with the same words are one cue, and one with no words is ignored. It's worth 1 divided by the number of entries in the whole catalog that list it.

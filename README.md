@@ -71,7 +71,7 @@ Cues and contexts are read as words, after the spelling rules below. A word is a
 - In a script without spaces, such as Chinese, Japanese or Thai, a whole run of letters is one word, so "轨道" isn't found in "水星的轨道". Put spaces between the words of such contexts and cues first.
 
 ## Close calls
-A winner's **lead** is its evidence less its runner-up's, and popularity plays no part. Unless you require one, even a tie resolves.
+A winner's **lead** over its runner-up is measured twice, and the smaller figure counts. At the step when the runner-up is removed, it's the winner's support less the runner-up's. At the end, it's the winner's evidence less the runner-up's. Found cues count in both, and popularity in neither. Unless you require a lead, even a tie resolves.
 
 ```stet
 for at, resolution in meanings.resolve(catalog, mentions, required_lead: 0.25) {
@@ -80,9 +80,9 @@ for at, resolution in meanings.resolve(catalog, mentions, required_lead: 0.25) {
 ```
 A winner with the required evidence, but less than the required lead, is a close call. Its mention is unknown, with the winner as `rejected`, and it still has its evidence, supporters, cues and runner-up. Exactly the required lead is enough, so 0 allows a tie but not a winner that trails, and a negative amount lets it trail by that much. A pin needs no lead, and nor does a winner that had no rival.
 
-- **Only the runner-up is compared.** It's the last rival to be removed, which isn't always the one with the most evidence. A rival that went earlier may end up level with the winner, or ahead of it, and that makes no close call.
+- **Only the runner-up is compared.** It's the last rival to be removed, which isn't always the one with the most evidence. So ties with earlier rivals can still go unflagged, as can an earlier rival that ends up ahead of the winner.
 - **A close call supports nobody,** like any unknown. So other winners may be left with too little evidence, or become close calls too. Once you've settled one, pin it and resolve the document again.
-- **Its figures are against the final choices,** and so may not be those that made it a close call. It can show less than the required evidence, if its supporters became unknown too, or a large enough lead, if its runner-up's did. Go by `is_close_call`.
+- **Its figures are against the final choices,** and so may not be those that made it a close call. It can show less than the required evidence, if its supporters became unknown too, or a large enough lead, if its runner-up's lost or became unknown. Go by `is_close_call`.
 
 ## How it chooses
 1. **Candidates** are the entries with an alias that matches the mention, less those that its kind rules out. The next section says which spellings match.
@@ -125,10 +125,10 @@ These hold for every catalog and list of mentions, unless the call panics. They 
 - Repeats get the same answer. They have the same name and pin, and the same kind unless they're pinned.
 
 **The required lead**
-- A mention that resolves, and has a runner-up, leads it by at least the required lead. That doesn't rule out a tie between two readings of the document, since a runner-up gets no evidence from candidates that lost. If "Mercury" and "Venus" fit equally well as planets and as gods, one pair wins the tie, and can lead by all its evidence.
+- A mention that resolves had the required lead over any runner-up, both when that was removed and at the end.
 - The required lead never changes which candidate wins, or which is the runner-up.
 - A close call is unknown and has a runner-up, and there are none unless a lead is required.
-- A close call's winner had the required evidence and lacked the lead, counting the final choices and perhaps some rejected winners. That the right ones are counted, so that no winner is made a close call needlessly, is only tested.
+- A close call's winner had the required evidence, counting the final choices and perhaps some rejected winners. It lacked the lead by that same count, or when its runner-up was removed. That the right ones are counted, so that no winner is made a close call needlessly, is only tested.
 
 **The evidence**
 - It's the sum of the supporters' strengths and the cues' worths. Each supporter is the entry that another mention resolved to, and its strength is its relatedness to the winner. No entry is listed twice, and the strongest comes first.
@@ -138,7 +138,7 @@ These hold for every catalog and list of mentions, unless the call panics. They 
 - No found cue, and no supporter that these rules allow, is left out of the winner's evidence or the runner-up's.
 
 **The removals** (elimination.stet, field.stet, tally.stet and says.stet)
-- Each candidate that's removed had the least support, after popularity, of all that still had a rival. Ties go as NOTES.md says. The winner is the one that's left, and the runner-up is the last rival to go.
+- Each candidate that's removed had the least support, after popularity, of all that still had a rival. Ties go as NOTES.md says. The winner is the one that's left, and the runner-up is the last rival to go. The lead at that step is the winner's support less the runner-up's.
 - That support is, at every step, the worth of the candidate's found cues, plus the total of its relatedness to the different entries that the other mentions put forward. An entry counts once, however many names or pins put it forward.
 - Each mention puts forward the most related candidate that it has left, of those that the rules on evidence allow as supporters. Ties go as NOTES.md says.
 - Once a mention calls an entry by a name that only it has, a second mention that can only mean that entry adds no support to the candidates of any other name.
@@ -155,6 +155,7 @@ Each of the three calls is also proved to end.
 - **How a cue or a context is read as words.** The proofs use the same functions as the code here too. Every Unicode character that's spelled as itself is tested for whether it separates words, and random cues and contexts are respelled.
 - **That kinds and cues change no answer if no mention has a kind or a context,** which is tested on random documents.
 - **That close calls are found in the order of steps 5 and 6.** So a required lead changes nothing if every answer already has it, and each answer that doesn't becomes a close call. Both are tested on random documents.
+- **That ids never settle a tie if a lead above 0 is required,** where a document's one ambiguous name has two meanings. This is tested on random documents.
 - **That the order of entries and mentions changes no answer,** and nor does adding a copy of a mention. Random documents are shuffled, and are compared with a plain model of the rules, in tests/.
 - **That mentioning an entry again changes no other mention's winner,** if it already has a mention by a name that only it has, and the new one is a pin or another such name. The proof above is about one document's support, and comparing two documents' winners is tested on random ones.
 - That a supporter's position is that of the first mention that gave its support, the order of supporters that tie, and the details in a `BadPin` or a `DuplicateId`.

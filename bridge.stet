@@ -399,6 +399,20 @@ pub proof fn leads_are_kept(run: Run) {
       }
     }
   }
+
+  claim if run.lead is some(lead) {
+    every at, home in run.homes {
+      if run.answers[at].id is not none and run.answers[at].runner_up is not none {
+        run.outcomes[home].lead_at_removal >= lead
+      }
+    }
+  }
+}
+
+spec fn Run.was_close(self, lead: Evidence, at: Int) -> Bool {
+  @homes.get(at) is some(home)
+    and @outcomes.get(home) is some(outcome)
+    and was_close(@graph.catalog, @mentions, @required, lead, @answers, at, outcome.lead_at_removal)
 }
 
 pub proof fn close_calls_were_close(run: Run) {
@@ -408,7 +422,7 @@ pub proof fn close_calls_were_close(run: Run) {
       answer.rejected is not none
         and answer.runner_up is not none
         and run.lead is some(lead)
-        and was_close(run.graph.catalog, run.mentions, run.required, lead, run.answers, at)
+        and run.was_close(lead, at)
     }
   } by {
     if answer.is_close_call { close_call_was_close(run, at) }
@@ -418,8 +432,7 @@ pub proof fn close_calls_were_close(run: Run) {
 proof fn close_call_was_close(run: Run, at: Int) {
   require run.is_valid(), 0 <= at < run.mentions.size, run.answers[at].is_close_call
   claim run.answers[at].rejected is not none and run.answers[at].runner_up is not none
-  claim run.lead is some(lead)
-    and was_close(run.graph.catalog, run.mentions, run.required, lead, run.answers, at)
+  claim run.lead is some(lead) and run.was_close(lead, at)
 
   choices = choices_in(run.outcomes, run.verdicts)
   if run.lead is some(lead) {
@@ -427,7 +440,7 @@ proof fn close_call_was_close(run: Run, at: Int) {
     prove every group: List<EntryIndex?> {
       if is_part_of(choices, group)
           and is_short_in(run.graph, run.outcomes, run.required, lead, group, run.homes[at]) {
-        was_close(run.graph.catalog, run.mentions, run.required, lead, run.answers, at)
+        run.was_close(lead, at)
       }
     } by {
       group_shows_close_call(run, lead, group, at)
@@ -436,13 +449,11 @@ proof fn close_call_was_close(run: Run, at: Int) {
 }
 
 proof fn group_shows_close_call(run: Run, lead: Evidence, group: [EntryIndex?], at: Int) {
-  spec catalog = run.graph.catalog
-
   require run.is_valid(), 0 <= at < run.mentions.size
   require is_part_of(choices_in(run.outcomes, run.verdicts), group)
   require is_short_in(run.graph, run.outcomes, run.required, lead, group, run.homes[at])
 
-  claim was_close(catalog, run.mentions, run.required, lead, run.answers, at)
+  claim run.was_close(lead, at)
 
   ids = run.ids_of(group)
   contest = run.homes[at]

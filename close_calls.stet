@@ -114,7 +114,9 @@ pub fn reject_close(
 fn lacks_lead(scales: Scales, contest: ContestIndex, outcome: Outcome, lead: Evidence) -> Bool {
   winner = Candidate { contest, entry: scales.choices[contest] else return false }
   rival = Candidate { contest, entry: outcome.runner_up else return false }
-  scales.evidence(winner) - scales.evidence(rival) < lead
+
+  // The final choices alone can hide a tie, since a runner-up's supporters may have fallen with it.
+  outcome.lead_at_removal < lead or scales.evidence(winner) - scales.evidence(rival) < lead
 }
 
 // Returns the contests whose choices these supported.
@@ -184,7 +186,8 @@ pub spec fn contenders(outcomes: [Outcome], are_close: [Bool]) -> [EntryIndex?] 
   })
 }
 
-// Whether these choices give the winner less than that lead over its runner-up.
+// Whether the winner had less than that lead when its runner-up was removed, or has less from these
+// choices.
 pub spec fn is_short(
   graph: Graph,
   contest: ContestIndex,
@@ -194,9 +197,10 @@ pub spec fn is_short(
 ) -> Bool {
   winner = outcome.winner else return false
   rival = outcome.runner_up else return false
-  evidence_for(graph, Candidate { contest, entry: winner }, choices)
-      - evidence_for(graph, Candidate { contest, entry: rival }, choices)
-    < lead.units
+  outcome.lead_at_removal < lead
+    or evidence_for(graph, Candidate { contest, entry: winner }, choices)
+        - evidence_for(graph, Candidate { contest, entry: rival }, choices)
+      < lead.units
 }
 
 // Whether the contest's winner lacks the lead in some group of winners that all have the required

@@ -16,7 +16,8 @@ fn is_weaker(a: Standing, b: Standing) -> Bool {
 pub type Field {
   pub readonly tally: Tally,
   boosts: List<Size>,
-  // How many candidates each contest has left.
+  // Each contest's candidates, and how many of them it has left.
+  lineups: List<List<CandidateIndex>>,
   remaining: List<Size>,
   // A candidate gets a new standing whenever its support changes, and its stale ones stay here.
   queue: Heap<Standing>,
@@ -26,6 +27,7 @@ pub type Field {
     @boosts[index] == exact_boost(@tally.graph, candidate)
   }
 
+  claim are_lineups(@tally.graph, @lineups, @tally.graph.candidates.size)
   claim @remaining.size == @tally.graph.contests.size
   claim every contest, count in @remaining {
     count == count_left(@tally.graph, @tally.is_removed, contest, @tally.graph.candidates.size)
@@ -43,13 +45,15 @@ pub fn Field.new(graph: Graph) -> Field {
 
   tally = Tally.new(graph)
   boosts = graph.candidates.map(candidate => boost(graph, candidate))
+  var lineups = List.filled(graph.contests.size, List<CandidateIndex>())
   var remaining = List.filled(graph.contests.size, Size(0))
   for index, candidate in graph.candidates {
-    invariant remaining.size == graph.contests.size
+    invariant are_lineups(graph, lineups, index) and remaining.size == graph.contests.size
     invariant every contest, count in remaining {
       count == count_left(graph, tally.is_removed, contest, index)
     }
 
+    lineups[candidate.contest].push(index)
     remaining[candidate.contest] += 1
   }
 
@@ -60,7 +64,7 @@ pub fn Field.new(graph: Graph) -> Field {
     tally.says,
     boosts,
   )
-  Field { tally, boosts, remaining, queue }
+  Field { tally, boosts, lineups, remaining, queue }
 }
 
 const base_boost = 1000
@@ -123,6 +127,19 @@ pub fn Field.find_weakest(edit self) -> CandidateIndex? {
   none
 }
 
+// If the loser has just one rival left, returns that rival's support less its own.
+pub fn Field.lead_over(self, loser: CandidateIndex) -> Evidence? {
+  proved require is_left(@tally.is_removed, loser)
+  claim is_lead_over(@tally.graph, @tally.is_removed, loser, result?.units)
+
+  contest = @tally.graph.candidates[loser].contest
+  proof two_are_left(@tally.graph, @tally.is_removed, loser)
+  if @remaining[contest] != 2 { return none }
+  winner =
+    try @lineups[contest].first_where(index => index != loser and not @tally.is_removed[index])
+  @tally.says[winner].total - @tally.says[loser].total
+}
+
 pub fn Field.remove(edit self, loser: CandidateIndex) {
   proved require is_left(@tally.is_removed, loser)
   claim identical(@tally.graph, old @tally.graph)
@@ -157,6 +174,30 @@ pub spec fn is_contested(graph: Graph, is_removed: [Bool], index: Int) -> Bool {
     }
 }
 
+// Whether this is the lead that the loser's last rival has over it, if it has just one left.
+pub spec fn is_lead_over(graph: Graph, is_removed: [Bool], loser: Int, lead: Int?) -> Bool {
+  opaque
+
+  every index, winner in graph.candidates {
+    if are_last_two(graph, is_removed, index, loser) {
+      lead
+        == support_for(graph, is_removed, winner)
+          - support_for(graph, is_removed, graph.candidates[loser])
+    }
+  }
+}
+
+// Whether these two are all that one contest has left.
+pub spec fn are_last_two(graph: Graph, is_removed: [Bool], one: Int, other: Int) -> Bool {
+  one != other
+    and 0 <= one < graph.candidates.size
+    and 0 <= other < graph.candidates.size
+    and every index, candidate in graph.candidates {
+      (is_left(is_removed, index) and candidate.contest == graph.candidates[other].contest)
+        == (index == one or index == other)
+    }
+}
+
 spec fn score(graph: Graph, is_removed: [Bool], candidate: Candidate) -> Int {
   support_for(graph, is_removed, candidate) * exact_boost(graph, candidate)
 }
@@ -170,6 +211,17 @@ spec fn exact_boost(graph: Graph, candidate: Candidate) -> Int {
 
 spec fn popularity(graph: Graph, entry: EntryIndex) -> Int {
   graph.catalog.records.get(entry)?.popularity else 0
+}
+
+// Whether each contest's lineup has just its own of the first `size` candidates.
+spec fn are_lineups(graph: Graph, lineups: [List<CandidateIndex>], size: Int) -> Bool {
+  lineups.size == graph.contests.size
+    and (every contest, lineup in lineups {
+      every index in lineup { graph.candidates.get(index)?.contest == contest }
+    })
+    and every index, candidate in graph.candidates {
+      index >= size or any each in lineups[candidate.contest] { each == index }
+    }
 }
 
 // How many of the first `size` candidates are left in the contest.
@@ -199,6 +251,24 @@ proof fn rivals_are_counted(graph: Graph, is_removed: [Bool], index: Int) {
     at => is_left(is_removed, at) and graph.candidates.get(at)?.contest == contest,
     at => at != index and is_left(is_removed, at) and graph.candidates.get(at)?.contest == contest,
   )
+}
+
+proof fn two_are_left(graph: Graph, is_removed: [Bool], loser: CandidateIndex) {
+  require is_removed.size == graph.candidates.size, is_left(is_removed, loser)
+
+  spec contest = graph.candidates[loser].contest
+  claim every index in 0..graph.candidates.size {
+    if are_last_two(graph, is_removed, index, loser) {
+      count_left(graph, is_removed, contest, graph.candidates.size) == 2
+    }
+  } by {
+    if are_last_two(graph, is_removed, index, loser) {
+      fewer = is_removed.with_item_at(loser, true)
+      one_fewer_is_left(graph, is_removed, loser)
+      one_fewer_is_left(graph, fewer, index)
+      prove count_left(graph, fewer.with_item_at(index, true), contest, graph.candidates.size) == 0
+    }
+  }
 }
 
 proof fn one_fewer_is_left(graph: Graph, is_removed: [Bool], loser: CandidateIndex) {

@@ -38,8 +38,8 @@ pub type RunnerUp = verdicts.RunnerUp
 pub const default_required_evidence: Evidence = 0.01
 
 // Returns a resolution for each mention, in the same order. They're frozen so that the repeats of a
-// name can share one. If a lead is required, a winner whose evidence is less than that much above
-// its runner-up's is a close call, and stays unknown.
+// name can share one. If a lead is required, a winner that's less than that much ahead of its
+// runner-up, either when that's removed or at the end, is a close call, and stays unknown.
 pub fn resolve(
   catalog: Catalog,
   mentions: [Mention],
@@ -102,15 +102,39 @@ pub fn resolve(
     }
   }
 
+  // It also had that lead when its runner-up was removed. The claims on `eliminate` say how that's
+  // measured.
+  claim if succeeds and required_lead is some(lead) {
+    gathered = contests.gather(catalog, mentions)
+    sighted = cues.find_cues(catalog, mentions, gathered)
+    found = elimination.eliminate(support.Graph.new(catalog, gathered.contests, sighted))
+    every at, contest in gathered.contest_by_mention {
+      if result[at].id is not none and result[at].runner_up is not none {
+        found[contest].lead_at_removal >= lead
+      }
+    }
+  }
+
   // A close call is unknown, and had a rival. It had the required evidence and lacked a lead that
   // was required, before any more winners were rejected.
   claim if succeeds {
-    every at, resolution in result {
-      if resolution.is_close_call {
-        resolution.rejected is not none
-          and resolution.runner_up is not none
+    gathered = contests.gather(catalog, mentions)
+    sighted = cues.find_cues(catalog, mentions, gathered)
+    found = elimination.eliminate(support.Graph.new(catalog, gathered.contests, sighted))
+    every at, contest in gathered.contest_by_mention {
+      if result[at].is_close_call {
+        result[at].rejected is not none
+          and result[at].runner_up is not none
           and required_lead is some(lead)
-          and was_close(catalog, mentions, required_evidence, lead, result, at)
+          and was_close(
+            catalog,
+            mentions,
+            required_evidence,
+            lead,
+            result,
+            at,
+            found[contest].lead_at_removal,
+          )
       }
     }
   }

@@ -194,8 +194,9 @@ pub spec fn has_no_close_call(answers: [Frozen<Resolution>], group: [Text?]) -> 
     and every at, id in group { id is none or not answers[at].is_close_call }
 }
 
-// Whether the winner at this position lacks the lead in some group that could stand, and that has
-// both it and all the final choices.
+// Whether some group that could stand has both the winner at this position and all the final
+// choices, and the winner lacks the lead in that group, or lacked it when its runner-up was
+// removed.
 pub spec fn was_close(
   catalog: Catalog,
   mentions: [Mention],
@@ -203,13 +204,14 @@ pub spec fn was_close(
   lead: Evidence,
   answers: [Frozen<Resolution>],
   at: Int,
+  lead_at_removal: Evidence,
 ) -> Bool {
   opaque
 
   any group: List<Text?> {
     could_stand(catalog, mentions, required, answers, group)
       and is_within(answers.map(each => each.id), group)
-      and lacks_lead_in(catalog, mentions, lead, answers, group, at)
+      and lacks_lead_in(catalog, mentions, lead, answers, group, at, lead_at_removal)
   }
 }
 
@@ -220,13 +222,15 @@ pub spec fn lacks_lead_in(
   answers: [Frozen<Resolution>],
   group: [Text?],
   at: Int,
+  lead_at_removal: Evidence,
 ) -> Bool {
   group.get(at) is some(some(id))
     and answers.get(at)?.runner_up is some(rival)
     and mentions.get(at) is some(here)
-    and evidence_from(catalog, mentions, group, id, here)
-        - evidence_from(catalog, mentions, group, rival.id, here)
-      < lead.units
+    and (lead_at_removal < lead
+      or evidence_from(catalog, mentions, group, id, here)
+          - evidence_from(catalog, mentions, group, rival.id, here)
+        < lead.units)
 }
 
 // Whether each choice in the group is also one of these.

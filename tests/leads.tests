@@ -118,8 +118,23 @@ test "a pin's support for the runner-up narrows the lead" {
   expect answers(entries(), mentions, 0.75) == [too_close(by_crater(0.5)), copper]
 }
 
-test "support from a winner with too little evidence doesn't narrow the lead" {
-  expect answers(entries(), [mercury("a crater"), Mention { text: "Copper" }], 0.75)
+test "support from a winner with too little evidence counts when the runner-up is removed" {
+  mentions = [mercury("a crater"), Mention { text: "Copper" }]
+  copper = Resolution { rejected: "copper" }
+  expect answers(entries(), mentions, 0.5) == [by_crater(0), copper]
+  expect answers(entries(), mentions, 0.75) == [too_close(by_crater(0)), copper]
+}
+
+test "support from a winner with too little evidence doesn't narrow the lead at the end" {
+  // The probe outlasts the element, so the planet leads by 1.5 when that's removed.
+  messengers = [
+    entry("probe", "Messenger", ["planet"], [], []),
+    entry("app", "Messenger", [], [], ["chat", "phone"]),
+  ]
+
+  messenger = Mention { text: "Messenger", context: "chat by phone" }
+  mentions = [mercury("a crater"), Mention { text: "Copper" }, messenger]
+  expect answers(entries() + messengers, mentions, 0.75)[..2]
     == [by_crater(0), Resolution { rejected: "copper" }]
 }
 
