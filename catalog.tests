@@ -39,7 +39,9 @@ test "any Unicode white space counts as space, in a mention or in an alias" {
 
 const apostrophes = "'\u{2bc}\u{2018}\u{2019}"
 const hyphens = "-\u{2010}\u{2011}\u{2013}"
-const invisibles = "\u{ad}\u{200b}\u{2060}\u{feff}"
+
+const invisibles = "\u{ad}\u{61c}\u{200b}\u{200e}\u{200f}\u{202a}\u{202b}\u{202c}\u{202d}\u{202e}"
+  + "\u{2060}\u{2066}\u{2067}\u{2068}\u{2069}\u{feff}"
 
 fn every_character() -> List<Char> {
   List.filled_by(0x110000, code => Char.of(u32(code))).filter_map(character => character)
@@ -75,6 +77,21 @@ test "every character matches its folded and decomposed forms, even with invisib
 test "an invisible character changes no name, wherever it's put" (before: Text, after: Text) {
   invisible = each(invisibles.char_list())
   expect normalize("{before}{invisible}{after}") == normalize(before + after)
+}
+
+test "no character that Unicode says controls direction changes a name or a cue" (
+  before: Text,
+  after: Text,
+) {
+  ranges = unicode.property_ranges("Bidi_Control") else panic("Unicode has that property")
+  expect not ranges.is_empty()
+  for range in ranges.chunks(2) {
+    for code in range[0]..=range[1] {
+      mark = Char.of(u32(code)) else panic("it's a character")
+      expect normalize("{before}{mark}{after}") == normalize(before + after)
+      expect wording("{before}{mark}{after}") == wording(before + after)
+    }
+  }
 }
 
 test "an invisible character doesn't move an accent from a Greek letter to its iota subscript" {

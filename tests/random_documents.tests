@@ -232,7 +232,10 @@ const spellings: List<List<Text>> = [
   ["é", "É", "e\u{301}", "E\u{ad}\u{301}"],
 ]
 
-const invisibles: List<Text> = ["\u{ad}", "\u{200b}", "\u{2060}", "\u{feff}"]
+const direction_marks = "\u{61c}\u{200e}\u{200f}\u{202a}\u{202b}\u{202c}\u{202d}\u{202e}"
+  + "\u{2066}\u{2067}\u{2068}\u{2069}"
+
+const invisibles = ("\u{ad}\u{200b}\u{2060}\u{feff}" + direction_marks).char_list()
 
 // Adds the same ending to any name, and writes the whole in one of the ways that match.
 fn respell(edit rng: random.Rng, name: Str) -> Text { typeset(edit rng, "{name} d'é-x ") }
@@ -240,7 +243,7 @@ fn respell(edit rng: random.Rng, name: Str) -> Text { typeset(edit rng, "{name} 
 fn typeset(edit rng: random.Rng, text: Str) -> Text {
   var written = ""
   for character in text.chars {
-    if rng.below(8) == 0 { written.add(invisibles[rng.below(invisibles.size)]) }
+    if rng.below(8) == 0 { written.push_char(invisibles[rng.below(invisibles.size)]) }
     part = "{character}"
     ways = spellings.first_where(ways => ways[0] == part) else [part]
     written.add(ways[rng.below(ways.size)])
