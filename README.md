@@ -108,6 +108,7 @@ In aliases, mentions, cues and contexts alike, these make no difference:
 - **The kind of apostrophe.** The curly ones (U+2018 and U+2019) and U+02BC count as the straight one.
 - **The kind of hyphen.** U+2010, the non-breaking hyphen (U+2011) and the en dash (U+2013) count as the plain one.
 - **Four invisible characters:** the soft hyphen (U+00AD), the zero-width space (U+200B), the word joiner (U+2060) and the byte order mark (U+FEFF). They're ignored, and don't separate words.
+- **Direction marks,** which text copied from a web page may have: U+061C, U+200E, U+200F, U+202A to U+202E and U+2066 to U+2069. They're ignored in the same way.
 
 Accents matter, and in names so does other punctuation, so "OBrien" isn't "O'Brien", and an em dash isn't a hyphen. Spellings that match are one name for every rule, including those on repeats, pins and rivals. Ids, links and kinds are compared exactly.
 

@@ -78,7 +78,8 @@ internal fn normalize(alias: Str) -> Text {
   unicode.words(key).join(" ")
 }
 
-// Makes apostrophes and hyphens plain, and drops the invisible characters that guide line breaks.
+// Makes apostrophes and hyphens plain, and drops the invisible characters that guide line breaks or
+// the direction of writing.
 fn untypeset(text: Str) -> Text {
   var plain = ""
   for character in text.chars {
@@ -86,6 +87,7 @@ fn untypeset(text: Str) -> Text {
       '\u{2018}' | '\u{2019}' | '\u{2bc}' => plain.push('\'')
       '\u{2010}' | '\u{2011}' | '\u{2013}' => plain.push('-')
       '\u{ad}' | '\u{200b}' | '\u{2060}' | '\u{feff}' => {}
+      '\u{61c}' | '\u{200e}' | '\u{200f}' | '\u{202a}'..='\u{202e}' | '\u{2066}'..='\u{2069}' => {}
       else => plain.push_char(character)
     }
   }
