@@ -15,7 +15,7 @@ import ./cues
 import ./elimination
 import ./rules {
   could_stand, has_full_evidence, has_no_close_call, has_other_candidate, has_right_cues,
-  is_candidate, is_fair, is_repeat, is_within, shows, was_close, winner,
+  is_against_cues, is_candidate, is_fair, is_repeat, is_within, shows, was_close, winner,
 }
 import ./support
 import ./verdicts
@@ -209,6 +209,19 @@ pub fn resolve(
   claim if succeeds {
     every at, resolution in result {
       every supporter in resolution.supporters { is_fair(catalog, mentions, result, at, supporter) }
+    }
+  }
+
+  // An entry never supports itself against the cues of either mention.
+  claim if succeeds {
+    every at, resolution in result {
+      every supporter in resolution.supporters {
+        if supporter.id == winner(resolution.value) {
+          not is_against_cues(catalog, mentions, supporter.id, mentions[at])
+            and supporter.mention < mentions.size
+            and not is_against_cues(catalog, mentions, supporter.id, mentions[supporter.mention])
+        }
+      }
     }
   }
 

@@ -95,6 +95,22 @@ pub spec fn evidence_from_cues(
     .sum(cue => if is_found_for(mentions, here, cue) { catalog.exact_cue_worth(cue) } else { 0 })
 }
 
+// Whether the entry is one of the mention's candidates, and another's found cues total more.
+pub spec fn is_against_cues(
+  catalog: Catalog,
+  mentions: [Mention],
+  id: Text,
+  here: Mention,
+) -> Bool {
+  opaque
+
+  is_candidate(catalog, id, here) and any record in catalog.records {
+    is_candidate(catalog, record.id, here)
+      and evidence_from_cues(catalog, mentions, record.id, here)
+        > evidence_from_cues(catalog, mentions, id, here)
+  }
+}
+
 // Whether the cue is found in the context of this mention, or of one of its repeats.
 pub spec fn is_found_for(mentions: [Mention], here: Mention, cue: Text) -> Bool {
   any there in mentions { is_repeat(here, there) and is_found(cue, there) }

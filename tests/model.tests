@@ -129,11 +129,17 @@ fn Model.may_support(self, giver: Pick, receiver: Pick) -> Bool {
     false
   } else if giver.entry == receiver.entry {
     @candidates(giver.at).count(entry => @candidates(receiver.at).has(entry)) == 1
+      and not @is_against_cues(giver)
+      and not @is_against_cues(receiver)
   } else {
     not [giver.at, receiver.at].any(at => {
       giver.entry.aliases.has(@mentions[at].text) and receiver.entry.aliases.has(@mentions[at].text)
     })
   }
+}
+
+fn Model.is_against_cues(self, pick: Pick) -> Bool {
+  @candidates(pick.at).any(entry => @from_cues(Pick { at: pick.at, entry }) > @from_cues(pick))
 }
 
 fn Model.strength(self, giver: Pick, receiver: Pick) -> Evidence {
@@ -166,13 +172,15 @@ fn Model.cues(self, pick: Pick) -> List<FoundCue> {
   found.sorted_by(cue => (-cue.worth, cue.text))
 }
 
+fn Model.from_cues(self, pick: Pick) -> Evidence { @cues(pick).sum(cue => cue.worth) }
+
 fn Model.support(self, pick: Pick, running: [Pick]) -> Evidence {
   var entries = List<Entry>()
   for at in 0..@mentions.size {
     if @put_forward(at, pick, running) is some(entry) { entries.push_unique(entry) }
   }
 
-  entries.sum(entry => @relatedness(entry, pick.entry)) + @cues(pick).sum(cue => cue.worth)
+  entries.sum(entry => @relatedness(entry, pick.entry)) + @from_cues(pick)
 }
 
 fn Model.score(self, pick: Pick, running: [Pick]) -> Evidence {
@@ -202,5 +210,5 @@ fn Model.supporters(self, pick: Pick, chosen: [Pick]) -> List<Supporter> {
 }
 
 fn Model.evidence(self, pick: Pick, chosen: [Pick]) -> Evidence {
-  @supporters(pick, chosen).sum(supporter => supporter.strength) + @cues(pick).sum(cue => cue.worth)
+  @supporters(pick, chosen).sum(supporter => supporter.strength) + @from_cues(pick)
 }
