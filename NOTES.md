@@ -19,6 +19,7 @@ None.
 13. A mention that resolves had the required lead over any runner-up, both when that was removed and at the end.
 14. The required lead never changes which candidate wins, or which is the runner-up.
 15. If I give no required lead, only the required evidence rejects a winner, and none is a close call.
+16. An entry never supports itself against a mention's cues.
 
 ## Other rules
 - Mentions with the same name, pin and kind are repeats, and get the same answer. Giving no kind differs from giving any, even a blank one. To give one name two meanings in a document, give them different kinds, or pin them.
@@ -26,6 +27,7 @@ None.
 - A pinned mention's kind is ignored, so mentions with the same name and pin are repeats whatever their kinds.
 - A pin to an entry that doesn't carry the mention's alias fails the call, which says which mention it was.
 - An entry supports itself from another mention only if it's the one candidate that the two have in common. That support is the worth of all its links, so "Copper" and "Cu" resolve with nothing else in the document. Two mentions of one name give each other nothing, unless just one of them is pinned.
+- An entry doesn't support itself across two mentions, in either direction, if at either of them another candidate's found cues total more than its own. That candidate counts even once it's removed, and equal totals change nothing. A pin is its mention's only candidate, so its own context never counts against it.
 - Two different entries don't support each other across two mentions if both carry the alias of either mention, even a pinned one.
 - An entry that's chosen under several names counts once as evidence, and its supporter has the position of the first mention that gave support.
 - Of the candidates that a mention has left and that may support another, it puts forward the most related, then the more popular, and then the one with the earlier id. It doesn't offer its second best when another mention puts forward the same entry.

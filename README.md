@@ -66,6 +66,8 @@ resolutions = meanings.resolve(catalog, [
 
 **A cue** is a word or a phrase that often appears near its entry. It's found if its words come one after another in the context of the mention or of one of its repeats, unless they do in the mention's own name. It then counts once, and is worth 1 divided by the number of entries that list it. Cues alone can resolve a mention.
 
+**A longer name or a pin doesn't overrule a context.** An entry can support itself from another mention, as the club does when "Manchester" is beside "Manchester United". But it doesn't, in either direction, if at either mention another candidate's found cues total more than its own. Other support can still outweigh a context, such as that of other clubs in the document.
+
 Cues and contexts are read as words, after the spelling rules below. A word is a run of letters and decimal digits in any script, with their combining marks. Anything else separates words, including apostrophes and hyphens. **Only whole words match:**
 - "crater" isn't found in "craters", so list each plural or other form as a cue of its own.
 - In a script without spaces, such as Chinese, Japanese or Thai, a whole run of letters is one word, so "轨道" isn't found in "水星的轨道". Put spaces between the words of such contexts and cues first.
@@ -134,7 +136,7 @@ These hold for every catalog and list of mentions, unless the call panics. They 
 **The evidence**
 - It's the sum of the supporters' strengths and the cues' worths. Each supporter is the entry that another mention resolved to, and its strength is its relatedness to the winner. No entry is listed twice, and the strongest comes first.
 - Two different entries never support each other if both carry either mention's name. Nor do two mentions of one name that are both unpinned, or have the same pin, whatever their kinds.
-- A winner can be its own supporter, as when "Copper" and "Cu" are both mentioned, but only if it's the one candidate that the two mentions have in common.
+- A winner can be its own supporter, as when "Copper" and "Cu" are both mentioned, but only if it's the one candidate that the two mentions have in common, and no other candidate's found cues total more than its own at either of them.
 - The cues are just those of the winner's that are found, once each, the most valuable first and then by text. Each has its words one after another in the context that it points to, and not in the name. That context is the first to have it among the mention and its repeats.
 - No found cue, and no supporter that these rules allow, is left out of the winner's evidence or the runner-up's.
 

@@ -3,13 +3,13 @@
 import ./catalog { Catalog, EntryIndex, Evidence }
 import ./close_calls { contenders, fell_short, is_short_in }
 import ./contests { ContestIndex, Mention, is_gathered }
-import ./cues { are_all_sighted, are_listed, is_first_in }
+import ./cues { are_all_sighted, are_listed, exact_found_worth, is_first_in }
 import ./elimination { Outcome, are_outcomes_of }
 import ./pledges { evidence_for, is_among, is_part_of, share }
 import ./rules {
   could_stand, evidence_from, has_full_evidence, is_candidate, is_fair, is_repeat, is_within,
   may_support, share_from, evidence_from_cues, has_right_cues, is_found_for, points_to_first,
-  has_no_close_call, lacks_lead_in, was_close, winner,
+  has_no_close_call, has_right_runner_up, is_against_cues, lacks_lead_in, was_close, winner,
 }
 import ./support { Candidate, Graph, is_running }
 import ./verdicts {
@@ -50,6 +50,25 @@ proof fn candidates_agree(run: Run, at: Int) {
   }
 }
 
+// The two definitions of a candidate that goes against the cues agree.
+proof fn outweighing_agrees(run: Run, at: Int, candidate: Candidate) {
+  spec catalog = run.graph.catalog
+
+  require run.has_contests(), 0 <= at < run.mentions.size
+  require candidate.contest == run.homes[at], candidate.entry < catalog.records.size
+
+  claim run.graph.is_against_cues(candidate)
+    == is_against_cues(catalog, run.mentions, catalog.records[candidate.entry].id, run.mentions[at])
+
+  candidates_agree(run, at)
+  prove every entry in run.graph.contests[candidate.contest].candidates {
+    exact_found_worth(catalog, entry, run.graph.sightings[candidate.contest])
+      == evidence_from_cues(catalog, run.mentions, catalog.records[entry].id, run.mentions[at])
+  } by {
+    cues_agree(run, at, Candidate { contest: candidate.contest, entry })
+  }
+}
+
 // The two definitions of who may give support agree.
 proof fn support_agrees(run: Run, there: Int, giver: Candidate, here: Int, receiver: Candidate) {
   spec catalog = run.graph.catalog
@@ -60,6 +79,7 @@ proof fn support_agrees(run: Run, there: Int, giver: Candidate, here: Int, recei
 
   claim run.graph.is_allowed(giver, receiver) == may_support(
     catalog,
+    run.mentions,
     catalog.records[giver.entry].id,
     run.mentions[there],
     catalog.records[receiver.entry].id,
@@ -68,7 +88,18 @@ proof fn support_agrees(run: Run, there: Int, giver: Candidate, here: Int, recei
 
   candidates_agree(run, here)
   candidates_agree(run, there)
+  outweighing_agrees(run, here, receiver)
+  outweighing_agrees(run, there, giver)
   prove is_repeat(run.mentions[here], run.mentions[there]) == (giver.contest == receiver.contest)
+}
+
+pub proof fn runners_up_are_right(run: Run) {
+  require run.is_valid()
+  claim every at, mention in run.mentions {
+    has_right_runner_up(run.graph.catalog, mention, run.answers[at].value)
+  } by {
+    candidates_agree(run, at)
+  }
 }
 
 pub proof fn supporters_are_choices(run: Run) {
@@ -79,6 +110,17 @@ pub proof fn supporters_are_choices(run: Run) {
     }
   } by {
     supporter_is_choice(run, at, supporter)
+  }
+}
+
+pub proof fn strengths_are_relatedness(run: Run) {
+  require run.is_valid()
+  claim every answer in run.answers {
+    every supporter in answer.supporters {
+      winner(answer.value) is some(id)
+        and supporter.strength > 0
+        and supporter.strength.units == run.graph.catalog.exact_relatedness(id, supporter.id)
+    }
   }
 }
 
@@ -143,7 +185,7 @@ proof fn shares_agree(
   giver_id = catalog.records[entry].id
   prove every there, home in run.homes {
     run.graph.is_allowed(Candidate { contest: home, entry }, receiver)
-      == may_support(catalog, giver_id, run.mentions[there], id, run.mentions[here])
+      == may_support(catalog, run.mentions, giver_id, run.mentions[there], id, run.mentions[here])
   } by {
     support_agrees(run, there, Candidate { contest: home, entry }, here, receiver)
   }

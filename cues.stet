@@ -92,12 +92,40 @@ pub fn found_worth(catalog: Catalog, entry: EntryIndex, sightings: Sightings) ->
   })
 }
 
+// Returns those of the entries whose found cues total less than another's.
+pub fn find_outweighed(
+  catalog: Catalog,
+  entries: [EntryIndex],
+  sightings: Sightings,
+) -> Set<EntryIndex> {
+  claim every entry: EntryIndex {
+    result.has(entry) == is_outweighed(catalog, entries, sightings, entry)
+  }
+
+  most = entries.map(entry => found_worth(catalog, entry, sightings)).max() else return Set()
+  Set.of(entries.filter(entry => found_worth(catalog, entry, sightings) < most))
+}
+
 // The claims are written in terms of these definitions.
 
 // The total worth of the entry's found cues, in millionths.
 pub spec fn exact_found_worth(catalog: Catalog, entry: EntryIndex, sightings: Sightings) -> Int {
   record = catalog.records.get(entry) else return 0
   record.cues.sum(cue => if sightings.has(cue) { catalog.exact_cue_worth(cue) } else { 0 })
+}
+
+// Whether the entry is one of these, and another's found cues total more than its own.
+pub spec fn is_outweighed(
+  catalog: Catalog,
+  entries: [EntryIndex],
+  sightings: Sightings,
+  entry: EntryIndex,
+) -> Bool {
+  opaque
+
+  entries.has(entry) and any other in entries {
+    exact_found_worth(catalog, other, sightings) > exact_found_worth(catalog, entry, sightings)
+  }
 }
 
 // Whether the cue's words come one after another in the mention's context, and not in its name.

@@ -15,7 +15,8 @@ import ./cues
 import ./elimination
 import ./rules {
   could_stand, has_full_evidence, has_no_close_call, has_other_candidate, has_right_cues,
-  is_against_cues, is_candidate, is_fair, is_repeat, is_within, shows, was_close, winner,
+  has_right_runner_up, is_against_cues, is_candidate, is_fair, is_repeat, is_within, shows,
+  was_close, winner,
 }
 import ./support
 import ./verdicts
@@ -142,13 +143,7 @@ pub fn resolve(
   // The runner-up is another of the mention's candidates, and there's one if the winner had a
   // rival.
   claim if succeeds {
-    every at, mention in mentions {
-      if result[at].runner_up is some(rival) {
-        is_candidate(catalog, rival.id, mention) and rival.id != winner(result[at].value)
-      } else {
-        not has_other_candidate(catalog, mention, winner(result[at].value))
-      }
-    }
+    every at, mention in mentions { has_right_runner_up(catalog, mention, result[at].value) }
   }
 
   // Repeats get the same answer.
@@ -278,9 +273,11 @@ pub fn resolve(
     answers,
   }
 
+  proof bridge.runners_up_are_right(run)
   proof bridge.supporters_are_choices(run)
 
-  // Without this step, the claim about rivals takes a long search.
+  // Without these two steps, the claims about strengths and rivals take a long search.
+  proof bridge.strengths_are_relatedness(run)
   proof bridge.supporters_are_not_rivals(run)
   proof bridge.evidence_is_full(run)
   proof bridge.cues_are_right(run)

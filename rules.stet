@@ -23,6 +23,22 @@ pub spec fn has_other_candidate(catalog: Catalog, mention: Mention, id: Text?) -
   }
 }
 
+// Whether the runner-up is another of the mention's candidates, and there's one if the winner had a
+// rival.
+pub spec fn has_right_runner_up(
+  catalog: Catalog,
+  mention: Mention,
+  resolution: Resolution,
+) -> Bool {
+  opaque
+
+  if resolution.runner_up is some(rival) {
+    is_candidate(catalog, rival.id, mention) and rival.id != winner(resolution)
+  } else {
+    not has_other_candidate(catalog, mention, winner(resolution))
+  }
+}
+
 pub spec fn is_repeat(mention: Mention, other: Mention) -> Bool {
   normalize(mention.text) == normalize(other.text)
     and mention.pin == other.pin
@@ -33,6 +49,7 @@ pub spec fn is_repeat(mention: Mention, other: Mention) -> Bool {
 // Mentions with the same name and pin never support each other, whatever their kinds.
 pub spec fn may_support(
   catalog: Catalog,
+  mentions: [Mention],
   giver: Text,
   there: Mention,
   id: Text,
@@ -42,11 +59,13 @@ pub spec fn may_support(
 
   (normalize(here.text) != normalize(there.text) or here.pin != there.pin)
     and if giver == id {
-      every record in catalog.records {
-        record.id == id
-          or not (is_candidate(catalog, record.id, here)
-            and is_candidate(catalog, record.id, there))
-      }
+      not is_against_cues(catalog, mentions, id, here)
+        and not is_against_cues(catalog, mentions, id, there)
+        and every record in catalog.records {
+          record.id == id
+            or not (is_candidate(catalog, record.id, here)
+              and is_candidate(catalog, record.id, there))
+        }
     } else {
       not catalog.has_alias(giver, here.text) and not catalog.has_alias(id, there.text)
     }
@@ -65,7 +84,7 @@ pub spec fn is_fair(
     and supporter.mention < mentions.size
     and answers[supporter.mention].id == supporter.id
     and winner(answers[at].value) is some(id)
-    and may_support(catalog, supporter.id, mentions[supporter.mention], id, mentions[at])
+    and may_support(catalog, mentions, supporter.id, mentions[supporter.mention], id, mentions[at])
 }
 
 // The evidence for `id` as the meaning of `here`, in millionths, if the mentions mean `choices`.
@@ -160,7 +179,9 @@ pub spec fn share_from(
 ) -> Int {
   giver = catalog.records.get(entry)?.id else return 0
   is_giving = any at, there in mentions {
-    at < choices.size and choices[at] == giver and may_support(catalog, giver, there, id, here)
+    at < choices.size
+      and choices[at] == giver
+      and may_support(catalog, mentions, giver, there, id, here)
   }
 
   if is_giving { catalog.exact_relatedness(id, giver) else 0 } else { 0 }

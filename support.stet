@@ -2,7 +2,7 @@
 
 import ./catalog { Catalog, EntryIndex, Evidence, Link, is_rising, relatedness_is_mutual }
 import ./contests { Contest, ContestIndex, has_right_candidates }
-import ./cues { Sightings, exact_found_worth, found_worth }
+import ./cues { Sightings, exact_found_worth, find_outweighed, found_worth, is_outweighed }
 
 // An entry, as the possible meaning of one contest.
 pub data Candidate { contest: ContestIndex, entry: EntryIndex }
@@ -27,6 +27,8 @@ pub type Graph {
   holders: Map<Link, List<CandidateIndex>>,
   // The candidates that each two contests have in common, if they have any.
   overlaps: Map<ContestPair, List<EntryIndex>>,
+  // For each contest, the candidates whose found cues total less than a rival's.
+  outweighed: List<Set<EntryIndex>>,
 }
   claim every contest in @contests { has_right_candidates(@catalog, contest) }
   claim every candidate in @candidates { is_running(candidate, @contests) }
@@ -36,6 +38,7 @@ pub type Graph {
   claim links_have_holders(@catalog, @candidates, @holders)
   claim overlaps_are_shared(@candidates, @overlaps)
     and overlaps_are_complete(@candidates, @overlaps)
+  claim are_outweighed(@catalog, @contests, @sightings, @outweighed)
 
 pub fn Graph.new(catalog: Catalog, contests: [Contest], sightings: [Sightings]) -> Graph {
   proved require every contest in contests { has_right_candidates(catalog, contest) }
@@ -52,7 +55,11 @@ pub fn Graph.new(catalog: Catalog, contests: [Contest], sightings: [Sightings]) 
 
   holders = index_holders(catalog, candidates)
   overlaps = index_overlaps(candidates)
-  Graph { catalog, contests, sightings, candidates, holders, overlaps }
+  outweighed = List.filled_by(contests.size, index => {
+    find_outweighed(catalog, contests[index].candidates, sightings[index])
+  })
+
+  Graph { catalog, contests, sightings, candidates, holders, overlaps, outweighed }
 }
 
 fn list_candidates(contests: [Contest]) -> List<Candidate> {
@@ -205,6 +212,13 @@ fn Graph.may_support(self, giver: Candidate, receiver: Candidate) -> Bool {
   if giver.entry == receiver.entry {
     // Giving a name another kind is no evidence for it.
     if here.pin is none and there.pin is none and here.name == there.name { return false }
+
+    // Nor can one mention overrule what the other's context says.
+    if @outweighed[giver.contest].has(giver.entry)
+        or @outweighed[receiver.contest].has(receiver.entry) {
+      return false
+    }
+
     shared = @overlaps.get(pair_of(giver.contest, receiver.contest)) else return true
     return shared.all(entry => entry == receiver.entry)
   }
@@ -248,18 +262,29 @@ pub spec fn Graph.strength(self, giver: Candidate, receiver: Candidate) -> Int {
 
 // Two different entries may support each other unless they're rivals for either contest's name. An
 // entry may support itself if it's the only candidate that the two contests have in common, unless
-// they're unpinned and have one name.
+// they're unpinned and have one name, or either one's cues favor another candidate.
 pub spec fn Graph.is_allowed(self, giver: Candidate, receiver: Candidate) -> Bool {
   here = @contests.get(receiver.contest) else return false
   there = @contests.get(giver.contest) else return false
   giver.contest != receiver.contest
     and not @differ_only_in_kind(giver.contest, receiver.contest)
     and if giver.entry == receiver.entry {
-      every other in here.candidates { other == receiver.entry or not there.candidates.has(other) }
+      not @is_against_cues(giver)
+        and not @is_against_cues(receiver)
+        and every other in here.candidates {
+          other == receiver.entry or not there.candidates.has(other)
+        }
     } else {
       not @catalog.has_name(giver.entry, here.name)
         and not @catalog.has_name(receiver.entry, there.name)
     }
+}
+
+// Whether the candidate has a rival whose found cues total more than its own.
+pub spec fn Graph.is_against_cues(self, candidate: Candidate) -> Bool {
+  @contests.get(candidate.contest) is some(contest)
+    and @sightings.get(candidate.contest) is some(sightings)
+    and is_outweighed(@catalog, contest.candidates, sightings, candidate.entry)
 }
 
 // Whether the two contests are for unpinned mentions of one name.
@@ -312,6 +337,22 @@ spec fn are_all_listed(contests: [Contest], candidates: [Candidate]) -> Bool {
   every index, contest in contests {
     every entry in contest.candidates {
       any candidate in candidates { candidate.contest == index and candidate.entry == entry }
+    }
+  }
+}
+
+spec fn are_outweighed(
+  catalog: Catalog,
+  contests: [Contest],
+  sightings: [Sightings],
+  outweighed: [Set<EntryIndex>],
+) -> Bool {
+  opaque
+
+  outweighed.size == contests.size <= sightings.size and every index, contest in contests {
+    every entry: EntryIndex {
+      outweighed[index].has(entry)
+        == is_outweighed(catalog, contest.candidates, sightings[index], entry)
     }
   }
 }
