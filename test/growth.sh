@@ -26,6 +26,8 @@ for document in many_contexts many_cues many_names long_cue nested_cues many_mar
   check clues.stet "$document(size)"
 done
 
+check crowds.stet "country(size / 50)"
+
 for seed in $(seq 40); do check drawn.stet "drawn($seed, size)"; done
 for seed in $(seq 20); do check drawn.stet "drawn($seed, size, 0.75)"; done
 exit $status

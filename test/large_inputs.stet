@@ -66,6 +66,12 @@ fn in_context(names: Size, rivals: Size, repeats: Size) -> List<Mention> {
   })
 }
 
+// Many entries link to one, which has many aliases.
+fn country(aliases: Size, towns: Size) -> List<Entry> {
+  [Entry { id: "country", aliases: List.filled_by(aliases, at => "Name {at}") }]
+    + List.filled_by(towns, at => Entry { id: "town {at}", aliases: [], links: ["country"] })
+}
+
 // Mentions the first `names` names ten times each, and checks their ids against `expected`.
 fn time(
   title: Str,
@@ -141,5 +147,6 @@ fn main() {
   )
   time("100,000 close calls in turn", with_rivals(chain(100_000)), 100_000, 0, _ => none, 1)
   time("2,000 related close calls in turn", with_rivals(crowded_chain(2000)), 2000, 0, _ => none, 1)
+  time("300,000 links to an entry with 40 aliases", country(40, 300_000), 40, 0.5, _ => "country")
   check_worthless_cue()
 }
