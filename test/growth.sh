@@ -30,4 +30,5 @@ check crowds.stet "country(size / 50)"
 
 for seed in $(seq 40); do check drawn.stet "drawn($seed, size)"; done
 for seed in $(seq 20); do check drawn.stet "drawn($seed, size, 0.75)"; done
+for seed in $(seq 12); do check hubs.stet "hubs($seed, size / 50)"; done
 exit $status
