@@ -98,6 +98,8 @@ NOTES.md has the finer rules.
 
 Time and memory grow with the number of related pairs among a document's candidates, and with those candidates' links. Indexing a million entries takes under a second, and a document of 2,000 different names with 10 candidates each then takes about 0.1 s. If 5,000 candidates all share a link, it takes about 3 s. It needs 600 MB if they're for 500 names, and 2 GB if they're for 5,000, since each winner lists its supporters. Twice as many would take four times that. So leave out links that nearly every entry has, which are worth almost nothing anyway.
 
+A pair of different entries costs time for each link that they share. So 1,000 mentioned entries that all link to each other take about 5 s, and twice as many take eight or nine times as long. An entry's links are read once for each of its mentioned aliases, and 40 aliases of one with 300,000 links take about 0.2 s.
+
 Cues add time in proportion to the contexts' length and the candidates' cues. A name with 5,000 candidates and 20,000 contexts of about 100 words takes about 0.1 s. An entry that fits several of a name's expected kinds is a candidate for each, and every two of those are a related pair. That only shows if a document gives one name thousands of different kinds, and 4,000 take about 1 s.
 
 A required lead also takes time in proportion to the related pairs, however many rounds of close calls there are. A million names that become close calls one after another take about 4 s, where they'd take 2.5 s to resolve without it.

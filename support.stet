@@ -1,8 +1,9 @@
 // Works out which of a document's candidates support each other, and how strongly.
 
-import ./catalog { Catalog, EntryIndex, Evidence, Link, is_rising, relatedness_is_mutual }
+import ./catalog { Catalog, EntryIndex, Evidence, is_rising, relatedness_is_mutual }
 import ./contests { Contest, ContestIndex, has_right_candidates }
 import ./cues { Sightings, exact_found_worth, find_outweighed, found_worth, is_outweighed }
+import ./holders { Holders, Member }
 
 // An entry, as the possible meaning of one contest.
 pub data Candidate { contest: ContestIndex, entry: EntryIndex }
@@ -23,8 +24,7 @@ pub type Graph {
   pub readonly sightings: [Sightings],
   // These are in the order that settles ties, which doesn't depend on the order of the input.
   pub readonly candidates: List<Candidate>,
-  // With this, candidates that have no link in common are never compared.
-  holders: Map<Link, List<CandidateIndex>>,
+  holders: Holders,
   // The candidates that each two contests have in common, if they have any.
   overlaps: Map<ContestPair, List<EntryIndex>>,
   // For each contest, the candidates whose found cues total less than a rival's.
@@ -34,8 +34,7 @@ pub type Graph {
   claim every candidate in @candidates { is_running(candidate, @contests) }
   claim are_all_listed(@contests, @candidates) and @candidates.all_distinct(each => each)
   claim @candidates.sorted((a, b) => wins_tie(@catalog, @contests, a, b))
-  claim holders_have_links(@catalog, @candidates, @holders)
-  claim links_have_holders(@catalog, @candidates, @holders)
+  claim identical(@holders.catalog, @catalog) and are_members(@candidates, @holders.members)
   claim overlaps_are_shared(@candidates, @overlaps)
     and overlaps_are_complete(@candidates, @overlaps)
   claim are_outweighed(@catalog, @contests, @sightings, @outweighed)
@@ -53,7 +52,7 @@ pub fn Graph.new(catalog: Catalog, contests: [Contest], sightings: [Sightings]) 
     (-record.popularity, record.id[..], contest.name[..], contest.kind is not none, kind)
   })
 
-  holders = index_holders(catalog, candidates)
+  holders = Holders.new(catalog, list_members(index_by_entry(candidates)))
   overlaps = index_overlaps(candidates)
   outweighed = List.filled_by(contests.size, index => {
     find_outweighed(catalog, contests[index].candidates, sightings[index])
@@ -77,27 +76,21 @@ fn list_candidates(contests: [Contest]) -> List<Candidate> {
   candidates
 }
 
-fn index_holders(catalog: Catalog, candidates: [Candidate]) -> Map<Link, List<CandidateIndex>> {
-  claim holders_have_links(catalog, candidates, result)
-  claim links_have_holders(catalog, candidates, result)
+fn index_by_entry(candidates: [Candidate]) -> Map<EntryIndex, List<CandidateIndex>> {
+  claim are_by_entry(candidates, result)
 
-  var holders = Map<Link, List<CandidateIndex>>()
+  var by_entry = Map<EntryIndex, List<CandidateIndex>>()
   for index, candidate in candidates {
-    invariant holders_have_links(catalog, candidates[..index], holders)
-    invariant links_have_holders(catalog, candidates[..index], holders)
+    invariant are_by_entry(candidates[..index], by_entry)
 
-    links = catalog.links(candidate.entry)
-    for at, link in links {
-      invariant holders_have_links(catalog, candidates[..index + 1], holders)
-      invariant links_have_holders(catalog, candidates[..index], holders)
-      invariant every done in 0..at { is_holder(holders, links[done], index) }
-      invariant every later in at..links.size { not is_holder(holders, links[later], index) }
-
-      holders.get_or_insert(link, []).push(index)
-    }
+    by_entry.get_or_insert(candidate.entry, []).push(index)
   }
 
-  holders
+  by_entry
+}
+
+fn list_members(by_entry: Map<EntryIndex, List<CandidateIndex>>) -> List<Member> {
+  by_entry.map((entry, candidates) => Member { entry, candidates })
 }
 
 fn index_overlaps(candidates: [Candidate]) -> Map<ContestPair, List<EntryIndex>> {
@@ -152,52 +145,52 @@ pub fn Graph.offers_to(self, receiver: Candidate) -> List<Offer> {
   }
 
   var offers = List<Offer>()
-  related = @related_to(receiver.entry)
-  for from, strength in related {
+  related = @holders.related_to(receiver.entry)
+  members = @holders.members
+  for index, strength in related {
     invariant offers.all_distinct(offer => offer.from)
-    invariant every offer in offers { not _rest.has(offer.from) }
-    invariant every done, _ in related {
-      _rest.has(done)
-        or not @is_allowed(@candidates[done], receiver)
-        or any offer in offers { offer.from == done }
+    invariant every offer in offers { @is_real(offer, receiver) }
+    invariant every at, member in members {
+      every from in member.candidates {
+        is_offering(from, offers)
+          == (not _rest.has(at) and @strength(@candidates[from], receiver) > 0)
+      }
     }
 
-    if @may_support(@candidates[from], receiver) { offers.push(Offer { from, strength }) }
+    @add_offers(members[index].candidates, receiver, strength, edit offers)
   }
 
   offers
 }
 
-fn Graph.related_to(self, entry: EntryIndex) -> Map<CandidateIndex, Evidence> {
-  claim every from, strength in result { from < @candidates.size and strength > 0 }
-  claim every from, giver in @candidates {
-    (result.get(from) else 0).units == @catalog.shared_worth(entry, giver.entry)
+// Adds an offer from each of the givers that may support the receiver.
+fn Graph.add_offers(
+  self,
+  givers: [CandidateIndex],
+  receiver: Candidate,
+  strength: Evidence,
+  edit offers: List<Offer>,
+) {
+  proved require is_rising(givers) and offers.all_distinct(offer => offer.from)
+  proved require every offer in offers { not givers.has(offer.from) }
+  claim offers.all_distinct(offer => offer.from) and (old offers).is_prefix_of(offers)
+  claim every offer in offers {
+    (old offers).has(offer)
+      or (givers.has(offer.from)
+        and offer.strength == strength
+        and @is_allowed(@candidates[offer.from], receiver))
   }
 
-  var related = Map<CandidateIndex, Evidence>()
-  links = @catalog.links(entry)
-  for done, link in links {
-    invariant every from, strength in related { from < @candidates.size and strength > 0 }
-    invariant every from, giver in @candidates {
-      (related.get(from) else 0).units == @catalog.worth_to(giver.entry, links[..done])
-    }
-
-    worth = @catalog.worth(link)
-    if worth == 0 { continue }
-    holders = @holders.get(link) else continue
-    spec before = related
-    for at, holder in holders {
-      invariant every from, strength in related { from < @candidates.size and strength > 0 }
-      invariant every from in 0..@candidates.size {
-        (related.get(from) else 0).units
-          == (before.get(from) else 0).units + if holders[..at].has(from) { worth.units } else { 0 }
-      }
-
-      related.get_or_insert(holder, 0) += worth
-    }
+  claim every from in givers {
+    not @is_allowed(@candidates[from], receiver) or is_offering(from, offers)
   }
 
-  related
+  for at, from in givers {
+    invariant offers.all_distinct(offer => offer.from)
+    invariant every offer in offers { not givers[at..].has(offer.from) }
+
+    if @may_support(@candidates[from], receiver) { offers.push(Offer { from, strength }) }
+  }
 }
 
 fn Graph.may_support(self, giver: Candidate, receiver: Candidate) -> Bool {
@@ -357,30 +350,36 @@ spec fn are_outweighed(
   }
 }
 
-spec fn holders_have_links(
-  catalog: Catalog,
+spec fn are_by_entry(
   candidates: [Candidate],
-  holders: Map<Link, List<CandidateIndex>>,
+  by_entry: Map<EntryIndex, List<CandidateIndex>>,
 ) -> Bool {
-  every link, indexes in holders {
-    is_rising(indexes) and every index in indexes {
-      index < candidates.size and catalog.links_of(candidates[index].entry).has(link)
+  (every entry, indexes in by_entry {
+    is_rising(indexes) and every index in indexes { candidates.get(index)?.entry == entry }
+  })
+    and every index, candidate in candidates {
+      by_entry.get(candidate.entry) is some(indexes) and any each in indexes { each == index }
     }
-  }
 }
 
-spec fn links_have_holders(
-  catalog: Catalog,
-  candidates: [Candidate],
-  holders: Map<Link, List<CandidateIndex>>,
-) -> Bool {
-  every index, candidate in candidates {
-    every link in catalog.links_of(candidate.entry) { is_holder(holders, link, index) }
-  }
+// Whether each entry that has a candidate is a member once, with just its own candidates.
+spec fn are_members(candidates: [Candidate], members: [Member]) -> Bool {
+  opaque
+
+  members.all_distinct(member => member.entry)
+    and (every member in members {
+      is_rising(member.candidates)
+        and every index in member.candidates { candidates.get(index)?.entry == member.entry }
+    })
+    and every index in 0..candidates.size {
+      any member in members {
+        any each in member.candidates { each == index }
+      }
+    }
 }
 
-spec fn is_holder(holders: Map<Link, List<CandidateIndex>>, link: Link, index: Int) -> Bool {
-  holders.get(link) is some(indexes) and any each in indexes { each == index }
+spec fn is_offering(from: Int, offers: [Offer]) -> Bool {
+  any offer in offers { offer.from == from }
 }
 
 spec fn overlaps_are_shared(
