@@ -27,6 +27,9 @@ for document in many_contexts many_cues many_names long_cue nested_cues many_mar
 done
 
 check crowds.stet "country(size / 50)"
+check crowds.stet "johns(100, size / 20, [])"
+check crowds.stet 'johns(500, size / 500, ["person"])'
+check crowds.stet 'johns(size, 1, ["person"])'
 
 for seed in $(seq 40); do check drawn.stet "drawn($seed, size)"; done
 for seed in $(seq 20); do check drawn.stet "drawn($seed, size, 0.75)"; done

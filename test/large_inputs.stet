@@ -72,6 +72,14 @@ fn country(aliases: Size, towns: Size) -> List<Entry> {
     + List.filled_by(towns, at => Entry { id: "town {at}", aliases: [], links: ["country"] })
 }
 
+fn johns(count: Size, links: List<Text>) -> List<Entry> {
+  List.filled_by(count, at => Entry { id: "e{at}", aliases: ["John"], links })
+}
+
+fn john_as(kinds: Size) -> List<Mention> {
+  List.filled_by(kinds, at => Mention { text: "John", kind: "kind {at}" })
+}
+
 // Mentions the first `names` names ten times each, and checks their ids against `expected`.
 fn time(
   title: Str,
@@ -148,5 +156,14 @@ fn main() {
   time("100,000 close calls in turn", with_rivals(chain(100_000)), 100_000, 0, _ => none, 1)
   time("2,000 related close calls in turn", with_rivals(crowded_chain(2000)), 2000, 0, _ => none, 1)
   time("300,000 links to an entry with 40 aliases", country(40, 300_000), 40, 0.5, _ => "country")
+  time_mentions("5,000 rivals, 200 kinds", johns(5000, []), john_as(200), 0.01, _ => none)
+  time_mentions(
+    "5,000 related rivals, 4 kinds",
+    johns(5000, ["person"]),
+    john_as(4),
+    0.01,
+    _ => none,
+  )
+  time_mentions("40,000 related rivals", johns(40_000, ["person"]), john_as(1), 0.01, _ => none)
   check_worthless_cue()
 }

@@ -11,3 +11,10 @@ pub fn country(alias_count: Size) -> Bool {
   mentions = aliases.map(text => Mention { text })
   meanings.resolve(Catalog.new(entries), mentions).all(resolution => resolution.id == "country")
 }
+
+// Many entries have one name and these links, and just that name is mentioned, with several kinds.
+pub fn johns(count: Size, kinds: Size, links: List<Text>) -> Bool {
+  entries = List.filled_by(count, at => Entry { id: "e{at}", aliases: ["John"], links })
+  mentions = List.filled_by(kinds, at => Mention { text: "John", kind: "kind {at}" })
+  meanings.resolve(Catalog.new(entries), mentions).all(resolution => resolution.rejected == "e0")
+}
