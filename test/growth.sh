@@ -34,4 +34,5 @@ check crowds.stet 'johns(size, 1, ["person"])'
 for seed in $(seq 40); do check drawn.stet "drawn($seed, size)"; done
 for seed in $(seq 20); do check drawn.stet "drawn($seed, size, 0.75)"; done
 for seed in $(seq 12); do check hubs.stet "hubs($seed, size / 50)"; done
+for seed in $(seq 20); do check namesakes.stet "namesakes($seed, size)"; done
 exit $status
