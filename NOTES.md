@@ -10,7 +10,7 @@ None.
 4. A winner with less evidence than I asked for is unknown, however few rivals it had. Winners that give each other enough evidence all resolve, if none of them is a close call.
 5. The evidence is real: it adds up from the supporters and cues that I'm shown. Each supporter is a choice that was made for another mention, counted once, at its relatedness to the winner. Each cue is the winner's, is really in the context that it points to, and counts once.
 6. The order of my entries and mentions doesn't change what anything means.
-7. The time that a document takes is about in proportion to its candidates' links and related pairs, plus its contexts' length and its candidates' cues, whatever its order. A pair of different entries counts once for each link that they share, and an entry under two names counts as one pair. A name may have thousands of contexts. The entries that kinds rule out are read once for each name.
+7. The time that a document takes is about in proportion to its candidates' links and related pairs, plus its contexts' length and its candidates' cues, whatever its order. A pair of different entries counts once for each link that they share, and an entry under two names counts as one pair. With one unpinned name, time and memory are about in proportion to the kinds times the candidates and their links. A name may have thousands of contexts. The entries that kinds rule out are read once for each name.
 8. An entry has one say in which candidates are removed, however many names or pins mention it.
 9. If my document already calls an entry by a name that only it has, mentioning it again, by a pin or another such name, changes no other mention's winner. A mention doesn't call an entry by name if its kind rules that entry out.
 10. Swapping a spelling for one that matches it, in the catalog or the document, changes no answer.

@@ -98,11 +98,13 @@ NOTES.md has the finer rules.
 
 Time and memory grow with the number of related pairs among a document's candidates, and with those candidates' links. Indexing a million entries takes under a second, and a document of 2,000 different names with 10 candidates each then takes about 0.1 s. If 5,000 candidates all share a link, it takes about 3 s. It needs 600 MB if they're for 500 names, and 2 GB if they're for 5,000, since each winner lists its supporters. Twice as many would take four times that. So leave out links that nearly every entry has, which are worth almost nothing anyway.
 
-A pair of different entries costs time for each link that they share. So 1,000 mentioned entries that all link to each other take about 5 s, and twice as many take eight or nine times as long. An entry's links are read once for each of its mentioned aliases, and 40 aliases of one with 300,000 links take about 0.2 s.
+A pair of different entries costs time for each link that they share. So 1,000 mentioned entries that all link to each other take about 5 s, and twice as many take eight or nine times as long. An entry's links are read once for each of its mentioned aliases, and 40 aliases of one with 300,000 links take about 0.4 s.
 
-Cues add time in proportion to the contexts' length and the candidates' cues. A name with 5,000 candidates and 20,000 contexts of about 100 words takes about 0.1 s. An entry that fits several of a name's expected kinds is a candidate for each, and every two of those are a related pair. That only shows if a document gives one name thousands of different kinds, and 4,000 take about 1 s.
+Cues add time in proportion to the contexts' length and the candidates' cues. A name with 5,000 candidates and 20,000 contexts of about 100 words takes about 0.1 s.
 
-A required lead also takes time in proportion to the related pairs, however many rounds of close calls there are. A million names that become close calls one after another take about 4 s, where they'd take 2.5 s to resolve without it.
+With one unpinned name, time and memory are about in proportion to its kinds times its candidates and their links. 5,000 candidates that fit each of 200 kinds take about 0.4 s. If two mentioned names have thousands of the same candidates, those that share a link still cost as much as related pairs.
+
+A required lead also takes time in proportion to the related pairs, however many rounds of close calls there are. 100,000 names that become close calls one after another take about 1.5 s.
 
 ## Which spellings match
 In aliases, mentions, cues and contexts alike, these make no difference:
@@ -164,6 +166,6 @@ Each of the three calls is also proved to end.
 - **That the order of entries and mentions changes no answer,** and nor does adding a copy of a mention. Random documents are shuffled, and are compared with a plain model of the rules, in tests/.
 - **That mentioning an entry again changes no other mention's winner,** if it already has a mention by a name that only it has, and the new one is a pin or another such name. The proof above is about one document's support, and comparing two documents' winners is tested on random ones.
 - That a supporter's position is that of the first mention that gave its support, the order of supporters that tie, and the details in a `BadPin` or a `DuplicateId`.
-- That work grows in proportion to the related pairs, the contexts and the cues, with or without a required lead. test/growth.sh counts it, on documents of many shapes at two sizes.
+- That work grows in proportion to the related pairs, the contexts and the cues, with or without a required lead, and to one name's kinds and candidates, and to a much-linked entry's aliases. test/growth.sh counts it, on documents of many shapes at two sizes.
 - That a program which imports the package can prove its claims again, which slow/importer.sh tries.
 - That calls don't panic, including on the large inputs in test/. The indexes and sums that aren't proved safe are checked at run time.

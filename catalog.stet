@@ -228,6 +228,13 @@ internal fn Catalog.worth(self, link: Link) -> Evidence {
   Evidence(1).div(@holder_counts[link], :down)
 }
 
+// The total worth of an entry's links, which is its relatedness to itself.
+internal fn Catalog.own_worth(self, entry: EntryIndex) -> Evidence {
+  claim result.units == @shared_worth(entry, entry)
+
+  @links(entry).sum(link => @worth(link))
+}
+
 // What an entry gains if this cue of its is found.
 internal fn Catalog.cue_worth(self, cue: Text) -> Evidence {
   claim result.units == @exact_cue_worth(cue)

@@ -1,26 +1,30 @@
-// Finds which of a document's entries are related to one, and never compares two that have no link
-// in common.
+// Finds which of a document's entries are related to one. It never compares two that have no link
+// in common, and passes over the meanings of the name that it's asked about.
 
 import ./catalog { Catalog, EntryIndex, Evidence, Link, is_rising }
-import ./support { CandidateIndex }
+import ./support { CandidateIndex, NameNumber }
 
-// One of the document's entries, with its candidate in each contest that it's in.
-pub data Member { entry: EntryIndex, candidates: List<CandidateIndex> }
+// One of the document's entries, with one of its names there, and its candidate in each contest
+// that it's in.
+pub data Member { entry: EntryIndex, name: NameNumber, candidates: List<CandidateIndex> }
 
 // The entries that hold each link. An entry is here once, however many mentions it may be the
 // meaning of.
 pub type Holders {
   pub readonly catalog: read Catalog,
+  // These are in order of name, so a link's holders with one name are side by side.
   pub readonly members: List<Member>,
   // These are positions in the members.
   by_link: Map<Link, List<Size>>,
 }
+  claim @members.sorted((a, b) => a.name < b.name)
   claim holders_have_links(@catalog, @members, @by_link)
   claim links_have_holders(@catalog, @members, @by_link)
 
 pub fn Holders.new(catalog: Catalog, take members: List<Member>) -> Holders {
-  claim identical(result.catalog, catalog) and result.members == old members
+  claim identical(result.catalog, catalog) and is_permutation(result.members, old members)
 
+  members.sort_by_int(member => member.name)
   by_link = index_holders(catalog, members)
   Holders { catalog, members, by_link }
 }
@@ -49,10 +53,12 @@ fn index_holders(catalog: Catalog, members: [Member]) -> Map<Link, List<Size>> {
 }
 
 // Returns the positions of the members that are related to the entry, each with its relatedness.
-pub fn Holders.related_to(self, entry: EntryIndex) -> Map<Size, Evidence> {
+// Those with this name are left out, and cost no time.
+pub fn Holders.related_to(self, entry: EntryIndex, name: NameNumber) -> Map<Size, Evidence> {
   claim every index, strength in result { index < @members.size and strength > 0 }
   claim every index, member in @members {
-    (result.get(index) else 0).units == @catalog.shared_worth(entry, member.entry)
+    (result.get(index) else 0).units
+      == if member.name == name { 0 } else { @catalog.shared_worth(entry, member.entry) }
   }
 
   var related = Map<Size, Evidence>()
@@ -60,26 +66,63 @@ pub fn Holders.related_to(self, entry: EntryIndex) -> Map<Size, Evidence> {
   for done, link in links {
     invariant every index, strength in related { index < @members.size and strength > 0 }
     invariant every index, member in @members {
-      (related.get(index) else 0).units == @catalog.worth_to(member.entry, links[..done])
+      (related.get(index) else 0).units
+        == if member.name == name { 0 } else { @catalog.worth_to(member.entry, links[..done]) }
     }
 
     worth = @catalog.worth(link)
     if worth == 0 { continue }
     holders = @by_link.get(link) else continue
-    spec before = related
-    for at, holder in holders {
-      invariant every index, strength in related { index < @members.size and strength > 0 }
-      invariant every index in 0..@members.size {
-        (related.get(index) else 0).units
-          == (before.get(index) else 0).units
-            + if holders[..at].has(index) { worth.units } else { 0 }
-      }
-
-      related.get_or_insert(holder, 0) += worth
+    (before, after) = around(holders, @members, name)
+    prove every index, member in @members {
+      holders.has(index) == @catalog.links_of(member.entry).has(link)
     }
+
+    add_worth(before, worth, edit related)
+    add_worth(after, worth, edit related)
   }
 
   related
+}
+
+// Returns the holders that come before those with this name, and the ones that come after them.
+fn around(holders: [Size], members: [Member], name: NameNumber) -> ([Size], [Size]) {
+  proved require is_rising(holders) and members.sorted((a, b) => a.name < b.name)
+  proved require every index in holders { index < members.size }
+  claim is_rising(result.0) and is_rising(result.1)
+  claim every index: Size {
+    result.0.has(index) == (holders.has(index) and members[index].name < name)
+      and result.1.has(index) == (holders.has(index) and members[index].name > name)
+  }
+
+  start = holders.partition_point(index => members[index].name < name)
+  end = holders.partition_point(index => members[index].name <= name)
+  (holders[..start], holders[end..])
+}
+
+fn add_worth(holders: [Size], worth: Evidence, edit related: Map<Size, Evidence>) {
+  proved require is_rising(holders)
+  claim every index: Size {
+    related.get(index)?.units
+      == if holders.has(index) {
+        ((old related).get(index) else 0).units + worth.units
+      } else {
+        (old related).get(index)?.units
+      }
+  }
+
+  for at, holder in holders {
+    invariant every index: Size {
+      related.get(index)?.units
+        == if holders[..at].has(index) {
+          ((old related).get(index) else 0).units + worth.units
+        } else {
+          (old related).get(index)?.units
+        }
+    }
+
+    related.get_or_insert(holder, 0) += worth
+  }
 }
 
 // The claims are written in terms of these definitions.

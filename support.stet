@@ -17,6 +17,12 @@ type ContestPair = (ContestIndex, ContestIndex)
 
 fn pair_of(a: ContestIndex, b: ContestIndex) -> ContestPair { (min(a, b), max(a, b)) }
 
+// Stands for one of a document's names.
+pub type NameNumber = Size
+
+// Each entry's candidates, in the graph's order.
+type ByEntry = Map<EntryIndex, List<CandidateIndex>>
+
 pub type Graph {
   pub readonly catalog: read Catalog,
   pub readonly contests: [Contest],
@@ -24,8 +30,11 @@ pub type Graph {
   pub readonly sightings: [Sightings],
   // These are in the order that settles ties, which doesn't depend on the order of the input.
   pub readonly candidates: List<Candidate>,
+  by_entry: ByEntry,
+  // The number of each contest's name.
+  names: List<NameNumber>,
   holders: Holders,
-  // The candidates that each two contests have in common, if they have any.
+  // The candidates that each two contests have in common, unless they differ only in kind.
   overlaps: Map<ContestPair, List<EntryIndex>>,
   // For each contest, the candidates whose found cues total less than a rival's.
   outweighed: List<Set<EntryIndex>>,
@@ -34,9 +43,11 @@ pub type Graph {
   claim every candidate in @candidates { is_running(candidate, @contests) }
   claim are_all_listed(@contests, @candidates) and @candidates.all_distinct(each => each)
   claim @candidates.sorted((a, b) => wins_tie(@catalog, @contests, a, b))
-  claim identical(@holders.catalog, @catalog) and are_members(@candidates, @holders.members)
+  claim are_by_entry(@candidates, @by_entry) and are_by_name(@contests, @candidates, @by_entry)
+  claim are_name_numbers(@contests, @names)
+  claim identical(@holders.catalog, @catalog) and are_members(@candidates, @names, @holders.members)
   claim overlaps_are_shared(@candidates, @overlaps)
-    and overlaps_are_complete(@candidates, @overlaps)
+    and overlaps_are_complete(@contests, @candidates, @candidates.size, @overlaps)
   claim are_outweighed(@catalog, @contests, @sightings, @outweighed)
 
 pub fn Graph.new(catalog: Catalog, contests: [Contest], sightings: [Sightings]) -> Graph {
@@ -49,16 +60,26 @@ pub fn Graph.new(catalog: Catalog, contests: [Contest], sightings: [Sightings]) 
     record = catalog.records[candidate.entry]
     contest = contests[candidate.contest]
     kind: Str = contest.kind else ""
-    (-record.popularity, record.id[..], contest.name[..], contest.kind is not none, kind)
+    (
+      -record.popularity,
+      record.id[..],
+      contest.name[..],
+      contest.pin is none,
+      contest.kind is not none,
+      kind,
+    )
   })
 
-  holders = Holders.new(catalog, list_members(index_by_entry(candidates)))
-  overlaps = index_overlaps(candidates)
+  by_entry = index_by_entry(candidates)
+  proof ties_go_by_name(catalog, contests, candidates, by_entry)
+  names = number_names(contests, candidates)
+  holders = index_members(catalog, candidates, names, by_entry)
+  overlaps = index_overlaps(contests, candidates, by_entry)
   outweighed = List.filled_by(contests.size, index => {
     find_outweighed(catalog, contests[index].candidates, sightings[index])
   })
 
-  Graph { catalog, contests, sightings, candidates, holders, overlaps, outweighed }
+  Graph { catalog, contests, sightings, candidates, by_entry, names, holders, overlaps, outweighed }
 }
 
 fn list_candidates(contests: [Contest]) -> List<Candidate> {
@@ -76,10 +97,10 @@ fn list_candidates(contests: [Contest]) -> List<Candidate> {
   candidates
 }
 
-fn index_by_entry(candidates: [Candidate]) -> Map<EntryIndex, List<CandidateIndex>> {
+fn index_by_entry(candidates: [Candidate]) -> ByEntry {
   claim are_by_entry(candidates, result)
 
-  var by_entry = Map<EntryIndex, List<CandidateIndex>>()
+  var by_entry = ByEntry()
   for index, candidate in candidates {
     invariant are_by_entry(candidates[..index], by_entry)
 
@@ -89,36 +110,97 @@ fn index_by_entry(candidates: [Candidate]) -> Map<EntryIndex, List<CandidateInde
   by_entry
 }
 
-fn list_members(by_entry: Map<EntryIndex, List<CandidateIndex>>) -> List<Member> {
-  by_entry.map((entry, candidates) => Member { entry, candidates })
+// The numbers follow the candidates' order, so that offers mostly do too, and are quick to sort.
+fn number_names(contests: [Contest], candidates: [Candidate]) -> List<NameNumber> {
+  claim are_name_numbers(contests, result)
+
+  var firsts = Map<Str, CandidateIndex>()
+  for index, candidate in candidates {
+    invariant every name, first in firsts {
+      first < candidates.size and contests.get(candidates[first].contest)?.name == name
+    }
+
+    _ = firsts.get_or_insert(contests[candidate.contest].name, index)
+  }
+
+  List.filled_by(
+    contests.size,
+    index => firsts.get(contests[index].name) else (candidates.size + index),
+  )
 }
 
-fn index_overlaps(candidates: [Candidate]) -> Map<ContestPair, List<EntryIndex>> {
-  claim overlaps_are_shared(candidates, result) and overlaps_are_complete(candidates, result)
+fn index_members(
+  catalog: Catalog,
+  candidates: [Candidate],
+  names: [NameNumber],
+  by_entry: ByEntry,
+) -> Holders {
+  from catalog
+  proved require are_by_entry(candidates, by_entry)
+  claim identical(result.catalog, catalog) and are_members(candidates, names, result.members)
+
+  members = by_entry.map((entry, indexes) => {
+    Member { entry, name: names[candidates[indexes[0]].contest], candidates: indexes }
+  })
+
+  prove are_members(candidates, names, members)
+  Holders.new(catalog, members)
+}
+
+// Returns the candidates that have this one's entry. Giving a name another kind is no evidence for
+// it, so if this one is unpinned, its name's unpinned candidates are left out, and cost no time.
+fn twins_of(
+  contests: [Contest],
+  candidates: [Candidate],
+  by_entry: ByEntry,
+  candidate: Candidate,
+) -> List<CandidateIndex> {
+  proved require are_by_entry(candidates, by_entry) and are_by_name(contests, candidates, by_entry)
+  claim is_rising(result) and every index in result { index < candidates.size }
+  claim every index, twin in candidates {
+    (any each in result { each == index })
+      == (twin.entry == candidate.entry
+        and not differ_only_in_kind(contests, twin.contest, candidate.contest))
+  }
+
+  twins = by_entry.get(candidate.entry) else return []
+  here = contests[candidate.contest]
+  if here.pin is not none { return twins }
+  start = twins.partition_point(index => {
+    there = contests[candidates[index].contest]
+    there.name < here.name or (there.name == here.name and there.pin is not none)
+  })
+
+  end = twins.partition_point(index => contests[candidates[index].contest].name <= here.name)
+  twins[..start] + twins[end..]
+}
+
+fn index_overlaps(
+  contests: [Contest],
+  candidates: [Candidate],
+  by_entry: ByEntry,
+) -> Map<ContestPair, List<EntryIndex>> {
+  proved require are_by_entry(candidates, by_entry) and are_by_name(contests, candidates, by_entry)
+  claim overlaps_are_shared(candidates, result)
+  claim overlaps_are_complete(contests, candidates, candidates.size, result)
 
   var overlaps = Map<ContestPair, List<EntryIndex>>()
-  var contests_by_entry = Map<EntryIndex, List<ContestIndex>>()
   for index, candidate in candidates {
     invariant overlaps_are_shared(candidates, overlaps)
-    invariant overlaps_are_complete(candidates[..index], overlaps)
-    invariant every entry, contests in contests_by_entry {
-      every contest in contests { candidates.has(Candidate { contest, entry }) }
-    }
+    invariant overlaps_are_complete(contests, candidates, index, overlaps)
 
-    invariant every done in candidates[..index] {
-      contests_by_entry.get(done.entry) is some(contests) and contests.has(done.contest)
-    }
-
-    edit earlier = contests_by_entry.get_or_insert(candidate.entry, [])
-    for at, contest in earlier {
+    twins = twins_of(contests, candidates, by_entry, candidate)
+    for at, twin in twins {
       invariant overlaps_are_shared(candidates, overlaps)
-      invariant overlaps_are_complete(candidates[..index], overlaps)
-      invariant every done in 0..at { is_overlap(overlaps, earlier[done], candidate) }
+      invariant overlaps_are_complete(contests, candidates, index, overlaps)
+      invariant every done in 0..at {
+        twins[done] >= index or is_overlap(overlaps, candidates[twins[done]].contest, candidate)
+      }
 
-      overlaps.get_or_insert(pair_of(contest, candidate.contest), []).push(candidate.entry)
+      if twin >= index { continue }
+      pair = pair_of(candidates[twin].contest, candidate.contest)
+      overlaps.get_or_insert(pair, []).push(candidate.entry)
     }
-
-    earlier.push(candidate.contest)
   }
 
   overlaps
@@ -144,26 +226,86 @@ pub fn Graph.offers_to(self, receiver: Candidate) -> List<Offer> {
     @strength(giver, receiver) == 0 or any offer in result { offer.from == from }
   }
 
+  var offers = @offers_from_others(receiver)
+  offers.append(@offers_from_twins(receiver))
+  offers
+}
+
+// Returns the offers from the receiver's own entry, as the meaning of other mentions.
+fn Graph.offers_from_twins(self, receiver: Candidate) -> List<Offer> {
+  claim result.all_distinct(offer => offer.from)
+  claim every offer in result {
+    @is_real(offer, receiver) and @candidates[offer.from].entry == receiver.entry
+  }
+
+  claim every from, giver in @candidates {
+    giver.entry != receiver.entry or @strength(giver, receiver) == 0 or is_offering(from, result)
+  }
+
   var offers = List<Offer>()
-  related = @holders.related_to(receiver.entry)
-  members = @holders.members
-  for index, strength in related {
+  twins = twins_of(@contests, @candidates, @by_entry, receiver)
+  if twins.is_empty() { return offers }
+  strength = @catalog.own_worth(receiver.entry)
+  if strength == 0 { return offers }
+  for at, from in twins {
     invariant offers.all_distinct(offer => offer.from)
-    invariant every offer in offers { @is_real(offer, receiver) }
-    invariant every at, member in members {
-      every from in member.candidates {
-        is_offering(from, offers)
-          == (not _rest.has(at) and @strength(@candidates[from], receiver) > 0)
-      }
+    invariant every offer in offers {
+      @is_real(offer, receiver) and any done in 0..at { twins[done] == offer.from }
     }
 
-    @add_offers(members[index].candidates, receiver, strength, edit offers)
+    invariant every done in 0..at {
+      not @is_allowed(@candidates[twins[done]], receiver) or is_offering(twins[done], offers)
+    }
+
+    if @may_support_itself(@candidates[from], receiver) { offers.push(Offer { from, strength }) }
   }
 
   offers
 }
 
-// Adds an offer from each of the givers that may support the receiver.
+// Returns the offers from the other entries. The meanings of the receiver's name have none to make.
+fn Graph.offers_from_others(self, receiver: Candidate) -> List<Offer> {
+  claim result.all_distinct(offer => offer.from)
+  claim every offer in result {
+    @is_real(offer, receiver) and @candidates[offer.from].entry != receiver.entry
+  }
+
+  claim every from, giver in @candidates {
+    giver.entry == receiver.entry or @strength(giver, receiver) == 0 or is_offering(from, result)
+  }
+
+  var offers = List<Offer>()
+  members = @holders.members
+  name = @contests[receiver.contest].name
+  related = @holders.related_to(receiver.entry, @names[receiver.contest])
+  prove every member in members {
+    member.name != @names[receiver.contest] or @catalog.has_name(member.entry, name)
+  }
+
+  for index, strength in related {
+    invariant offers.all_distinct(offer => offer.from)
+    invariant every offer in offers {
+      @is_real(offer, receiver) and @candidates[offer.from].entry != receiver.entry
+    }
+
+    invariant every at, member in members {
+      every from in member.candidates {
+        if member.entry != receiver.entry and @strength(@candidates[from], receiver) > 0 {
+          is_offering(from, offers) == not _rest.has(at)
+        }
+      }
+    }
+
+    // Rivals are told by their aliases, so that one can't come back by way of another mention.
+    member = members[index]
+    if member.entry == receiver.entry or @catalog.carries(member.entry, name) { continue }
+    @add_offers(member.candidates, receiver, strength, edit offers)
+  }
+
+  offers
+}
+
+// Adds an offer from each of the givers, unless the receiver is a rival meaning of its name.
 fn Graph.add_offers(
   self,
   givers: [CandidateIndex],
@@ -173,6 +315,12 @@ fn Graph.add_offers(
 ) {
   proved require is_rising(givers) and offers.all_distinct(offer => offer.from)
   proved require every offer in offers { not givers.has(offer.from) }
+  proved require every from in givers {
+    @candidates.get(from) is some(giver)
+      and giver.entry != receiver.entry
+      and @is_outsider(giver, receiver)
+  }
+
   claim offers.all_distinct(offer => offer.from) and (old offers).is_prefix_of(offers)
   claim every offer in offers {
     (old offers).has(offer)
@@ -189,35 +337,27 @@ fn Graph.add_offers(
     invariant offers.all_distinct(offer => offer.from)
     invariant every offer in offers { not givers[at..].has(offer.from) }
 
-    if @may_support(@candidates[from], receiver) { offers.push(Offer { from, strength }) }
+    there = @contests[@candidates[from].contest]
+    if not @catalog.carries(receiver.entry, there.name) { offers.push(Offer { from, strength }) }
   }
 }
 
-fn Graph.may_support(self, giver: Candidate, receiver: Candidate) -> Bool {
-  proved require is_running(giver, @contests)
+fn Graph.may_support_itself(self, giver: Candidate, receiver: Candidate) -> Bool {
+  proved require is_running(giver, @contests) and giver.entry == receiver.entry
+  proved require not differ_only_in_kind(@contests, giver.contest, receiver.contest)
   claim result == @is_allowed(giver, receiver)
 
   if giver.contest == receiver.contest { return false }
-  here = @contests[receiver.contest]
-  there = @contests[giver.contest]
 
-  // "Freddie Mercury" says which "Mercury" is meant, but not if both names also fit someone else.
-  if giver.entry == receiver.entry {
-    // Giving a name another kind is no evidence for it.
-    if here.pin is none and there.pin is none and here.name == there.name { return false }
-
-    // Nor can one mention overrule what the other's context says.
-    if @outweighed[giver.contest].has(giver.entry)
-        or @outweighed[receiver.contest].has(receiver.entry) {
-      return false
-    }
-
-    shared = @overlaps.get(pair_of(giver.contest, receiver.contest)) else return true
-    return shared.all(entry => entry == receiver.entry)
+  // One mention can't overrule what the other's context says.
+  if @outweighed[giver.contest].has(giver.entry)
+      or @outweighed[receiver.contest].has(receiver.entry) {
+    return false
   }
 
-  // Rivals are told by their aliases, so that one can't come back by way of another mention.
-  not @catalog.carries(giver.entry, here.name) and not @catalog.carries(receiver.entry, there.name)
+  // "Freddie Mercury" says which "Mercury" is meant, but not if both names also fit someone else.
+  shared = @overlaps.get(pair_of(giver.contest, receiver.contest)) else return true
+  shared.all(entry => entry == receiver.entry)
 }
 
 // Whether the candidate's entry is also a candidate of another contest.
@@ -260,7 +400,7 @@ pub spec fn Graph.is_allowed(self, giver: Candidate, receiver: Candidate) -> Boo
   here = @contests.get(receiver.contest) else return false
   there = @contests.get(giver.contest) else return false
   giver.contest != receiver.contest
-    and not @differ_only_in_kind(giver.contest, receiver.contest)
+    and not differ_only_in_kind(@contests, giver.contest, receiver.contest)
     and if giver.entry == receiver.entry {
       not @is_against_cues(giver)
         and not @is_against_cues(receiver)
@@ -281,9 +421,9 @@ pub spec fn Graph.is_against_cues(self, candidate: Candidate) -> Bool {
 }
 
 // Whether the two contests are for unpinned mentions of one name.
-pub spec fn Graph.differ_only_in_kind(self, a: ContestIndex, b: ContestIndex) -> Bool {
-  one = @contests.get(a) else return false
-  other = @contests.get(b) else return false
+pub spec fn differ_only_in_kind(contests: [Contest], a: ContestIndex, b: ContestIndex) -> Bool {
+  one = contests.get(a) else return false
+  other = contests.get(b) else return false
   one.name == other.name and one.pin is none and other.pin is none
 }
 
@@ -312,8 +452,8 @@ pub spec fn is_running(candidate: Candidate, contests: [Contest]) -> Bool {
   candidate.contest < contests.size and contests[candidate.contest].candidates.has(candidate.entry)
 }
 
-// A tie goes to the more popular candidate, then to the earlier id, then to the earlier name, and
-// then to no kind or the earlier one.
+// A tie goes to the more popular candidate, then to the earlier id, then to the earlier name, then
+// to a pin, and then to no kind or the earlier one.
 spec fn wins_tie(catalog: Catalog, contests: [Contest], a: Candidate, b: Candidate) -> Bool {
   one = catalog.records.get(a.entry) else return false
   other = catalog.records.get(b.entry) else return false
@@ -322,6 +462,7 @@ spec fn wins_tie(catalog: Catalog, contests: [Contest], a: Candidate, b: Candida
   here = contests.get(a.contest) else return false
   there = contests.get(b.contest) else return false
   if here.name != there.name { return here.name < there.name }
+  if (here.pin is none) != (there.pin is none) { return there.pin is none }
   later = there.kind else return false
   if here.kind is some(kind) { kind < later }
 }
@@ -350,10 +491,7 @@ spec fn are_outweighed(
   }
 }
 
-spec fn are_by_entry(
-  candidates: [Candidate],
-  by_entry: Map<EntryIndex, List<CandidateIndex>>,
-) -> Bool {
+spec fn are_by_entry(candidates: [Candidate], by_entry: ByEntry) -> Bool {
   (every entry, indexes in by_entry {
     is_rising(indexes) and every index in indexes { candidates.get(index)?.entry == entry }
   })
@@ -362,13 +500,52 @@ spec fn are_by_entry(
     }
 }
 
-// Whether each entry that has a candidate is a member once, with just its own candidates.
-spec fn are_members(candidates: [Candidate], members: [Member]) -> Bool {
+// Whether each entry's candidates are in order of name, with a pin before the others of its name.
+spec fn are_by_name(contests: [Contest], candidates: [Candidate], by_entry: ByEntry) -> Bool {
+  opaque
+
+  every _, indexes in by_entry {
+    every later in 0..indexes.size {
+      every earlier in 0..=later {
+        is_in_order(contests, candidates, indexes[earlier], indexes[later])
+      }
+    }
+  }
+}
+
+spec fn is_in_order(
+  contests: [Contest],
+  candidates: [Candidate],
+  earlier: Int,
+  later: Int,
+) -> Bool {
+  a = candidates.get(earlier) else return false
+  b = candidates.get(later) else return false
+  one = contests.get(a.contest) else return false
+  other = contests.get(b.contest) else return false
+  one.name < other.name or (one.name == other.name and (one.pin is not none or other.pin is none))
+}
+
+// Whether contests only share a number if they share a name.
+spec fn are_name_numbers(contests: [Contest], names: [NameNumber]) -> Bool {
+  opaque
+
+  names.size == contests.size and every a, one in contests {
+    every b, other in contests { names[a] != names[b] or one.name == other.name }
+  }
+}
+
+// Whether each entry that has a candidate is a member once, with just its own candidates and the
+// name of the first.
+spec fn are_members(candidates: [Candidate], names: [NameNumber], members: [Member]) -> Bool {
   opaque
 
   members.all_distinct(member => member.entry)
     and (every member in members {
-      is_rising(member.candidates)
+      member.candidates.first() is some(first)
+        and candidates.get(first) is some(candidate)
+        and names.get(candidate.contest) == member.name
+        and is_rising(member.candidates)
         and every index in member.candidates { candidates.get(index)?.entry == member.entry }
     })
     and every index in 0..candidates.size {
@@ -394,13 +571,18 @@ spec fn overlaps_are_shared(
   }
 }
 
+// Whether the overlaps have all those among the first `size` candidates.
 spec fn overlaps_are_complete(
+  contests: [Contest],
   candidates: [Candidate],
+  size: Int,
   overlaps: Map<ContestPair, List<EntryIndex>>,
 ) -> Bool {
-  every a in candidates {
-    every b in candidates {
-      if a.entry == b.entry and a.contest != b.contest { is_overlap(overlaps, a.contest, b) }
+  every later, b in candidates {
+    every earlier, a in candidates {
+      if earlier < later < size and a.entry == b.entry {
+        differ_only_in_kind(contests, a.contest, b.contest) or is_overlap(overlaps, a.contest, b)
+      }
     }
   }
 }
@@ -413,4 +595,19 @@ spec fn is_overlap(
 ) -> Bool {
   overlaps.get(pair_of(contest, candidate.contest)) is some(entries)
     and entries.has(candidate.entry)
+}
+
+proof fn ties_go_by_name(
+  catalog: Catalog,
+  contests: [Contest],
+  candidates: [Candidate],
+  by_entry: ByEntry,
+) {
+  require candidates.sorted((a, b) => wins_tie(catalog, contests, a, b)),
+    are_by_entry(candidates, by_entry)
+  require every candidate in candidates {
+    candidate.contest < contests.size and candidate.entry < catalog.records.size
+  }
+
+  claim are_by_name(contests, candidates, by_entry)
 }

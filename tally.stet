@@ -3,7 +3,7 @@
 import ./catalog { EntryIndex }
 import ./contests { ContestIndex }
 import ./says { Says, repeat_adds_nothing, total_of }
-import ./support { Candidate, CandidateIndex, Graph, Offer }
+import ./support { Candidate, CandidateIndex, Graph, Offer, differ_only_in_kind }
 
 // The candidates, and the support that each has from those that haven't been removed.
 pub type Tally {
@@ -328,7 +328,7 @@ pub proof fn second_mention_adds_nothing(
   spec again = graph.candidates[second]
 
   require again.entry == named.entry, is_alone(graph, again), receiver.contest != named.contest
-  require not graph.differ_only_in_kind(named.contest, receiver.contest)
+  require not differ_only_in_kind(graph.contests, named.contest, receiver.contest)
   require every entry, record in graph.catalog.records {
     entry == named.entry or not record.names.has(graph.contests[named.contest].name)
   }
