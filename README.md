@@ -62,14 +62,15 @@ resolutions = meanings.resolve(catalog, [
   Mention { text: "Mercury", kind: "person", context: "The singer was born in 1946." },  // freddie
 ])
 ```
-**A kind** rules out the entries that list only other kinds, and isn't evidence. Kinds are compared exactly, and a pinned mention's is ignored. Mentions with the same name, pin and kind are repeats, which get one answer, so a name can have a meaning for each kind.
+**A kind** rules out the entries that list only other kinds, and isn't evidence. Kinds are compared exactly, and a pinned mention's is ignored. Mentions with the same name, pin and kind are repeats, which get one answer, so a name can have a meaning for each kind. A mention without a kind doesn't share the context of one with a kind.
 
 **A cue** is a word or a phrase that often appears near its entry. It's found if its words come one after another in the context of the mention or of one of its repeats, unless they do in the mention's own name. It then counts once, and is worth 1 divided by the number of entries that list it. Cues alone can resolve a mention.
 
-**A longer name or a pin doesn't overrule a context.** An entry can support itself from another mention, as the club does when "Manchester" is beside "Manchester United". But it doesn't, in either direction, if at either mention another candidate's found cues total more than its own. Other support can still outweigh a context, such as that of other clubs in the document.
+**A longer name or a pin doesn't overrule a context.** An entry can support itself from another mention, as the club does when "Manchester" is beside "Manchester United". But it doesn't, in either direction, if at either mention another candidate's found cues total more than its own. Other support can still outweigh a context, as it may if the document mentions other clubs.
 
 Cues and contexts are read as words, after the spelling rules below. A word is a run of letters and decimal digits in any script, with their combining marks. Anything else separates words, including apostrophes and hyphens. **Only whole words match:**
 - "crater" isn't found in "craters", so list each plural or other form as a cue of its own.
+- Punctuation, subscripts and the zero-width non-joiner separate words, so the cues "C++" and "CO₂" are just "c" and "co".
 - In a script without spaces, such as Chinese, Japanese or Thai, a whole run of letters is one word, so "轨道" isn't found in "水星的轨道". Put spaces between the words of such contexts and cues first.
 
 ## Close calls
@@ -85,11 +86,12 @@ A winner with the required evidence, but less than the required lead, is a close
 - **Only the runner-up is compared.** It's the last rival to be removed, which isn't always the one with the most evidence. So ties with earlier rivals can still go unflagged, as can an earlier rival that ends up ahead of the winner.
 - **A close call supports nobody,** like any unknown. So other winners may be left with too little evidence, or become close calls too. Once you've settled one, pin it and resolve the document again.
 - **Its figures are against the final choices,** and so may not be those that made it a close call. It can show less than the required evidence, if its supporters became unknown too, or a large enough lead, if its runner-up's lost or became unknown. Go by `is_close_call`.
+- **A larger required lead can resolve more,** since a new close call may have been a runner-up's supporter. And pinning an answer can change others, even if the pin only confirms it.
 
 ## How it chooses
 1. **Candidates** are the entries with an alias that matches the mention, less those that its kind rules out. The next section says which spellings match.
 2. **Relatedness** is the total worth of the links that two entries share. A link is worth 1 divided by the number of entries that have it, so "one of the 8 planets" counts for far more than "a person". A link is another entry's id, or any other text as a topic. Every entry has a link to itself, and a link between entries goes both ways.
-3. **Support** for a candidate comes from the other mentions, each of which puts forward the most related candidate that it has left. It's the total of its relatedness to those entries, and an entry counts once, however many names or pins put it forward. Two entries don't support each other if both carry either mention's name, and nor do two unpinned mentions of one name. The worth of the candidate's found cues is added. Popularity then raises support by up to double, and settles ties.
+3. **Support** for a candidate comes from the other mentions, each of which puts forward the most related candidate that it has left. It's the total of its relatedness to those entries, and an entry counts once, however many names or pins put it forward. Two entries don't support each other if both carry either mention's name, and nor do two unpinned mentions of one name. An entry doesn't support itself against either mention's cues. The worth of the candidate's found cues is added. Popularity then raises support by up to double, and settles ties.
 4. **The least supported candidate is removed,** and its support with it, until each mention has one left.
 5. **A winner below the required evidence becomes unknown,** and stops supporting the others, which may then become unknown too. Popularity isn't evidence. With a required evidence of 0 and no required lead, every mention that has a candidate resolves.
 6. **The winners left that lack the required lead become close calls,** all at once, and stop supporting the others. Steps 5 and 6 repeat until neither rejects a winner.
@@ -99,6 +101,8 @@ NOTES.md has the finer rules.
 Time and memory grow with the number of related pairs among a document's candidates, and with those candidates' links. Indexing a million entries takes under a second, and a document of 2,000 different names with 10 candidates each then takes about 0.1 s. If 5,000 candidates all share a link, it takes about 3 s. It needs 600 MB if they're for 500 names, and 2 GB if they're for 5,000, since each winner lists its supporters. Twice as many would take four times that. So leave out links that nearly every entry has, which are worth almost nothing anyway.
 
 A pair of different entries costs time for each link that they share. So 1,000 mentioned entries that all link to each other take about 5 s, and twice as many take eight or nine times as long. An entry's links are read once for each of its mentioned aliases, and 40 aliases of one with 300,000 links take about 0.4 s.
+
+A densely linked catalog needs more than the default evidence, since unrelated names share links by chance. Thousands of names in it can take a minute.
 
 Cues add time in proportion to the contexts' length and the candidates' cues. A name with 5,000 candidates and 20,000 contexts of about 100 words takes about 0.1 s.
 

@@ -9,6 +9,10 @@ test "apostrophes and hyphens separate words, and invisible characters don't" {
   expect wording("o\u{2bc}clock snake_case \u{149}") == "o clock snake case n"
 }
 
+test "punctuation, subscripts and the zero-width non-joiner separate words" {
+  expect wording("C++") == "c" and wording("CO₂") == "co" and wording("a\u{200c}b") == "a b"
+}
+
 test "a word may be in any script, and keeps its combining marks" {
   expect wording("हिन्दी, ٣٤ 水星的轨道。1\u{20e3}") == "हिन्दी ٣٤ 水星的轨道 1\u{20e3}"
 }
