@@ -262,6 +262,7 @@ proof fn two_are_left(graph: Graph, is_removed: [Bool], loser: CandidateIndex) {
       count_left(graph, is_removed, contest, graph.candidates.size) == 2
     }
   } by {
+    // Taking out both would leave none.
     if are_last_two(graph, is_removed, index, loser) {
       fewer = is_removed.with_item_at(loser, true)
       one_fewer_is_left(graph, is_removed, loser)

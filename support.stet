@@ -248,7 +248,6 @@ fn Graph.offers_from_twins(self, receiver: Candidate) -> List<Offer> {
   strength = @catalog.own_worth(receiver.entry)
   if strength == 0 { return offers }
   for at, from in twins {
-    invariant offers.all_distinct(offer => offer.from)
     invariant every offer in offers {
       @is_real(offer, receiver) and any done in 0..at { twins[done] == offer.from }
     }
@@ -334,7 +333,6 @@ fn Graph.add_offers(
   }
 
   for at, from in givers {
-    invariant offers.all_distinct(offer => offer.from)
     invariant every offer in offers { not givers[at..].has(offer.from) }
 
     there = @contests[@candidates[from].contest]
