@@ -3,7 +3,7 @@
 import ./catalog { Catalog, EntryIndex, Evidence }
 import ./close_calls { contenders, fell_short, is_short_in }
 import ./contests { ContestIndex, Mention, is_gathered }
-import ./cues { are_all_sighted, are_listed, exact_found_worth, is_first_in }
+import ./cues { Sightings, are_all_sighted, are_listed, exact_found_worth, is_first_in }
 import ./elimination { Outcome, are_outcomes_of }
 import ./pledges { evidence_for, is_among, is_part_of, share }
 import ./rules {
@@ -210,11 +210,37 @@ proof fn cues_agree(run: Run, here: Int, receiver: Candidate) {
     == evidence_from_cues(catalog, run.mentions, record.id, run.mentions[here])
 
   repeats_agree(run, here)
-  prove catalog.cues_of(record.id) == record.cues
+  sightings = run.graph.sightings[receiver.contest]
+
+  // These steps keep the search short, which matters since importers don't get saved proofs.
   prove every cue in record.cues {
-    run.graph.sightings[receiver.contest].has(cue)
-      == is_found_for(run.mentions, run.mentions[here], cue)
+    is_first_in(sightings.get(cue), cue, run.mentions, run.homes, receiver.contest)
   }
+
+  prove every cue in record.cues {
+    sightings.has(cue) == is_found_for(run.mentions, run.mentions[here], cue)
+  }
+
+  worths_agree(catalog, run.mentions, run.mentions[here], receiver.entry, sightings)
+}
+
+proof fn worths_agree(
+  catalog: Catalog,
+  mentions: [Mention],
+  here: Mention,
+  entry: EntryIndex,
+  sightings: Sightings,
+) {
+  require entry < catalog.records.size
+
+  spec record = catalog.records[entry]
+
+  require every cue in record.cues { sightings.has(cue) == is_found_for(mentions, here, cue) }
+
+  claim exact_found_worth(catalog, entry, sightings)
+    == evidence_from_cues(catalog, mentions, record.id, here)
+
+  prove catalog.cues_of(record.id) == record.cues
 }
 
 pub proof fn cues_are_right(run: Run) {

@@ -217,6 +217,19 @@ spec fn leaves_some_each(graph: Graph, is_removed: [Bool]) -> Bool {
 proof fn outcomes_are_candidates(graph: Graph, removals: [CandidateIndex], outcomes: [Outcome]) {
   require follow_from(graph, removals, outcomes), leaves_some_each(graph, marks(graph, removals))
   claim are_outcomes_of(outcomes, graph.contests)
+
+  // These steps keep the search short, which matters since importers don't get saved proofs.
+  prove every candidate in graph.candidates {
+    outcome = outcomes[candidate.contest]
+    outcome.runner_up is not none or outcome.winner == candidate.entry
+  }
+
+  prove every index, contest in graph.contests {
+    if outcomes[index].runner_up is none and contest.candidates.size > 1 {
+      outcomes[index].winner == contest.candidates[0]
+        and outcomes[index].winner == contest.candidates[1]
+    }
+  }
 }
 
 // At a contest's last removal, the one rival that the loser has left is the winner.

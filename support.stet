@@ -123,10 +123,10 @@ fn number_names(contests: [Contest], candidates: [Candidate]) -> List<NameNumber
     _ = firsts.get_or_insert(contests[candidate.contest].name, index)
   }
 
-  List.filled_by(
-    contests.size,
-    index => firsts.get(contests[index].name) else (candidates.size + index),
-  )
+  // A name with no candidate gets a number that no other has.
+  List.filled_by(contests.size, index => {
+    firsts.get(contests[index].name) else (candidates.size + index)
+  })
 }
 
 fn index_members(
