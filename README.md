@@ -85,7 +85,7 @@ A winner with the required evidence, but less than the required lead, is a close
 
 - **Only the runner-up is compared.** It's the last rival to be removed, which isn't always the one with the most evidence. So ties with earlier rivals can still go unflagged, as can an earlier rival that ends up ahead of the winner.
 - **A close call supports nobody,** like any unknown. So other winners may be left with too little evidence, or become close calls too. Once you've settled one, pin it and resolve the document again.
-- **Its figures are against the final choices,** and so may not be those that made it a close call. It can show less than the required evidence, if its supporters became unknown too, or a large enough lead, if its runner-up's lost or became unknown. Go by `is_close_call`.
+- **Its figures are against the final choices,** and so may not be those that made it a close call. It can show less than the required evidence, if its supporters became unknown too, or a large enough lead, if its runner-up's supporters were removed or became unknown. Go by `is_close_call`.
 - **A larger required lead can resolve more,** since a new close call may have been a runner-up's supporter. And pinning an answer can change others, even if the pin only confirms it.
 
 ## How it chooses
@@ -100,7 +100,7 @@ NOTES.md has the finer rules.
 
 Time and memory grow with the number of related pairs among a document's candidates, and with those candidates' links. Indexing a million entries takes under a second, and a document of 2,000 different names with 10 candidates each then takes about 0.1 s. If 5,000 candidates all share a link, it takes about 3 s. It needs 600 MB if they're for 500 names, and 2 GB if they're for 5,000, since each winner lists its supporters. Twice as many would take four times that. So leave out links that nearly every entry has, which are worth almost nothing anyway.
 
-A pair of different entries costs time for each link that they share. So 1,000 mentioned entries that all link to each other take about 5 s, and twice as many take eight or nine times as long. An entry's links are read once for each of its mentioned aliases, and 40 aliases of one with 300,000 links take about 0.4 s.
+A pair of different entries costs time for each link that they share. So 1,000 mentioned entries that all link to each other take about 5 s, and twice as many take eight or nine times as long. An entry's links are read once for each of its mentioned aliases, and 40 aliases of one with 300,000 links take about 0.4 s. Every two of those aliases are also a related pair, which only shows if a document has thousands: 4,000 add about 3 s.
 
 A densely linked catalog needs more than the default evidence, since unrelated names share links by chance. Thousands of names in it can take a minute.
 
