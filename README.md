@@ -31,7 +31,7 @@ Build a catalog once, and use it for any number of documents. demo/main.stet als
 | Call | What it does |
 |-|-|
 | `Catalog.new(entries)` | Indexes the entries. It fails with `DuplicateId` if two have one id. |
-| `resolve(catalog, mentions, required_evidence = 0.01, required_lead = none)` | Returns a resolution for each mention, in order. It fails with `BadPin` if a pin isn't the id of an entry that carries the mention's alias. |
+| `resolve(catalog, mentions, required_evidence = 0.01, required_lead = none)` | Returns a resolution for each mention, in order. It fails with `BadPin`, which says which mention it was, if a pin isn't the id of an entry that carries the mention's alias. |
 | `catalog.relatedness(id, other_id)` | Says how related two entries are, which helps you to choose the required evidence. |
 
 To fix a meaning yourself, pin it: `Mention { text: "Mercury", pin: "planet" }`. A pin needs no evidence, and supports the other mentions like any choice.
@@ -41,9 +41,9 @@ To fix a meaning yourself, pin it: `Mention { text: "Mercury", pin: "planet" }`.
 | `id` | The entry that the mention means, or none if it's unknown. |
 | `rejected` | The winner, if it had too little evidence or lead. |
 | `evidence` | The winner's total from the other choices and from its found cues. |
-| `supporters` | Those choices, the strongest first, each with its `id`, its `strength` and the position of a `mention`. |
+| `supporters` | Those choices, the strongest first, each with its `id`, its `strength` and the position of the first `mention` that gave it. |
 | `cues` | Those cues, the most valuable first, each with its `text`, its `worth` and the position of the first `mention` whose context has it. |
-| `runner_up` | The last rival to be removed, with its `id` and `evidence`, if there was a rival. |
+| `runner_up` | The last rival to be removed, if there was a rival. It has an `id`, and its `evidence` against the final choices, which may be more than the winner's. |
 | `is_close_call` | Whether the winner had the required evidence, but was rejected for too little lead. |
 
 Resolutions are `Frozen`, so that the repeats of a name share one. Read the fields directly, or use `.value` for the whole `Resolution`.
