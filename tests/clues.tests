@@ -1,44 +1,7 @@
 // Kinds and cues, as a user sees them.
 
-import meanings { Catalog, Entry, Evidence, FoundCue, Mention, Resolution, RunnerUp, Supporter }
-
-fn entries() -> List<Entry> {
-  [
-    Entry {
-      id: "planet",
-      aliases: ["Mercury"],
-      links: ["planets"],
-      kinds: ["place"],
-      cues: ["orbit", "crater", "Solar System"],
-    },
-    Entry {
-      id: "element",
-      aliases: ["Mercury"],
-      links: ["metals"],
-      kinds: ["thing"],
-      cues: ["boiling point", "thermometer", "mercury"],
-    },
-    Entry {
-      id: "freddie",
-      aliases: ["Mercury"],
-      links: ["music"],
-      kinds: ["person"],
-      cues: ["singer", "?!"],
-    },
-    Entry {
-      id: "venus",
-      aliases: ["Venus"],
-      links: ["planets"],
-      kinds: ["place"],
-      cues: ["orbit", "Orbit."],
-    },
-    Entry { id: "copper", aliases: ["Copper"], links: ["metals"] },
-  ]
-}
-
-fn answers(entries: [Entry], mentions: [Mention], required: Evidence = 0.01) -> List<Resolution> {
-  meanings.resolve(Catalog.new(entries), mentions, required).map(resolution => resolution.value)
-}
+import meanings { Entry, Mention, Resolution, RunnerUp, Supporter }
+import ./helpers { answers, cue, half_from, mercury, mercury_entries, rival }
 
 fn winners(entries: [Entry], mentions: [Mention]) -> List<Text> {
   answers(entries, mentions, 0).map(resolution => resolution.id else "?")
@@ -48,23 +11,24 @@ fn a(kind: Text?, text: Str) -> Mention { Mention { text, kind } }
 
 test "a name has a meaning for each kind, and an entry without kinds fits any" {
   mentions = [a("person", "Mercury"), a("place", "Mercury"), a(none, "Mercury"), a("x", "Copper")]
-  expect winners(entries(), mentions) == ["freddie", "planet", "element", "copper"]
+  expect winners(mercury_entries(), mentions) == ["freddie", "planet", "element", "copper"]
 }
 
 test "kinds are compared exactly, and giving a name another kind is no evidence" {
   mentions = [a("place", "Venus"), a(none, "Venus"), a("person", "Venus"), a("Place", "Venus")]
   unknown = Resolution { rejected: "venus" }
-  expect answers(entries(), mentions) == [unknown, unknown, Resolution {}, Resolution {}]
-  expect winners(entries(), [a("", "Venus")]) == ["?"]
+  expect answers(mercury_entries(), mentions) == [unknown, unknown, Resolution {}, Resolution {}]
+  expect winners(mercury_entries(), [a("", "Venus")]) == ["?"]
 }
 
 test "a pinned mention's kind is ignored, so it doesn't part it from its repeats" {
   pins = ["person", "thing"].map(kind => Mention { text: "Mercury", pin: "planet", kind })
-  expect answers(entries(), pins) == [Resolution { id: "planet" }, Resolution { id: "planet" }]
+  expect answers(mercury_entries(), pins)
+    == [Resolution { id: "planet" }, Resolution { id: "planet" }]
 }
 
 test "entries that carry one name are rivals, whatever their kinds" {
-  var related = entries()
+  var related = mercury_entries()
   related[2].links.push("planets")
   place = each(a("place", "Mercury"), Mention { text: "Mercury", pin: "planet" })
   expect answers(related, [a("person", "Mercury"), place])[0] == Resolution { rejected: "freddie" }
@@ -96,30 +60,26 @@ test "popularity is measured against the most popular entry that fits the kind" 
   expect winners(catalog, [a(none, "A"), a(none, "B")]) == ["village", "b"]
 }
 
-fn mercury(context: Str) -> Mention { Mention { text: "Mercury", context } }
-fn cue(text: Str, worth: Evidence, mention: Size) -> FoundCue { FoundCue { text, worth, mention } }
-fn rival(id: Str, evidence: Evidence) -> RunnerUp { RunnerUp { id, evidence } }
-fn half_from(id: Str, mention: Size) -> Supporter { Supporter { id, mention, strength: 0.5 } }
-
 test "cues alone resolve a mention, and each counts once" {
-  expect answers(entries(), [mercury("Its ORBIT is the solar system's smallest orbit.")]) == [
-    Resolution {
-      id: "planet",
-      evidence: 1.5,
-      cues: [cue("solar system", 1, 0), cue("orbit", 0.5, 0)],
-      runner_up: rival("element", 0),
-    },
-  ]
+  expect answers(mercury_entries(), [mercury("Its ORBIT is the solar system's smallest orbit.")])
+    == [
+      Resolution {
+        id: "planet",
+        evidence: 1.5,
+        cues: [cue("solar system", 1, 0), cue("orbit", 0.5, 0)],
+        runner_up: rival("element", 0),
+      },
+    ]
 }
 
 test "only whole words in one context are found, and not the mention's own name" {
   mentions = [mercury("Mercury: orbital, orbité, craters?! boiling"), mercury("point")]
   unknown = Resolution { rejected: "element", runner_up: rival("freddie", 0) }
-  expect answers(entries(), mentions) == [unknown, unknown]
+  expect answers(mercury_entries(), mentions) == [unknown, unknown]
 }
 
 test "a cue is found as it's typeset" {
-  expect answers(entries(), [mercury("Mercury\u{2019}s boil\u{ad}ing\u{2011}point")]) == [
+  expect answers(mercury_entries(), [mercury("Mercury\u{2019}s boil\u{ad}ing\u{2011}point")]) == [
     Resolution {
       id: "element",
       evidence: 1,
@@ -141,11 +101,11 @@ test "repeats pool their cues, and get one answer" {
     runner_up: rival("element", 1),
   }
 
-  expect answers(entries(), three_contexts()) == [planet, planet, planet]
+  expect answers(mercury_entries(), three_contexts()) == [planet, planet, planet]
 }
 
 test "popularity weighs a candidate's cues, but not its evidence" {
-  var popular = entries()
+  var popular = mercury_entries()
   popular[1].popularity = 10
   element = Resolution {
     id: "element",
@@ -171,7 +131,7 @@ fn planet_in_orbit(venus_at: Size) -> Resolution {
 }
 
 test "cues add to the support from other mentions, but only for their own" {
-  expect answers(entries(), beside_copper_and_venus(none)) == [
+  expect answers(mercury_entries(), beside_copper_and_venus(none)) == [
     Resolution { ..planet_in_orbit(2), runner_up: rival("element", 0) },
     Resolution { rejected: "copper" },
     Resolution { id: "venus", evidence: 0.5, supporters: [half_from("planet", 0)] },
@@ -179,7 +139,7 @@ test "cues add to the support from other mentions, but only for their own" {
 }
 
 test "a rejected winner lists its cues" {
-  expect answers(entries(), beside_copper_and_venus(none), 1) == [
+  expect answers(mercury_entries(), beside_copper_and_venus(none), 1) == [
     Resolution {
       rejected: "planet",
       evidence: 0.5,
@@ -192,7 +152,7 @@ test "a rejected winner lists its cues" {
 }
 
 test "winners resolve if their cues and each other's support are enough together" {
-  expect answers(entries(), beside_copper_and_venus("its orbit"), 1) == [
+  expect answers(mercury_entries(), beside_copper_and_venus("its orbit"), 1) == [
     Resolution { ..planet_in_orbit(2), runner_up: rival("element", 0) },
     Resolution { rejected: "copper" },
     Resolution {
@@ -207,7 +167,7 @@ test "winners resolve if their cues and each other's support are enough together
 test "each kind of a name has its own cues, supporters and runner-up" {
   singer = Mention { ..mercury("the singer"), kind: "person" }
   mentions = [singer, a("place", "Mercury"), a(none, "Mercury"), a("person", "Copper")]
-  expect answers(entries(), mentions) == [
+  expect answers(mercury_entries(), mentions) == [
     Resolution { id: "freddie", evidence: 1, cues: [cue("singer", 1, 0)] },
     Resolution { rejected: "planet" },
     Resolution {
@@ -222,7 +182,7 @@ test "each kind of a name has its own cues, supporters and runner-up" {
 
 test "a pin has its own cues as evidence, whatever kind it's given" {
   pinned = Mention { ..mercury("the singer in orbit"), kind: "person", pin: "planet" }
-  expect answers(entries(), [pinned, Mention { text: "Venus" }]) == [
+  expect answers(mercury_entries(), [pinned, Mention { text: "Venus" }]) == [
     planet_in_orbit(1),
     Resolution { id: "venus", evidence: 0.5, supporters: [half_from("planet", 0)] },
   ]
@@ -230,13 +190,14 @@ test "a pin has its own cues as evidence, whatever kind it's given" {
 
 test "a direction mark doesn't hide a name, whether or not it's pinned" {
   mercury_mark = Mention { text: "Mercury\u{200e}", pin: each(none, "planet") }
-  resolutions = answers(entries(), [mercury_mark, Mention { text: "\u{2068}Venus\u{2069}" }])
+  resolutions =
+    answers(mercury_entries(), [mercury_mark, Mention { text: "\u{2068}Venus\u{2069}" }])
   expect resolutions.map(each => (each.id else "?", each.evidence))
     == [("planet", 0.5), ("venus", 0.5)]
 }
 
 test "a direction mark doesn't separate words" {
-  expect answers(entries(), [mercury("a cra\u{200f}ter")]) == [
+  expect answers(mercury_entries(), [mercury("a cra\u{200f}ter")]) == [
     Resolution {
       id: "planet",
       evidence: 1,
@@ -245,5 +206,5 @@ test "a direction mark doesn't separate words" {
     },
   ]
 
-  expect answers(entries(), [mercury("a\u{200f}crater")])[0].id is none
+  expect answers(mercury_entries(), [mercury("a\u{200f}crater")])[0].id is none
 }

@@ -1,5 +1,6 @@
 import meanings { Catalog, Entry, Evidence, Mention, Resolution }
 import random
+import ./helpers { answers }
 import ./model
 
 data Case {
@@ -27,9 +28,7 @@ fn random_case(edit rng: random.Rng) -> Case {
   Case { entries, mentions, required: Evidence(0.25) * rng.below(7) }
 }
 
-fn Case.resolve(self) -> List<Resolution> {
-  meanings.resolve(Catalog.new(@entries), @mentions, @required, @lead).map(each => each.value)
-}
+fn Case.resolve(self) -> List<Resolution> { answers(@entries, @mentions, @required, @lead) }
 
 fn Case.expected(self) -> List<Resolution> { model.expected(@entries, @mentions, @required, @lead) }
 
@@ -101,14 +100,14 @@ test "with no expected kinds and no contexts, kinds and cues change no answer" (
 
 // Leaves out the positions of supporters and cues, which move with the mentions.
 fn answers_by_mention(case: Case) -> Map<Mention, Resolution> {
-  var answers = Map<Mention, Resolution>()
+  var by_mention = Map<Mention, Resolution>()
   for at, resolution in case.resolve() {
     supporters = resolution.supporters.map(each => meanings.Supporter { ..each, mention: 0 })
     cues = resolution.cues.map(each => meanings.FoundCue { ..each, mention: 0 })
-    answers[case.mentions[at]] = Resolution { ..resolution, supporters, cues }
+    by_mention[case.mentions[at]] = Resolution { ..resolution, supporters, cues }
   }
 
-  answers
+  by_mention
 }
 
 test "shuffling the entries and mentions, or repeating mentions, changes no answer" (seed: u32) {

@@ -1,14 +1,7 @@
 // An entry's support for itself, where a mention's context favors another, as a user sees it.
 
-import meanings { Catalog, Entry, Evidence, Mention, Resolution, RunnerUp }
-
-fn answers(entries: [Entry], mentions: [Mention]) -> List<Resolution> {
-  meanings.resolve(Catalog.new(entries), mentions).map(each => each.value)
-}
-
-fn figures(resolutions: [Resolution]) -> List<(Text, Evidence)> {
-  resolutions.map(each => (each.id else "?", each.evidence))
-}
+import meanings { Entry, Mention, Resolution, RunnerUp }
+import ./helpers { answers, figures, mercury_entries }
 
 fn manchesters() -> List<Entry> {
   [
@@ -65,16 +58,8 @@ test "a kind that leaves one candidate in common doesn't overrule a context" {
 }
 
 fn beside_a_pin(context: Text?, pins_context: Text? = none) -> List<Resolution> {
-  entries = [
-    Entry { id: "planet", aliases: ["Mercury"], links: ["planets"], cues: ["orbit", "crater"] },
-    Entry { id: "element", aliases: ["Mercury"], links: ["metals"], cues: ["thermometer"] },
-    Entry { id: "freddie", aliases: ["Mercury"], links: ["music"], cues: ["singer"] },
-    Entry { id: "venus", aliases: ["Venus"], links: ["planets"], cues: ["orbit"] },
-    Entry { id: "copper", aliases: ["Copper"], links: ["metals"] },
-  ]
-
   pinned = Mention { text: "Mercury", pin: "planet", context: pins_context }
-  answers(entries, [pinned, Mention { text: "Mercury", context }])
+  answers(mercury_entries(), [pinned, Mention { text: "Mercury", context }])
 }
 
 test "a pin doesn't overrule another mention's context" {
