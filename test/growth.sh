@@ -18,7 +18,7 @@ check() {
 }
 
 status=0
-for document in chain many_rivals shared_rivals many_aliases close_calls; do
+for document in falling_winners many_rivals shared_rivals many_aliases close_calls; do
   check documents.stet "$document(size)"
 done
 
@@ -26,10 +26,10 @@ for document in many_contexts many_cues many_names long_cue nested_cues many_mar
   check clues.stet "$document(size)"
 done
 
-check crowds.stet "country(size / 50)"
-check crowds.stet "johns(100, size / 20, [])"
-check crowds.stet 'johns(500, size / 500, ["person"])'
-check crowds.stet 'johns(size, 1, ["person"])'
+check crowds.stet "every_alias(size / 50)"
+check crowds.stet "one_name(100, size / 20, [])"
+check crowds.stet 'one_name(500, size / 500, ["person"])'
+check crowds.stet 'one_name(size, 1, ["person"])'
 
 for seed in $(seq 40); do check drawn.stet "drawn($seed, size)"; done
 for seed in $(seq 20); do check drawn.stet "drawn($seed, size, 0.75)"; done

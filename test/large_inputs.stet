@@ -1,6 +1,7 @@
 // Times the package on large inputs, and fails if any mention gets the wrong answer.
 
 import meanings { Catalog, Entry, Evidence, FoundCue, Mention }
+import ./catalogs { chain, country, john_as, johns }
 
 data WrongAnswer { title: Text, mention: Size }
 
@@ -20,19 +21,13 @@ fn subjects(names: Size, rivals: Size, common_links: List<Text>) -> List<Entry> 
   })
 }
 
-// Each entry shares a link with its two neighbors. Their names are far apart in the document, so
-// that the winners don't happen to fall in the order that they're checked.
-fn chain(size: Size) -> List<Entry> {
-  List.filled_by(size, at => Entry {
-    id: "e{at}",
-    aliases: ["Name {at * 7919 % size}"],
-    links: ["{at}", "{at + 1}"],
-  })
-}
+// Neighbors' names are far apart in the document, so that the winners don't happen to fall in the
+// order that they're checked.
+fn scattered_chain(size: Size) -> List<Entry> { chain(size, 7919) }
 
 // The same chain, but with a link that all of its entries share, and many others too.
 fn crowded_chain(size: Size) -> List<Entry> {
-  chain(size).map(entry => Entry { ..entry, links: entry.links + ["thing"] })
+  scattered_chain(size).map(entry => Entry { ..entry, links: entry.links + ["thing"] })
     + List.filled_by(50 * size, at => Entry { id: "other {at}", aliases: [], links: ["thing"] })
 }
 
@@ -64,20 +59,6 @@ fn in_context(names: Size, rivals: Size, repeats: Size) -> List<Mention> {
     cue = "cue {at / names % 4} of {name * rivals + 1 + at / names % 2}"
     Mention { text: "Name {name}", kind: "kind 1", context: "{filler}{cue} {filler}" }
   })
-}
-
-// Many entries link to one, which has many aliases.
-fn country(aliases: Size, towns: Size) -> List<Entry> {
-  [Entry { id: "country", aliases: List.filled_by(aliases, at => "Name {at}") }]
-    + List.filled_by(towns, at => Entry { id: "town {at}", aliases: [], links: ["country"] })
-}
-
-fn johns(count: Size, links: List<Text>) -> List<Entry> {
-  List.filled_by(count, at => Entry { id: "e{at}", aliases: ["John"], links })
-}
-
-fn john_as(kinds: Size) -> List<Mention> {
-  List.filled_by(kinds, at => Mention { text: "John", kind: "kind {at}" })
 }
 
 // Mentions the first `names` names ten times each, and checks their ids against `expected`.
@@ -129,7 +110,7 @@ fn main() {
   time("1,000 rivals for each of 20 names", subjects(400, 1000, []), 20, 0.5, n => "{n} in 0")
   time("5,000 rivals for each of 20 names", subjects(40, 5000, []), 20, 0.5, n => "{n} in 0")
   time("5,000 candidates, all related", subjects(10_000, 10, ["thing"]), 500, 0.5, n => "{n} in 0")
-  time("10,000 winners that fall in turn", chain(10_000), 10_000, 1, _ => none)
+  time("10,000 winners that fall in turn", scattered_chain(10_000), 10_000, 1, _ => none)
   time("2,000 related winners that fall in turn", crowded_chain(2000), 2000, 1, _ => none)
   time_mentions(
     "200,000 entries with cues, 2,000 names with 10 contexts",
@@ -153,7 +134,14 @@ fn main() {
     n => "{n} in 0",
     0.1,
   )
-  time("100,000 close calls in turn", with_rivals(chain(100_000)), 100_000, 0, _ => none, 1)
+  time(
+    "100,000 close calls in turn",
+    with_rivals(scattered_chain(100_000)),
+    100_000,
+    0,
+    _ => none,
+    1,
+  )
   time("2,000 related close calls in turn", with_rivals(crowded_chain(2000)), 2000, 0, _ => none, 1)
   time("300,000 links to an entry with 40 aliases", country(40, 300_000), 40, 0.5, _ => "country")
   time_mentions("5,000 rivals, 200 kinds", johns(5000, []), john_as(200), 0.01, _ => none)

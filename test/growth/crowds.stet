@@ -1,20 +1,18 @@
 // Documents in which several mentions have the same candidates, for test/growth.sh. Each function
 // resolves one, and says whether the answers are right.
 
-import meanings { Catalog, Entry, Mention }
+import meanings { Catalog, Mention }
+import ../catalogs { country, john_as, johns }
 
-// Many entries link to one, which is mentioned by each of its aliases.
-pub fn country(alias_count: Size) -> Bool {
-  aliases = List.filled_by(alias_count, at => "name {at}")
-  entries = [Entry { id: "country", aliases }]
-    + List.filled_by(5000, at => Entry { id: "e{at}", aliases: [], links: ["country"] })
-  mentions = aliases.map(text => Mention { text })
+// A much-linked entry is mentioned by each of its aliases.
+pub fn every_alias(alias_count: Size) -> Bool {
+  entries = country(alias_count, 5000)
+  mentions = entries[0].aliases.map(text => Mention { text })
   meanings.resolve(Catalog.new(entries), mentions).all(resolution => resolution.id == "country")
 }
 
-// Many entries have one name and these links, and just that name is mentioned, with several kinds.
-pub fn johns(count: Size, kinds: Size, links: List<Text>) -> Bool {
-  entries = List.filled_by(count, at => Entry { id: "e{at}", aliases: ["John"], links })
-  mentions = List.filled_by(kinds, at => Mention { text: "John", kind: "kind {at}" })
-  meanings.resolve(Catalog.new(entries), mentions).all(resolution => resolution.rejected == "e0")
+// Just one name is mentioned, with several kinds, and its many entries all have these links.
+pub fn one_name(count: Size, kinds: Size, links: List<Text>) -> Bool {
+  resolutions = meanings.resolve(Catalog.new(johns(count, links)), john_as(kinds))
+  resolutions.all(resolution => resolution.rejected == "e0")
 }

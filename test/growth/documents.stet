@@ -2,6 +2,7 @@
 // `size`, for test/growth.sh. Each function resolves one, and says whether the answers are right.
 
 import meanings { Catalog, Entry, Evidence, Mention }
+import ../catalogs { chain }
 
 fn mention_names(count: Size) -> List<Mention> {
   List.filled_by(count, name => Mention { text: "name {name}" })
@@ -12,16 +13,10 @@ fn ids(entries: [Entry], mentions: [Mention], required: Evidence) -> List<Text?>
 }
 
 // Each winner needs both of its neighbors. The first is pinned, so they fall from the last one.
-pub fn chain(size: Size) -> Bool {
-  entries = List.filled_by(size, at => Entry {
-    id: "e{at}",
-    aliases: ["name {at}"],
-    links: ["{at}", "{at + 1}"],
-  })
-
+pub fn falling_winners(size: Size) -> Bool {
   var mentions = mention_names(size)
   mentions[0].pin = "e0"
-  ids(entries, mentions, 1).filter(id => id is not none) == ["e0"]
+  ids(chain(size, 1), mentions, 1).filter(id => id is not none) == ["e0"]
 }
 
 // Two names have many meanings, each of which is related to one meaning of the other name.
