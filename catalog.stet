@@ -1,9 +1,8 @@
 // The user's entries, indexed by id and by alias, and what each of their links and cues is worth.
 
-import unicode
 import ./links { are_links_of, index_links, links_are_counted }
+import ./spelling { normalize, wording }
 import ./sums { sum_of_some }
-import ./wording { wording }
 
 // One thing that a mention can mean.
 pub data Entry {
@@ -60,39 +59,6 @@ pub data DuplicateId { id: Text }
 
 DuplicateId is Shown {
   fn text(self) -> Text { "more than one entry has the id \"{@id}\"" }
-}
-
-// Returns the form in which aliases and mentions are compared. It ignores case, how an accent, an
-// apostrophe or a hyphen was typed, some invisible characters, and the spacing of words, since a
-// document may break a name across lines. Any Unicode white space separates words, such as a web
-// page's no-break space, which Str.words would keep.
-internal fn normalize(alias: Str) -> Text {
-  // An invisible character has to go before the key is made, or it could part a letter from its
-  // accent. An apostrophe has to be made plain afterward too, since U+0149 folds to one and an n.
-  key = if alias.bytes.is_ascii() {
-    unicode.name_key(alias)
-  } else {
-    untypeset(unicode.name_key(untypeset(alias)))
-  }
-
-  unicode.words(key).join(" ")
-}
-
-// Makes apostrophes and hyphens plain, and drops the invisible characters that guide line breaks or
-// the direction of writing.
-fn untypeset(text: Str) -> Text {
-  var plain = ""
-  for character in text.chars {
-    match character {
-      '\u{2018}' | '\u{2019}' | '\u{2bc}' => plain.push('\'')
-      '\u{2010}' | '\u{2011}' | '\u{2013}' => plain.push('-')
-      '\u{ad}' | '\u{200b}' | '\u{2060}' | '\u{feff}' => {}
-      '\u{61c}' | '\u{200e}' | '\u{200f}' | '\u{202a}'..='\u{202e}' | '\u{2066}'..='\u{2069}' => {}
-      else => plain.push_char(character)
-    }
-  }
-
-  plain
 }
 
 pub fn Catalog.new(entries: [Entry]) -> Catalog fails DuplicateId {

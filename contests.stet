@@ -1,7 +1,8 @@
 // Gathers the candidates for a document's mentions.
 
-import ./catalog { Catalog, EntryIndex, normalize }
+import ./catalog { Catalog, EntryIndex }
 import ./kinds { KindIndex }
+import ./spelling { normalize }
 
 // A name as it appears in the document.
 pub data Mention {

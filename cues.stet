@@ -1,9 +1,9 @@
 // Finds the candidates' cues in the contexts of a document's mentions.
 
-import ./catalog { Catalog, EntryIndex, Evidence, is_rising, normalize }
+import ./catalog { Catalog, EntryIndex, Evidence, is_rising }
 import ./contests { Contest, ContestIndex, Document, Mention, is_gathered }
 import ./phrases { first_sightings, has_phrase }
-import ./wording { wording, words_of }
+import ./spelling { normalize, wording, words_of }
 
 // A cue's words, and the position of the first mention in whose context it was found.
 pub data FoundCue { text: Text, worth: Evidence, mention: Size }

@@ -1,65 +1,9 @@
-import ./samples { entry, mentions, mercury_catalog }
-
-fn ids(catalog: Catalog, texts: List<Text>, required: Evidence = 0.01) -> List<Text> {
-  resolve(catalog, mentions(texts), required).map(resolution => resolution.id else "?")
-}
+import ./samples { entry, ids, mentions, mercury_catalog }
 
 test "Mercury means one thing beside Venus and another beside Copper" {
   expect ids(mercury_catalog(), ["Mercury", "Venus"]) == ["planet", "venus"]
   expect ids(mercury_catalog(), ["Mercury", "Copper"]) == ["element", "copper"]
   expect ids(mercury_catalog(), ["Freddie Mercury", "Mercury"]) == ["singer", "singer"]
-}
-
-test "a name with a no-break space is the same name, whether it's pinned or repeated" {
-  catalog = Catalog.new([
-    entry("king", ["Henry VIII"], 0, ["queen"]),
-    entry("queen", ["Anne Boleyn"], 0, []),
-  ])
-
-  expect ids(catalog, ["Henry\u{a0}VIII", "Anne\u{a0}Boleyn=queen"]) == ["king", "queen"]
-  expect ids(catalog, ["Henry\u{a0}VIII", "Henry VIII"]) == ["?", "?"]
-}
-
-fn punctuated_catalog() -> Catalog {
-  Catalog.new([
-    entry("obrien", ["O'Brien"], 0, []),
-    entry("sartre", ["Jean-Paul Sartre"], 0, []),
-    entry("experiment", ["Michelson\u{2013}Morley"], 0, []),
-    entry("city", ["New York"], 0, []),
-    entry("article", ["\u{149}"], 0, []),
-  ])
-}
-
-test "a name is found as it's typeset, whether or not it's pinned" {
-  (text, id) = each(
-    ("O\u{2019}Brien", "obrien"),
-    ("Jean\u{2011}Paul Sartre", "sartre"),
-    ("Michelson-Morley", "experiment"),
-    ("Jean-Paul Sar\u{ad}tre", "sartre"),
-    ("\u{feff}New \u{200b} York", "city"),
-  )
-
-  expect ids(punctuated_catalog(), [each(text, "{text}={id}")], 0) == [id]
-}
-
-test "other punctuation still matters, and an invisible character doesn't separate words" {
-  text = each("OBrien", "Jean Paul Sartre", "Jean\u{2014}Paul Sartre", "New\u{200b}York")
-  expect resolve(punctuated_catalog(), mentions([text]), 0)[0].value == Resolution {}
-}
-
-test "a letter that has an apostrophe built in matches however that's written" {
-  expect ids(punctuated_catalog(), [each("\u{149}", "\u{2bc}n", "'n")], 0) == ["article"]
-}
-
-test "entries whose aliases differ only in how they're typeset are rivals" {
-  catalog = Catalog.new([
-    entry("a", ["O'Brien"], 0, ["Ireland"]),
-    entry("b", ["O\u{2019}Brien"], 0, ["Ireland"]),
-  ])
-
-  unknown = Resolution { rejected: "a", runner_up: RunnerUp { id: "b", evidence: 0 } }
-  expect resolve(catalog, mentions(["O'Brien", "O\u{2019}Brien"])).map(answer => answer.value)
-    == [unknown, unknown]
 }
 
 test "a resolution has its supporters and its runner-up" {

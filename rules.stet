@@ -1,10 +1,11 @@
 // Defines the terms that resolve's claims use. They speak only of mentions and ids, as a user
 // would.
 
-import ./catalog { Catalog, EntryIndex, Evidence, normalize }
+import ./catalog { Catalog, EntryIndex, Evidence }
 import ./contests { Mention }
 import ./cues { FoundCue, are_in_order, is_found }
 import ./elimination { Outcome }
+import ./spelling { normalize }
 import ./verdicts { Resolution, Supporter }
 
 // The candidate that outlasted its rivals, whether or not it had enough evidence.

@@ -1,7 +1,10 @@
-// A small catalog that several modules' tests share.
+// What the modules' own tests share. Those in tests/, which see only the public calls, have
+// tests/helpers.tests.
 
-import ./catalog { Catalog, Entry }
+import ./catalog { Catalog, Entry, Evidence }
 import ./contests { Mention }
+import ./meanings { resolve }
+import ./spelling { normalize }
 
 pub fn entry(id: Str, aliases: List<Text>, popularity: Size, links: List<Text>) -> Entry {
   Entry { id, aliases, popularity, links }
@@ -27,4 +30,14 @@ pub fn mentions(texts: List<Text>) -> List<Mention> {
     (text, pin) = written.cut('=')
     Mention { text, pin }
   })
+}
+
+// Returns the ids of the entries that carry the alias.
+pub fn ids_for(catalog: Catalog, alias: Str) -> List<Text> {
+  catalog.carriers(normalize(alias)).map(index => catalog.records[index].id)
+}
+
+// Resolves a mention of each text, and returns their ids, with "?" for an unknown.
+pub fn ids(catalog: Catalog, texts: List<Text>, required: Evidence = 0.01) -> List<Text> {
+  resolve(catalog, mentions(texts), required).map(resolution => resolution.id else "?")
 }

@@ -187,24 +187,3 @@ test "a pin has its own cues as evidence, whatever kind it's given" {
     Resolution { id: "venus", evidence: 0.5, supporters: [half_from("planet", 0)] },
   ]
 }
-
-test "a direction mark doesn't hide a name, whether or not it's pinned" {
-  mercury_mark = Mention { text: "Mercury\u{200e}", pin: each(none, "planet") }
-  resolutions =
-    answers(mercury_entries(), [mercury_mark, Mention { text: "\u{2068}Venus\u{2069}" }])
-  expect resolutions.map(each => (each.id else "?", each.evidence))
-    == [("planet", 0.5), ("venus", 0.5)]
-}
-
-test "a direction mark doesn't separate words" {
-  expect answers(mercury_entries(), [mercury("a cra\u{200f}ter")]) == [
-    Resolution {
-      id: "planet",
-      evidence: 1,
-      cues: [cue("crater", 1, 0)],
-      runner_up: rival("element", 0),
-    },
-  ]
-
-  expect answers(mercury_entries(), [mercury("a\u{200f}crater")])[0].id is none
-}
