@@ -16,13 +16,13 @@ import ./verdicts {
   Resolution, Supporter, are_verdicts, can_stand, choices_in, has_id, stand_together, stands_for,
 }
 
-// All that one call of resolve works out. `homes` has each mention's contest.
+// All that one call of resolve works out.
 pub spec data Run {
   graph: Graph,
   mentions: List<Mention>,
   required: Evidence,
   lead: Evidence?,
-  homes: List<ContestIndex>,
+  contest_by_mention: List<ContestIndex>,
   outcomes: List<Outcome>,
   verdicts: List<Resolution>,
   answers: List<Frozen<Resolution>>,
@@ -33,20 +33,22 @@ pub spec fn Run.is_valid(self) -> Bool {
     and are_outcomes_of(@outcomes, @graph.contests)
     and are_verdicts(@graph, @outcomes, @required, @lead, @verdicts)
     and @answers.size == @mentions.size <= Size.max_items()
-    and every at, answer in @answers { answer.value == @verdicts[@homes[at]] }
+    and every at, answer in @answers { answer.value == @verdicts[@contest_by_mention[at]] }
 }
 
 spec fn Run.has_contests(self) -> Bool {
-  is_gathered(@graph.catalog, @mentions, @graph.contests, @homes)
+  is_gathered(@graph.catalog, @mentions, @graph.contests, @contest_by_mention)
     and @graph.contests.all_distinct(contest => (contest.name, contest.pin, contest.kind))
-    and are_all_sighted(@graph.catalog, @mentions, @graph.contests, @homes, @graph.sightings)
+    and are_all_sighted(
+      @graph.catalog, @mentions, @graph.contests, @contest_by_mention, @graph.sightings,
+    )
 }
 
 proof fn candidates_agree(run: Run, at: Int) {
   require run.has_contests(), 0 <= at < run.mentions.size
   claim every entry, record in run.graph.catalog.records {
     is_candidate(run.graph.catalog, record.id, run.mentions[at])
-      == run.graph.contests[run.homes[at]].candidates.has(entry)
+      == run.graph.contests[run.contest_by_mention[at]].candidates.has(entry)
   }
 }
 
@@ -55,7 +57,7 @@ proof fn outweighing_agrees(run: Run, at: Int, candidate: Candidate) {
   spec catalog = run.graph.catalog
 
   require run.has_contests(), 0 <= at < run.mentions.size
-  require candidate.contest == run.homes[at], candidate.entry < catalog.records.size
+  require candidate.contest == run.contest_by_mention[at], candidate.entry < catalog.records.size
 
   claim run.graph.is_against_cues(candidate)
     == is_against_cues(catalog, run.mentions, catalog.records[candidate.entry].id, run.mentions[at])
@@ -74,8 +76,8 @@ proof fn support_agrees(run: Run, there: Int, giver: Candidate, here: Int, recei
   spec catalog = run.graph.catalog
 
   require run.has_contests(), 0 <= there < run.mentions.size, 0 <= here < run.mentions.size
-  require giver.contest == run.homes[there], giver.entry < catalog.records.size
-  require receiver.contest == run.homes[here], receiver.entry < catalog.records.size
+  require giver.contest == run.contest_by_mention[there], giver.entry < catalog.records.size
+  require receiver.contest == run.contest_by_mention[here], receiver.entry < catalog.records.size
 
   claim run.graph.is_allowed(giver, receiver) == may_support(
     catalog,
@@ -138,8 +140,8 @@ proof fn supporter_is_choice(run: Run, at: Int, supporter: Supporter) {
   require run.is_valid(), 0 <= at < run.mentions.size, run.answers[at].supporters.has(supporter)
   claim is_fair(run.graph.catalog, run.mentions, run.answers, at, supporter)
 
-  if run.outcomes[run.homes[at]].winner is some(entry) {
-    receiver = Candidate { contest: run.homes[at], entry }
+  if run.outcomes[run.contest_by_mention[at]].winner is some(entry) {
+    receiver = Candidate { contest: run.contest_by_mention[at], entry }
     choices = choices_in(run.outcomes, run.verdicts)
     found = run.graph.candidates.first_where(giver => {
       stands_for(run.graph, supporter, giver)
@@ -154,14 +156,16 @@ proof fn supporter_is_choice(run: Run, at: Int, supporter: Supporter) {
 
 // Whether these are the same choices, as ids for the mentions and as entries for the contests.
 spec fn Run.are_same(self, ids: [Text?], entries: [EntryIndex?]) -> Bool {
-  ids.size == @homes.size and entries.size == @graph.contests.size and every at, home in @homes {
-    home < entries.size
-      and if entries[home] is some(entry) {
-        @graph.contests[home].candidates.has(entry) and has_id(@graph, entry, ids[at])
-      } else {
-        ids[at] is none
-      }
-  }
+  ids.size == @contest_by_mention.size
+    and entries.size == @graph.contests.size
+    and every at, contest in @contest_by_mention {
+      contest < entries.size
+        and if entries[contest] is some(entry) {
+          @graph.contests[contest].candidates.has(entry) and has_id(@graph, entry, ids[at])
+        } else {
+          ids[at] is none
+        }
+    }
 }
 
 proof fn shares_agree(
@@ -175,7 +179,7 @@ proof fn shares_agree(
   spec catalog = run.graph.catalog
 
   require run.has_contests(), run.are_same(ids, entries), 0 <= here < run.mentions.size
-  require receiver.contest == run.homes[here], receiver.entry < catalog.records.size
+  require receiver.contest == run.contest_by_mention[here], receiver.entry < catalog.records.size
   require 0 <= entry < catalog.records.size
 
   spec id = catalog.records[receiver.entry].id
@@ -183,18 +187,19 @@ proof fn shares_agree(
     == share_from(catalog, run.mentions, ids, entry, id, run.mentions[here])
 
   giver_id = catalog.records[entry].id
-  prove every there, home in run.homes {
-    run.graph.is_allowed(Candidate { contest: home, entry }, receiver)
+  prove every there, contest in run.contest_by_mention {
+    run.graph.is_allowed(Candidate { contest: contest, entry }, receiver)
       == may_support(catalog, run.mentions, giver_id, run.mentions[there], id, run.mentions[here])
   } by {
-    support_agrees(run, there, Candidate { contest: home, entry }, here, receiver)
+    support_agrees(run, there, Candidate { contest: contest, entry }, here, receiver)
   }
 }
 
 proof fn repeats_agree(run: Run, here: Int) {
   require run.has_contests(), 0 <= here < run.mentions.size
   claim every there, mention in run.mentions {
-    is_repeat(run.mentions[here], mention) == (run.homes[there] == run.homes[here])
+    is_repeat(run.mentions[here], mention)
+      == (run.contest_by_mention[there] == run.contest_by_mention[here])
   }
 }
 
@@ -203,7 +208,7 @@ proof fn cues_agree(run: Run, here: Int, receiver: Candidate) {
   spec catalog = run.graph.catalog
 
   require run.has_contests(), 0 <= here < run.mentions.size
-  require receiver.contest == run.homes[here], is_running(receiver, run.graph.contests)
+  require receiver.contest == run.contest_by_mention[here], is_running(receiver, run.graph.contests)
 
   spec record = catalog.records[receiver.entry]
   claim run.graph.exact_from_cues(receiver)
@@ -214,7 +219,7 @@ proof fn cues_agree(run: Run, here: Int, receiver: Candidate) {
 
   // These steps keep the search short, which matters since importers don't get saved proofs.
   prove every cue in record.cues {
-    is_first_in(sightings.get(cue), cue, run.mentions, run.homes, receiver.contest)
+    is_first_in(sightings.get(cue), cue, run.mentions, run.contest_by_mention, receiver.contest)
   }
 
   prove every cue in record.cues {
@@ -256,7 +261,7 @@ proof fn cues_are_right_at(run: Run, at: Int) {
   require run.is_valid(), 0 <= at < run.mentions.size
   claim has_right_cues(run.graph.catalog, run.mentions, run.mentions[at], run.answers[at].value)
 
-  contest = run.homes[at]
+  contest = run.contest_by_mention[at]
   if run.outcomes[contest].winner is some(entry) {
     listed_cues_are_right(run, at, entry, run.answers[at].value)
   }
@@ -266,10 +271,10 @@ proof fn listed_cues_are_right(run: Run, at: Int, entry: EntryIndex, resolution:
   spec catalog = run.graph.catalog
 
   require run.has_contests(), 0 <= at < run.mentions.size
-  require run.graph.contests[run.homes[at]].candidates.has(entry)
+  require run.graph.contests[run.contest_by_mention[at]].candidates.has(entry)
 
   spec record = catalog.records[entry]
-  spec sightings = run.graph.sightings[run.homes[at]]
+  spec sightings = run.graph.sightings[run.contest_by_mention[at]]
 
   require winner(resolution) == record.id, are_listed(catalog, entry, sightings, resolution.cues)
 
@@ -278,7 +283,13 @@ proof fn listed_cues_are_right(run: Run, at: Int, entry: EntryIndex, resolution:
   repeats_agree(run, at)
   prove catalog.cues_of(record.id) == record.cues
   prove every cue in record.cues {
-    is_first_in(sightings.get(cue), cue, run.mentions, run.homes, run.homes[at])
+    is_first_in(
+      sightings.get(cue),
+      cue,
+      run.mentions,
+      run.contest_by_mention,
+      run.contest_by_mention[at],
+    )
   }
 
   prove every cue in resolution.cues { points_to_first(run.mentions, run.mentions[at], cue) }
@@ -298,7 +309,7 @@ proof fn evidence_agrees(
   spec catalog = run.graph.catalog
 
   require run.has_contests(), run.are_same(ids, entries), 0 <= here < run.mentions.size
-  require receiver.contest == run.homes[here], is_running(receiver, run.graph.contests)
+  require receiver.contest == run.contest_by_mention[here], is_running(receiver, run.graph.contests)
 
   spec id = catalog.records[receiver.entry].id
   claim evidence_for(run.graph, receiver, entries)
@@ -341,7 +352,7 @@ proof fn evidence_is_full_at(run: Run, at: Int) {
   )
 
   entries = choices_in(run.outcomes, run.verdicts)
-  contest = run.homes[at]
+  contest = run.contest_by_mention[at]
   if run.outcomes[contest].winner is some(entry) {
     evidence_agrees(run, ids, entries, at, Candidate { contest, entry })
   }
@@ -396,15 +407,16 @@ proof fn member_stands(run: Run, group: [Text?], ids: [Text?], entries: [EntryIn
 
   claim run.can_stand_at(at, entries)
 
-  if group[at] is some(id) and entries[run.homes[at]] is some(entry) {
-    evidence_agrees(run, ids, entries, at, Candidate { contest: run.homes[at], entry })
+  if group[at] is some(id) and entries[run.contest_by_mention[at]] is some(entry) {
+    evidence_agrees(run, ids, entries, at, Candidate { contest: run.contest_by_mention[at], entry })
 
     // These steps keep the search short, which matters since importers don't get saved proofs.
     prove catalog.records[entry].id == id
     more_choices_give_more(catalog, run.mentions, group, ids, id, run.mentions[at])
 
     // The mention is pinned just when its contest is.
-    prove (run.graph.contests[run.homes[at]].pin is none) == (run.mentions[at].pin is none)
+    prove (run.graph.contests[run.contest_by_mention[at]].pin is none)
+      == (run.mentions[at].pin is none)
 
     // Otherwise the group gives it enough.
     prove run.mentions[at].pin is not none
@@ -432,7 +444,7 @@ proof fn more_choices_give_more(
 }
 
 spec fn Run.can_stand_at(self, at: Int, entries: [EntryIndex?]) -> Bool {
-  @homes.get(at) is some(contest)
+  @contest_by_mention.get(at) is some(contest)
     and contest < entries.size
     and entries[contest] is some(entry)
     and can_stand(@graph, Candidate { contest, entry }, @required, entries)
@@ -440,7 +452,7 @@ spec fn Run.can_stand_at(self, at: Int, entries: [EntryIndex?]) -> Bool {
 
 // The same choices, as ids for the mentions.
 spec fn Run.ids_of(self, entries: [EntryIndex?]) -> [Text?] {
-  @homes.map(home => if entries.get(home) is some(some(entry)) {
+  @contest_by_mention.map(contest => if entries.get(contest) is some(some(entry)) {
     @graph.catalog.records.get(entry)?.id
   } else {
     none
@@ -450,8 +462,8 @@ spec fn Run.ids_of(self, entries: [EntryIndex?]) -> [Text?] {
 // The winners of the contests that have a mention in the group.
 spec fn Run.entries_of(self, group: [Text?]) -> [EntryIndex?] {
   range_list(0, @outcomes.size).map(contest => {
-    is_in_group = any at, home in @homes {
-      home == contest and at < group.size and group[at] is not none
+    is_in_group = any at, each in @contest_by_mention {
+      each == contest and at < group.size and group[at] is not none
     }
 
     if is_in_group { @outcomes.get(contest)?.winner } else { none }
@@ -469,17 +481,17 @@ pub proof fn leads_are_kept(run: Run) {
   }
 
   claim if run.lead is some(lead) {
-    every at, home in run.homes {
+    every at, contest in run.contest_by_mention {
       if run.answers[at].id is not none and run.answers[at].runner_up is not none {
-        run.outcomes[home].lead_at_removal >= lead
+        run.outcomes[contest].lead_at_removal >= lead
       }
     }
   }
 }
 
 spec fn Run.was_close(self, lead: Evidence, at: Int) -> Bool {
-  @homes.get(at) is some(home)
-    and @outcomes.get(home) is some(outcome)
+  @contest_by_mention.get(at) is some(contest)
+    and @outcomes.get(contest) is some(outcome)
     and was_close(@graph.catalog, @mentions, @required, lead, @answers, at, outcome.lead_at_removal)
 }
 
@@ -504,10 +516,24 @@ proof fn close_call_was_close(run: Run, at: Int) {
 
   choices = choices_in(run.outcomes, run.verdicts)
   if run.lead is some(lead) {
-    prove fell_short(run.graph, run.outcomes, run.required, lead, choices, run.homes[at])
+    prove fell_short(
+      run.graph,
+      run.outcomes,
+      run.required,
+      lead,
+      choices,
+      run.contest_by_mention[at],
+    )
     prove every group: List<EntryIndex?> {
       if is_part_of(choices, group)
-          and is_short_in(run.graph, run.outcomes, run.required, lead, group, run.homes[at]) {
+          and is_short_in(
+            run.graph,
+            run.outcomes,
+            run.required,
+            lead,
+            group,
+            run.contest_by_mention[at],
+          ) {
         run.was_close(lead, at)
       }
     } by {
@@ -519,12 +545,19 @@ proof fn close_call_was_close(run: Run, at: Int) {
 proof fn group_shows_close_call(run: Run, lead: Evidence, group: [EntryIndex?], at: Int) {
   require run.is_valid(), 0 <= at < run.mentions.size
   require is_part_of(choices_in(run.outcomes, run.verdicts), group)
-  require is_short_in(run.graph, run.outcomes, run.required, lead, group, run.homes[at])
+  require is_short_in(
+    run.graph,
+    run.outcomes,
+    run.required,
+    lead,
+    group,
+    run.contest_by_mention[at],
+  )
 
   claim run.was_close(lead, at)
 
   ids = run.ids_of(group)
-  contest = run.homes[at]
+  contest = run.contest_by_mention[at]
   group_could_stand(run, ids, group)
   prove is_within(run.answers.map(each => each.id), ids)
   if group[contest] is some(entry) and run.outcomes[contest].runner_up is some(rival) {
@@ -547,8 +580,8 @@ proof fn group_could_stand(run: Run, ids: [Text?], group: [EntryIndex?]) {
         or evidence_from(catalog, run.mentions, ids, id, mention) >= run.required.units
     }
   } by {
-    if group[run.homes[at]] is some(entry) {
-      evidence_agrees(run, ids, group, at, Candidate { contest: run.homes[at], entry })
+    if group[run.contest_by_mention[at]] is some(entry) {
+      evidence_agrees(run, ids, group, at, Candidate { contest: run.contest_by_mention[at], entry })
     }
   }
 }

@@ -13,14 +13,16 @@ pub type Sightings = Map<Text, Size>
 
 // Returns the sightings of each contest, which pools the contexts of its mentions.
 pub fn find_cues(catalog: Catalog, mentions: [Mention], document: Document) -> List<Sightings> {
-  spec homes = document.contest_by_mention
+  spec contest_by_mention = document.contest_by_mention
 
-  proved require is_gathered(catalog, mentions, document.contests, homes)
-  claim are_all_sighted(catalog, mentions, document.contests, homes, result)
+  proved require is_gathered(catalog, mentions, document.contests, contest_by_mention)
+  claim are_all_sighted(catalog, mentions, document.contests, contest_by_mention, result)
 
   var positions = List.filled(document.contests.size, List<Size>())
   for at, mention in mentions {
-    invariant every index, each in positions { have_contexts(mentions[..at], homes, index, each) }
+    invariant every index, each in positions {
+      have_contexts(mentions[..at], contest_by_mention, index, each)
+    }
 
     if mention.context is not none { positions[document.contest_by_mention[at]].push(at) }
   }
@@ -142,13 +144,13 @@ pub spec fn are_all_sighted(
   catalog: Catalog,
   mentions: [Mention],
   contests: [Contest],
-  homes: [ContestIndex],
+  contest_by_mention: [ContestIndex],
   sightings: [Sightings],
 ) -> Bool {
   sightings.size == contests.size and every index, contest in contests {
     every entry in contest.candidates {
       entry < catalog.records.size and every cue in catalog.records[entry].cues {
-        is_first_in(sightings[index].get(cue), cue, mentions, homes, index)
+        is_first_in(sightings[index].get(cue), cue, mentions, contest_by_mention, index)
       }
     }
   }
@@ -159,15 +161,17 @@ pub spec fn is_first_in(
   first: Size?,
   cue: Text,
   mentions: [Mention],
-  homes: [ContestIndex],
+  contest_by_mention: [ContestIndex],
   contest: Int,
 ) -> Bool {
-  homes.size == mentions.size
+  contest_by_mention.size == mentions.size
     and (if first is some(at) {
-      at < mentions.size and homes[at] == contest and is_found(cue, mentions[at])
+      at < mentions.size and contest_by_mention[at] == contest and is_found(cue, mentions[at])
     })
     and every at, mention in mentions {
-      if homes[at] == contest and is_found(cue, mention) { first is some(least) and least <= at }
+      if contest_by_mention[at] == contest and is_found(cue, mention) {
+        first is some(least) and least <= at
+      }
     }
 }
 
@@ -184,17 +188,17 @@ spec fn is_first_among(first: Size?, cue: Text, mentions: [Mention], positions: 
 // Whether these are the positions of just those of the contest's mentions that have a context.
 spec fn have_contexts(
   mentions: [Mention],
-  homes: [ContestIndex],
+  contest_by_mention: [ContestIndex],
   contest: Int,
   positions: [Size],
 ) -> Bool {
-  mentions.size <= homes.size
+  mentions.size <= contest_by_mention.size
     and is_rising(positions)
     and (every at in positions {
-      at < mentions.size and homes[at] == contest and mentions[at].context is not none
+      at < mentions.size and contest_by_mention[at] == contest and mentions[at].context is not none
     })
     and every at, mention in mentions {
-      if homes[at] == contest and mention.context is not none {
+      if contest_by_mention[at] == contest and mention.context is not none {
         any each in positions { each == at }
       }
     }

@@ -267,7 +267,7 @@ pub fn resolve(
     mentions,
     required: required_evidence,
     lead: required_lead,
-    homes: document.contest_by_mention,
+    contest_by_mention: document.contest_by_mention,
     outcomes,
     verdicts: reported,
     answers,

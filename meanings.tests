@@ -72,7 +72,7 @@ test "an entry that's chosen under several names supports once" {
 }
 
 // Mercury is the metal by 0.666666 to 0.5, so a second say for Venus would make it the planet.
-fn close_call() -> List<Entry> {
+fn narrow_win() -> List<Entry> {
   [
     entry("planet", ["Mercury"], 0, ["planets"]),
     entry("element", ["Mercury"], 0, ["metals"]),
@@ -100,11 +100,11 @@ fn the_metal() -> Resolution {
 
 test "repeating a name gives its entry no second say" {
   venus = each("Venus", "Venus=venus")
-  expect after_the_metals(close_call(), [venus, venus])[0].id == "element"
+  expect after_the_metals(narrow_win(), [venus, venus])[0].id == "element"
 }
 
 test "an entry has one say, however many names or pins mention it" {
-  resolutions = after_the_metals(close_call(), [each("Venus=venus", "Morning Star"), "Venus"])
+  resolutions = after_the_metals(narrow_win(), [each("Venus=venus", "Morning Star"), "Venus"])
   expect resolutions[0].value == the_metal()
   expect resolutions[3..].all(venus => venus.id == "venus" and venus.evidence == 1.5)
 }
@@ -115,7 +115,7 @@ test "an entry has one say while its names still have rivals" {
     entry("lucifer", ["Morning Star"], 0, ["myths", "Rome"]),
   ]
 
-  resolutions = after_the_metals(close_call() + rivals, ["Venus", "Morning Star"])
+  resolutions = after_the_metals(narrow_win() + rivals, ["Venus", "Morning Star"])
   expect resolutions[0].value == the_metal()
   expect resolutions[3..].all(venus => venus.id == "venus" and venus.evidence == 1.5)
   expect resolutions[3].runner_up == RunnerUp { id: "goddess", evidence: 0 }
@@ -123,7 +123,7 @@ test "an entry has one say while its names still have rivals" {
 }
 
 test "two different entries have two says" {
-  var entries = close_call() + [entry("messenger", ["Messenger"], 0, ["probes"])]
+  var entries = narrow_win() + [entry("messenger", ["Messenger"], 0, ["probes"])]
   entries[0].links.push("probes")
   mercury = after_the_metals(entries, ["Venus", "Messenger"])[0]
   expect mercury.id == "planet" and mercury.evidence == 1

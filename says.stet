@@ -16,7 +16,7 @@ pub type Says {
 }
 
 pub fn Says.new(graph: Graph, receiver: Candidate) -> Says {
-  claim result.add_up(graph) and result.receiver == receiver
+  claim result.is_consistent(graph) and result.receiver == receiver
   claim every nominee in result.nominees { nominee is none }
 
   Says {
@@ -29,12 +29,12 @@ pub fn Says.new(graph: Graph, receiver: Candidate) -> Says {
 
 // Notes that the giver's contest now puts it forward.
 pub fn Says.add(edit self, graph: Graph, offer: Offer) {
-  proved require @add_up(graph) and graph.is_real(offer, @receiver)
+  proved require @is_consistent(graph) and graph.is_real(offer, @receiver)
 
   spec giver = graph.candidates[offer.from]
   proved require @nominees[giver.contest] is none
 
-  claim @add_up(graph) and @receiver == old @receiver
+  claim @is_consistent(graph) and @receiver == old @receiver
   claim @nominees == (old @nominees).with_item_at(giver.contest, giver.entry)
 
   proof one_more_say(graph, @receiver, @nominees, giver)
@@ -50,12 +50,12 @@ pub fn Says.add(edit self, graph: Graph, offer: Offer) {
 
 // Notes that the giver's contest no longer puts it forward.
 pub fn Says.withdraw(edit self, graph: Graph, offer: Offer) {
-  proved require @add_up(graph) and graph.is_real(offer, @receiver)
+  proved require @is_consistent(graph) and graph.is_real(offer, @receiver)
 
   spec giver = graph.candidates[offer.from]
   proved require @nominees[giver.contest] == giver.entry
 
-  claim @add_up(graph) and @receiver == old @receiver
+  claim @is_consistent(graph) and @receiver == old @receiver
   claim @nominees == (old @nominees).with_item_at(giver.contest, none)
 
   spec before = @nominees
@@ -129,7 +129,7 @@ pub spec fn say_of(graph: Graph, receiver: Candidate, nominees: [EntryIndex?], e
 }
 
 // Whether the total and the counts are those of the cues and the nominees.
-pub spec fn Says.add_up(self, graph: Graph) -> Bool {
+pub spec fn Says.is_consistent(self, graph: Graph) -> Bool {
   @nominees.size == graph.contests.size
     and @total.units == graph.exact_from_cues(@receiver) + total_of(graph, @receiver, @nominees)
     and are_counted(graph, @nominees, @counts)

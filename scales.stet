@@ -208,7 +208,7 @@ spec fn are_returned(graph: Graph, giver: Candidate, offers: [Offer]) -> Bool {
 
 spec fn are_says_of(graph: Graph, says: [Says]) -> Bool {
   says.size == graph.candidates.size and every index, each in says {
-    each.receiver == graph.candidates[index] and each.add_up(graph)
+    each.receiver == graph.candidates[index] and each.is_consistent(graph)
   }
 }
 
@@ -231,7 +231,7 @@ spec fn backers(graph: Graph, choices: [EntryIndex?], receiver: Candidate) -> [E
 // The two ways to add up a candidate's support agree.
 proof fn backers_give_evidence(graph: Graph, choices: [EntryIndex?], says: Says) {
   require choices.size == graph.contests.size, are_candidates(graph, choices)
-  require says.add_up(graph), says.nominees == backers(graph, choices, says.receiver)
+  require says.is_consistent(graph), says.nominees == backers(graph, choices, says.receiver)
   claim says.total.units == evidence_for(graph, says.receiver, choices)
 
   prove every giver in graph.candidates {

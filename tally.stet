@@ -12,9 +12,9 @@ pub type Tally {
   // These are only kept up for candidates that are left, and that had a rival to begin with.
   pub readonly says: List<Says>,
   backings_by_contest: List<List<Backing>>,
-  // For each candidate, the positions of those of its contest's backings whose best offer it makes.
+  // For each candidate, the positions of those of its contest's backings that put it forward.
   // With this, a removal doesn't visit the backings that it can't change.
-  leads: List<List<Size>>,
+  by_nominee: List<List<Size>>,
 }
   claim @is_removed.size == @graph.candidates.size and @says.size == @graph.candidates.size
   claim every index, candidate in @graph.candidates {
@@ -27,7 +27,7 @@ pub type Tally {
   claim @backings_by_contest.size == @graph.contests.size
   claim every contest, backings in @backings_by_contest {
     are_backings(@graph, @is_removed, contest, backings, @graph.candidates.size)
-      and are_led(@is_removed, backings, @leads)
+      and are_indexed(@is_removed, backings, @by_nominee)
   }
 
 // A contest's offers to one receiver, the best last. It puts forward only the best one that's still
@@ -58,23 +58,26 @@ pub fn Tally.new(graph: Graph) -> Tally {
     }
   }
 
-  leads = index_leads(graph.candidates.size, backings_by_contest)
-  Tally { graph, is_removed, says, backings_by_contest, leads }
+  by_nominee = index_by_nominee(graph.candidates.size, backings_by_contest)
+  Tally { graph, is_removed, says, backings_by_contest, by_nominee }
 }
 
-fn index_leads(candidate_count: Size, backings_by_contest: [List<Backing>]) -> List<List<Size>> {
+fn index_by_nominee(
+  candidate_count: Size,
+  backings_by_contest: [List<Backing>],
+) -> List<List<Size>> {
   claim every backings in backings_by_contest {
-    every at, backing in backings { is_led(backing, at, result) }
+    every at, backing in backings { is_indexed(backing, at, result) }
   }
 
-  var leads = List.filled(candidate_count, List<Size>())
+  var by_nominee = List.filled(candidate_count, List<Size>())
   for backings in backings_by_contest {
     for at, backing in backings {
-      if backing.offers.last() is some(best) { leads[best.from].push(at) }
+      if backing.offers.last() is some(best) { by_nominee[best.from].push(at) }
     }
   }
 
-  leads
+  by_nominee
 }
 
 // Gives the receiver a backing from each contest that offers it anything, and returns their says.
@@ -112,7 +115,7 @@ fn add_backings(
 
   var says = Says.new(graph, candidate)
   for at, group in groups {
-    invariant says.add_up(graph) and says.receiver == candidate
+    invariant says.is_consistent(graph) and says.receiver == candidate
     invariant every contest, entry in says.nominees {
       if any done in 0..at { sources[done] == contest } {
         entry == nominee(graph, is_removed, contest, candidate)
@@ -168,11 +171,11 @@ pub fn Tally.remove(edit self, candidate: CandidateIndex) -> List<CandidateIndex
   contest = graph.candidates[candidate].contest
   spec was_removed = @is_removed
   @is_removed[candidate] = true
-  positions = replace(edit @leads[candidate], [])
+  positions = replace(edit @by_nominee[candidate], [])
 
-  // Only this contest's backings can have been led by the candidate.
+  // Only this contest's backings can have put the candidate forward.
   prove every other, backings in @backings_by_contest {
-    other == contest or are_led(@is_removed, backings, @leads)
+    other == contest or are_indexed(@is_removed, backings, @by_nominee)
   }
 
   fall_back(
@@ -182,7 +185,7 @@ pub fn Tally.remove(edit self, candidate: CandidateIndex) -> List<CandidateIndex
     contest,
     positions,
     edit @backings_by_contest[contest],
-    edit @leads,
+    edit @by_nominee,
     edit @says,
   )
 }
@@ -196,7 +199,7 @@ fn fall_back(
   contest: ContestIndex,
   positions: [Size],
   edit backings: List<Backing>,
-  edit leads: List<List<Size>>,
+  edit by_nominee: List<List<Size>>,
   edit says: List<Says>,
 ) -> List<CandidateIndex> {
   proved require is_removed.size == graph.candidates.size and says.size == graph.candidates.size
@@ -207,7 +210,7 @@ fn fall_back(
 
   proved require are_backings(graph, was_removed, contest, backings, graph.candidates.size)
   proved require every at, backing in backings {
-    is_up_to_date(is_removed, backing, at, leads) or positions.has(at)
+    is_up_to_date(is_removed, backing, at, by_nominee) or positions.has(at)
   }
 
   proved require every index, receiver in graph.candidates {
@@ -217,7 +220,7 @@ fn fall_back(
   }
 
   claim are_backings(graph, is_removed, contest, backings, graph.candidates.size)
-  claim are_led(is_removed, backings, leads) and has_leads_of(leads, old leads)
+  claim are_indexed(is_removed, backings, by_nominee) and has_all_of(by_nominee, old by_nominee)
   claim says.size == old says.size and every index in result { index < says.size }
   claim every index, now in says { now.total == (old says)[index].total or result.has(index) }
   claim every index, receiver in graph.candidates {
@@ -239,10 +242,10 @@ fn fall_back(
 
   var changed = List<CandidateIndex>()
   for done, at in positions {
-    invariant backings.size == old backings.size and has_leads_of(leads, old leads)
+    invariant backings.size == old backings.size and has_all_of(by_nominee, old by_nominee)
 
     invariant every position, backing in backings {
-      is_up_to_date(is_removed, backing, position, leads) or positions[done..].has(position)
+      is_up_to_date(is_removed, backing, position, by_nominee) or positions[done..].has(position)
     }
 
     invariant every backing in backings {
@@ -258,9 +261,9 @@ fn fall_back(
     if is_removed[receiver] { continue }
     before = says[receiver].total
     backings[at].drop_removed(graph, is_removed, contest, edit says[receiver])
-    spec earlier = leads
-    if backings[at].offers.last() is some(best) { leads[best.from].push(at) }
-    prove has_leads_of(leads, earlier)
+    spec earlier = by_nominee
+    if backings[at].offers.last() is some(best) { by_nominee[best.from].push(at) }
+    prove has_all_of(by_nominee, earlier)
     if says[receiver].total != before { changed.push(receiver) }
   }
 
@@ -459,7 +462,7 @@ pub spec fn is_alone(graph: Graph, candidate: Candidate) -> Bool {
 
 // Whether these says are those of the entries that are put forward for the receiver.
 spec fn are_says(graph: Graph, is_removed: [Bool], receiver: Candidate, says: Says) -> Bool {
-  says.add_up(graph)
+  says.is_consistent(graph)
     and says.receiver == receiver
     and says.nominees == nominees(graph, is_removed, receiver)
 }
@@ -475,7 +478,7 @@ spec fn is_counted(
 ) -> Bool {
   receiver = graph.candidates.get(backing.receiver) else return false
   are_offers(graph, is_removed, contest, receiver, backing.offers)
-    and says.add_up(graph)
+    and says.is_consistent(graph)
     and says.receiver == receiver
     and every each, entry in says.nominees {
       entry
@@ -551,26 +554,31 @@ spec fn has_offers(
     }
 }
 
-// Whether each backing that's still needed is among the leads of its best offer's giver.
-spec fn are_led(is_removed: [Bool], backings: [Backing], leads: [List<Size>]) -> Bool {
-  every at, backing in backings { is_up_to_date(is_removed, backing, at, leads) }
+// Whether each backing that's still needed is listed under its best offer's giver.
+spec fn are_indexed(is_removed: [Bool], backings: [Backing], by_nominee: [List<Size>]) -> Bool {
+  every at, backing in backings { is_up_to_date(is_removed, backing, at, by_nominee) }
 }
 
-spec fn is_up_to_date(is_removed: [Bool], backing: Backing, at: Int, leads: [List<Size>]) -> Bool {
+spec fn is_up_to_date(
+  is_removed: [Bool],
+  backing: Backing,
+  at: Int,
+  by_nominee: [List<Size>],
+) -> Bool {
   if is_left(is_removed, backing.receiver) {
-    ends_with_one_left(is_removed, backing.offers) and is_led(backing, at, leads)
+    ends_with_one_left(is_removed, backing.offers) and is_indexed(backing, at, by_nominee)
   }
 }
 
-spec fn is_led(backing: Backing, at: Int, leads: [List<Size>]) -> Bool {
+spec fn is_indexed(backing: Backing, at: Int, by_nominee: [List<Size>]) -> Bool {
   if backing.offers.last() is some(best) {
-    best.from < leads.size and any lead in leads[best.from] { lead == at }
+    best.from < by_nominee.size and any each in by_nominee[best.from] { each == at }
   }
 }
 
-spec fn has_leads_of(leads: [List<Size>], earlier: [List<Size>]) -> Bool {
-  leads.size == earlier.size and every from, positions in earlier {
-    every at in positions { leads[from].has(at) }
+spec fn has_all_of(by_nominee: [List<Size>], earlier: [List<Size>]) -> Bool {
+  by_nominee.size == earlier.size and every from, positions in earlier {
+    every at in positions { by_nominee[from].has(at) }
   }
 }
 

@@ -155,13 +155,13 @@ test "a close call lists the supporters that stand without it" {
 }
 
 // "Mercury" is element by a tie, and these are the meanings of "Lead".
-fn beside_lead(leads: List<Entry>, context: Str, lead: Evidence?) -> Resolution {
+fn beside_lead(senses: List<Entry>, context: Str, lead: Evidence?) -> Resolution {
   mentions = [mercury("a crater and a thermometer"), Mention { text: "Lead", context }]
-  answers(mercury_entries().first_items(3).list() + leads, mentions, lead: lead)[1]
+  answers(mercury_entries().first_items(3).list() + senses, mentions, lead: lead)[1]
 }
 
 test "a winner whose lead came from a close call is one too" {
-  leads = [
+  senses = [
     entry("metal", "Lead", ["metals"], ["pipe", "solder"]),
     entry("leash", "Lead", [], ["dog"]),
   ]
@@ -173,17 +173,17 @@ test "a winner whose lead came from a close call is one too" {
     runner_up: rival("leash", 1),
   }
 
-  expect beside_lead(leads, "dog pipe solder", none).evidence == 2.5
-  expect beside_lead(leads, "dog pipe solder", 1) == metal
-  expect beside_lead(leads, "dog pipe solder", 1.25) == too_close(metal)
+  expect beside_lead(senses, "dog pipe solder", none).evidence == 2.5
+  expect beside_lead(senses, "dog pipe solder", 1) == metal
+  expect beside_lead(senses, "dog pipe solder", 1.25) == too_close(metal)
 }
 
 test "a close call stays one when its runner-up loses the support of another" {
-  leads = [entry("metal", "Lead", ["metals"], []), entry("leash", "Lead", [], ["dog"])]
+  senses = [entry("metal", "Lead", ["metals"], []), entry("leash", "Lead", [], ["dog"])]
   leash = Resolution { id: "leash", evidence: 1, cues: [cue("dog", 1, 1)] }
-  expect beside_lead(leads, "dog", 0) == Resolution { ..leash, runner_up: rival("metal", 0.5) }
-  expect beside_lead(leads, "dog", 0.5) == Resolution { ..leash, runner_up: rival("metal", 0) }
-  expect beside_lead(leads, "dog", 0.75)
+  expect beside_lead(senses, "dog", 0) == Resolution { ..leash, runner_up: rival("metal", 0.5) }
+  expect beside_lead(senses, "dog", 0.5) == Resolution { ..leash, runner_up: rival("metal", 0) }
+  expect beside_lead(senses, "dog", 0.75)
     == too_close(Resolution { ..leash, runner_up: rival("metal", 0) })
 }
 
