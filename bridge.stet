@@ -2,8 +2,8 @@
 
 import ./catalog { Catalog, EntryIndex, Evidence }
 import ./close_calls { contenders, fell_short, is_short_in }
-import ./contests { ContestIndex, Mention, is_gathered }
-import ./cues { Sightings, are_all_sighted, are_listed, exact_found_worth, is_first_in }
+import ./contests { ContestIndex, Mention }
+import ./cues { Sightings, are_listed, exact_found_worth, is_first_in }
 import ./elimination { Outcome, are_outcomes_of }
 import ./pledges { evidence_for, is_among, is_part_of, share }
 import ./rules {
@@ -15,6 +15,7 @@ import ./support { Candidate, Graph, is_running }
 import ./verdicts {
   Resolution, Supporter, are_verdicts, can_stand, choices_in, has_id, stand_together, stands_for,
 }
+import ./winners { is_graph_of }
 
 // All that one call of resolve works out.
 pub spec data Run {
@@ -36,13 +37,7 @@ pub spec fn Run.is_valid(self) -> Bool {
     and every at, answer in @answers { answer.value == @verdicts[@contest_by_mention[at]] }
 }
 
-spec fn Run.has_contests(self) -> Bool {
-  is_gathered(@graph.catalog, @mentions, @graph.contests, @contest_by_mention)
-    and @graph.contests.all_distinct(contest => (contest.name, contest.pin, contest.kind))
-    and are_all_sighted(
-      @graph.catalog, @mentions, @graph.contests, @contest_by_mention, @graph.sightings,
-    )
-}
+spec fn Run.has_contests(self) -> Bool { is_graph_of(@graph, @mentions, @contest_by_mention) }
 
 proof fn candidates_agree(run: Run, at: Int) {
   require run.has_contests(), 0 <= at < run.mentions.size

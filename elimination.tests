@@ -1,13 +1,9 @@
 import ./catalog { Catalog }
-import ./contests { gather }
-import ./cues { find_cues }
-import ./samples { entry, mentions, mercury_catalog }
+import ./samples { entry, graph_of, mentions, mercury_catalog }
 
 // Describes each contest's outcome, as in "planet over singer".
 fn outcomes(catalog: Catalog, texts: List<Text>) -> List<Text> {
-  document = gather(catalog, mentions(texts))
-  sightings = find_cues(catalog, mentions(texts), document)
-  eliminate(Graph.new(catalog, document.contests, sightings)).map(outcome => {
+  eliminate(graph_of(catalog, mentions(texts))).map(outcome => {
     winner = catalog.records[outcome.winner else return "nobody"].id
     runner_up = catalog.records[outcome.runner_up else return winner].id
     "{winner} over {runner_up}"

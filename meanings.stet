@@ -12,14 +12,13 @@ import ./bridge
 import ./catalog as catalogs
 import ./contests
 import ./cues
-import ./elimination
 import ./rules {
   could_stand, has_full_evidence, has_no_close_call, has_other_candidate, has_right_cues,
   has_right_runner_up, is_against_cues, is_candidate, is_fair, is_repeat, is_within, shows,
   was_close, winner,
 }
-import ./support
 import ./verdicts
+import ./winners { find_winners }
 
 pub type Entry = catalogs.Entry
 pub type Catalog = catalogs.Catalog
@@ -106,12 +105,10 @@ pub fn resolve(
   // It also had that lead when its runner-up was removed. The claims on `eliminate` say how that's
   // measured.
   claim if succeeds and required_lead is some(lead) {
-    gathered = contests.gather(catalog, mentions)
-    sighted = cues.find_cues(catalog, mentions, gathered)
-    found = elimination.eliminate(support.Graph.new(catalog, gathered.contests, sighted))
-    every at, contest in gathered.contest_by_mention {
+    found = find_winners(catalog, mentions)
+    every at in 0..mentions.size {
       if result[at].id is not none and result[at].runner_up is not none {
-        found[contest].lead_at_removal >= lead
+        found.outcome_at(at).lead_at_removal >= lead
       }
     }
   }
@@ -119,10 +116,8 @@ pub fn resolve(
   // A close call is unknown, and had a rival. It had the required evidence and lacked a lead that
   // was required, before any more winners were rejected.
   claim if succeeds {
-    gathered = contests.gather(catalog, mentions)
-    sighted = cues.find_cues(catalog, mentions, gathered)
-    found = elimination.eliminate(support.Graph.new(catalog, gathered.contests, sighted))
-    every at, contest in gathered.contest_by_mention {
+    found = find_winners(catalog, mentions)
+    every at in 0..mentions.size {
       if result[at].is_close_call {
         result[at].rejected is not none
           and result[at].runner_up is not none
@@ -134,7 +129,7 @@ pub fn resolve(
             lead,
             result,
             at,
-            found[contest].lead_at_removal,
+            found.outcome_at(at).lead_at_removal,
           )
       }
     }
@@ -241,34 +236,28 @@ pub fn resolve(
   // The winners and runners-up are the ones that `eliminate` finds, whose claims say how. It isn't
   // told the required evidence or lead.
   claim if succeeds {
-    gathered = contests.gather(catalog, mentions)
-    sighted = cues.find_cues(catalog, mentions, gathered)
-    found = elimination.eliminate(support.Graph.new(catalog, gathered.contests, sighted))
-    every at, contest in gathered.contest_by_mention {
-      shows(catalog, result[at].value, found[contest])
-    }
+    found = find_winners(catalog, mentions)
+    every at in 0..mentions.size { shows(catalog, result[at].value, found.outcome_at(at)) }
   }
 
   claim terminates
 
-  (document, judged) = decide(catalog, mentions, required_evidence, required_lead)
-  spec sightings = cues.find_cues(catalog, mentions, document)
-  spec graph = support.Graph.new(catalog, document.contests, sightings)
-  spec outcomes = elimination.eliminate(graph)
+  winners = find_winners(catalog, mentions)
+  judged = verdicts.judge(winners.graph, winners.outcomes, required_evidence, required_lead)
   spec reported = judged
 
   // These are moved, since their supporters may be most of the memory that a call uses.
   var resolutions = List<Frozen<Resolution>>()
   for each in take judged { resolutions.push(Frozen.of(each)) }
-  answers = document.contest_by_mention.map(contest => resolutions[contest])
+  answers = winners.contest_by_mention.map(contest => resolutions[contest])
 
   spec run = bridge.Run {
-    graph,
+    graph: winners.graph,
     mentions,
     required: required_evidence,
     lead: required_lead,
-    contest_by_mention: document.contest_by_mention,
-    outcomes,
+    contest_by_mention: winners.contest_by_mention,
+    outcomes: winners.outcomes,
     verdicts: reported,
     answers,
   }
@@ -285,20 +274,4 @@ pub fn resolve(
   proof bridge.leads_are_kept(run)
   proof bridge.close_calls_were_close(run)
   answers
-}
-
-// Returns the document's contests, and a resolution for each. An importer's `stet prove` checks
-// these calls' requirements again, and can't finish that in a function with resolve's claims.
-fn decide(
-  catalog: Catalog,
-  mentions: [Mention],
-  required: Evidence,
-  lead: Evidence?,
-) -> (contests.Document, List<Resolution>) {
-  document = contests.gather(catalog, mentions)
-  sightings = cues.find_cues(catalog, mentions, document)
-  graph = support.Graph.new(catalog, document.contests, sightings)
-  outcomes = elimination.eliminate(graph)
-  judged = verdicts.judge(graph, outcomes, required, lead)
-  (document, judged)
 }

@@ -5,6 +5,8 @@ import ./catalog { Catalog, Entry, Evidence }
 import ./contests { Mention }
 import ./meanings { resolve }
 import ./spelling { normalize }
+import ./support { Graph }
+import ./winners { find_winners }
 
 pub fn entry(id: Str, aliases: List<Text>, popularity: Size, links: List<Text>) -> Entry {
   Entry { id, aliases, popularity, links }
@@ -40,4 +42,10 @@ pub fn ids_for(catalog: Catalog, alias: Str) -> List<Text> {
 // Resolves a mention of each text, and returns their ids, with "?" for an unknown.
 pub fn ids(catalog: Catalog, texts: List<Text>, required: Evidence = 0.01) -> List<Text> {
   resolve(catalog, mentions(texts), required).map(resolution => resolution.id else "?")
+}
+
+pub fn graph_of(catalog: Catalog, written: [Mention]) -> Graph {
+  from catalog
+
+  find_winners(catalog, written).graph
 }

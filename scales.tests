@@ -1,13 +1,9 @@
-import ./contests { gather }
-import ./cues { find_cues }
-import ./samples { mentions, mercury_catalog }
+import ./samples { graph_of, mentions, mercury_catalog }
 
 test "a candidate keeps an entry's support until the last mention that chose it is unknown" {
   catalog = mercury_catalog()
   written = mentions(["Mercury", "Venus", "Morning Star", "Copper", "Tin"])
-  document = gather(catalog, written)
-  sightings = find_cues(catalog, written, document)
-  graph = Graph.new(catalog, document.contests, sightings)
+  graph = graph_of(catalog, written)
   choices = ["element", "venus", "venus", "copper", "tin"].map(id => catalog.find(id))
   [planet, element] = ["planet", "element"].map(id => {
     Candidate { contest: 0, entry: catalog.find(id) else panic("it's in the catalog") }

@@ -25,9 +25,9 @@ type ByEntry = Map<EntryIndex, List<CandidateIndex>>
 
 pub type Graph {
   pub readonly catalog: read Catalog,
-  pub readonly contests: [Contest],
+  pub readonly contests: List<Contest>,
   // The cues that were found for each contest.
-  pub readonly sightings: [Sightings],
+  pub readonly sightings: List<Sightings>,
   // These are in the order that settles ties, which doesn't depend on the order of the input.
   pub readonly candidates: List<Candidate>,
   by_entry: ByEntry,
@@ -50,10 +50,14 @@ pub type Graph {
     and overlaps_are_complete(@contests, @candidates, @candidates.size, @overlaps)
   claim are_outweighed(@catalog, @contests, @sightings, @outweighed)
 
-pub fn Graph.new(catalog: Catalog, contests: [Contest], sightings: [Sightings]) -> Graph {
+pub fn Graph.new(
+  catalog: Catalog,
+  take contests: List<Contest>,
+  take sightings: List<Sightings>,
+) -> Graph {
   proved require every contest in contests { has_right_candidates(catalog, contest) }
-  claim identical(result.catalog, catalog) and result.contests == contests
-  claim identical(result.sightings, sightings)
+  claim identical(result.catalog, catalog) and result.contests == old contests
+  claim identical(result.sightings, old sightings)
 
   var candidates = list_candidates(contests)
   candidates.sort_by(candidate => {

@@ -1,13 +1,10 @@
 import ./catalog { Entry }
-import ./contests { Mention, gather }
-import ./cues { find_cues }
-import ./samples { entry, mentions, mercury_catalog }
+import ./contests { Mention }
+import ./samples { entry, graph_of, mentions, mercury_catalog }
 
 // Describes the offers to one candidate of the first mention.
 fn offers(catalog: Catalog, texts: List<Text>, id: Str) -> List<Text> {
-  document = gather(catalog, mentions(texts))
-  sightings = find_cues(catalog, mentions(texts), document)
-  graph = Graph.new(catalog, document.contests, sightings)
+  graph = graph_of(catalog, mentions(texts))
   receiver = Candidate { contest: 0, entry: catalog.find(id) else panic("the id is an entry's") }
   graph.offers_to(receiver)
     .map(offer => {
@@ -66,8 +63,6 @@ test "of candidates that tie after the name, the later kind is last, and no kind
   catalog = mercury_catalog()
   kinds: List<Text?> = ["metal", "", none, "Metal"]
   tins = kinds.map(kind => Mention { text: "Tin", kind })
-  document = gather(catalog, tins)
-  sightings = find_cues(catalog, tins, document)
-  graph = Graph.new(catalog, document.contests, sightings)
+  graph = graph_of(catalog, tins)
   expect graph.candidates.map(candidate => candidate.contest) == [2, 1, 3, 0]
 }
