@@ -9,7 +9,8 @@ import ./pledges { evidence_for, is_among, is_part_of, share }
 import ./rules {
   could_stand, evidence_from, has_full_evidence, is_candidate, is_fair, is_repeat, is_within,
   may_support, share_from, evidence_from_cues, has_right_cues, is_found_for, points_to_first,
-  has_no_close_call, has_right_runner_up, is_against_cues, lacks_lead_in, was_close, winner,
+  has_no_close_call, has_right_runner_up, is_against_cues, could_have_stood, lead_in, lead_of,
+  winner,
 }
 import ./support { Candidate, Graph, is_running }
 import ./verdicts {
@@ -468,26 +469,23 @@ spec fn Run.entries_of(self, group: [Text?]) -> [EntryIndex?] {
 pub proof fn leads_are_kept(run: Run) {
   require run.is_valid()
   claim if run.lead is some(lead) {
-    every answer in run.answers {
+    every at, answer in run.answers {
       if answer.id is not none and answer.runner_up is some(rival) {
-        answer.evidence.units - rival.evidence.units >= lead.units
-      }
-    }
-  }
-
-  claim if run.lead is some(lead) {
-    every at, contest in run.contest_by_mention {
-      if run.answers[at].id is not none and run.answers[at].runner_up is not none {
-        run.outcomes[contest].lead_at_removal >= lead
+        outcome = run.outcomes[run.contest_by_mention[at]]
+        lead_of(outcome, answer.evidence.units, rival.evidence.units) >= lead.units
       }
     }
   }
 }
 
 spec fn Run.was_close(self, lead: Evidence, at: Int) -> Bool {
-  @contest_by_mention.get(at) is some(contest)
-    and @outcomes.get(contest) is some(outcome)
-    and was_close(@graph.catalog, @mentions, @required, lead, @answers, at, outcome.lead_at_removal)
+  contest = @contest_by_mention.get(at) else return false
+  outcome = @outcomes.get(contest) else return false
+  any group: List<Text?> {
+    could_have_stood(@graph.catalog, @mentions, @required, @answers, group)
+      and lead_in(@graph.catalog, @mentions, @answers, group, at, outcome) is some(had)
+      and had < lead.units
+  }
 }
 
 pub proof fn close_calls_were_close(run: Run) {

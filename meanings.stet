@@ -13,9 +13,9 @@ import ./catalog as catalogs
 import ./contests
 import ./cues
 import ./rules {
-  could_stand, has_full_evidence, has_no_close_call, has_other_candidate, has_right_cues,
-  has_right_runner_up, is_against_cues, is_candidate, is_fair, is_repeat, is_within, shows,
-  was_close, winner,
+  could_have_stood, could_stand, has_full_evidence, has_no_close_call, has_other_candidate,
+  has_right_cues, has_right_runner_up, is_against_cues, is_candidate, is_fair, is_repeat, is_within,
+  lead_in, lead_of, shows, winner,
 }
 import ./verdicts
 import ./winners { find_winners }
@@ -46,6 +46,10 @@ pub fn resolve(
   required_evidence: Evidence = default_required_evidence,
   required_lead: Evidence? = none,
 ) -> List<Frozen<Resolution>> fails BadPin {
+  // --- The answers ---
+
+  claim terminates
+
   // Only a pin that can't be kept fails the call.
   claim fails == any mention in mentions {
     mention.pin is some(id) and not catalog.has_alias(id, mention.text)
@@ -67,14 +71,38 @@ pub fn resolve(
     }
   }
 
-  // A pin never changes, and any other choice has the required evidence.
+  // A pinned choice never changes.
+  claim if succeeds {
+    every at, mention in mentions { mention.pin is none or result[at].id == mention.pin }
+  }
+
+  // Repeats get the same answer.
   claim if succeeds {
     every at, mention in mentions {
-      if mention.pin is some(id) {
-        result[at].id == id
-      } else {
-        result[at].id is none or result[at].evidence >= required_evidence
+      every other in 0..at {
+        if is_repeat(mention, mentions[other]) { result[at].value == result[other].value }
       }
+    }
+  }
+
+  // --- The winners ---
+
+  // The winners and runners-up are found without regard to the required evidence or lead.
+  claim if succeeds {
+    found = find_winners(catalog, mentions)
+    every at, resolution in result { shows(catalog, resolution.value, found.outcome_at(at)) }
+  }
+
+  // The runner-up is another of the mention's candidates, and there's one if the winner had a
+  // rival.
+  claim if succeeds {
+    every at, mention in mentions { has_right_runner_up(catalog, mention, result[at].value) }
+  }
+
+  // A winner below the required evidence is unknown, however few rivals it had, unless it's pinned.
+  claim if succeeds {
+    every at, mention in mentions {
+      if mention.pin is none and result[at].evidence < required_evidence { result[at].id is none }
     }
   }
 
@@ -93,99 +121,51 @@ pub fn resolve(
     }
   }
 
-  // A mention that resolves, and has a runner-up, leads it by at least what's required.
-  claim if succeeds and required_lead is some(lead) {
-    every resolution in result {
-      if resolution.id is not none and resolution.runner_up is some(rival) {
-        resolution.evidence.units - rival.evidence.units >= lead.units
+  // Winners that give each other enough evidence all resolve, if none is a close call. The other
+  // claims would let them all be unknown, since then none of them would have any evidence.
+  claim if succeeds {
+    every group: List<Text?> {
+      if could_stand(catalog, mentions, required_evidence, result, group)
+          and has_no_close_call(result, group) {
+        is_within(group, result.map(each => each.id))
       }
     }
   }
 
-  // It also had that lead when its runner-up was removed. The claims on `eliminate` say how that's
-  // measured.
+  // --- The required lead ---
+
+  // A mention that resolves had the required lead over any runner-up, both when that was removed
+  // and at the end.
   claim if succeeds and required_lead is some(lead) {
     found = find_winners(catalog, mentions)
-    every at in 0..mentions.size {
-      if result[at].id is not none and result[at].runner_up is not none {
-        found.outcome_at(at).lead_at_removal >= lead
+    every at, resolution in result {
+      if resolution.id is not none and resolution.runner_up is some(rival) {
+        lead_of(found.outcome_at(at), resolution.evidence.units, rival.evidence.units) >= lead.units
       }
     }
   }
 
   // A close call is unknown, and had a rival. It had the required evidence and lacked a lead that
-  // was required, before any more winners were rejected.
+  // was required, in a group of winners from before any more were rejected.
   claim if succeeds {
     found = find_winners(catalog, mentions)
-    every at in 0..mentions.size {
-      if result[at].is_close_call {
-        result[at].rejected is not none
-          and result[at].runner_up is not none
-          and required_lead is some(lead)
-          and was_close(
-            catalog,
-            mentions,
-            required_evidence,
-            lead,
-            result,
-            at,
-            found.outcome_at(at).lead_at_removal,
-          )
-      }
-    }
-  }
-
-  // The runner-up is another of the mention's candidates, and there's one if the winner had a
-  // rival.
-  claim if succeeds {
-    every at, mention in mentions { has_right_runner_up(catalog, mention, result[at].value) }
-  }
-
-  // Repeats get the same answer.
-  claim if succeeds {
-    every at, mention in mentions {
-      every other in 0..at {
-        if is_repeat(mention, mentions[other]) { result[at].value == result[other].value }
-      }
-    }
-  }
-
-  // A supporter's strength is its relatedness to the winner. None is listed twice, and the
-  // strongest comes first.
-  claim if succeeds {
-    every resolution in result {
-      resolution.supporters.all_distinct(supporter => supporter.id)
-        and resolution.supporters.sorted((a, b) => a.strength > b.strength)
-        and every supporter in resolution.supporters {
-          winner(resolution.value) is some(id)
-            and supporter.strength > 0
-            and supporter.strength.units == catalog.exact_relatedness(id, supporter.id)
-        }
-    }
-  }
-
-  // The evidence comes from nothing but the cues, and the choices that were made for other
-  // mentions.
-  claim if succeeds {
     every at, resolution in result {
-      resolution.evidence
-          == resolution.supporters.sum(supporter => supporter.strength)
-            + resolution.cues.sum(cue => cue.worth)
-        and every supporter in resolution.supporters {
-          supporter.mention != at
-            and supporter.mention < result.size
-            and result[supporter.mention].id == supporter.id
-        }
+      if resolution.is_close_call {
+        resolution.rejected is not none
+          and resolution.runner_up is not none
+          and required_lead is some(lead)
+          and any group: List<Text?> {
+            could_have_stood(catalog, mentions, required_evidence, result, group)
+              and lead_in(catalog, mentions, result, group, at, found.outcome_at(at)) is some(had)
+              and had < lead.units
+          }
+      }
     }
   }
 
-  // Each cue is the winner's, is really in the context that it points to, and counts once. None
-  // that's found is left out.
-  claim if succeeds {
-    every at, mention in mentions { has_right_cues(catalog, mentions, mention, result[at].value) }
-  }
+  // --- Rivals ---
 
-  // No supporter is a rival meaning of the mention's name.
+  // Rival candidates for one mention never support each other.
   claim if succeeds {
     every at, resolution in result {
       every supporter in resolution.supporters {
@@ -215,6 +195,43 @@ pub fn resolve(
     }
   }
 
+  // --- The evidence ---
+
+  // The evidence comes from nothing but the cues, and the choices that were made for other
+  // mentions.
+  claim if succeeds {
+    every at, resolution in result {
+      resolution.evidence
+          == resolution.supporters.sum(supporter => supporter.strength)
+            + resolution.cues.sum(cue => cue.worth)
+        and every supporter in resolution.supporters {
+          supporter.mention != at
+            and supporter.mention < result.size
+            and result[supporter.mention].id == supporter.id
+        }
+    }
+  }
+
+  // A supporter's strength is its relatedness to the winner. None is listed twice, and the
+  // strongest comes first.
+  claim if succeeds {
+    every resolution in result {
+      resolution.supporters.all_distinct(supporter => supporter.id)
+        and resolution.supporters.sorted((a, b) => a.strength > b.strength)
+        and every supporter in resolution.supporters {
+          winner(resolution.value) is some(id)
+            and supporter.strength > 0
+            and supporter.strength.units == catalog.exact_relatedness(id, supporter.id)
+        }
+    }
+  }
+
+  // Each cue is the winner's, is really in the context that it points to, and counts once. None
+  // that's found is left out.
+  claim if succeeds {
+    every at, mention in mentions { has_right_cues(catalog, mentions, mention, result[at].value) }
+  }
+
   // No evidence is left out, for the winner or for the runner-up.
   claim if succeeds {
     every at, mention in mentions {
@@ -222,25 +239,7 @@ pub fn resolve(
     }
   }
 
-  // Winners that give each other enough evidence all resolve, if none is a close call. The other
-  // claims would let them all be unknown, since then none of them would have any evidence.
-  claim if succeeds {
-    every group: List<Text?> {
-      if could_stand(catalog, mentions, required_evidence, result, group)
-          and has_no_close_call(result, group) {
-        is_within(group, result.map(each => each.id))
-      }
-    }
-  }
-
-  // The winners and runners-up are the ones that `eliminate` finds, whose claims say how. It isn't
-  // told the required evidence or lead.
-  claim if succeeds {
-    found = find_winners(catalog, mentions)
-    every at in 0..mentions.size { shows(catalog, result[at].value, found.outcome_at(at)) }
-  }
-
-  claim terminates
+  // --- The work itself, and the lemmas that prove those claims ---
 
   winners = find_winners(catalog, mentions)
   judged = verdicts.judge(winners.graph, winners.outcomes, required_evidence, required_lead)

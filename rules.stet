@@ -232,43 +232,41 @@ pub spec fn has_no_close_call(answers: [Frozen<Resolution>], group: [Text?]) -> 
     and every at, id in group { id is none or not answers[at].is_close_call }
 }
 
-// Whether some group that could stand has both the winner at this position and all the final
-// choices, and the winner lacks the lead in that group, or lacked it when its runner-up was
-// removed.
-pub spec fn was_close(
+// Whether the group could stand, and has all the final choices.
+pub spec fn could_have_stood(
   catalog: Catalog,
   mentions: [Mention],
   required: Evidence,
-  lead: Evidence,
   answers: [Frozen<Resolution>],
-  at: Int,
-  lead_at_removal: Evidence,
+  group: [Text?],
 ) -> Bool {
-  opaque
-
-  any group: List<Text?> {
-    could_stand(catalog, mentions, required, answers, group)
-      and is_within(answers.map(each => each.id), group)
-      and lacks_lead_in(catalog, mentions, lead, answers, group, at, lead_at_removal)
-  }
+  could_stand(catalog, mentions, required, answers, group)
+    and is_within(answers.map(each => each.id), group)
 }
 
-pub spec fn lacks_lead_in(
+// A winner's lead over its runner-up, in millionths. It's measured when that's removed, and again
+// by the evidence that each has, and the smaller figure counts.
+pub spec fn lead_of(outcome: Outcome, evidence: Int, rival_evidence: Int) -> Int {
+  min(outcome.lead_at_removal.units, evidence - rival_evidence)
+}
+
+// The lead of the winner at this position, if it's in the group and gets its evidence from that.
+pub spec fn lead_in(
   catalog: Catalog,
   mentions: [Mention],
-  lead: Evidence,
   answers: [Frozen<Resolution>],
   group: [Text?],
   at: Int,
-  lead_at_removal: Evidence,
-) -> Bool {
-  group.get(at) is some(some(id))
-    and answers.get(at)?.runner_up is some(rival)
-    and mentions.get(at) is some(here)
-    and (lead_at_removal < lead
-      or evidence_from(catalog, mentions, group, id, here)
-          - evidence_from(catalog, mentions, group, rival.id, here)
-        < lead.units)
+  outcome: Outcome,
+) -> Int? {
+  here = try mentions.get(at)
+  id = try try group.get(at)
+  rival = try answers.get(at)?.runner_up
+  lead_of(
+    outcome,
+    evidence_from(catalog, mentions, group, id, here),
+    evidence_from(catalog, mentions, group, rival.id, here),
+  )
 }
 
 // Whether each choice in the group is also one of these.
