@@ -1,5 +1,6 @@
 // Lemmas that carry what's proved of contests over to mentions, in the terms of rules.stet.
 
+import ./candidates { Candidate, is_running }
 import ./catalog { Catalog, EntryIndex, Evidence }
 import ./close_calls { contenders, fell_short, is_short_in }
 import ./contests { ContestIndex, Mention }
@@ -12,7 +13,7 @@ import ./rules {
   has_no_close_call, has_right_runner_up, is_against_cues, could_have_stood, lead_in, lead_of,
   winner,
 }
-import ./support { Candidate, Graph, is_running }
+import ./support { Graph }
 import ./verdicts {
   Resolution, Supporter, are_verdicts, can_stand, choices_in, has_id, stand_together, stands_for,
 }

@@ -1,11 +1,12 @@
 // Rejects the winners that don't lead their runners-up by enough, and those that relied on them.
 
+import ./candidates { Candidate }
 import ./catalog { EntryIndex, Evidence }
 import ./contests { ContestIndex }
 import ./elimination { Outcome, are_outcomes_of }
 import ./pledges { evidence_for, evidence_only_falls, is_part_of }
 import ./scales { Scales, are_doubted }
-import ./support { Candidate, Graph }
+import ./support { Graph }
 import ./verdicts {
   are_choices, are_rightly_rejected, can_stand, keep_every_group, rejecting_breaks_no_group,
   rejecting_is_right, stand_together,

@@ -1,9 +1,10 @@
 // Removes the least supported candidate, again and again, until each contest has just one left.
 
+import ./candidates { Candidate, CandidateIndex }
 import ./catalog { EntryIndex, Evidence }
 import ./contests { Contest }
 import ./field { Field, are_last_two, is_contested, is_lead_over, is_weakest }
-import ./support { Candidate, CandidateIndex, Graph }
+import ./support { Graph }
 import ./tally { is_left, support_for }
 
 // The runner-up is the last rival to be removed. There's a winner unless there was no candidate.

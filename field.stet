@@ -1,8 +1,9 @@
 // Finds the least supported candidate, among those that still have a rival.
 
+import ./candidates { Candidate, CandidateIndex }
 import ./catalog { EntryIndex, Evidence }
 import ./says { Says }
-import ./support { Candidate, CandidateIndex, Graph }
+import ./support { Graph }
 import ./tally { Tally, is_left, support_for }
 
 // A candidate's support, multiplied by its boost.

@@ -1,8 +1,9 @@
 // Finds which of a document's entries are related to one. It never compares two that have no link
 // in common, and passes over the meanings of the name that it's asked about.
 
+import ./candidates { CandidateIndex }
 import ./catalog { Catalog, EntryIndex, Evidence, Link, is_rising }
-import ./support { CandidateIndex, NameNumber }
+import ./support { NameNumber }
 
 // One of the document's entries, with one of its names there, and its candidate in each contest
 // that it's in.

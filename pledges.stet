@@ -1,9 +1,10 @@
 // Works out the evidence for a candidate, which is the worth of its found cues and its support from
 // the other contests' choices.
 
+import ./candidates { Candidate }
 import ./catalog { EntryIndex, Evidence }
 import ./sums { sum_of_some }
-import ./support { Candidate, Graph }
+import ./support { Graph }
 
 // Support that counts for as long as its giver is its contest's choice.
 pub data Pledge { giver: Candidate, strength: Evidence }

@@ -1,8 +1,9 @@
 // Adds up the entries that the other contests put forward for a candidate. Each entry has one say,
 // however many contests put it forward.
 
+import ./candidates { Candidate }
 import ./catalog { EntryIndex, Evidence }
-import ./support { Candidate, Graph, Offer }
+import ./support { Graph, Offer }
 
 // What one candidate has from its cues, and from the entries that are put forward for it.
 pub type Says {

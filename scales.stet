@@ -1,10 +1,11 @@
 // Keeps each candidate's evidence up to date while choices become unknown.
 
+import ./candidates { Candidate, CandidateIndex }
 import ./catalog { EntryIndex, Evidence }
 import ./contests { ContestIndex }
 import ./pledges { evidence_falls_by_at_most, evidence_for, is_among, share }
 import ./says { Says, say_of, total_of }
-import ./support { Candidate, CandidateIndex, Graph, Offer, support_is_mutual }
+import ./support { Graph, Offer, support_is_mutual }
 
 // The choices that stand, and the evidence that each candidate has from them and from its cues.
 pub type Scales {

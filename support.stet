@@ -1,15 +1,13 @@
 // Works out which of a document's candidates support each other, and how strongly.
 
+import ./candidates {
+  Candidate, CandidateIndex, are_all_listed, comes_before, differ_only_in_kind, is_running,
+  list_candidates,
+}
 import ./catalog { Catalog, EntryIndex, Evidence, is_rising, relatedness_is_mutual }
 import ./contests { Contest, ContestIndex, has_right_candidates }
 import ./cues { Sightings, exact_found_worth, find_outweighed, found_worth, is_outweighed }
 import ./holders { Holders, Member }
-
-// An entry, as the possible meaning of one contest.
-pub data Candidate { contest: ContestIndex, entry: EntryIndex }
-
-// A position in a graph's candidates.
-pub type CandidateIndex = Size
 
 pub data Offer { from: CandidateIndex, strength: Evidence }
 
@@ -28,7 +26,7 @@ pub type Graph {
   pub readonly contests: List<Contest>,
   // The cues that were found for each contest.
   pub readonly sightings: List<Sightings>,
-  // These are in the order that settles ties, which doesn't depend on the order of the input.
+  // These are in the order that `list_candidates` gives them.
   pub readonly candidates: List<Candidate>,
   by_entry: ByEntry,
   // The number of each contest's name.
@@ -42,7 +40,7 @@ pub type Graph {
   claim every contest in @contests { has_right_candidates(@catalog, contest) }
   claim every candidate in @candidates { is_running(candidate, @contests) }
   claim are_all_listed(@contests, @candidates) and @candidates.all_distinct(each => each)
-  claim @candidates.sorted((a, b) => wins_tie(@catalog, @contests, a, b))
+  claim @candidates.sorted((a, b) => comes_before(@catalog, @contests, a, b))
   claim are_by_entry(@candidates, @by_entry) and are_by_name(@contests, @candidates, @by_entry)
   claim are_name_numbers(@contests, @names)
   claim identical(@holders.catalog, @catalog) and are_members(@candidates, @names, @holders.members)
@@ -59,21 +57,7 @@ pub fn Graph.new(
   claim identical(result.catalog, catalog) and result.contests == old contests
   claim identical(result.sightings, old sightings)
 
-  var candidates = list_candidates(contests)
-  candidates.sort_by(candidate => {
-    record = catalog.records[candidate.entry]
-    contest = contests[candidate.contest]
-    kind: Str = contest.kind else ""
-    (
-      -record.popularity,
-      record.id[..],
-      contest.name[..],
-      contest.pin is none,
-      contest.kind is not none,
-      kind,
-    )
-  })
-
+  candidates = list_candidates(catalog, contests)
   by_entry = index_by_entry(candidates)
   proof ties_go_by_name(catalog, contests, candidates, by_entry)
   names = number_names(contests, candidates)
@@ -84,21 +68,6 @@ pub fn Graph.new(
   })
 
   Graph { catalog, contests, sightings, candidates, by_entry, names, holders, overlaps, outweighed }
-}
-
-fn list_candidates(contests: [Contest]) -> List<Candidate> {
-  proved require every contest in contests { contest.candidates.all_distinct(entry => entry) }
-  claim every candidate in result { is_running(candidate, contests) }
-  claim are_all_listed(contests, result) and result.all_distinct(each => each)
-
-  var candidates = List<Candidate>()
-  for index, contest in contests {
-    invariant every candidate in candidates { is_running(candidate, contests[..index]) }
-
-    candidates.append(contest.candidates.map(entry => Candidate { contest: index, entry }))
-  }
-
-  candidates
 }
 
 fn index_by_entry(candidates: [Candidate]) -> ByEntry {
@@ -422,13 +391,6 @@ pub spec fn Graph.is_against_cues(self, candidate: Candidate) -> Bool {
     and is_outweighed(@catalog, contest.candidates, sightings, candidate.entry)
 }
 
-// Whether the two contests are for unpinned mentions of one name.
-pub spec fn differ_only_in_kind(contests: [Contest], a: ContestIndex, b: ContestIndex) -> Bool {
-  one = contests.get(a) else return false
-  other = contests.get(b) else return false
-  one.name == other.name and one.pin is none and other.pin is none
-}
-
 // Whether the giver is from another contest, and isn't a rival meaning of the receiver's name.
 pub spec fn Graph.is_outsider(self, giver: Candidate, receiver: Candidate) -> Bool {
   giver.contest != receiver.contest
@@ -448,33 +410,6 @@ pub spec fn Graph.is_real(self, offer: Offer, receiver: Candidate) -> Bool {
 // Whether another candidate has the same entry as this one.
 pub spec fn Graph.has_twin(self, index: Int) -> Bool {
   any at, other in @candidates { at != index and other.entry == @candidates.get(index)?.entry }
-}
-
-pub spec fn is_running(candidate: Candidate, contests: [Contest]) -> Bool {
-  candidate.contest < contests.size and contests[candidate.contest].candidates.has(candidate.entry)
-}
-
-// A tie goes to the more popular candidate, then to the earlier id, then to the earlier name, then
-// to a pin, and then to no kind or the earlier one.
-spec fn wins_tie(catalog: Catalog, contests: [Contest], a: Candidate, b: Candidate) -> Bool {
-  one = catalog.records.get(a.entry) else return false
-  other = catalog.records.get(b.entry) else return false
-  if one.popularity != other.popularity { return one.popularity > other.popularity }
-  if one.id != other.id { return one.id < other.id }
-  here = contests.get(a.contest) else return false
-  there = contests.get(b.contest) else return false
-  if here.name != there.name { return here.name < there.name }
-  if (here.pin is none) != (there.pin is none) { return there.pin is none }
-  later = there.kind else return false
-  if here.kind is some(kind) { kind < later }
-}
-
-spec fn are_all_listed(contests: [Contest], candidates: [Candidate]) -> Bool {
-  every index, contest in contests {
-    every entry in contest.candidates {
-      any candidate in candidates { candidate.contest == index and candidate.entry == entry }
-    }
-  }
 }
 
 spec fn are_outweighed(
@@ -605,7 +540,7 @@ proof fn ties_go_by_name(
   candidates: [Candidate],
   by_entry: ByEntry,
 ) {
-  require candidates.sorted((a, b) => wins_tie(catalog, contests, a, b)),
+  require candidates.sorted((a, b) => comes_before(catalog, contests, a, b)),
     are_by_entry(candidates, by_entry)
   require every candidate in candidates {
     candidate.contest < contests.size and candidate.entry < catalog.records.size

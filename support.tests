@@ -1,5 +1,4 @@
 import ./catalog { Entry }
-import ./contests { Mention }
 import ./samples { entry, graph_of, mentions, mercury_catalog }
 
 // Describes the offers to one candidate of the first mention.
@@ -57,12 +56,4 @@ test "two names that are ambiguous in the same way say nothing about each other"
   ])
 
   expect offers(catalog, ["Georgia", "Georgian"], each("country", "state")).is_empty()
-}
-
-test "of candidates that tie after the name, the later kind is last, and no kind is first" {
-  catalog = mercury_catalog()
-  kinds: List<Text?> = ["metal", "", none, "Metal"]
-  tins = kinds.map(kind => Mention { text: "Tin", kind })
-  graph = graph_of(catalog, tins)
-  expect graph.candidates.map(candidate => candidate.contest) == [2, 1, 3, 0]
 }

@@ -1,9 +1,10 @@
 // Keeps each candidate's support up to date while others are removed.
 
+import ./candidates { Candidate, CandidateIndex, differ_only_in_kind }
 import ./catalog { EntryIndex }
 import ./contests { ContestIndex }
 import ./says { Says, repeat_adds_nothing, total_of }
-import ./support { Candidate, CandidateIndex, Graph, Offer, differ_only_in_kind }
+import ./support { Graph, Offer }
 
 // The candidates, and the support that each has from those that haven't been removed.
 pub type Tally {

@@ -1,5 +1,6 @@
 // Decides which winners have enough evidence and lead, and explains each decision.
 
+import ./candidates { Candidate }
 import ./catalog { EntryIndex, Evidence }
 import ./close_calls { contenders, fell_short, is_short, reject_close }
 import ./contests { ContestIndex }
@@ -9,7 +10,7 @@ import ./pledges {
   Pledge, are_pledges, evidence, evidence_falls_by_at_most, evidence_for, evidence_only_falls,
   honored, honored_add_up, is_among, is_part_of, pledges_to, total,
 }
-import ./support { Candidate, Graph, support_is_mutual }
+import ./support { Graph, support_is_mutual }
 
 // What a mention means, and why. All of its evidence comes from its cues and from the other
 // mentions' final choices.
