@@ -7,19 +7,14 @@ import ./candidates {
 import ./catalog { Catalog, EntryIndex, Evidence, is_rising, relatedness_is_mutual }
 import ./contests { Contest, ContestIndex, has_right_candidates }
 import ./cues { Sightings, exact_found_worth, find_outweighed, found_worth, is_outweighed }
-import ./holders { Holders, Member }
+import ./holders { Holders }
+import ./twins { Span, Twins, are_by_name, order_groups_twins }
 
 pub data Offer { from: CandidateIndex, strength: Evidence }
 
 type ContestPair = (ContestIndex, ContestIndex)
 
 fn pair_of(a: ContestIndex, b: ContestIndex) -> ContestPair { (min(a, b), max(a, b)) }
-
-// Stands for one of a document's names.
-pub type NameNumber = Size
-
-// Each entry's candidates, in the graph's order.
-type ByEntry = Map<EntryIndex, List<CandidateIndex>>
 
 pub type Graph {
   pub readonly catalog: read Catalog,
@@ -28,9 +23,7 @@ pub type Graph {
   pub readonly sightings: List<Sightings>,
   // These are in the order that `list_candidates` gives them.
   pub readonly candidates: List<Candidate>,
-  by_entry: ByEntry,
-  // The number of each contest's name.
-  names: List<NameNumber>,
+  twins: Twins,
   holders: Holders,
   // The candidates that each two contests have in common, unless they differ only in kind.
   overlaps: Map<ContestPair, List<EntryIndex>>,
@@ -41,9 +34,8 @@ pub type Graph {
   claim every candidate in @candidates { is_running(candidate, @contests) }
   claim are_all_listed(@contests, @candidates) and @candidates.all_distinct(each => each)
   claim @candidates.sorted((a, b) => comes_before(@catalog, @contests, a, b))
-  claim are_by_entry(@candidates, @by_entry) and are_by_name(@contests, @candidates, @by_entry)
-  claim are_name_numbers(@contests, @names)
-  claim identical(@holders.catalog, @catalog) and are_members(@candidates, @names, @holders.members)
+  claim @twins.are_for(@candidates) and are_by_name(@contests, @candidates)
+  claim identical(@holders.catalog, @catalog) and @holders.are_for(@contests, @candidates)
   claim overlaps_are_shared(@candidates, @overlaps)
     and overlaps_are_complete(@contests, @candidates, @candidates.size, @overlaps)
   claim are_outweighed(@catalog, @contests, @sightings, @outweighed)
@@ -58,102 +50,23 @@ pub fn Graph.new(
   claim identical(result.sightings, old sightings)
 
   candidates = list_candidates(catalog, contests)
-  by_entry = index_by_entry(candidates)
-  proof ties_go_by_name(catalog, contests, candidates, by_entry)
-  names = number_names(contests, candidates)
-  holders = index_members(catalog, candidates, names, by_entry)
-  overlaps = index_overlaps(contests, candidates, by_entry)
+  proof order_groups_twins(catalog, contests, candidates)
+  twins = Twins.new(candidates)
+  holders = Holders.new(catalog, contests, candidates, twins)
+  overlaps = index_overlaps(contests, candidates, twins)
   outweighed = List.filled_by(contests.size, index => {
     find_outweighed(catalog, contests[index].candidates, sightings[index])
   })
 
-  Graph { catalog, contests, sightings, candidates, by_entry, names, holders, overlaps, outweighed }
-}
-
-fn index_by_entry(candidates: [Candidate]) -> ByEntry {
-  claim are_by_entry(candidates, result)
-
-  var by_entry = ByEntry()
-  for index, candidate in candidates {
-    invariant are_by_entry(candidates[..index], by_entry)
-
-    by_entry.get_or_insert(candidate.entry, []).push(index)
-  }
-
-  by_entry
-}
-
-// The numbers follow the candidates' order, so that offers mostly do too, and are quick to sort.
-fn number_names(contests: [Contest], candidates: [Candidate]) -> List<NameNumber> {
-  claim are_name_numbers(contests, result)
-
-  var firsts = Map<Str, CandidateIndex>()
-  for index, candidate in candidates {
-    invariant every name, first in firsts {
-      first < candidates.size and contests.get(candidates[first].contest)?.name == name
-    }
-
-    _ = firsts.get_or_insert(contests[candidate.contest].name, index)
-  }
-
-  // A name with no candidate gets a number that no other has.
-  List.filled_by(contests.size, index => {
-    firsts.get(contests[index].name) else (candidates.size + index)
-  })
-}
-
-fn index_members(
-  catalog: Catalog,
-  candidates: [Candidate],
-  names: [NameNumber],
-  by_entry: ByEntry,
-) -> Holders {
-  from catalog
-  proved require are_by_entry(candidates, by_entry)
-  claim identical(result.catalog, catalog) and are_members(candidates, names, result.members)
-
-  members = by_entry.map((entry, indexes) => {
-    Member { entry, name: names[candidates[indexes[0]].contest], candidates: indexes }
-  })
-
-  prove are_members(candidates, names, members)
-  Holders.new(catalog, members)
-}
-
-// Returns the candidates that have this one's entry. Giving a name another kind is no evidence for
-// it, so if this one is unpinned, its name's unpinned candidates are left out, and cost no time.
-fn twins_of(
-  contests: [Contest],
-  candidates: [Candidate],
-  by_entry: ByEntry,
-  candidate: Candidate,
-) -> List<CandidateIndex> {
-  proved require are_by_entry(candidates, by_entry) and are_by_name(contests, candidates, by_entry)
-  claim is_rising(result) and every index in result { index < candidates.size }
-  claim every index, twin in candidates {
-    (any each in result { each == index })
-      == (twin.entry == candidate.entry
-        and not differ_only_in_kind(contests, twin.contest, candidate.contest))
-  }
-
-  twins = by_entry.get(candidate.entry) else return []
-  here = contests[candidate.contest]
-  if here.pin is not none { return twins }
-  start = twins.partition_point(index => {
-    there = contests[candidates[index].contest]
-    there.name < here.name or (there.name == here.name and there.pin is not none)
-  })
-
-  end = twins.partition_point(index => contests[candidates[index].contest].name <= here.name)
-  twins[..start] + twins[end..]
+  Graph { catalog, contests, sightings, candidates, twins, holders, overlaps, outweighed }
 }
 
 fn index_overlaps(
   contests: [Contest],
   candidates: [Candidate],
-  by_entry: ByEntry,
+  twins: Twins,
 ) -> Map<ContestPair, List<EntryIndex>> {
-  proved require are_by_entry(candidates, by_entry) and are_by_name(contests, candidates, by_entry)
+  proved require twins.are_for(candidates) and are_by_name(contests, candidates)
   claim overlaps_are_shared(candidates, result)
   claim overlaps_are_complete(contests, candidates, candidates.size, result)
 
@@ -162,12 +75,12 @@ fn index_overlaps(
     invariant overlaps_are_shared(candidates, overlaps)
     invariant overlaps_are_complete(contests, candidates, index, overlaps)
 
-    twins = twins_of(contests, candidates, by_entry, candidate)
-    for at, twin in twins {
+    others = twins.of(contests, candidates, candidate)
+    for at, twin in others {
       invariant overlaps_are_shared(candidates, overlaps)
       invariant overlaps_are_complete(contests, candidates, index, overlaps)
       invariant every done in 0..at {
-        twins[done] >= index or is_overlap(overlaps, candidates[twins[done]].contest, candidate)
+        others[done] >= index or is_overlap(overlaps, candidates[others[done]].contest, candidate)
       }
 
       if twin >= index { continue }
@@ -216,7 +129,7 @@ fn Graph.offers_from_twins(self, receiver: Candidate) -> List<Offer> {
   }
 
   var offers = List<Offer>()
-  twins = twins_of(@contests, @candidates, @by_entry, receiver)
+  twins = @twins.of(@contests, @candidates, receiver)
   if twins.is_empty() { return offers }
   strength = @catalog.own_worth(receiver.entry)
   if strength == 0 { return offers }
@@ -249,10 +162,7 @@ fn Graph.offers_from_others(self, receiver: Candidate) -> List<Offer> {
   var offers = List<Offer>()
   members = @holders.members
   name = @contests[receiver.contest].name
-  related = @holders.related_to(receiver.entry, @names[receiver.contest])
-  prove every member in members {
-    member.name != @names[receiver.contest] or @catalog.has_name(member.entry, name)
-  }
+  related = @holders.related_to(receiver.entry, receiver.contest)
 
   for index, strength in related {
     invariant offers.all_distinct(offer => offer.from)
@@ -261,8 +171,10 @@ fn Graph.offers_from_others(self, receiver: Candidate) -> List<Offer> {
     }
 
     invariant every at, member in members {
-      every from in member.candidates {
-        if member.entry != receiver.entry and @strength(@candidates[from], receiver) > 0 {
+      every from, giver in @candidates {
+        if giver.entry == member.entry
+            and member.entry != receiver.entry
+            and @strength(giver, receiver) > 0 {
           is_offering(from, offers) == not _rest.has(at)
         }
       }
@@ -271,7 +183,7 @@ fn Graph.offers_from_others(self, receiver: Candidate) -> List<Offer> {
     // Rivals are told by their aliases, so that one can't come back by way of another mention.
     member = members[index]
     if member.entry == receiver.entry or @catalog.carries(member.entry, name) { continue }
-    @add_offers(member.candidates, receiver, strength, edit offers)
+    @add_offers(@twins.spans[member.first], receiver, strength, edit offers)
   }
 
   offers
@@ -280,14 +192,14 @@ fn Graph.offers_from_others(self, receiver: Candidate) -> List<Offer> {
 // Adds an offer from each of the givers, unless the receiver is a rival meaning of its name.
 fn Graph.add_offers(
   self,
-  givers: [CandidateIndex],
+  givers: Span,
   receiver: Candidate,
   strength: Evidence,
   edit offers: List<Offer>,
 ) {
-  proved require is_rising(givers) and offers.all_distinct(offer => offer.from)
+  proved require offers.all_distinct(offer => offer.from)
   proved require every offer in offers { not givers.has(offer.from) }
-  proved require every from in givers {
+  proved require every from in givers.start..givers.end {
     @candidates.get(from) is some(giver)
       and giver.entry != receiver.entry
       and @is_outsider(giver, receiver)
@@ -301,12 +213,12 @@ fn Graph.add_offers(
         and @is_allowed(@candidates[offer.from], receiver))
   }
 
-  claim every from in givers {
+  claim every from in givers.start..givers.end {
     not @is_allowed(@candidates[from], receiver) or is_offering(from, offers)
   }
 
-  for at, from in givers {
-    invariant every offer in offers { not givers[at..].has(offer.from) }
+  for from in givers.start..givers.end {
+    invariant every offer in offers { offer.from < from or not givers.has(offer.from) }
 
     there = @contests[@candidates[from].contest]
     if not @catalog.carries(receiver.entry, there.name) { offers.push(Offer { from, strength }) }
@@ -335,9 +247,10 @@ fn Graph.may_support_itself(self, giver: Candidate, receiver: Candidate) -> Bool
 pub fn Graph.is_in_other_contests(self, index: CandidateIndex) -> Bool {
   claim result == @has_twin(index)
 
-  // An entry's candidates are side by side.
-  entry = @candidates[index].entry
-  @candidates.get(index - 1)?.entry == entry or @candidates.get(index + 1)?.entry == entry
+  span = @twins.spans[index]
+  prove @candidates[span.start].entry == @candidates[index].entry
+    and @candidates[span.end - 1].entry == @candidates[index].entry
+  span.end - span.start > 1
 }
 
 // Two candidates have the same support for each other.
@@ -428,70 +341,6 @@ spec fn are_outweighed(
   }
 }
 
-spec fn are_by_entry(candidates: [Candidate], by_entry: ByEntry) -> Bool {
-  (every entry, indexes in by_entry {
-    is_rising(indexes) and every index in indexes { candidates.get(index)?.entry == entry }
-  })
-    and every index, candidate in candidates {
-      by_entry.get(candidate.entry) is some(indexes) and any each in indexes { each == index }
-    }
-}
-
-// Whether each entry's candidates are in order of name, with a pin before the others of its name.
-spec fn are_by_name(contests: [Contest], candidates: [Candidate], by_entry: ByEntry) -> Bool {
-  opaque
-
-  every _, indexes in by_entry {
-    every later in 0..indexes.size {
-      every earlier in 0..=later {
-        is_in_order(contests, candidates, indexes[earlier], indexes[later])
-      }
-    }
-  }
-}
-
-spec fn is_in_order(
-  contests: [Contest],
-  candidates: [Candidate],
-  earlier: Int,
-  later: Int,
-) -> Bool {
-  a = candidates.get(earlier) else return false
-  b = candidates.get(later) else return false
-  one = contests.get(a.contest) else return false
-  other = contests.get(b.contest) else return false
-  one.name < other.name or (one.name == other.name and (one.pin is not none or other.pin is none))
-}
-
-// Whether contests only share a number if they share a name.
-spec fn are_name_numbers(contests: [Contest], names: [NameNumber]) -> Bool {
-  opaque
-
-  names.size == contests.size and every a, one in contests {
-    every b, other in contests { names[a] != names[b] or one.name == other.name }
-  }
-}
-
-// Whether each entry that has a candidate is a member once, with just its own candidates and the
-// name of the first.
-spec fn are_members(candidates: [Candidate], names: [NameNumber], members: [Member]) -> Bool {
-  opaque
-
-  members.all_distinct(member => member.entry)
-    and (every member in members {
-      member.candidates.first() is some(first)
-        and candidates.get(first) is some(candidate)
-        and names.get(candidate.contest) == member.name
-        and is_rising(member.candidates)
-        and every index in member.candidates { candidates.get(index)?.entry == member.entry }
-    })
-    and every index in 0..candidates.size {
-      any member in members {
-        any each in member.candidates { each == index }
-      }
-    }
-}
-
 spec fn is_offering(from: Int, offers: [Offer]) -> Bool {
   any offer in offers { offer.from == from }
 }
@@ -532,19 +381,4 @@ spec fn is_overlap(
 ) -> Bool {
   overlaps.get(pair_of(contest, candidate.contest)) is some(entries)
     and entries.has(candidate.entry)
-}
-
-proof fn ties_go_by_name(
-  catalog: Catalog,
-  contests: [Contest],
-  candidates: [Candidate],
-  by_entry: ByEntry,
-) {
-  require candidates.sorted((a, b) => comes_before(catalog, contests, a, b)),
-    are_by_entry(candidates, by_entry)
-  require every candidate in candidates {
-    candidate.contest < contests.size and candidate.entry < catalog.records.size
-  }
-
-  claim are_by_name(contests, candidates, by_entry)
 }
