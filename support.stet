@@ -1,4 +1,5 @@
-// Works out which of a document's candidates support each other, and how strongly.
+// Decides which of a document's candidates may support each other, and how strongly. The indexes
+// that find them quickly are in twins.stet, holders.stet and overlaps.stet.
 
 import ./candidates {
   Candidate, CandidateIndex, are_all_listed, comes_before, differ_only_in_kind, is_running,
@@ -8,14 +9,13 @@ import ./catalog { Catalog, EntryIndex, Evidence, is_rising, relatedness_is_mutu
 import ./contests { Contest, ContestIndex, has_right_candidates }
 import ./cues { Sightings, exact_found_worth, find_outweighed, found_worth, is_outweighed }
 import ./holders { Holders }
+import ./overlaps { Overlaps }
 import ./twins { Span, Twins, are_by_name, order_groups_twins }
 
+// The support that one candidate has for another, whether or not either goes on to win.
 pub data Offer { from: CandidateIndex, strength: Evidence }
 
-type ContestPair = (ContestIndex, ContestIndex)
-
-fn pair_of(a: ContestIndex, b: ContestIndex) -> ContestPair { (min(a, b), max(a, b)) }
-
+// A document's candidates, and all that's needed to work out their support.
 pub type Graph {
   pub readonly catalog: read Catalog,
   pub readonly contests: List<Contest>,
@@ -25,8 +25,7 @@ pub type Graph {
   pub readonly candidates: List<Candidate>,
   twins: Twins,
   holders: Holders,
-  // The candidates that each two contests have in common, unless they differ only in kind.
-  overlaps: Map<ContestPair, List<EntryIndex>>,
+  overlaps: Overlaps,
   // For each contest, the candidates whose found cues total less than a rival's.
   outweighed: List<Set<EntryIndex>>,
 }
@@ -36,8 +35,7 @@ pub type Graph {
   claim @candidates.sorted((a, b) => comes_before(@catalog, @contests, a, b))
   claim @twins.are_for(@candidates) and are_by_name(@contests, @candidates)
   claim identical(@holders.catalog, @catalog) and @holders.are_for(@contests, @candidates)
-  claim overlaps_are_shared(@candidates, @overlaps)
-    and overlaps_are_complete(@contests, @candidates, @candidates.size, @overlaps)
+  claim @overlaps.are_for(@contests)
   claim are_outweighed(@catalog, @contests, @sightings, @outweighed)
 
 pub fn Graph.new(
@@ -53,7 +51,7 @@ pub fn Graph.new(
   proof order_groups_twins(catalog, contests, candidates)
   twins = Twins.new(candidates)
   holders = Holders.new(catalog, contests, candidates, twins)
-  overlaps = index_overlaps(contests, candidates, twins)
+  overlaps = Overlaps.new(contests, candidates, twins)
   outweighed = List.filled_by(contests.size, index => {
     find_outweighed(catalog, contests[index].candidates, sightings[index])
   })
@@ -61,35 +59,52 @@ pub fn Graph.new(
   Graph { catalog, contests, sightings, candidates, twins, holders, overlaps, outweighed }
 }
 
-fn index_overlaps(
-  contests: [Contest],
-  candidates: [Candidate],
-  twins: Twins,
-) -> Map<ContestPair, List<EntryIndex>> {
-  proved require twins.are_for(candidates) and are_by_name(contests, candidates)
-  claim overlaps_are_shared(candidates, result)
-  claim overlaps_are_complete(contests, candidates, candidates.size, result)
-
-  var overlaps = Map<ContestPair, List<EntryIndex>>()
-  for index, candidate in candidates {
-    invariant overlaps_are_shared(candidates, overlaps)
-    invariant overlaps_are_complete(contests, candidates, index, overlaps)
-
-    others = twins.of(contests, candidates, candidate)
-    for at, twin in others {
-      invariant overlaps_are_shared(candidates, overlaps)
-      invariant overlaps_are_complete(contests, candidates, index, overlaps)
-      invariant every done in 0..at {
-        others[done] >= index or is_overlap(overlaps, candidates[others[done]].contest, candidate)
-      }
-
-      if twin >= index { continue }
-      pair = pair_of(candidates[twin].contest, candidate.contest)
-      overlaps.get_or_insert(pair, []).push(candidate.entry)
+// Who may support whom. This is the whole rule, and `offers_to` is proved to follow it.
+//
+// Mentions of one name give each other nothing, unless one is pinned. Otherwise two different
+// entries may support each other unless they're rivals for either contest's name. An entry may
+// support itself if it's the only candidate that the two contests have in common, unless either
+// one's cues favor another candidate.
+pub spec fn Graph.is_allowed(self, giver: Candidate, receiver: Candidate) -> Bool {
+  here = @contests.get(receiver.contest) else return false
+  there = @contests.get(giver.contest) else return false
+  giver.contest != receiver.contest
+    and not differ_only_in_kind(@contests, giver.contest, receiver.contest)
+    and if giver.entry == receiver.entry {
+      not @is_against_cues(giver)
+        and not @is_against_cues(receiver)
+        and every other in here.candidates {
+          other == receiver.entry or not there.candidates.has(other)
+        }
+    } else {
+      not @catalog.has_name(giver.entry, here.name)
+        and not @catalog.has_name(receiver.entry, there.name)
     }
+}
+
+// Whether the entry is a rival of the contest's other candidates. That goes by its aliases, and not
+// by whether it's a candidate there, so that a rival can't come back by way of another mention.
+fn Graph.is_meaning_of(self, entry: EntryIndex, contest: ContestIndex) -> Bool {
+  claim contest < @contests.size and result == @catalog.has_name(entry, @contests[contest].name)
+
+  @catalog.carries(entry, @contests[contest].name)
+}
+
+fn Graph.may_support_itself(self, giver: Candidate, receiver: Candidate) -> Bool {
+  proved require is_running(giver, @contests) and giver.entry == receiver.entry
+  proved require not differ_only_in_kind(@contests, giver.contest, receiver.contest)
+  claim result == @is_allowed(giver, receiver)
+
+  if giver.contest == receiver.contest { return false }
+
+  // One mention can't overrule what the other's context says.
+  if @outweighed[giver.contest].has(giver.entry)
+      or @outweighed[receiver.contest].has(receiver.entry) {
+    return false
   }
 
-  overlaps
+  // "Freddie Mercury" says which "Mercury" is meant, but not if both names also fit someone else.
+  not @overlaps.has_other_than(receiver.entry, giver.contest, receiver.contest)
 }
 
 // Returns the total worth of the candidate's found cues.
@@ -102,10 +117,6 @@ pub fn Graph.from_cues(self, candidate: Candidate) -> Evidence {
 // Returns the support that each other candidate would give this one. All the support that isn't
 // from cues comes from here.
 pub fn Graph.offers_to(self, receiver: Candidate) -> List<Offer> {
-  claim every offer in result {
-    offer.from < @candidates.size and @is_outsider(@candidates[offer.from], receiver)
-  }
-
   claim every offer in result { @is_real(offer, receiver) }
   claim result.all_distinct(offer => offer.from)
   claim every from, giver in @candidates {
@@ -148,7 +159,8 @@ fn Graph.offers_from_twins(self, receiver: Candidate) -> List<Offer> {
   offers
 }
 
-// Returns the offers from the other entries. The meanings of the receiver's name have none to make.
+// Returns the offers from the other entries. One that's a meaning of the receiver's name has none
+// to make, so it's ruled out once, and not for each of its candidates.
 fn Graph.offers_from_others(self, receiver: Candidate) -> List<Offer> {
   claim result.all_distinct(offer => offer.from)
   claim every offer in result {
@@ -161,7 +173,6 @@ fn Graph.offers_from_others(self, receiver: Candidate) -> List<Offer> {
 
   var offers = List<Offer>()
   members = @holders.members
-  name = @contests[receiver.contest].name
   related = @holders.related_to(receiver.entry, receiver.contest)
 
   for index, strength in related {
@@ -180,9 +191,8 @@ fn Graph.offers_from_others(self, receiver: Candidate) -> List<Offer> {
       }
     }
 
-    // Rivals are told by their aliases, so that one can't come back by way of another mention.
     member = members[index]
-    if member.entry == receiver.entry or @catalog.carries(member.entry, name) { continue }
+    if member.entry == receiver.entry or @is_meaning_of(member.entry, receiver.contest) { continue }
     @add_offers(@twins.spans[member.first], receiver, strength, edit offers)
   }
 
@@ -197,12 +207,12 @@ fn Graph.add_offers(
   strength: Evidence,
   edit offers: List<Offer>,
 ) {
-  proved require offers.all_distinct(offer => offer.from)
+  proved require receiver.contest < @contests.size and offers.all_distinct(offer => offer.from)
   proved require every offer in offers { not givers.has(offer.from) }
   proved require every from in givers.start..givers.end {
     @candidates.get(from) is some(giver)
       and giver.entry != receiver.entry
-      and @is_outsider(giver, receiver)
+      and not @catalog.has_name(giver.entry, @contests[receiver.contest].name)
   }
 
   claim offers.all_distinct(offer => offer.from) and (old offers).is_prefix_of(offers)
@@ -220,27 +230,9 @@ fn Graph.add_offers(
   for from in givers.start..givers.end {
     invariant every offer in offers { offer.from < from or not givers.has(offer.from) }
 
-    there = @contests[@candidates[from].contest]
-    if not @catalog.carries(receiver.entry, there.name) { offers.push(Offer { from, strength }) }
+    if @is_meaning_of(receiver.entry, @candidates[from].contest) { continue }
+    offers.push(Offer { from, strength })
   }
-}
-
-fn Graph.may_support_itself(self, giver: Candidate, receiver: Candidate) -> Bool {
-  proved require is_running(giver, @contests) and giver.entry == receiver.entry
-  proved require not differ_only_in_kind(@contests, giver.contest, receiver.contest)
-  claim result == @is_allowed(giver, receiver)
-
-  if giver.contest == receiver.contest { return false }
-
-  // One mention can't overrule what the other's context says.
-  if @outweighed[giver.contest].has(giver.entry)
-      or @outweighed[receiver.contest].has(receiver.entry) {
-    return false
-  }
-
-  // "Freddie Mercury" says which "Mercury" is meant, but not if both names also fit someone else.
-  shared = @overlaps.get(pair_of(giver.contest, receiver.contest)) else return true
-  shared.all(entry => entry == receiver.entry)
 }
 
 // Whether the candidate's entry is also a candidate of another contest.
@@ -277,40 +269,11 @@ pub spec fn Graph.strength(self, giver: Candidate, receiver: Candidate) -> Int {
   if @is_allowed(giver, receiver) { @catalog.shared_worth(receiver.entry, giver.entry) } else { 0 }
 }
 
-// Two different entries may support each other unless they're rivals for either contest's name. An
-// entry may support itself if it's the only candidate that the two contests have in common, unless
-// they're unpinned and have one name, or either one's cues favor another candidate.
-pub spec fn Graph.is_allowed(self, giver: Candidate, receiver: Candidate) -> Bool {
-  here = @contests.get(receiver.contest) else return false
-  there = @contests.get(giver.contest) else return false
-  giver.contest != receiver.contest
-    and not differ_only_in_kind(@contests, giver.contest, receiver.contest)
-    and if giver.entry == receiver.entry {
-      not @is_against_cues(giver)
-        and not @is_against_cues(receiver)
-        and every other in here.candidates {
-          other == receiver.entry or not there.candidates.has(other)
-        }
-    } else {
-      not @catalog.has_name(giver.entry, here.name)
-        and not @catalog.has_name(receiver.entry, there.name)
-    }
-}
-
 // Whether the candidate has a rival whose found cues total more than its own.
 pub spec fn Graph.is_against_cues(self, candidate: Candidate) -> Bool {
   @contests.get(candidate.contest) is some(contest)
     and @sightings.get(candidate.contest) is some(sightings)
     and is_outweighed(@catalog, contest.candidates, sightings, candidate.entry)
-}
-
-// Whether the giver is from another contest, and isn't a rival meaning of the receiver's name.
-pub spec fn Graph.is_outsider(self, giver: Candidate, receiver: Candidate) -> Bool {
-  giver.contest != receiver.contest
-    and receiver.contest < @contests.size
-    and (giver.entry == receiver.entry
-      or (giver.entry < @catalog.records.size
-        and not @catalog.records[giver.entry].names.has(@contests[receiver.contest].name)))
 }
 
 // Whether the offer has just the strength that its giver has for the receiver.
@@ -343,42 +306,4 @@ spec fn are_outweighed(
 
 spec fn is_offering(from: Int, offers: [Offer]) -> Bool {
   any offer in offers { offer.from == from }
-}
-
-spec fn overlaps_are_shared(
-  candidates: [Candidate],
-  overlaps: Map<ContestPair, List<EntryIndex>>,
-) -> Bool {
-  every pair, entries in overlaps {
-    every entry in entries {
-      candidates.has(Candidate { contest: pair.0, entry })
-        and candidates.has(Candidate { contest: pair.1, entry })
-    }
-  }
-}
-
-// Whether the overlaps have all those among the first `size` candidates.
-spec fn overlaps_are_complete(
-  contests: [Contest],
-  candidates: [Candidate],
-  size: Int,
-  overlaps: Map<ContestPair, List<EntryIndex>>,
-) -> Bool {
-  every later, b in candidates {
-    every earlier, a in candidates {
-      if earlier < later < size and a.entry == b.entry {
-        differ_only_in_kind(contests, a.contest, b.contest) or is_overlap(overlaps, a.contest, b)
-      }
-    }
-  }
-}
-
-// Whether the candidate's entry is listed as one that its contest shares with this other one.
-spec fn is_overlap(
-  overlaps: Map<ContestPair, List<EntryIndex>>,
-  contest: ContestIndex,
-  candidate: Candidate,
-) -> Bool {
-  overlaps.get(pair_of(contest, candidate.contest)) is some(entries)
-    and entries.has(candidate.entry)
 }
