@@ -14,9 +14,8 @@ import ./rules {
   winner,
 }
 import ./support { Graph }
-import ./verdicts {
-  Resolution, Supporter, are_verdicts, can_stand, choices_in, has_id, stand_together, stands_for,
-}
+import ./verdicts { Resolution, Supporter, are_verdicts, choices_in, has_id, stands_for }
+import ./weak_winners { can_stand, stand_together }
 import ./winners { is_graph_of }
 
 // All that one call of resolve works out.

@@ -155,10 +155,10 @@ fn index_by_name(records: [Record]) -> Map<Text, List<EntryIndex>> {
 
 internal fn Catalog.find(self, id: Str) -> EntryIndex? { @by_id.get(id) }
 
-internal fn Catalog.carries(self, entry: EntryIndex, name: Text) -> Bool {
+internal inline fn Catalog.carries(self, entry: EntryIndex, name: Text) -> Bool {
   claim result == @has_name(entry, name)
 
-  // This is asked for each related pair, and an entry may have hundreds of aliases.
+  // This is asked for each related pair, so it's inline, and an entry may have hundreds of aliases.
   names = @records[entry].names
   names.get(names.partition_point(each => each < name)) == name
 }

@@ -3,48 +3,47 @@
 import ./candidates { Candidate }
 import ./catalog { EntryIndex, Evidence }
 import ./contests { ContestIndex }
-import ./elimination { Outcome, are_outcomes_of }
+import ./elimination { Outcome }
 import ./pledges { evidence_for, evidence_only_falls, is_part_of }
 import ./scales { Scales, are_doubted }
 import ./support { Graph }
-import ./verdicts {
-  are_choices, are_rightly_rejected, can_stand, keep_every_group, rejecting_breaks_no_group,
-  rejecting_is_right, stand_together,
+import ./weak_winners {
+  are_choices, are_rightly_rejected, keep_every_group, reject_weak, stand_together,
 }
 
 // Takes choices that all have the required evidence, and leaves those that also keep the required
 // lead. Returns whether each contest is a close call.
-pub fn reject_close(
-  graph: Graph,
-  outcomes: [Outcome],
-  required: Evidence,
-  lead: Evidence,
-  edit choices: List<EntryIndex?>,
-) -> List<Bool> {
-  spec winners = outcomes.map(outcome => outcome.winner)
-  proved require are_outcomes_of(outcomes, graph.contests)
-  proved require are_choices(graph, winners, required, choices)
+pub fn reject_close(required: Evidence, lead: Evidence, edit scales: Scales) -> List<Bool> {
+  spec graph = old scales.graph
+  spec outcomes = old scales.outcomes
+  proved require are_choices(
+    scales.graph,
+    scales.outcomes.map(outcome => outcome.winner),
+    required,
+    scales.choices,
+  )
 
+  claim identical(scales.graph, graph) and scales.outcomes == outcomes
   claim result.size == outcomes.size
-  claim are_choices(graph, contenders(outcomes, result), required, choices)
-  claim every contest, choice in choices {
-    choice is none or not is_short(graph, contest, outcomes[contest], lead, choices)
+  claim are_choices(graph, contenders(outcomes, result), required, scales.choices)
+  claim every contest, choice in scales.choices {
+    choice is none or not is_short(graph, contest, outcomes[contest], lead, scales.choices)
   }
 
   claim every contest, is_close in result {
     if is_close {
-      fell_short(graph, outcomes, required, lead, choices, contest)
+      fell_short(graph, outcomes, required, lead, scales.choices, contest)
     }
   }
 
-  var scales = Scales.new(graph, choices)
-  var are_close = List.filled(outcomes.size, false)
-  prove contenders(outcomes, are_close) == winners
+  var are_close = List.filled(scales.choices.size, false)
+  prove contenders(outcomes, are_close) == outcomes.map(outcome => outcome.winner)
 
   // An unknown supports nobody, so one round's close calls may cost other winners their leads.
-  var doubted = List.filled_by(outcomes.size, contest => ContestIndex(contest))
+  var doubted = List.filled_by(scales.choices.size, contest => ContestIndex(contest))
   loop {
-    invariant identical(scales.graph, graph) and are_close.size == outcomes.size
+    invariant identical(scales.graph, graph) and scales.outcomes == outcomes
+    invariant are_close.size == outcomes.size
     invariant are_choices(graph, contenders(outcomes, are_close), required, scales.choices)
     invariant every contest, choice in scales.choices {
       choice is none
@@ -61,7 +60,7 @@ pub fn reject_close(
     decreases scales.choices.count(choice => choice is not none)
 
     // These are all found before any is rejected, so that their order makes no difference.
-    close = doubted.filter(contest => lacks_lead(scales, contest, outcomes[contest], lead))
+    close = doubted.filter(contest => lacks_lead(scales, contest, lead))
     if close.is_empty() { break }
 
     spec before = scales.choices
@@ -93,7 +92,7 @@ pub fn reject_close(
       before,
       scales.choices,
     )
-    reject_weakened(proof_only(before), proof_only(left), required, edit scales, edit doubted)
+    reject_weak(proof_only(left), required, edit scales, edit doubted)
     prove every contest, is_close in are_close {
       if is_close {
         fell_short(graph, outcomes, required, lead, scales.choices, contest)
@@ -108,11 +107,11 @@ pub fn reject_close(
     proof fewer_are_chosen(scales.choices, before, close[0])
   }
 
-  choices = scales.choices
   are_close
 }
 
-fn lacks_lead(scales: Scales, contest: ContestIndex, outcome: Outcome, lead: Evidence) -> Bool {
+fn lacks_lead(scales: Scales, contest: ContestIndex, lead: Evidence) -> Bool {
+  outcome = scales.outcomes[contest]
   winner = Candidate { contest, entry: scales.choices[contest] else return false }
   rival = Candidate { contest, entry: outcome.runner_up else return false }
 
@@ -122,7 +121,7 @@ fn lacks_lead(scales: Scales, contest: ContestIndex, outcome: Outcome, lead: Evi
 
 // Returns the contests whose choices these supported.
 fn reject_all(contests: [ContestIndex], edit scales: Scales) -> List<ContestIndex> {
-  claim identical(scales.graph, old scales.graph)
+  claim identical(scales.graph, old scales.graph) and scales.outcomes == old scales.outcomes
   claim every contest, choice in scales.choices {
     choice == if contests.has(contest) { none } else { (old scales.choices)[contest] }
   }
@@ -133,49 +132,6 @@ fn reject_all(contests: [ContestIndex], edit scales: Scales) -> List<ContestInde
   for contest in contests { doubted.append(scales.reject(contest)) }
 
   doubted
-}
-
-// Rejects the doubted choices that have too little evidence left, and doubts those they supported.
-// They all had enough from the choices `before`.
-fn reject_weakened(
-  before: ProofOnly<List<EntryIndex?>>,
-  winners: ProofOnly<List<EntryIndex?>>,
-  required: Evidence,
-  edit scales: Scales,
-  edit doubted: List<ContestIndex>,
-) {
-  spec graph = old scales.graph
-  proved require stand_together(scales.graph, required, before)
-    and is_part_of(scales.choices, before)
-  proved require are_doubted(scales.graph, before, scales.choices, doubted)
-  proved require are_rightly_rejected(scales.graph, winners, required, scales.choices)
-  proved require keep_every_group(scales.graph, winners, required, scales.choices)
-
-  claim identical(scales.graph, graph) and is_part_of(scales.choices, old scales.choices)
-  claim are_choices(graph, winners, required, scales.choices)
-  claim are_doubted(graph, before, scales.choices, doubted)
-
-  var next: Size = 0
-  while next < doubted.size {
-    invariant every contest, choice in scales.choices {
-      if choice is some(entry) {
-        can_stand(graph, Candidate { contest, entry }, required, scales.choices)
-          or any later in next..doubted.size { doubted[later] == contest }
-      }
-    }
-
-    decreases (scales.choices.count(choice => choice is not none), doubted.size - next)
-
-    contest = doubted[next]
-    next += 1
-    if scales.graph.contests[contest].pin is not none { continue }
-    winner = Candidate { contest, entry: scales.choices[contest] else continue }
-    if scales.evidence(winner) >= required { continue }
-
-    proof rejecting_is_right(graph, winners, required, scales.choices, winner)
-    proof rejecting_breaks_no_group(graph, winners, required, scales.choices, winner)
-    doubted.append(scales.reject(contest))
-  }
 }
 
 // The claims are written in terms of these definitions.

@@ -4,62 +4,41 @@
 import ./candidates { Candidate }
 import ./catalog { EntryIndex, Evidence }
 import ./sums { sum_of_some }
-import ./support { Graph }
+import ./support { Graph, Offer }
 
-// Support that counts for as long as its giver is its contest's choice.
+// An offer from a final choice, which the user is shown as a supporter.
 pub data Pledge { giver: Candidate, strength: Evidence }
 
-// Returns what the choices offer to a candidate, the strongest first, and then by id and by
-// position.
-pub fn pledges_to(graph: Graph, receiver: Candidate, choices: [EntryIndex?]) -> List<Pledge> {
+// Returns those of the offers to a candidate that are from these choices, the strongest first, and
+// then by id. An entry that was chosen under several names counts once, at the first of them.
+pub fn pledges_among(
+  graph: Graph,
+  receiver: ProofOnly<Candidate>,
+  offers: [Offer],
+  choices: [EntryIndex?],
+) -> List<Pledge> {
+  proved require graph.are_offers_to(receiver, offers)
   claim are_pledges(graph, receiver, choices, result)
 
-  offers = graph.offers_to(receiver)
   offered =
     offers.map(offer => Pledge { giver: graph.candidates[offer.from], strength: offer.strength })
   prove every giver in graph.candidates {
     graph.strength(giver, receiver) == 0 or any pledge in offered { pledge.giver == giver }
   }
 
-  offered.filter(pledge => is_chosen(pledge.giver, choices)).sorted_by(pledge => {
+  var pledges = offered.filter(pledge => is_chosen(pledge.giver, choices)).sorted_by(pledge => {
     (-pledge.strength, graph.catalog.records[pledge.giver.entry].id[..], pledge.giver.contest)
   })
-}
 
-// Returns the pledges whose givers are still chosen. An entry that was chosen under several names
-// counts once, which relies on its pledges being side by side.
-pub fn honored(pledges: [Pledge], choices: [EntryIndex?]) -> List<Pledge> {
-  proved require are_in_order(pledges)
-  claim are_honored(pledges, choices, result)
-
-  var kept = pledges.filter(pledge => is_chosen(pledge.giver, choices))
-  proof one_is_kept_for_each_entry(kept)
-  kept.dedup_by(pledge => pledge.giver.entry)
-  kept
+  prove every pledge in pledges { is_real(graph, pledge, receiver, choices) }
+  prove are_complete(graph, receiver, choices, pledges)
+  proof one_is_kept_for_each_entry(pledges)
+  pledges.dedup_by(pledge => pledge.giver.entry)
+  pledges
 }
 
 fn is_chosen(candidate: Candidate, choices: [EntryIndex?]) -> Bool {
   choices[candidate.contest] == candidate.entry
-}
-
-pub fn total(pledges: [Pledge]) -> Evidence { pledges.sum(pledge => pledge.strength) }
-
-// Returns a candidate's evidence, given its cues' worth, and its pledges from at least these
-// choices.
-pub fn evidence(
-  graph: Graph,
-  receiver: Candidate,
-  choices: [EntryIndex?],
-  from_cues: Evidence,
-  pledges: [Pledge],
-) -> Evidence {
-  proved require are_pledges(graph, receiver, choices, pledges)
-  proved require from_cues.units == graph.exact_from_cues(receiver)
-  claim result.units == evidence_for(graph, receiver, choices)
-
-  kept = honored(pledges, choices)
-  proof honored_add_up(graph, receiver, choices, pledges, kept)
-  from_cues + total(kept)
 }
 
 // The claims are written in terms of these definitions.
@@ -88,26 +67,37 @@ pub spec fn is_among(candidate: Candidate, choices: [EntryIndex?]) -> Bool {
   candidate.contest < choices.size and choices[candidate.contest] == candidate.entry
 }
 
-// Whether these pledges are real, are in order, and include all that the choices have to offer.
+// Whether there's one pledge for each chosen entry that supports the receiver, the strongest first.
 pub spec fn are_pledges(
   graph: Graph,
   receiver: Candidate,
   choices: [EntryIndex?],
   pledges: [Pledge],
 ) -> Bool {
-  are_in_order(pledges)
-    and (every pledge in pledges { is_real(graph, pledge, receiver) })
-    and every giver in graph.candidates {
-      if is_among(giver, choices) and graph.strength(giver, receiver) > 0 {
-        any pledge in pledges { pledge.giver == giver }
-      }
-    }
+  pledges.all_distinct(pledge => pledge.giver.entry)
+    and pledges.sorted((a, b) => a.strength > b.strength)
+    and (every pledge in pledges { is_real(graph, pledge, receiver, choices) })
+    and are_complete(graph, receiver, choices, pledges)
 }
 
-pub spec fn is_real(graph: Graph, pledge: Pledge, receiver: Candidate) -> Bool {
+spec fn is_real(graph: Graph, pledge: Pledge, receiver: Candidate, choices: [EntryIndex?]) -> Bool {
   graph.candidates.has(pledge.giver)
+    and is_among(pledge.giver, choices)
     and pledge.strength > 0
     and pledge.strength.units == graph.strength(pledge.giver, receiver)
+}
+
+spec fn are_complete(
+  graph: Graph,
+  receiver: Candidate,
+  choices: [EntryIndex?],
+  pledges: [Pledge],
+) -> Bool {
+  every giver in graph.candidates {
+    if is_among(giver, choices) and graph.strength(giver, receiver) > 0 {
+      any pledge in pledges { pledge.giver.entry == giver.entry }
+    }
+  }
 }
 
 // Whether the strongest comes first, and each entry's pledges are side by side.
@@ -119,18 +109,6 @@ spec fn are_in_order(pledges: [Pledge]) -> Bool {
       }
     }
   }
-}
-
-// Whether `kept` has one pledge for each entry that has any from a choice, the strongest first.
-pub spec fn are_honored(pledges: [Pledge], choices: [EntryIndex?], kept: [Pledge]) -> Bool {
-  kept.all_distinct(pledge => pledge.giver.entry)
-    and kept.sorted((a, b) => a.strength > b.strength)
-    and (every pledge in kept { pledges.has(pledge) and is_among(pledge.giver, choices) })
-    and every pledge in pledges {
-      if is_among(pledge.giver, choices) {
-        any each in kept { each.giver.entry == pledge.giver.entry }
-      }
-    }
 }
 
 proof fn one_is_kept_for_each_entry(pledges: [Pledge]) {
@@ -148,19 +126,18 @@ proof fn one_is_kept_for_each_entry(pledges: [Pledge]) {
   if pledges.size > 0 { one_is_kept_for_each_entry(pledges[..pledges.size - 1]) }
 }
 
-pub proof fn honored_add_up(
+pub proof fn pledges_add_up(
   graph: Graph,
   receiver: Candidate,
   choices: [EntryIndex?],
   pledges: [Pledge],
-  kept: [Pledge],
 ) {
-  require are_pledges(graph, receiver, choices, pledges), are_honored(pledges, choices, kept)
-  claim graph.exact_from_cues(receiver) + kept.sum(pledge => pledge.strength.units)
+  require are_pledges(graph, receiver, choices, pledges)
+  claim graph.exact_from_cues(receiver) + pledges.sum(pledge => pledge.strength.units)
     == evidence_for(graph, receiver, choices)
 
-  entries = kept.map(pledge => pledge.giver.entry)
-  prove every pledge in kept {
+  entries = pledges.map(pledge => pledge.giver.entry)
+  prove every pledge in pledges {
     pledge.strength.units == share(graph, pledge.giver.entry, receiver, choices)
   }
 

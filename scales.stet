@@ -3,6 +3,7 @@
 import ./candidates { Candidate, CandidateIndex }
 import ./catalog { EntryIndex, Evidence }
 import ./contests { ContestIndex }
+import ./elimination { Outcome, are_outcomes_of }
 import ./pledges { evidence_falls_by_at_most, evidence_for, is_among, share }
 import ./says { Says, say_of, total_of }
 import ./support { Graph, Offer, support_is_mutual }
@@ -10,21 +11,40 @@ import ./support { Graph, Offer, support_is_mutual }
 // The choices that stand, and the evidence that each candidate has from them and from its cues.
 pub type Scales {
   pub readonly graph: read Graph,
+  pub readonly outcomes: [Outcome],
+  // These start as the winners.
   pub readonly choices: List<EntryIndex?>,
+  // The offers to each contest's winner. Support is mutual, so they also say what it gives.
+  pub readonly offers: List<List<Offer>>,
   says: List<Says>,
-  indexes: Map<Candidate, CandidateIndex>,
+  // Where each contest's winner and runner-up are among the candidates, if it has them.
+  winner_indexes: List<CandidateIndex>,
+  runner_up_indexes: List<CandidateIndex>,
 }
   claim @choices.size == @graph.contests.size and are_says_of(@graph, @says)
   claim every each in @says { each.nominees == backers(@graph, @choices, each.receiver) }
-  claim are_candidates(@graph, @choices)
-  claim every candidate, index in @indexes { @graph.candidates.get(index) == candidate }
+  claim are_candidates(@graph, @choices) and are_outcomes_of(@outcomes, @graph.contests)
+  claim @offers.size == @outcomes.size and every contest, outcome in @outcomes {
+    (@choices[contest] is none or @choices[contest] == outcome.winner)
+      and if outcome.winner is some(entry) {
+        @graph.are_offers_to(Candidate { contest, entry }, @offers[contest])
+      }
+  }
 
-pub fn Scales.new(graph: Graph, choices: [EntryIndex?]) -> Scales {
-  proved require choices.size == graph.contests.size and are_candidates(graph, choices)
-  claim identical(result.graph, graph) and result.choices == choices
+  claim are_indexes_of(@graph, @outcomes.map(outcome => outcome.winner), @winner_indexes)
+  claim are_indexes_of(@graph, @outcomes.map(outcome => outcome.runner_up), @runner_up_indexes)
 
-  var indexes = Map<Candidate, CandidateIndex>()
-  for index, candidate in graph.candidates { indexes[candidate] = index }
+pub fn Scales.new(graph: Graph, outcomes: [Outcome]) -> Scales {
+  proved require are_outcomes_of(outcomes, graph.contests)
+  claim identical(result.graph, graph) and result.outcomes == outcomes
+  claim result.choices == outcomes.map(outcome => outcome.winner)
+
+  choices = outcomes.map(outcome => outcome.winner)
+  winner_indexes = find_indexes(graph, choices)
+  runner_up_indexes = find_indexes(graph, outcomes.map(outcome => outcome.runner_up))
+  offers = List.filled_by(choices.size, contest => {
+    graph.offers_to(Candidate { contest, entry: choices[contest] else return [] })
+  })
 
   var says = graph.candidates.map(candidate => Says.new(graph, candidate))
   for contest, choice in choices {
@@ -36,31 +56,58 @@ pub fn Scales.new(graph: Graph, choices: [EntryIndex?]) -> Scales {
     }
 
     giver = Candidate { contest, entry: choice else continue }
-    index = indexes[giver]
+    index = winner_indexes[contest]
     prove graph.candidates[index] == giver
-    give(graph, index, edit says)
+    proof offers_are_returned(graph, giver, offers[contest])
+    give(graph, index, offers[contest], edit says)
   }
 
-  Scales { graph, choices, says, indexes }
+  Scales { graph, outcomes, choices, offers, says, winner_indexes, runner_up_indexes }
 }
 
+// Takes one of each contest's candidates, or none, and returns where they are in the graph.
+fn find_indexes(graph: Graph, entries: [EntryIndex?]) -> List<CandidateIndex> {
+  proved require entries.size == graph.contests.size and are_candidates(graph, entries)
+  claim are_indexes_of(graph, entries, result)
+
+  var indexes = List.filled(entries.size, CandidateIndex(0))
+  for index, candidate in graph.candidates {
+    invariant indexes.size == entries.size and every done in graph.candidates[..index] {
+      if is_among(done, entries) { graph.candidates.get(indexes[done.contest]) == done }
+    }
+
+    if entries[candidate.contest] == candidate.entry { indexes[candidate.contest] = index }
+  }
+
+  indexes
+}
+
+// Returns the evidence for a winner or a runner-up.
 pub fn Scales.evidence(self, candidate: Candidate) -> Evidence {
+  proved require @outcomes.get(candidate.contest) is some(outcome)
+    and (outcome.winner == candidate.entry or outcome.runner_up == candidate.entry)
   claim result.units == evidence_for(@graph, candidate, @choices)
 
-  index = @indexes[candidate]
+  is_winner = @outcomes[candidate.contest].winner == candidate.entry
+  index = if is_winner {
+    @winner_indexes[candidate.contest]
+  } else {
+    @runner_up_indexes[candidate.contest]
+  }
+
   proof backers_give_evidence(@graph, @choices, @says[index])
   @says[index].total
 }
 
 // Makes the contest unknown, if it isn't already. Returns the contests whose choices it supported.
 pub fn Scales.reject(edit self, contest: ContestIndex) -> List<ContestIndex> {
-  claim identical(@graph, old @graph) and contest < @choices.size
+  claim identical(@graph, old @graph) and @outcomes == old @outcomes and contest < @choices.size
   claim @choices == (old @choices).with_item_at(contest, none)
   claim are_doubted(@graph, old @choices, @choices, result)
 
   entry = @choices[contest] else return []
   giver = Candidate { contest, entry }
-  index = @indexes[giver]
+  index = @winner_indexes[contest]
   spec before = @choices
   @choices[contest] = none
   prove every other in @graph.candidates {
@@ -70,8 +117,9 @@ pub fn Scales.reject(edit self, contest: ContestIndex) -> List<ContestIndex> {
     evidence_falls_by_at_most(@graph, other, giver, before)
   }
 
-  offers = take_back(@graph, index, edit @says)
-  chosen_among(@graph, @choices, offers)
+  proof offers_are_returned(@graph, giver, @offers[contest])
+  take_back(@graph, index, @offers[contest], edit @says)
+  chosen_among(@graph, @choices, @offers[contest])
 }
 
 // Returns the contests whose choices make these offers.
@@ -90,11 +138,12 @@ fn chosen_among(graph: Graph, choices: [EntryIndex?], offers: [Offer]) -> List<C
   contests
 }
 
-// Support is mutual, so the offers to a giver say what each of the others gets from it.
-fn give(graph: Graph, giver: CandidateIndex, edit says: List<Says>) {
+// Takes the offers to the giver, and gives each one's maker the same support in return.
+fn give(graph: Graph, giver: CandidateIndex, offers: [Offer], edit says: List<Says>) {
   proved require are_says_of(graph, says) and giver < graph.candidates.size
 
   spec chosen = graph.candidates[giver]
+  proved require are_returned(graph, chosen, offers)
   proved require every each in says { each.nominees[chosen.contest] is none }
 
   claim are_says_of(graph, says)
@@ -108,7 +157,6 @@ fn give(graph: Graph, giver: CandidateIndex, edit says: List<Says>) {
       }
   }
 
-  offers = offers_from(graph, giver)
   for at, offer in offers {
     invariant every index, each in says {
       before = (old says)[index].nominees
@@ -124,22 +172,22 @@ fn give(graph: Graph, giver: CandidateIndex, edit says: List<Says>) {
   }
 }
 
-// Undoes `give`, and returns the offers to the giver.
-fn take_back(graph: Graph, giver: CandidateIndex, edit says: List<Says>) -> List<Offer> {
+// Undoes `give`.
+fn take_back(graph: Graph, giver: CandidateIndex, offers: [Offer], edit says: List<Says>) {
   proved require are_says_of(graph, says) and giver < graph.candidates.size
 
   spec chosen = graph.candidates[giver]
+  proved require are_returned(graph, chosen, offers)
   proved require every each in says {
     each.nominees[chosen.contest]
       == if graph.strength(chosen, each.receiver) > 0 { chosen.entry } else { none }
   }
 
-  claim are_says_of(graph, says) and are_returned(graph, chosen, result)
+  claim are_says_of(graph, says)
   claim every index, each in says {
     each.nominees == (old says)[index].nominees.with_item_at(chosen.contest, none)
   }
 
-  offers = offers_from(graph, giver)
   for at, offer in offers {
     invariant are_says_of(graph, says)
     invariant every index, each in says {
@@ -154,21 +202,6 @@ fn take_back(graph: Graph, giver: CandidateIndex, edit says: List<Says>) -> List
 
     says[offer.from].withdraw(graph, Offer { from: giver, strength: offer.strength })
   }
-
-  offers
-}
-
-fn offers_from(graph: Graph, giver: CandidateIndex) -> List<Offer> {
-  claim giver < graph.candidates.size and are_returned(graph, graph.candidates[giver], result)
-
-  chosen = graph.candidates[giver]
-  prove every other in graph.candidates {
-    graph.strength(other, chosen) == graph.strength(chosen, other)
-  } by {
-    support_is_mutual(graph, other, chosen)
-  }
-
-  graph.offers_to(chosen)
 }
 
 // The claims are written in terms of these definitions.
@@ -176,6 +209,14 @@ fn offers_from(graph: Graph, giver: CandidateIndex) -> List<Offer> {
 spec fn are_candidates(graph: Graph, choices: [EntryIndex?]) -> Bool {
   every contest, choice in choices {
     if choice is some(entry) { graph.candidates.has(Candidate { contest, entry }) }
+  }
+}
+
+spec fn are_indexes_of(graph: Graph, entries: [EntryIndex?], indexes: [CandidateIndex]) -> Bool {
+  indexes.size == entries.size and every contest, each in entries {
+    if each is some(entry) {
+      graph.candidates.get(indexes[contest]) == Candidate { contest, entry }
+    }
   }
 }
 
@@ -244,5 +285,16 @@ proof fn backers_give_evidence(graph: Graph, choices: [EntryIndex?], says: Says)
   prove every entry in 0..graph.catalog.records.size {
     say_of(graph, says.receiver, says.nominees, entry)
       == share(graph, entry, says.receiver, choices)
+  }
+}
+
+proof fn offers_are_returned(graph: Graph, giver: Candidate, offers: [Offer]) {
+  require graph.are_offers_to(giver, offers)
+  claim are_returned(graph, giver, offers)
+
+  prove every other in graph.candidates {
+    graph.strength(other, giver) == graph.strength(giver, other)
+  } by {
+    support_is_mutual(graph, other, giver)
   }
 }

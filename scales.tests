@@ -1,3 +1,4 @@
+import ./elimination { eliminate }
 import ./samples { graph_of, mentions, mercury_catalog }
 
 test "a candidate keeps an entry's support until the last mention that chose it is unknown" {
@@ -9,7 +10,10 @@ test "a candidate keeps an entry's support until the last mention that chose it 
     Candidate { contest: 0, entry: catalog.find(id) else panic("it's in the catalog") }
   }) else panic("there are two")
 
-  var scales = Scales.new(graph, choices)
+  var outcomes = eliminate(graph)
+  outcomes[0] = Outcome { winner: element.entry, runner_up: planet.entry }
+  var scales = Scales.new(graph, outcomes)
+  expect scales.choices == choices
   expect scales.evidence(planet) == 0.5 and scales.evidence(element) == 0.666666
 
   expect scales.reject(1) == [2]

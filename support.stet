@@ -84,7 +84,7 @@ pub spec fn Graph.is_allowed(self, giver: Candidate, receiver: Candidate) -> Boo
 
 // Whether the entry is a rival of the contest's other candidates. That goes by its aliases, and not
 // by whether it's a candidate there, so that a rival can't come back by way of another mention.
-fn Graph.is_meaning_of(self, entry: EntryIndex, contest: ContestIndex) -> Bool {
+inline fn Graph.is_meaning_of(self, entry: EntryIndex, contest: ContestIndex) -> Bool {
   claim contest < @contests.size and result == @catalog.has_name(entry, @contests[contest].name)
 
   @catalog.carries(entry, @contests[contest].name)
@@ -117,11 +117,7 @@ pub fn Graph.from_cues(self, candidate: Candidate) -> Evidence {
 // Returns the support that each other candidate would give this one. All the support that isn't
 // from cues comes from here.
 pub fn Graph.offers_to(self, receiver: Candidate) -> List<Offer> {
-  claim every offer in result { @is_real(offer, receiver) }
-  claim result.all_distinct(offer => offer.from)
-  claim every from, giver in @candidates {
-    @strength(giver, receiver) == 0 or any offer in result { offer.from == from }
-  }
+  claim @are_offers_to(receiver, result)
 
   var offers = @offers_from_others(receiver)
   offers.append(@offers_from_twins(receiver))
@@ -274,6 +270,15 @@ pub spec fn Graph.is_against_cues(self, candidate: Candidate) -> Bool {
   @contests.get(candidate.contest) is some(contest)
     and @sightings.get(candidate.contest) is some(sightings)
     and is_outweighed(@catalog, contest.candidates, sightings, candidate.entry)
+}
+
+// Whether there's one offer from each candidate that supports the receiver, and no other.
+pub spec fn Graph.are_offers_to(self, receiver: Candidate, offers: [Offer]) -> Bool {
+  offers.all_distinct(offer => offer.from)
+    and (every offer in offers { @is_real(offer, receiver) })
+    and every from, giver in @candidates {
+      @strength(giver, receiver) == 0 or is_offering(from, offers)
+    }
 }
 
 // Whether the offer has just the strength that its giver has for the receiver.
