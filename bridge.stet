@@ -6,7 +6,7 @@ import ./close_calls { contenders, fell_short, is_short_in }
 import ./contests { ContestIndex, Mention }
 import ./cues { Sightings, are_listed, exact_found_worth, is_first_in }
 import ./elimination { Outcome, are_outcomes_of }
-import ./pledges { evidence_for, is_among, is_part_of, share }
+import ./evidence { evidence_for, is_among, is_part_of, share }
 import ./rules {
   could_stand, evidence_from, has_full_evidence, is_candidate, is_fair, is_repeat, is_within,
   may_support, share_from, evidence_from_cues, has_right_cues, is_found_for, points_to_first,
@@ -89,6 +89,15 @@ proof fn support_agrees(run: Run, there: Int, giver: Candidate, here: Int, recei
   outweighing_agrees(run, here, receiver)
   outweighing_agrees(run, there, giver)
   prove is_repeat(run.mentions[here], run.mentions[there]) == (giver.contest == receiver.contest)
+}
+
+pub proof fn rejected_are_candidates(run: Run) {
+  require run.is_valid()
+  claim every at, mention in run.mentions {
+    if run.answers[at].rejected is some(id) { is_candidate(run.graph.catalog, id, mention) }
+  } by {
+    candidates_agree(run, at)
+  }
 }
 
 pub proof fn runners_up_are_right(run: Run) {

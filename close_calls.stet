@@ -4,7 +4,7 @@ import ./candidates { Candidate }
 import ./catalog { EntryIndex, Evidence }
 import ./contests { ContestIndex }
 import ./elimination { Outcome }
-import ./pledges { evidence_for, evidence_only_falls, is_part_of }
+import ./evidence { evidence_for, evidence_only_falls, is_part_of }
 import ./scales { Scales, are_doubted }
 import ./support { Graph }
 import ./weak_winners {

@@ -261,12 +261,13 @@ pub fn resolve(
     answers,
   }
 
-  proof bridge.runners_up_are_right(run)
-  proof bridge.supporters_are_choices(run)
-
-  // Without these two steps, the claims about strengths and rivals take a long search.
+  // Without these three steps, their claims take a long search.
+  proof bridge.rejected_are_candidates(run)
   proof bridge.strengths_are_relatedness(run)
   proof bridge.supporters_are_not_rivals(run)
+
+  proof bridge.runners_up_are_right(run)
+  proof bridge.supporters_are_choices(run)
   proof bridge.evidence_is_full(run)
   proof bridge.cues_are_right(run)
   proof bridge.groups_are_kept(run)

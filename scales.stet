@@ -4,7 +4,7 @@ import ./candidates { Candidate, CandidateIndex }
 import ./catalog { EntryIndex, Evidence }
 import ./contests { ContestIndex }
 import ./elimination { Outcome, are_outcomes_of }
-import ./pledges { evidence_falls_by_at_most, evidence_for, is_among, share }
+import ./evidence { evidence_falls_by_at_most, evidence_for, is_among, share }
 import ./says { Says, say_of, total_of }
 import ./support { Graph, Offer, support_is_mutual }
 

@@ -61,7 +61,7 @@ pub fn Graph.new(
 
 // Who may support whom. This is the whole rule, and `offers_to` is proved to follow it.
 //
-// Mentions of one name give each other nothing, unless one is pinned. Otherwise two different
+// Unpinned mentions of one name give each other nothing, whatever their kinds. Two different
 // entries may support each other unless they're rivals for either contest's name. An entry may
 // support itself if it's the only candidate that the two contests have in common, unless either
 // one's cues favor another candidate.

@@ -6,7 +6,8 @@ import ./close_calls { contenders, fell_short, is_short, reject_close }
 import ./contests { ContestIndex }
 import ./cues { FoundCue, are_listed, list_found }
 import ./elimination { Outcome, are_outcomes_of }
-import ./pledges { Pledge, evidence_for, is_among, pledges_add_up, pledges_among }
+import ./evidence { evidence_for, is_among }
+import ./pledges { Pledge, pledges_add_up, pledges_among }
 import ./scales { Scales }
 import ./support { Graph }
 import ./weak_winners { are_choices, reject_weak }
