@@ -106,17 +106,28 @@ pub fn resolve(
     }
   }
 
-  // A mention with a candidate has either an id or a rejected winner, which has too little
-  // evidence or is a close call.
+  // A mention with a candidate has either an id or a rejected winner.
   claim if succeeds {
     every at, mention in mentions {
-      if result[at].rejected is some(id) {
-        result[at].id is none
-          and is_candidate(catalog, id, mention)
-          and (result[at].evidence < required_evidence or result[at].is_close_call)
-      } else {
-        result[at].id is not none
-          or (result[at].value == Resolution {} and not has_other_candidate(catalog, mention, none))
+      if result[at].id is none and result[at].rejected is none {
+        result[at].value == Resolution {} and not has_other_candidate(catalog, mention, none)
+      }
+    }
+  }
+
+  // A rejected winner is one of the mention's candidates.
+  claim if succeeds {
+    every at, mention in mentions {
+      if result[at].rejected is some(id) { is_candidate(catalog, id, mention) }
+    }
+  }
+
+  // It leaves its mention unknown, and has too little evidence or is a close call.
+  claim if succeeds {
+    every resolution in result {
+      if resolution.rejected is not none {
+        resolution.id is none
+          and (resolution.evidence < required_evidence or resolution.is_close_call)
       }
     }
   }
