@@ -249,8 +249,6 @@ proof fn worths_agree(
 
   claim exact_found_worth(catalog, entry, sightings)
     == evidence_from_cues(catalog, mentions, record.id, here)
-
-  prove catalog.cues_of(record.id) == record.cues
 }
 
 pub proof fn cues_are_right(run: Run) {

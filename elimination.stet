@@ -252,11 +252,6 @@ proof fn leads_are_the_winners(
     contest = graph.candidates[loser].contest
     is_removed = marks(graph, removals[..step])
     prove is_contested(graph, is_removed, loser)
-    prove every index, other in graph.candidates {
-      if index != loser and other.contest == contest {
-        is_left(is_removed, index) == (outcomes[contest].winner == other.entry)
-      }
-    }
 
     prove every index, other in graph.candidates {
       if index != loser and other.contest == contest and is_left(is_removed, index) {

@@ -48,6 +48,8 @@ pub fn Graph.new(
   claim identical(result.sightings, old sightings)
 
   candidates = list_candidates(catalog, contests)
+
+  // The indexes rely on that order, which puts an entry's candidates side by side, by name.
   proof order_groups_twins(catalog, contests, candidates)
   twins = Twins.new(candidates)
   holders = Holders.new(catalog, contests, candidates, twins)

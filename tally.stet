@@ -262,9 +262,7 @@ fn fall_back(
     if is_removed[receiver] { continue }
     before = says[receiver].total
     backings[at].drop_removed(graph, is_removed, contest, edit says[receiver])
-    spec earlier = by_nominee
     if backings[at].offers.last() is some(best) { by_nominee[best.from].push(at) }
-    prove has_all_of(by_nominee, earlier)
     if says[receiver].total != before { changed.push(receiver) }
   }
 

@@ -25,12 +25,10 @@ pub fn Twins.new(candidates: [Candidate]) -> Twins {
     invariant every at in start..index { candidates[at].entry == candidates.get(index)?.entry }
     invariant start == 0 or candidates[start - 1].entry != candidates.get(start)?.entry
     invariant every at, span in spans { is_span_of(candidates, span, at) }
-    invariant every entry, first in firsts { candidates.get(first)?.entry == entry }
     invariant every done in 0..start { firsts.has(candidates[done].entry) }
 
     end = index + 1
     if candidates.get(end)?.entry == candidate.entry { continue }
-    prove every at in start..end { is_span_of(candidates, Span { start, end }, at) }
     firsts[candidate.entry] = start
     spans.grow_to(end, Span { start, end })
     start = end
@@ -69,10 +67,6 @@ pub fn Twins.of(
 
   through = twins.partition_point(twin => contests[twin.contest].name <= here.name)
   gap = Span { start: span.start + before, end: span.start + through }
-  prove every index in span.start..span.end {
-    gap.has(index)
-      == differ_only_in_kind(contests, twins[index - span.start].contest, candidate.contest)
-  }
 
   positions_around(span, gap)
 }
